@@ -1,0 +1,4 @@
+// What a study asks its researchers to score.
+
+pub type Name = Text
+  where not it.is_blank() and it.size <= 200, "must have 1 to 200 bytes, and not be blank"

@@ -1,0 +1,36 @@
+// These tests break each rule in `State.rules` on purpose. The routes never do, so nothing else
+// would notice if a rule were weakened or removed.
+
+fn person(name: Str) -> Person { Person { id: name, name } }
+
+fn new_study() -> Study { Study { title: "Whales", organizer: person("olga") } }
+
+// Olga organizes the study "s".
+fn open_state() -> State {
+  var state = State {}
+  state.studies.insert("s", new_study())
+  state
+}
+
+fn is_allowed(before: State, user_id: Str, make_edit: fn(edit State)) -> Bool {
+  var after = copy before, tx = saved_state.fake_tx(user_id, Moment.epoch())
+  make_edit(edit after)
+  saved_state.run_rules(before, after, edit tx)
+  tx.broken_rule is none
+}
+
+test "only its organizer changes a study" {
+  user = each("olga", "ann", "")
+  expect is_allowed(open_state(), user, state => state.studies.remove("s")) == (user == "olga")
+  expect is_allowed(open_state(), user, state => state.studies.insert("t", new_study()))
+    == (user == "olga")
+}
+
+test "a member organizes at most 200 studies" {
+  count = each(200, 201)
+  is_accepted = is_allowed(State {}, "olga", state => {
+    for i in 0..count { state.studies.insert("{i}", new_study()) }
+  })
+
+  expect is_accepted == (count == 200)
+}
