@@ -1,0 +1,85 @@
+// What a researcher reads from one feature of one specimen, and how several readings are merged.
+
+pub const max_states = 16
+
+// A position in a feature's list of states. "Absent" is a state like any other.
+pub type FeatureState = Int where 0 <= it < max_states
+
+// One bit for each state, and never empty.
+pub type States = u16 where it != 0
+
+// `seen` has several states if the researcher is uncertain between them.
+pub data Reading = missing | seen(States)
+
+pub fn only(state: FeatureState) -> States {
+  claim every other in 0..max_states { includes(result, other) == (other == state) }
+
+  u16(1) << state
+}
+
+pub fn includes(states: u16, state: FeatureState) -> Bool { (states >> state) & 1 == 1 }
+
+// Whether the animal may have had this state. What wasn't preserved could have been anything.
+pub spec fn Reading.allows(self, state: FeatureState) -> Bool {
+  match self {
+    :missing => true
+    :seen(states) => includes(states, state)
+  }
+}
+
+pub fn Reading.possible_states(self) -> States {
+  claim every state in 0..max_states { includes(result, state) == @allows(state) }
+
+  match self {
+    :missing => 0xffff
+    :seen(states) => states
+  }
+}
+
+// How many of the researchers saw this state, or were uncertain between it and others.
+fn support(readings: [Reading], state: FeatureState) -> Int {
+  readings.count(reading => reading is :seen(states) and includes(states, state))
+}
+
+// Merges the readings of everyone who scored one feature of one specimen.
+pub fn merge(readings: [Reading]) -> Reading {
+  // It's missing unless most of them saw it, so also if nobody scored it.
+  claim (result is :missing) == (2 * readings.count_of(:missing) >= readings.size)
+
+  // It's never given a state, such as "absent", that nobody saw.
+  claim every state in 0..max_states {
+    if result is :seen(merged) and includes(merged, state) {
+      any reading in readings { reading is :seen(states) and includes(states, state) }
+    }
+  }
+
+  if 2 * readings.count(reading => reading is :missing) >= readings.size { return :missing }
+
+  var leaders: u16 = 0, most = 1
+  for state in 0..max_states {
+    invariant most >= 1
+    invariant every earlier in 0..max_states {
+      if includes(leaders, earlier) { support(readings, earlier) >= 1 }
+    }
+
+    count = support(readings, state)
+    if count > most { (leaders, most) = (0, count) }
+    if count == most { leaders |= only(state) }
+  }
+
+  :seen(States.of(leaders) else panic("someone saw a state"))
+}
+
+// Returns each distinct reading that the merge didn't adopt. There are none if all of them agree.
+pub fn alternatives(readings: [Reading]) -> List<Reading> {
+  claim every reading in result { readings.has(reading) and reading != merge(readings) }
+  claim every reading in readings { reading == merge(readings) or result.has(reading) }
+
+  merged = merge(readings)
+  var others = List<Reading>()
+  for reading in readings {
+    if reading != merged { others.push_unique(reading) }
+  }
+
+  others
+}
