@@ -1,0 +1,37 @@
+// Trees and scores for the other tests.
+import random
+import ./readings { Reading, States }
+import ./trees { Column, Tree }
+
+// Each text is one feature, with a character for each specimen: its state, or ? if it's missing.
+pub fn columns_of(features: [Str]) -> List<Column> {
+  features.map(text => text.bytes.map(symbol => reading_of(symbol)))
+}
+
+pub fn reading_of(symbol: u8) -> Reading {
+  if symbol == '?' { :missing } else { :seen(readings.only(symbol - '0')) }
+}
+
+// Has three states, and is sometimes missing or uncertain.
+pub fn random_reading(edit rng: random.Rng) -> Reading {
+  match rng.below(6) {
+    0 => :missing
+    1 => :seen(States(u16(rng.between(1, 7))))
+    else => :seen(readings.only(rng.below(3)))
+  }
+}
+
+pub fn random_columns(edit rng: random.Rng, specimens: Size, features: Size) -> List<Column> {
+  List.filled_by(features, _ => List.filled_by(specimens, _ => random_reading(edit rng)))
+}
+
+pub fn random_tree(edit rng: random.Rng, specimens: Size) -> Tree {
+  var parts = List.filled_by(specimens, specimen => Tree.tip(specimen))
+  while parts.size > 1 {
+    left = parts.swap_remove(rng.below(parts.size))
+    right = parts.swap_remove(rng.below(parts.size))
+    parts.push(:fork(left, right))
+  }
+
+  parts[0]
+}

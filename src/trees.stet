@@ -1,0 +1,110 @@
+// Family trees, and the fewest evolutionary changes that one needs.
+part proofs/trees
+
+import ./readings { FeatureState, includes, max_states, Reading, States }
+
+// A tip is a specimen's position in the study.
+pub data Tree = tip(Size) | fork(Tree, Tree)
+
+// One feature's reading for each specimen.
+pub type Column = List<Reading>
+
+// One way that a feature may have evolved: a state for each specimen and each ancestor.
+pub spec data History = tip(FeatureState) | fork(FeatureState, History, History)
+
+pub spec fn History.state(self) -> FeatureState {
+  match self {
+    :tip(state) | :fork(state, _, _) => state
+  }
+}
+
+// The number of branches whose two ends have different states.
+pub spec fn History.changes(self) -> Int {
+  match self {
+    :tip(_) => 0
+    :fork(state, left, right) => left.changes()
+      + right.changes()
+      + (if left.state() == state { 0 } else { 1 })
+      + (if right.state() == state { 0 } else { 1 })
+  }
+}
+
+// Whether it has the tree's shape, and gives each specimen a state that its reading allows.
+pub spec fn History.fits(self, tree: Tree, column: [Reading]) -> Bool {
+  match (self, tree) {
+    (:tip(state), :tip(specimen)) => specimen < column.size and column[specimen].allows(state)
+    (:fork(_, left, right), :fork(left_tree, right_tree)) =>
+      left.fits(left_tree, column) and right.fits(right_tree, column)
+    else => false
+  }
+}
+
+// Some history has this many changes, and none has fewer.
+pub spec fn is_minimum(count: Int, tree: Tree, column: [Reading]) -> Bool {
+  (any history: History { history.fits(tree, column) and history.changes() == count })
+    and every history: History {
+      if history.fits(tree, column) { history.changes() >= count }
+    }
+}
+
+// Returns the exact minimum number of changes that one feature needs on this tree.
+pub fn feature_changes(tree: Tree, column: [Reading]) -> Int {
+  claim is_minimum(result, tree, column)
+  claim result == fewest(tree, column)
+
+  (_, count) = fitch(tree, column)
+  proof fewest_is_minimum(tree, column)
+  count
+}
+
+// Features evolve independently, so a tree's minimum is the sum of theirs.
+pub spec fn length(tree: Tree, columns: [Column]) -> Int {
+  columns.sum(column => fewest(tree, column))
+}
+
+pub fn total_changes(tree: Tree, columns: [Column]) -> Int {
+  claim result == length(tree, columns)
+
+  var total = 0
+  for done, column in columns {
+    invariant total == length(tree, columns[..done])
+
+    total += feature_changes(tree, column)
+  }
+
+  total
+}
+
+// A gap is never evidence against a tree. Had the feature been preserved, as "absent" or as
+// anything else, the tree would need at least as many changes.
+pub proof fn missing_costs_nothing(tree: Tree, column: [Reading], specimen: Size) {
+  require is_scored(tree, column), specimen < column.size
+  claim fewest(tree, column.with_item_at(specimen, :missing)) <= fewest(tree, column)
+
+  spec gapped = column.with_item_at(specimen, :missing)
+  spec history = shortest_history(tree, column, 0)
+  one_is_that_short(tree, column, 0)
+  fits_with_gap(history, tree, column, specimen)
+  none_is_shorter(history, tree, gapped)
+}
+
+// Fitch's algorithm. Returns the states that the root can have in a history with the fewest
+// changes, and that number of changes.
+fn fitch(tree: Tree, column: [Reading]) -> (States, Int) {
+  claim is_scored(tree, column)
+  claim result.0 == best_states(tree, column) and result.1 == fewest(tree, column)
+
+  match tree {
+    :tip(specimen) => (column[specimen].possible_states(), 0)
+    :fork(left, right) => {
+      (left_states, left_count) = fitch(left, column)
+      (right_states, right_count) = fitch(right, column)
+      shared = left_states & right_states
+      if shared != 0 {
+        (shared, left_count + right_count)
+      } else {
+        (left_states | right_states, left_count + right_count + 1)
+      }
+    }
+  }
+}
