@@ -6,6 +6,14 @@ import ./readings { FeatureState, includes, max_states, Reading, States }
 // A tip is a specimen's position in the study.
 pub data Tree = tip(Size) | fork(Tree, Tree)
 
+// Returns the specimens from left to right.
+pub fn Tree.specimens(self) -> List<Size> {
+  match self {
+    :tip(specimen) => [specimen]
+    :fork(left, right) => left.specimens() + right.specimens()
+  }
+}
+
 // One feature's reading for each specimen.
 pub type Column = List<Reading>
 
