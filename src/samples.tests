@@ -35,3 +35,20 @@ pub fn random_tree(edit rng: random.Rng, specimens: Size) -> Tree {
 
   parts[0]
 }
+
+// Returns every tree of these specimens, rooted beside the first.
+pub fn every_tree(specimens: Size) -> List<Tree> {
+  var subtrees: List<Tree> = [:tip(1)]
+  for specimen in 2..specimens { subtrees = subtrees.flat_map(tree => with_tip_anywhere(tree, specimen)) }
+  subtrees.map(tree => Tree.fork(:tip(0), tree))
+}
+
+fn with_tip_anywhere(tree: Tree, specimen: Size) -> List<Tree> {
+  var grown: List<Tree> = [:fork(tree, :tip(specimen))]
+  if tree is :fork(left, right) {
+    for changed in with_tip_anywhere(left, specimen) { grown.push(:fork(changed, right)) }
+    for changed in with_tip_anywhere(right, specimen) { grown.push(:fork(left, changed)) }
+  }
+
+  grown
+}

@@ -1,0 +1,107 @@
+// The search for trees that need few changes. It isn't sure to find the shortest one there is.
+import random
+import ./branches { Branches, Profile }
+import ./trees { Column, Tree, total_changes }
+
+const starts = 20
+
+// Another reading of one feature moves a tree's count by at most one, up or down. So a tree can
+// only overtake the shortest if it's at most this far behind.
+const max_extra = 1
+
+pub data Candidates {
+  // The shortest trees come first, and then those that need one more change.
+  trees: List<Tree>,
+  // Whether it came upon more such trees than it could keep.
+  is_truncated: Bool,
+}
+
+data Counted { shape: Branches, changes: Int }
+
+// Keeps up to `room` trees of each length. The same scores always give the same trees.
+pub fn search(columns: [Column], specimens: Size, room: Size = 500) -> Candidates {
+  require specimens >= 2, room >= 1
+
+  tips = branches.profiles_of(columns, specimens)
+  var rng = random.new(1), order = List.filled_by(specimens, i => Size(i)), peaks = List<Counted>()
+  for _ in 0..starts {
+    rng.shuffle(edit order)
+    peaks.push(climb(Branches.grow(tips, order), tips, columns))
+  }
+
+  loop {
+    peaks.sort_by(peak => peak.changes)
+    var pool = Pool { room }
+    for peak in peaks { pool.offer(peak.shape, peak.changes - peaks[0].changes) }
+    shorter = pool.explore(tips) else return pool.candidates()
+    peaks.push(climb(shorter, tips, columns))
+  }
+}
+
+// Moves branches until no single move shortens the tree.
+fn climb(take shape: Branches, tips: [Profile], columns: [Column]) -> Counted {
+  var sides = shape.sides(tips), has_moved = true
+  while has_moved {
+    has_moved = false
+    for cut in 0..shape.end_count() {
+      moves = shape.moves(sides, cut, max_extra: -1)
+      shape.apply(moves.min_by(move => move.extra) else continue)
+      sides = shape.sides(tips)
+      has_moved = true
+    }
+  }
+
+  changes = total_changes(shape.rooted(), columns)
+  Counted { shape, changes }
+}
+
+// Each list here is indexed by how many more changes its trees need than the shortest.
+type Pool {
+  room: Size,
+  kept: List<Set<Tree>> = List.filled(max_extra + 1, Set()),
+  unexplored: List<Deque<Branches>> = List.filled(max_extra + 1, Deque()),
+  has_overflowed: List<Bool> = List.filled(max_extra + 1, false),
+}
+
+fn Pool.wants(self, extra: Int) -> Bool { extra <= max_extra and not @has_overflowed[extra] }
+
+fn Pool.offer(edit self, take shape: Branches, extra: Int) {
+  if not @wants(extra) { return }
+  tree = shape.rooted()
+  if @kept[extra].has(tree) { return }
+  if @kept[extra].size == @room {
+    @has_overflowed[extra] = true
+    return
+  }
+
+  @kept[extra].add(tree)
+  @unexplored[extra].push_back(shape)
+}
+
+// Tries every move on each tree in the pool, shortest first, and adds the trees that it wants.
+// Stops at a tree that's shorter than all of them, and returns it.
+fn Pool.explore(edit self, tips: [Profile]) -> Branches? {
+  while @unexplored.find_where(queue => not queue.is_empty()) is some(behind) {
+    shape = @unexplored[behind].pop_front() else panic("the queue isn't empty")
+    sides = shape.sides(tips)
+    for cut in 0..shape.end_count() {
+      for move in shape.moves(sides, cut, max_extra - behind) {
+        extra = behind + move.extra
+        if extra >= 0 and not @wants(extra) { continue }
+        var moved = copy shape
+        moved.apply(move)
+        if extra < 0 { return moved }
+        @offer(moved, extra)
+      }
+    }
+  }
+
+  none
+}
+
+fn Pool.candidates(self) -> Candidates {
+  Candidates {
+    trees: @kept.flat_map(trees => trees.keys()),
+    is_truncated: @has_overflowed.has(true),
+  }
+}

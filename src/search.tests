@@ -1,0 +1,42 @@
+import ./samples { columns_of, every_tree, random_columns, random_tree }
+
+test "on small studies it finds a tree that's as short as any" {
+  var rng = random.new(u64(each(0..40)))
+  columns = random_columns(edit rng, 7, 12)
+  counts = search(columns, 7).trees.map(tree => total_changes(tree, columns))
+  expect counts[0] == every_tree(7).map(tree => total_changes(tree, columns)).min()
+}
+
+test "it keeps distinct, whole trees within one change of the first, in order" (seed: u64) {
+  var rng = random.new(seed)
+  count = rng.between(2, 7)
+  columns = random_columns(edit rng, count, rng.below(8))
+  found = search(columns, count, room: 5).trees
+  counts = found.map(tree => total_changes(tree, columns))
+  expect counts.is_sorted() and counts.all(changes => changes <= counts[0] + 1)
+  expect Set.of(found).size == found.size
+  expect found.all(tree => tree.specimens().sorted() == List.filled_by(count, i => i))
+}
+
+fn groups_of(tree: Tree) -> List<List<Size>> {
+  :fork(left, right) = tree else return []
+  [tree.specimens()] + groups_of(left) + groups_of(right)
+}
+
+test "it recovers a large tree whose groups each have a feature of their own" {
+  var rng = random.new(u64(each(0..3)))
+  groups = groups_of(random_tree(edit rng, 30))[1..]
+  columns: List<Column> = groups.map(group => {
+    List.filled_by(30, i => samples.reading_of(if group.has(i) { '1' } else { '0' }))
+  })
+
+  expect total_changes(search(columns, 30).trees[0], columns) == groups.size
+}
+
+test "it says when more trees tie than it can keep" {
+  columns = columns_of(["?????"])
+  whole = search(columns, 5, room: 15)
+  expect Set.of(whole.trees) == Set.of(every_tree(5)) and not whole.is_truncated
+  part = search(columns, 5, room: 14)
+  expect part.trees.size == 14 and part.is_truncated
+}
