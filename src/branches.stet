@@ -31,13 +31,44 @@ pub fn Branches.grow(tips: [Profile], order: [Size]) -> Branches {
     target = ends.min_by(end => graft_cost(sides[end], sides[tree.across[end]], tips[specimen]))
       else panic("a tree has a branch")
 
-    fork = tree.across.size
-    tree.across.extend([fork, fork + 1, fork + 2])
+    fork = tree.add_fork()
     tree.link(fork, specimen)
     tree.graft(fork, target)
   }
 
   tree
+}
+
+// The tree has to have each of the specimens once.
+pub fn Branches.of(tree: Tree, specimens: Size) -> Branches {
+  :fork(left, right) = tree else panic("a tree has at least two specimens")
+  var shape = Branches { specimens, across: List.filled_by(specimens, end => end) }
+  left_end = shape.add_subtree(left)
+  right_end = shape.add_subtree(right)
+  shape.link(left_end, right_end)
+  shape
+}
+
+// Returns the end at the subtree's root, which isn't linked yet.
+fn Branches.add_subtree(edit self, tree: Tree) -> Size {
+  match tree {
+    :tip(specimen) => specimen
+    :fork(left, right) => {
+      left_end = @add_subtree(left)
+      right_end = @add_subtree(right)
+      fork = @add_fork()
+      @link(fork + 1, left_end)
+      @link(fork + 2, right_end)
+      fork
+    }
+  }
+}
+
+// Returns the first of the new fork's three ends.
+fn Branches.add_fork(edit self) -> Size {
+  fork = @across.size
+  @across.extend([fork, fork + 1, fork + 2])
+  fork
 }
 
 pub fn Branches.end_count(self) -> Size { @across.size }
@@ -84,6 +115,13 @@ fn Branches.fill_side(self, end: Size, edit sides: List<Profile>, edit is_known:
   is_known[end] = true
 }
 
+// Returns for each specimen the best states of all the rest of the tree. A feature of the specimen
+// adds a change exactly if it has none of those.
+pub fn Branches.surroundings(self, tips: [Profile]) -> List<Profile> {
+  sides = @sides(tips)
+  List.filled_by(@specimens, specimen => sides[@across[specimen]])
+}
+
 // Returns every move from this cut that adds at most `max_extra` changes.
 pub fn Branches.moves(self, sides: [Profile], cut: Size, max_extra: Int) -> List<Move> {
   (a, b) = @siblings(cut) else return []
@@ -124,7 +162,7 @@ fn Branches.subtree(self, end: Size) -> (Tree, Size) {
 }
 
 // The best states for the parent of two subtrees, by Fitch's rule.
-pub fn parent_states(a: u16, b: u16) -> u16 {
+fn parent_states(a: u16, b: u16) -> u16 {
   if a & b != 0 { a & b } else { a | b }
 }
 

@@ -72,10 +72,12 @@ pub spec fn length(tree: Tree, columns: [Column]) -> Int {
 
 pub fn total_changes(tree: Tree, columns: [Column]) -> Int {
   claim result == length(tree, columns)
+  claim every column in columns { is_minimum(fewest(tree, column), tree, column) }
 
   var total = 0
   for done, column in columns {
     invariant total == length(tree, columns[..done])
+    invariant every column in columns[..done] { is_minimum(fewest(tree, column), tree, column) }
 
     total += feature_changes(tree, column)
   }
