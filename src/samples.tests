@@ -39,7 +39,10 @@ pub fn random_tree(edit rng: random.Rng, specimens: Size) -> Tree {
 // Returns every tree of these specimens, rooted beside the first.
 pub fn every_tree(specimens: Size) -> List<Tree> {
   var subtrees: List<Tree> = [:tip(1)]
-  for specimen in 2..specimens { subtrees = subtrees.flat_map(tree => with_tip_anywhere(tree, specimen)) }
+  for specimen in 2..specimens {
+    subtrees = subtrees.flat_map(tree => with_tip_anywhere(tree, specimen))
+  }
+
   subtrees.map(tree => Tree.fork(:tip(0), tree))
 }
 

@@ -1,7 +1,8 @@
 // The stored data, and the rules that every change to it has to pass.
+import server/private_rows { Private }
 import server/saved_state { Tx }
 import server/store
-import ./design { Name }
+import ./design { CodeKey, Design, Name }
 
 pub data Person { id: Text, name: Text }
 
@@ -13,8 +14,11 @@ pub StudyIndexes is store.Indexes<Text, Study> {
   fn add_keys(edit self, _id: Text, study: Study) { @organizer.add(study.organizer.id) }
 }
 
+// Each table's key begins with a study's id.
 pub type State {
   pub studies: store.Table<Text, Study, store.InMemory, StudyIndexes> = store.Table(),
+  pub designs: store.Table<Text, Design> = store.Table(),
+  pub code_keys: store.Table<Text, Private<CodeKey>> = store.Table(),  // owned by the organizer
 }
 
 pub State is store.Tables
@@ -28,7 +32,7 @@ pub State is saved_state.Stored {
 
   fn rules(before: State, after: State, edit tx: Tx) {
     // A new table won't compile until it's listed here.
-    State { studies } = after
+    State { studies, designs, code_keys } = after
 
     only_organizer = studies.all_changes(before.studies, (_, was, now) => {
       (was is none or was?.organizer.id == tx.user_id)
@@ -36,6 +40,17 @@ pub State is saved_state.Stored {
     })
 
     tx.guard_rule("only its organizer changes a study", only_organizer)
+
+    // Scores refer to features and states by position, and to specimens by code.
+    is_design_fixed = designs.all_changes(
+      before.designs,
+      (id, was, _) => was is none or not studies.has(id),
+    )
+      and code_keys.all_changes(
+        before.code_keys,
+        (id, was, _) => was is none or not studies.has(id),
+      )
+    tx.guard_rule("a study's features and codes never change", is_design_fixed)
 
     tx.guard_rule(
       "a member organizes at most 200 studies",

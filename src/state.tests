@@ -9,6 +9,8 @@ fn new_study() -> Study { Study { title: "Whales", organizer: person("olga") } }
 fn open_state() -> State {
   var state = State {}
   state.studies.insert("s", new_study())
+  state.designs.insert("s", Design { features: [], codes: ["A"] })
+  state.code_keys.insert("s", Private("olga", CodeKey { specimens: [] }))
   state
 }
 
@@ -24,6 +26,12 @@ test "only its organizer changes a study" {
   expect is_allowed(open_state(), user, state => state.studies.remove("s")) == (user == "olga")
   expect is_allowed(open_state(), user, state => state.studies.insert("t", new_study()))
     == (user == "olga")
+}
+
+test "a study's features and codes never change" {
+  other = Design { features: [], codes: ["B"] }
+  expect not is_allowed(open_state(), "olga", state => state.designs.put("s", other))
+  expect not is_allowed(open_state(), "olga", state => state.code_keys.remove("s"))
 }
 
 test "a member organizes at most 200 studies" {

@@ -6,7 +6,9 @@ import web
 
 data Login is Json { name: Text, password: Text }
 data Joined is Json { token: Text }
-data Study is Json { title: Text }
+data Feature is Json { name: Text, bone: Text, states: List<Text> }
+data NewStudy is Json { title: Text, specimens: List<Text>, features: List<Feature> }
+data Study is Json { id: Text, codes: List<Text> }
 
 // Starts the server, and waits until it says that it's ready.
 fn start() -> exec.Child {
@@ -23,8 +25,15 @@ fn main() {
   login = Login { name: "olga", password: "a long password" }
   token = api.post_json<Joined>("/join", json.encode(login)).token
   api.auth = web.bearer_from_secret(copy token, url)
-  study = Study { title: "Whales" }
-  if api.post_json<Study>("/studies", json.encode(study)) != study { panic("no study was made") }
+  features: List<Feature> = [
+    Feature { name: "cusps", bone: "molar", states: ["absent", "present"] },
+  ]
+  new = NewStudy { title: "Whales", specimens: ["Indohyus", "Dorudon"], features }
+  study = api.post_json<Study>("/studies", json.encode(new))
+
+  _ = exec.stop(server, :kill, 0s)
+  server = start()
+  if api.get_json<Study>("/studies/{study.id}") != study { panic("the study is lost") }
 
   if exec.stop(server, :term, 10s) is not :exited(0) { panic("the server didn't stop cleanly") }
 }

@@ -1,0 +1,26 @@
+// Who may see and do what. Handlers don't test the caller themselves.
+import error
+import server/http { SignedIn }
+import server/private_rows
+import ./design { CodeKey, Design }
+import ./state { State, Study }
+
+// Someone who takes part in a study, and that study as it is now.
+pub check Viewer { user_id: Text, pub readonly study_id: Text, pub readonly study: Study }
+
+// An outsider gets 404, as if there were no such study.
+pub fn viewer_for(state: State, caller: SignedIn<Text>, study_id: Str) -> Viewer {
+  study = error.found(state.studies.get(study_id))
+  if study.organizer.id != caller.id { fail error.not_found() }
+  Viewer { user_id: caller.id, study_id, study }
+}
+
+pub fn Viewer.design(self, state: State) -> Design {
+  state.designs.get(@study_id) else panic("a study has a design")
+}
+
+// Returns none if the viewer may not know which specimen has which code.
+pub fn Viewer.code_key(self, state: State) -> CodeKey? {
+  stored = state.code_keys.get(@study_id) else panic("a study has a key")
+  stored.read(private_rows.read_as(@user_id))
+}
