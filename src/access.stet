@@ -2,6 +2,7 @@
 import error
 import server/http { SignedIn }
 import server/private_rows
+import server/saved_state { Tx }
 import ./design { CodeKey, Design }
 import ./state { State, Study }
 
@@ -10,9 +11,24 @@ pub check Viewer { user_id: Text, pub readonly study_id: Text, pub readonly stud
 
 // An outsider gets 404, as if there were no such study.
 pub fn viewer_for(state: State, caller: SignedIn<Text>, study_id: Str) -> Viewer {
+  admit(state, caller.id, study_id)
+}
+
+// A change uses this, so that a proof of the stored rules knows whom it's for.
+pub fn writer_for(state: State, tx: Tx, study_id: Str) -> Viewer {
+  admit(state, tx.user_id, study_id)
+}
+
+fn admit(state: State, user_id: Str, study_id: Str) -> Viewer {
   study = error.found(state.studies.get(study_id))
-  if study.organizer.id != caller.id { fail error.not_found() }
-  Viewer { user_id: caller.id, study_id, study }
+  if study.organizer.id != user_id and not study.has_researcher(user_id) { fail error.not_found() }
+  Viewer { user_id, study_id, study }
+}
+
+pub fn Viewer.require_organizer(self) {
+  if @study.organizer.id != @user_id {
+    fail error.forbidden("Only the organizer can do this.", code: "not_organizer")
+  }
 }
 
 pub fn Viewer.design(self, state: State) -> Design {

@@ -2,7 +2,7 @@
 import json
 import server/access_test { Customer }
 import server/request_search
-import server/scenarios { TestClient, anonymous, as_user }
+import server/scenarios { Reply, TestClient, anonymous, as_user, wait }
 
 fn with_server(scenario: fn()) { scenarios.run(main, scenario) }
 
@@ -68,17 +68,84 @@ test "a study that couldn't be scored is refused" with scenarios {
   })
 }
 
+fn add_researcher(organizer: TestClient, study: Setup, name: Str) -> Reply {
+  organizer.post("{study.path}/researchers", json.object().put("name", name).finish())
+}
+
+// Signs up a new member, and adds them to the study.
+fn recruit(organizer: TestClient, study: Setup, name: Str) -> TestClient {
+  researcher = sign_up(name)
+  expect add_researcher(organizer, study, name).status() == 201
+  researcher
+}
+
+test "a researcher sees the study's codes and no names, until they're removed" with scenarios {
+  with_server(() => {
+    olga = sign_up("olga")
+    study = create_study(olga)
+    ann = recruit(olga, study, "ann")
+    shown = ann.get(study.path)
+    expect shown.int_at("codes.size") == 5 and not whales.any(name => shown.contains(name))
+    expect ann.get("/studies").text_at("studies.0.title") == "Whales"
+
+    removal = "{study.path}/researchers/ann"
+    expect ann.delete(removal).status() == 403
+    expect olga.delete(removal).status() == 204
+    expect olga.delete(removal).status() == 404
+    expect ann.get(study.path).status() == 404 and ann.get("/studies").int_at("studies.size") == 0
+  })
+}
+
+test "only the organizer adds researchers: other members, once each, up to 12" with scenarios {
+  with_server(() => {
+    olga = sign_up("olga")
+    study = create_study(olga)
+    ann = recruit(olga, study, "ann")
+    _ = sign_up("bo")
+    expect add_researcher(ann, study, "bo").status() == 403
+    expect add_researcher(olga, study, "nobody").status() == 400
+    expect add_researcher(olga, study, "olga").contains("not_blind")
+    expect add_researcher(olga, study, "ann").contains("already_added")
+    for i in 2..=12 {
+      wait(1h)  // Sign-ups from one address are limited.
+      _ = recruit(olga, study, "researcher{i}")
+    }
+
+    expect add_researcher(olga, study, "bo").contains("too_many_researchers")
+  })
+}
+
+test "a member's studies are listed in pages" with scenarios {
+  with_server(() => {
+    olga = sign_up("olga")
+    for title in ["One", "Two", "Three"] { _ = create_study(olga, title) }
+    first = olga.get("/studies?limit=2")
+    expect first.int_at("studies.size") == 2
+    rest = olga.get("/studies?from={first.text_at("next")}")
+    expect rest.text_at("studies.0.title") == "Three" and rest.json_at("next") == "null"
+  })
+}
+
+// A customer here is one study's team.
 fn set_up_customer(name: Str) -> Customer {
   organizer = sign_up(name)
-  _ = create_study(organizer, "{name}'s whales")
-  spare = as_user(name)
-    .with_login(anonymous().post("/login", "name={name}&password={name}+password", :form))
-  Customer { people: [organizer], leavers: [(spare, spare.new_request("POST", "/logout", ""))] }
+  study = create_study(organizer, "{name}'s whales")
+  researcher = recruit(organizer, study, "{name}_researcher")
+  spare = recruit(organizer, study, "{name}_spare")
+  removal = "{study.path}/researchers/{name}_spare"
+  Customer {
+    people: [organizer, researcher],
+    leavers: [(spare, organizer.new_request("DELETE", removal, ""))],
+  }
 }
 
 test "each route keeps teams apart" with scenarios {
   set_time_limit(5m)
-  access_test.run(with_server, set_up_customer)
+
+  // An organizer may add any member whose name they know.
+  access_test.run(with_server, set_up_customer, [
+    :shared_input("POST /studies/:id/researchers", "name"),
+  ])
 }
 
 test "no sequence of requests breaks a rule" (seed: request_search.Seed) with scenarios {

@@ -6,12 +6,25 @@ import ./design { CodeKey, Design, Name }
 
 pub data Person { id: Text, name: Text }
 
-pub data Study { title: Name, organizer: Person }
+pub const max_researchers = 12
 
-pub data StudyIndexes { organizer: store.Index<Text> }
+pub data Study { title: Name, organizer: Person, researchers: List<Person> = [] }
+  where researchers.size <= max_researchers
+    // The organizer knows the codes, and so couldn't score blind.
+    and researchers.all(researcher => researcher.id != organizer.id)
+
+pub fn Study.has_researcher(self, id: Str) -> Bool {
+  @researchers.any(researcher => researcher.id == id)
+}
+
+pub data StudyIndexes { organizer: store.Index<Text>, participant: store.Index<Text> }
 
 pub StudyIndexes is store.Indexes<Text, Study> {
-  fn add_keys(edit self, _id: Text, study: Study) { @organizer.add(study.organizer.id) }
+  fn add_keys(edit self, _id: Text, study: Study) {
+    @organizer.add(study.organizer.id)
+    @participant.add(study.organizer.id)
+    for researcher in study.researchers { @participant.add(researcher.id) }
+  }
 }
 
 // Each table's key begins with a study's id.

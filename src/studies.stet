@@ -1,11 +1,12 @@
 // The routes that set up a study and show it.
+import error
 import json { Json }
 import server/http { Created, Request, Response, SignedIn }
 import server/private_rows { Private }
 import server/verbs { Verbs }
 import ./access { Viewer }
 import ./design { are_distinct, Feature, Name, Specimen }
-import ./state { database, Person, State, Study }
+import ./state { database, max_researchers, Person, State, Study }
 
 pub fn add_routes(edit router: http.Router<Text>) {
   // This has room for the most features and states, all with the longest names.
@@ -13,7 +14,10 @@ pub fn add_routes(edit router: http.Router<Text>) {
     http.Options { max_body: 4 << 20, cpu: 1s },
     group => group.write("POST /studies", create),
   )
+  router.read("GET /studies", list)
   router.read("GET /studies/:id", show)
+  router.write("POST /studies/:id/researchers", add_researcher)
+  router.write("DELETE /studies/:id/researchers/:name", remove_researcher)
 }
 
 type SpecimenNames = List<Name>
@@ -27,10 +31,13 @@ type Features = List<Feature>
 
 data NewStudy is Json { title: Name, specimens: SpecimenNames, features: Features }
 
+data ResearcherView is Json { name: Text }
+
 data StudyView is Json {
   id: Text,
   title: Text,
   organizer: Text,
+  researchers: List<ResearcherView>,
   features: List<Feature>,
   codes: List<Text>,
   key: List<Specimen>?,
@@ -42,6 +49,7 @@ fn view(state: State, viewer: Viewer) -> StudyView {
     id: viewer.study_id,
     title: viewer.study.title,
     organizer: viewer.study.organizer.name,
+    researchers: viewer.study.researchers.map(person => ResearcherView { name: person.name }),
     features: design.features,
     codes: design.codes,
     key: viewer.code_key(state)?.specimens,
@@ -57,10 +65,73 @@ fn create(caller: SignedIn<Text>, request: Request, new: NewStudy) -> Response {
     state.studies.insert(id, Study { title: new.title, organizer })
     state.designs.insert(id, blinded)
     state.code_keys.insert(id, Private(tx.user_id, code_key))
-    Created(view(state, access.viewer_for(state, caller, id))).respond()
+    Created(view(state, access.writer_for(state, tx, id))).respond()
   })
 }
 
 fn show(caller: SignedIn<Text>, request: Request, id: Str) -> StudyView {
   database.read(request, state => view(state, access.viewer_for(state, caller, id)))
+}
+
+type PageSize = Int where 1 <= it <= 200
+data Wanted is http.Query { from: Text = "", limit: PageSize = 50 }
+
+data Listed is Json { id: Text, title: Text, organizer: Text }
+data StudyList { studies: List<Listed>, next: Text? }
+StudyList is Json { writes_null = true }
+
+fn list(caller: SignedIn<Text>, request: Request, wanted: Wanted) -> StudyList {
+  database.read(request, state => {
+    mine = state.studies.all_with_key(it => it.participant, caller.id)
+    page = mine.page(wanted.from, wanted.limit, (id, study) => {
+      Listed { id, title: study.title, organizer: study.organizer.name }
+    })
+
+    StudyList { studies: page.items, next: page.next }
+  })
+}
+
+data NewResearcher is Json { name: Text }
+
+fn add_researcher(
+  caller: SignedIn<Text>,
+  request: Request,
+  id: Str,
+  new: NewResearcher,
+) -> Response {
+  database.write(request, caller, (state, tx) => {
+    viewer = access.writer_for(state, tx, id)
+    viewer.require_organizer()
+    study = viewer.study
+    member = error.check_field("name", tx.members.by_name(new.name), "isn't a member's name")
+    if member.id == study.organizer.id {
+      fail error.conflict("The organizer knows the codes, and can't score.", code: "not_blind")
+    }
+
+    if study.has_researcher(member.id) {
+      fail error.conflict("They're already in this study.", code: "already_added")
+    }
+
+    if study.researchers.size == max_researchers {
+      fail error.conflict("A study has at most 12 researchers.", code: "too_many_researchers")
+    }
+
+    researchers = study.researchers + [Person { id: member.id, name: member.name }]
+    state.studies.put(id, Study { ..study, researchers })
+    Created(ResearcherView { name: member.name }).respond()
+  })
+}
+
+fn remove_researcher(caller: SignedIn<Text>, request: Request, id: Str, name: Str) -> Response {
+  database.write(request, caller, (state, tx) => {
+    viewer = access.writer_for(state, tx, id)
+    viewer.require_organizer()
+    study = viewer.study
+    member = error.found(tx.members.by_name(name))
+    if not study.has_researcher(member.id) { fail error.not_found() }
+
+    researchers = study.researchers.filter(person => person.id != member.id)
+    state.studies.put(id, Study { ..study, researchers })
+    http.empty(204)
+  })
 }
