@@ -4,6 +4,7 @@ import server/http { SignedIn }
 import server/private_rows
 import server/saved_state { Tx }
 import ./design { CodeKey, Design }
+import ./sheets { Sheet }
 import ./state { State, Study }
 
 // Someone who takes part in a study, and that study as it is now.
@@ -31,6 +32,12 @@ pub fn Viewer.require_organizer(self) {
   }
 }
 
+pub fn Viewer.require_researcher(self) {
+  if not @study.has_researcher(@user_id) {
+    fail error.forbidden("The organizer knows the codes, and can't score.", code: "not_blind")
+  }
+}
+
 pub fn Viewer.design(self, state: State) -> Design {
   state.designs.get(@study_id) else panic("a study has a design")
 }
@@ -38,5 +45,10 @@ pub fn Viewer.design(self, state: State) -> Design {
 // Returns none if the viewer may not know which specimen has which code.
 pub fn Viewer.code_key(self, state: State) -> CodeKey? {
   stored = state.code_keys.get(@study_id) else panic("a study has a key")
+  stored.read(private_rows.read_as(@user_id))
+}
+
+pub fn Viewer.own_sheet(self, state: State, code: Str) -> Sheet? {
+  stored = try state.sheets.get((@study_id, @user_id, code))
   stored.read(private_rows.read_as(@user_id))
 }

@@ -10,12 +10,14 @@ import server/http
 import server/members
 import server/saved_state
 import ./accounts
+import ./scoring
 import ./state { database }
 import ./studies
 
 fn add_routes(edit router: http.Router<Text>) {
   accounts.add_routes(edit router)
   studies.add_routes(edit router)
+  scoring.add_routes(edit router)
   router.health("/healthz", () => true)
 }
 

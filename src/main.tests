@@ -1,8 +1,11 @@
 // These tests run the real server on a simulated network, disk and clock.
 import json
+import tasks
 import server/access_test { Customer }
 import server/request_search
 import server/scenarios { Reply, TestClient, anonymous, as_user, wait }
+import server/two_worlds
+import ./sheets
 
 fn with_server(scenario: fn()) { scenarios.run(main, scenario) }
 
@@ -126,12 +129,104 @@ test "a member's studies are listed in pages" with scenarios {
   })
 }
 
+// The row has a character for each feature: 0 if it's absent, 1 if it's present, ? if it's
+// missing, ~ if it's uncertain and a space if it isn't scored.
+fn scores_body(row: Str) -> Text {
+  var scores = Map<Text, sheets.Score>()
+  for i, name in ["cusps", "fusion", "involucrum"] {
+    scores[name] = match row[i] {
+      '0' => :state("absent")
+      '1' => :state("present")
+      '?' => :missing
+      '~' => :uncertain(["absent", "present"])
+      else => continue
+    }
+  }
+
+  "\{\"scores\":{json.encode(scores)}}"
+}
+
+fn scores_path(study: Setup, specimen: Size) -> Text {
+  "{study.path}/scores/{study.codes[specimen]}"
+}
+
+fn score(researcher: TestClient, study: Setup, specimen: Size, row: Str) -> Reply {
+  researcher.put(scores_path(study, specimen), scores_body(row))
+}
+
+test "a researcher saves, replaces and withdraws their own scores" with scenarios {
+  with_server(() => {
+    olga = sign_up("olga")
+    study = create_study(olga)
+    (ann, bo) = (recruit(olga, study, "ann"), recruit(olga, study, "bo"))
+    for row in ["1?~", " 0 ", "   "] {
+      expect score(ann, study, 0, row).status() == 204
+      expect ann.get(scores_path(study, 0)).body == scores_body(row)
+      expect bo.get(scores_path(study, 0)).body == scores_body("   ")
+      progress = olga.get(study.path).int_at("researchers.0.specimens_scored")
+      expect progress == if row.is_blank() { 0 } else { 1 }
+    }
+
+    expect score(olga, study, 0, "111").status() == 403
+    expect olga.get(scores_path(study, 0)).status() == 403
+    expect ann.put("{study.path}/scores/Dorudon", scores_body("111")).status() == 404
+    refused = ann.put(scores_path(study, 0), `{"scores":{"cusps":{"state":"huge"}}}`)
+    expect refused.status() == 400 and refused.contains("scores.cusps")
+  })
+}
+
+test "a removed researcher's scores go with them" with scenarios {
+  with_server(() => {
+    olga = sign_up("olga")
+    study = create_study(olga)
+    for name in ["ann", "bo"] { _ = score(recruit(olga, study, name), study, 0, "111") }
+    _ = olga.delete("{study.path}/researchers/ann")
+    _ = add_researcher(olga, study, "ann")
+    shown = olga.get(study.path)
+    expect shown.json_at("researchers")
+      == `[{"name":"bo","specimens_scored":1},{"name":"ann","specimens_scored":0}]`
+  })
+}
+
+test "nobody else can tell what Ann scored" with scenarios {
+  two_worlds.run(with_server, worlds => {
+    olga = sign_up("olga")
+    study = create_study(olga)
+    (ann, bo) = (recruit(olga, study, "ann"), recruit(olga, study, "bo"))
+    _ = score(bo, study, 0, "100")
+    _ = worlds.secretly_either(
+      owner: ann,
+      outsiders: [bo, olga, anonymous()],
+      () => score(ann, study, 0, "100"),
+      () => score(ann, study, 0, "0? "),
+    )
+    worlds.also_get([scores_path(study, 0)])
+  })
+}
+
+test "whatever fails, scores that were acknowledged are kept" with scenarios {
+  with_server(() => {
+    olga = sign_up("olga")
+    study = create_study(olga)
+    team = [recruit(olga, study, "ann"), recruit(olga, study, "bo")]
+    rows = ["1?0", "0~1"]
+    replies = simulate(() => tasks.map_index(2, i => score(team[i], study, 0, rows[i])))
+    for i, reply in replies {
+      saved = team[i].get(scores_path(study, 0)).body
+      expect saved == scores_body(rows[i])
+        or (reply.end is not :status(204) and saved == scores_body("   "))
+    }
+  })
+}
+
 // A customer here is one study's team.
 fn set_up_customer(name: Str) -> Customer {
   organizer = sign_up(name)
   study = create_study(organizer, "{name}'s whales")
   researcher = recruit(organizer, study, "{name}_researcher")
   spare = recruit(organizer, study, "{name}_spare")
+  _ = score(researcher, study, 0, "1?~")
+  _ = score(spare, study, 0, "000")
   removal = "{study.path}/researchers/{name}_spare"
   Customer {
     people: [organizer, researcher],

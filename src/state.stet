@@ -3,6 +3,7 @@ import server/private_rows { Private }
 import server/saved_state { Tx }
 import server/store
 import ./design { CodeKey, Design, Name }
+import ./sheets { Sheet }
 
 pub data Person { id: Text, name: Text }
 
@@ -32,6 +33,8 @@ pub type State {
   pub studies: store.Table<Text, Study, store.InMemory, StudyIndexes> = store.Table(),
   pub designs: store.Table<Text, Design> = store.Table(),
   pub code_keys: store.Table<Text, Private<CodeKey>> = store.Table(),  // owned by the organizer
+  // By study, researcher and code, and owned by that researcher.
+  pub sheets: store.Table<(Text, Text, Text), Private<Sheet>> = store.Table(),
 }
 
 pub State is store.Tables
@@ -45,7 +48,7 @@ pub State is saved_state.Stored {
 
   fn rules(before: State, after: State, edit tx: Tx) {
     // A new table won't compile until it's listed here.
-    State { studies, designs, code_keys } = after
+    State { studies, designs, code_keys, sheets } = after
 
     only_organizer = studies.all_changes(before.studies, (_, was, now) => {
       (was is none or was?.organizer.id == tx.user_id)
@@ -64,6 +67,17 @@ pub State is saved_state.Stored {
         (id, was, _) => was is none or not studies.has(id),
       )
     tx.guard_rule("a study's features and codes never change", is_design_fixed)
+
+    // Scores also go when their researcher is removed from the study.
+    only_own_scores = sheets.all_changes(before.sheets, ((id, researcher, _), _, now) => {
+      if studies.get(id) is some(study) and study.has_researcher(researcher) {
+        researcher == tx.user_id and (now is none or now?.owner == researcher)
+      } else {
+        now is none
+      }
+    })
+
+    tx.guard_rule("only a researcher changes their own scores", only_own_scores)
 
     tx.guard_rule(
       "a member organizes at most 200 studies",

@@ -3,15 +3,22 @@
 
 fn person(name: Str) -> Person { Person { id: name, name } }
 
-fn new_study() -> Study { Study { title: "Whales", organizer: person("olga") } }
+fn new_study() -> Study {
+  Study { title: "Whales", organizer: person("olga"), researchers: [person("ann"), person("bo")] }
+}
 
-// Olga organizes the study "s".
+// Olga organizes the study "s", in which Ann has scored a specimen and Bo hasn't.
 fn open_state() -> State {
   var state = State {}
   state.studies.insert("s", new_study())
   state.designs.insert("s", Design { features: [], codes: ["A"] })
   state.code_keys.insert("s", Private("olga", CodeKey { specimens: [] }))
+  score(edit state, "ann", "A")
   state
+}
+
+fn score(edit state: State, researcher: Str, code: Str) {
+  state.sheets.put(("s", researcher, code), Private(researcher, Sheet { readings: [] }))
 }
 
 fn is_allowed(before: State, user_id: Str, make_edit: fn(edit State)) -> Bool {
@@ -32,6 +39,20 @@ test "a study's features and codes never change" {
   other = Design { features: [], codes: ["B"] }
   expect not is_allowed(open_state(), "olga", state => state.designs.put("s", other))
   expect not is_allowed(open_state(), "olga", state => state.code_keys.remove("s"))
+}
+
+test "only a researcher changes their own scores" {
+  user = each("ann", "bo", "olga", "eve", "")
+  expect is_allowed(open_state(), user, state => score(edit state, "ann", "B")) == (user == "ann")
+  expect is_allowed(open_state(), user, state => state.sheets.remove(("s", "ann", "A")))
+    == (user == "ann")
+  expect is_allowed(open_state(), user, state => score(edit state, user, "B"))
+    == ["ann", "bo"].has(user)
+}
+
+test "scores belong to the researcher who made them" {
+  sheet = Private("bo", Sheet { readings: [] })
+  expect not is_allowed(open_state(), "ann", state => state.sheets.put(("s", "ann", "A"), sheet))
 }
 
 test "a member organizes at most 200 studies" {

@@ -31,7 +31,7 @@ type Features = List<Feature>
 
 data NewStudy is Json { title: Name, specimens: SpecimenNames, features: Features }
 
-data ResearcherView is Json { name: Text }
+data ResearcherView is Json { name: Text, specimens_scored: Int }
 
 data StudyView is Json {
   id: Text,
@@ -49,7 +49,10 @@ fn view(state: State, viewer: Viewer) -> StudyView {
     id: viewer.study_id,
     title: viewer.study.title,
     organizer: viewer.study.organizer.name,
-    researchers: viewer.study.researchers.map(person => ResearcherView { name: person.name }),
+    researchers: viewer.study.researchers.map(person => ResearcherView {
+      name: person.name,
+      specimens_scored: state.sheets.count_under((viewer.study_id, person.id)),
+    }),
     features: design.features,
     codes: design.codes,
     key: viewer.code_key(state)?.specimens,
@@ -118,7 +121,7 @@ fn add_researcher(
 
     researchers = study.researchers + [Person { id: member.id, name: member.name }]
     state.studies.put(id, Study { ..study, researchers })
-    Created(ResearcherView { name: member.name }).respond()
+    Created(ResearcherView { name: member.name, specimens_scored: 0 }).respond()
   })
 }
 
@@ -132,6 +135,7 @@ fn remove_researcher(caller: SignedIn<Text>, request: Request, id: Str, name: St
 
     researchers = study.researchers.filter(person => person.id != member.id)
     state.studies.put(id, Study { ..study, researchers })
+    _ = state.sheets.remove_range(:under((id, member.id)))
     http.empty(204)
   })
 }
