@@ -3,9 +3,9 @@ import error
 import server/http { SignedIn }
 import server/private_rows
 import server/saved_state { Tx }
-import ./design { CodeKey, Design }
+import ./design { CodeKey, Design, Specimen }
 import ./sheets { Sheet }
-import ./state { State, Study }
+import ./state { Outcome, State, Study }
 
 // Someone who takes part in a study, and that study as it is now.
 pub check Viewer { user_id: Text, pub readonly study_id: Text, pub readonly study: Study }
@@ -18,6 +18,13 @@ pub fn viewer_for(state: State, caller: SignedIn<Text>, study_id: Str) -> Viewer
 // A change uses this, so that a proof of the stored rules knows whom it's for.
 pub fn writer_for(state: State, tx: Tx, study_id: Str) -> Viewer {
   admit(state, tx.user_id, study_id)
+}
+
+// The analysis has no caller, and sees what the organizer of a closed study does.
+pub fn viewer_for_analysis(state: State, study_id: Str) -> Viewer? {
+  study = try state.studies.get(study_id)
+  if not study.is_closed { return none }
+  Viewer { user_id: study.organizer.id, study_id, study }
 }
 
 fn admit(state: State, user_id: Str, study_id: Str) -> Viewer {
@@ -38,6 +45,10 @@ pub fn Viewer.require_researcher(self) {
   }
 }
 
+pub fn Viewer.require_open(self) {
+  if @study.is_closed { fail error.conflict("This study is closed.", code: "closed") }
+}
+
 pub fn Viewer.design(self, state: State) -> Design {
   state.designs.get(@study_id) else panic("a study has a design")
 }
@@ -45,10 +56,26 @@ pub fn Viewer.design(self, state: State) -> Design {
 // Returns none if the viewer may not know which specimen has which code.
 pub fn Viewer.code_key(self, state: State) -> CodeKey? {
   stored = state.code_keys.get(@study_id) else panic("a study has a key")
-  stored.read(private_rows.read_as(@user_id))
+  stored.read(private_rows.read_as(if @study.is_closed { stored.owner } else { @user_id }))
 }
 
-pub fn Viewer.own_sheet(self, state: State, code: Str) -> Sheet? {
-  stored = try state.sheets.get((@study_id, @user_id, code))
-  stored.read(private_rows.read_as(@user_id))
+pub fn Viewer.revealed_specimens(self, state: State) -> List<Specimen> {
+  require @study.is_closed
+
+  (@code_key(state) else panic("closing reveals the key")).specimens
+}
+
+// Returns none if there's no such sheet, or the viewer may not see it yet.
+pub fn Viewer.sheet(self, state: State, researcher_id: Str, code: Str) -> Sheet? {
+  stored = try state.sheets.get((@study_id, researcher_id, code))
+  stored.read(private_rows.read_as(if @study.is_closed { stored.owner } else { @user_id }))
+}
+
+pub fn Viewer.outcome(self, state: State) -> Outcome {
+  if not @study.is_closed {
+    fail error.conflict("This study is still open.", code: "not_closed")
+  }
+
+  state.outcomes.get(@study_id)
+    else fail error.conflict("The analysis hasn't finished.", code: "analyzing")
 }

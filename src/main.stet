@@ -10,6 +10,8 @@ import server/http
 import server/members
 import server/saved_state
 import ./accounts
+import ./closing
+import ./results
 import ./scoring
 import ./state { database }
 import ./studies
@@ -18,6 +20,8 @@ fn add_routes(edit router: http.Router<Text>) {
   accounts.add_routes(edit router)
   studies.add_routes(edit router)
   scoring.add_routes(edit router)
+  closing.add_routes(edit router)
+  results.add_routes(edit router)
   router.health("/healthz", () => true)
 }
 

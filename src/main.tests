@@ -3,7 +3,7 @@ import json
 import tasks
 import server/access_test { Customer }
 import server/request_search
-import server/scenarios { Reply, TestClient, anonymous, as_user, wait }
+import server/scenarios { Reply, TestClient, anonymous, as_user, becomes_true, wait }
 import server/two_worlds
 import ./sheets
 
@@ -31,8 +31,9 @@ fn whale_features() -> List<Text> {
 // The codes are in the order of `whales`.
 data Setup { path: Text, codes: List<Text> }
 
-fn create_study(organizer: TestClient, title: Str = "Whales") -> Setup {
-  reply = organizer.post("/studies", study_body(title, whales, whale_features()))
+fn create_study(organizer: TestClient, title: Str = "Whales", outgroup: Str = whales[0]) -> Setup {
+  specimens = List.filled_by(whales.size, i => if i == 0 { outgroup } else { whales[i] })
+  reply = organizer.post("/studies", study_body(title, specimens, whale_features()))
   expect reply.status() == 201
   codes = List.filled_by(whales.size, i => reply.text_at("key.{i}.code"))
   Setup { path: "/studies/{reply.text_at("id")}", codes }
@@ -219,14 +220,110 @@ test "whatever fails, scores that were acknowledged are kept" with scenarios {
   })
 }
 
+// A row for each of `whales`. The shortest tree for these needs 4 changes.
+const usual_rows = ["000", "001", "101", "111", "010"]
+const usual_tree = "(Indohyus,((Pakicetus,(Dorudon,Basilosaurus)),Rodhocetus));"
+
+fn score_all(researcher: TestClient, study: Setup, rows: [Str]) {
+  for i, row in rows { expect score(researcher, study, i, row).status() == 204 }
+}
+
+fn close(organizer: TestClient, study: Setup) -> Reply { organizer.post("{study.path}/close", "") }
+
+fn await_result(client: TestClient, study: Setup) -> Reply {
+  expect becomes_true(15m, () => client.get(study.path).text_at("status") == "finished")
+  client.get("{study.path}/result")
+}
+
+test "closing ends the scoring, reveals the names and gives a tree" with scenarios {
+  with_server(() => {
+    olga = sign_up("olga")
+    study = create_study(olga)
+    ann = recruit(olga, study, "ann")
+    expect close(olga, study).contains("no_scores")
+    score_all(ann, study, usual_rows)
+    expect close(ann, study).status() == 403
+    expect olga.get("{study.path}/result").contains("not_closed")
+    expect close(olga, study).status() == 202
+
+    result = await_result(ann, study)
+    expect result.text_at("tree.newick") == usual_tree and result.int_at("tree.changes") == 4
+    expect result.int_at("shortest_trees") == 1 and result.json_at("some_trees_dropped") == "false"
+    last = result.int_at("trees_found") - 1
+    expect ann.get("{study.path}/result/trees/{last}").int_at("changes") == 5
+    expect ann.get("{study.path}/result/trees/{last + 1}").status() == 404
+    expect ann.get(study.path).text_at("key.0.name") == "Indohyus"
+
+    _ = sign_up("bo")
+    expect score(ann, study, 0, "111").status() == 409
+    expect add_researcher(olga, study, "bo").status() == 409
+    expect olga.delete("{study.path}/researchers/ann").status() == 409
+    expect close(olga, study).status() == 409
+  })
+}
+
+test "what's missing, uncertain or not scored doesn't count as absent" with scenarios {
+  row = each("???", "~~~", "   ", "000")
+  with_server(() => {
+    olga = sign_up("olga")
+    study = create_study(olga)
+    score_all(recruit(olga, study, "ann"), study, ["111", "111", row, "111", "111"])
+    _ = close(olga, study)
+    expect await_result(olga, study).int_at("tree.changes") == if row == "000" { 3 } else { 0 }
+  })
+}
+
+test "a score that races with closing is either counted or refused" with scenarios {
+  with_server(() => {
+    olga = sign_up("olga")
+    study = create_study(olga)
+    ann = recruit(olga, study, "ann")
+    _ = score(ann, study, 0, "000")
+    statuses = simulate(only: [], () => tasks.map_index(3, i => {
+      if i == 0 { score(ann, study, 1, "111").status() } else { close(olga, study).status() }
+    }))
+
+    expect statuses[1..].sorted() == [202, 409]
+    changes = await_result(olga, study).int_at("tree.changes")
+    expect (statuses[0] == 204 and changes == 3) or (statuses[0] == 409 and changes == 0)
+  })
+}
+
+test "whatever fails, a closed study gets its result" with scenarios {
+  with_server(() => {
+    olga = sign_up("olga")
+    study = create_study(olga)
+    score_all(recruit(olga, study, "ann"), study, usual_rows)
+    reply = simulate(() => {
+      sent = close(olga, study)
+      wait(5s)
+      sent
+    })
+
+    if olga.get(study.path).text_at("status") == "open" {
+      expect reply.end is not :status(202)
+      expect close(olga, study).status() == 202
+    }
+
+    expect await_result(olga, study).text_at("tree.newick") == usual_tree
+  })
+}
+
 // A customer here is one study's team.
 fn set_up_customer(name: Str) -> Customer {
   organizer = sign_up(name)
-  study = create_study(organizer, "{name}'s whales")
+  study = create_study(organizer, "{name}'s whales", outgroup: "{name}'s find")
   researcher = recruit(organizer, study, "{name}_researcher")
   spare = recruit(organizer, study, "{name}_spare")
   _ = score(researcher, study, 0, "1?~")
   _ = score(spare, study, 0, "000")
+
+  finished = create_study(organizer, "{name}'s finished whales", outgroup: "{name}'s old find")
+  _ = add_researcher(organizer, finished, "{name}_researcher")
+  _ = score(researcher, finished, 0, "1?~")
+  _ = close(organizer, finished)
+  _ = await_result(organizer, finished)
+
   removal = "{study.path}/researchers/{name}_spare"
   Customer {
     people: [organizer, researcher],

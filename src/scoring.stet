@@ -24,6 +24,7 @@ fn save(caller: SignedIn<Text>, request: Request, id: Str, code: Str, sent: Scor
   database.write(request, caller, (state, tx) => {
     viewer = access.writer_for(state, tx, id)
     viewer.require_researcher()
+    viewer.require_open()
     design = viewer.design(state)
     if not design.codes.has(code) { fail error.not_found() }
 
@@ -45,7 +46,7 @@ fn show(caller: SignedIn<Text>, request: Request, id: Str, code: Str) -> Scores 
     design = viewer.design(state)
     if not design.codes.has(code) { fail error.not_found() }
 
-    sheet = viewer.own_sheet(state, code) else return Scores { scores: Map() }
+    sheet = viewer.sheet(state, caller.id, code) else return Scores { scores: Map() }
     Scores { scores: sheet.scores(design.features) }
   })
 }

@@ -1,7 +1,9 @@
 // The stored data, and the rules that every change to it has to pass.
+import json { Json }
 import server/private_rows { Private }
 import server/saved_state { Tx }
 import server/store
+import ./analysis { FoundTree }
 import ./design { CodeKey, Design, Name }
 import ./sheets { Sheet }
 
@@ -9,7 +11,12 @@ pub data Person { id: Text, name: Text }
 
 pub const max_researchers = 12
 
-pub data Study { title: Name, organizer: Person, researchers: List<Person> = [] }
+pub data Study {
+  title: Name,
+  organizer: Person,
+  researchers: List<Person> = [],
+  is_closed: Bool = false,
+}
   where researchers.size <= max_researchers
     // The organizer knows the codes, and so couldn't score blind.
     and researchers.all(researcher => researcher.id != organizer.id)
@@ -28,6 +35,9 @@ pub StudyIndexes is store.Indexes<Text, Study> {
   }
 }
 
+// `shortest_count` is how many of the trees need as few changes as the reported one.
+pub data Outcome { shortest_count: Size, is_truncated: Bool }
+
 // Each table's key begins with a study's id.
 pub type State {
   pub studies: store.Table<Text, Study, store.InMemory, StudyIndexes> = store.Table(),
@@ -35,20 +45,34 @@ pub type State {
   pub code_keys: store.Table<Text, Private<CodeKey>> = store.Table(),  // owned by the organizer
   // By study, researcher and code, and owned by that researcher.
   pub sheets: store.Table<(Text, Text, Text), Private<Sheet>> = store.Table(),
+
+  // The analysis adds these.
+  pub outcomes: store.Table<Text, Outcome> = store.Table(),
+  pub trees: store.Table<(Text, Int), FoundTree> = store.Table(),  // by position
 }
 
 pub State is store.Tables
 
 pub const database = saved_state.Database<State>.new()
 
+pub type Status = open | analyzing | finished
+pub Status is Json
+
+pub fn State.status(self, id: Str, study: Study) -> Status {
+  if not study.is_closed { :open } else if @outcomes.has(id) { :finished } else { :analyzing }
+}
+
+fn State.is_closed(self, id: Str) -> Bool { @studies.get(id) is some(study) and study.is_closed }
+
 const max_studies = 200
 
 pub State is saved_state.Stored {
   keeps_members = true
+  keeps_jobs = true
 
   fn rules(before: State, after: State, edit tx: Tx) {
     // A new table won't compile until it's listed here.
-    State { studies, designs, code_keys, sheets } = after
+    State { studies, designs, code_keys, sheets, outcomes, trees } = after
 
     only_organizer = studies.all_changes(before.studies, (_, was, now) => {
       (was is none or was?.organizer.id == tx.user_id)
@@ -79,10 +103,26 @@ pub State is saved_state.Stored {
 
     tx.guard_rule("only a researcher changes their own scores", only_own_scores)
 
+    stays_closed = studies.all_changes(before.studies, (id, was, now) => {
+      not before.is_closed(id) or now is none or now == was
+    }) and sheets.all_changes(before.sheets, ((id, _, _), _, _) => not after.is_closed(id))
+
+    tx.guard_rule("a closed study never reopens, and its scores never change", stays_closed)
+
+    is_result_final = outcomes.all_changes(
+      before.outcomes,
+      (id, _, _) => may_change_result(before, after, id),
+    ) and trees.all_changes(before.trees, ((id, _), _, _) => may_change_result(before, after, id))
+    tx.guard_rule("only a closed study gets a result, and only once", is_result_final)
+
     tx.guard_rule(
       "a member organizes at most 200 studies",
       studies.count_by(it => it.organizer, tx.user_id) <= max_studies,
       message: "You organize too many studies.",
     )
   }
+}
+
+fn may_change_result(before: State, after: State, id: Str) -> Bool {
+  (before.is_closed(id) and not before.outcomes.has(id)) or not after.studies.has(id)
 }

@@ -55,6 +55,30 @@ test "scores belong to the researcher who made them" {
   expect not is_allowed(open_state(), "ann", state => state.sheets.put(("s", "ann", "A"), sheet))
 }
 
+fn closed_state() -> State {
+  var state = open_state()
+  state.studies.put("s", Study { ..new_study(), is_closed: true })
+  state
+}
+
+test "a closed study never reopens, and its scores never change" {
+  expect not is_allowed(closed_state(), "olga", state => state.studies.put("s", new_study()))
+  expect not is_allowed(closed_state(), "bo", state => score(edit state, "bo", "A"))
+  expect not is_allowed(closed_state(), "ann", state => state.sheets.remove(("s", "ann", "A")))
+}
+
+test "only a closed study gets a result, and only once" {
+  outcome = Outcome { shortest_count: 1, is_truncated: false }
+  expect not is_allowed(open_state(), "", state => state.outcomes.put("s", outcome))
+  expect is_allowed(closed_state(), "", state => state.outcomes.put("s", outcome))
+
+  var finished = closed_state()
+  finished.outcomes.put("s", outcome)
+  expect not is_allowed(finished, "", state => state.outcomes.remove("s"))
+  tree = FoundTree { tree: :tip(0), changes: 0 }
+  expect not is_allowed(finished, "", state => state.trees.put(("s", 0), tree))
+}
+
 test "a member organizes at most 200 studies" {
   count = each(200, 201)
   is_accepted = is_allowed(State {}, "olga", state => {

@@ -6,7 +6,7 @@ import server/private_rows { Private }
 import server/verbs { Verbs }
 import ./access { Viewer }
 import ./design { are_distinct, Feature, Name, Specimen }
-import ./state { database, max_researchers, Person, State, Study }
+import ./state { database, max_researchers, Person, State, Status, Study }
 
 pub fn add_routes(edit router: http.Router<Text>) {
   // This has room for the most features and states, all with the longest names.
@@ -36,6 +36,7 @@ data ResearcherView is Json { name: Text, specimens_scored: Int }
 data StudyView is Json {
   id: Text,
   title: Text,
+  status: Status,
   organizer: Text,
   researchers: List<ResearcherView>,
   features: List<Feature>,
@@ -48,6 +49,7 @@ fn view(state: State, viewer: Viewer) -> StudyView {
   StudyView {
     id: viewer.study_id,
     title: viewer.study.title,
+    status: state.status(viewer.study_id, viewer.study),
     organizer: viewer.study.organizer.name,
     researchers: viewer.study.researchers.map(person => ResearcherView {
       name: person.name,
@@ -79,7 +81,7 @@ fn show(caller: SignedIn<Text>, request: Request, id: Str) -> StudyView {
 type PageSize = Int where 1 <= it <= 200
 data Wanted is http.Query { from: Text = "", limit: PageSize = 50 }
 
-data Listed is Json { id: Text, title: Text, organizer: Text }
+data Listed is Json { id: Text, title: Text, status: Status, organizer: Text }
 data StudyList { studies: List<Listed>, next: Text? }
 StudyList is Json { writes_null = true }
 
@@ -87,7 +89,12 @@ fn list(caller: SignedIn<Text>, request: Request, wanted: Wanted) -> StudyList {
   database.read(request, state => {
     mine = state.studies.all_with_key(it => it.participant, caller.id)
     page = mine.page(wanted.from, wanted.limit, (id, study) => {
-      Listed { id, title: study.title, organizer: study.organizer.name }
+      Listed {
+        id,
+        title: study.title,
+        status: state.status(id, study),
+        organizer: study.organizer.name,
+      }
     })
 
     StudyList { studies: page.items, next: page.next }
@@ -105,6 +112,7 @@ fn add_researcher(
   database.write(request, caller, (state, tx) => {
     viewer = access.writer_for(state, tx, id)
     viewer.require_organizer()
+    viewer.require_open()
     study = viewer.study
     member = error.check_field("name", tx.members.by_name(new.name), "isn't a member's name")
     if member.id == study.organizer.id {
@@ -129,6 +137,7 @@ fn remove_researcher(caller: SignedIn<Text>, request: Request, id: Str, name: St
   database.write(request, caller, (state, tx) => {
     viewer = access.writer_for(state, tx, id)
     viewer.require_organizer()
+    viewer.require_open()
     study = viewer.study
     member = error.found(tx.members.by_name(name))
     if not study.has_researcher(member.id) { fail error.not_found() }

@@ -1,0 +1,88 @@
+// Closing a study, and the job that then analyzes it.
+import cores
+import error
+import json { Json }
+import tasks
+import server/http { Accepted, Reply, Request, Response, SignedIn }
+import server/jobs
+import server/saved_state { Tx }
+import server/verbs { Verbs }
+import ./access { Viewer }
+import ./analysis { analyze, FoundTree, Votes }
+import ./readings { Reading }
+import ./state { database, Outcome, State, Status, Study }
+
+// A job holds a study's id, and is owned by its organizer.
+type Analyses {}
+Analyses is jobs.Queue { name = "analyses" }
+
+pub fn add_routes(edit router: http.Router<Text>) {
+  router.write("POST /studies/:id/close", close)
+
+  // The largest studies take about a minute.
+  options = jobs.Options {
+    max_concurrent: 2,
+    max_concurrent_per_owner: 1,
+    try_timeout: 1h,
+    limits: tasks.Limits { cpu: :total(30m) },
+  }
+
+  router.background(() => Analyses {}.run(database, :exact, analyze_study, save, options))
+}
+
+data Closed is Json { status: Status }
+
+fn close(caller: SignedIn<Text>, request: Request, id: Str) -> Response {
+  database.write(request, caller, (state, tx) => {
+    viewer = access.writer_for(state, tx, id)
+    viewer.require_organizer()
+    viewer.require_open()
+    if state.sheets.count_under(id) == 0 {
+      fail error.conflict("Nobody has scored anything yet.", code: "no_scores")
+    }
+
+    state.studies.put(id, Study { ..viewer.study, is_closed: true })
+    Analyses {}.add(edit tx, tx.user_id, id)
+    Accepted(Closed { status: :analyzing }).respond()
+  })
+}
+
+// Specimens are in the order of the key.
+fn collect_votes(state: State, viewer: Viewer) -> List<Votes> {
+  specimens = viewer.revealed_specimens(state)
+  feature_count = viewer.design(state).features.size
+  var votes = List.filled(feature_count, List.filled(specimens.size, List<Reading>()))
+  for at, specimen in specimens {
+    for researcher in viewer.study.researchers {
+      sheet = viewer.sheet(state, researcher.id, specimen.code) else continue
+      for feature, reading in sheet.readings { votes[feature][at].push(reading else continue) }
+    }
+  }
+
+  votes
+}
+
+// The rows that an analysis adds.
+data Report { outcome: Outcome, trees: List<FoundTree> }
+
+fn report_on(votes: [Votes]) -> Report {
+  found = analyze(votes, votes[0].size)
+  outcome = Outcome {
+    shortest_count: found.trees.count(tree => tree.changes == found.trees[0].changes),
+    is_truncated: found.is_truncated,
+  }
+
+  Report { outcome, trees: found.trees }
+}
+
+fn analyze_study(job: jobs.Job<Text>) -> Frozen<Report> {
+  state = database.state()
+  viewer = access.viewer_for_analysis(state, job.value) else panic("a study with a job is closed")
+  votes = collect_votes(state, viewer)
+  cores.compute(() => Frozen.of(report_on(votes))) else fail error.other("the analysis was stopped")
+}
+
+fn save(edit state: State, edit _tx: Tx, id: Text, report: Frozen<Report>) {
+  state.outcomes.insert(id, report.outcome)
+  for position, tree in report.trees { state.trees.insert((id, position), tree) }
+}
