@@ -9,8 +9,10 @@ import server/saved_state { Tx }
 import server/verbs { Verbs }
 import ./access { Viewer }
 import ./analysis { analyze, FoundTree, Votes }
+import ./bones
+import ./design { Feature }
 import ./readings { Reading }
-import ./state { database, Outcome, State, Status, Study }
+import ./state { database, Findings, Outcome, State, Status, Study }
 
 // A job holds a study's id, and is owned by its organizer.
 type Analyses {}
@@ -63,26 +65,42 @@ fn collect_votes(state: State, viewer: Viewer) -> List<Votes> {
 }
 
 // The rows that an analysis adds.
-data Report { outcome: Outcome, trees: List<FoundTree> }
+data Report { outcome: Outcome, trees: List<FoundTree>, findings: List<Findings> }
 
-fn report_on(votes: [Votes]) -> Report {
-  found = analyze(votes, votes[0].size)
+fn report_on(votes: [Votes], features: [Feature]) -> Report {
+  specimen_count = votes[0].size
+  found = analyze(votes, specimen_count)
+  var findings = List.filled_by(specimen_count, specimen => {
+    Findings { merged: found.columns.map(column => column[specimen]), trials: [] }
+  })
+
+  var disputes = Set<(Size, Size)>()
+  for trial in found.trials {
+    findings[trial.alternative.specimen].trials.push(trial)
+    disputes.add((trial.alternative.specimen, trial.alternative.feature))
+  }
+
   outcome = Outcome {
     shortest_count: found.trees.count(tree => tree.changes == found.trees[0].changes),
     is_truncated: found.is_truncated,
+    dispute_count: disputes.size,
+    bones: bones.to_examine(found.trials, features),
   }
 
-  Report { outcome, trees: found.trees }
+  Report { outcome, trees: found.trees, findings }
 }
 
 fn analyze_study(job: jobs.Job<Text>) -> Frozen<Report> {
   state = database.state()
   viewer = access.viewer_for_analysis(state, job.value) else panic("a study with a job is closed")
   votes = collect_votes(state, viewer)
-  cores.compute(() => Frozen.of(report_on(votes))) else fail error.other("the analysis was stopped")
+  features = viewer.design(state).features
+  cores.compute(() => Frozen.of(report_on(votes, features)))
+    else fail error.other("the analysis was stopped")
 }
 
 fn save(edit state: State, edit _tx: Tx, id: Text, report: Frozen<Report>) {
   state.outcomes.insert(id, report.outcome)
   for position, tree in report.trees { state.trees.insert((id, position), tree) }
+  for specimen, findings in report.findings { state.findings.insert((id, specimen), findings) }
 }

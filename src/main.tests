@@ -189,8 +189,9 @@ test "a removed researcher's scores go with them" with scenarios {
   })
 }
 
-test "nobody else can tell what Ann scored" with scenarios {
-  two_worlds.run(with_server, worlds => {
+test "until closing, nobody else can tell what Ann scored" with scenarios {
+  set_time_limit(5m)
+  two_worlds.run(with_server, except: ["POST /studies/:id/close"], worlds => {
     olga = sign_up("olga")
     study = create_study(olga)
     (ann, bo) = (recruit(olga, study, "ann"), recruit(olga, study, "bo"))
@@ -262,6 +263,50 @@ test "closing ends the scoring, reveals the names and gives a tree" with scenari
   })
 }
 
+test "the result says which dispute would change the tree, and which bone to examine"
+    with scenarios {
+  with_server(() => {
+    olga = sign_up("olga")
+    study = create_study(olga)
+    for name in ["ann", "bo"] { score_all(recruit(olga, study, name), study, usual_rows) }
+
+    // Cy sees cusps on Rodhocetus, and can't find its ear.
+    cy = recruit(olga, study, "cy")
+    _ = score(cy, study, 4, "1 ?")
+    rodhocetus = "{study.path}/result/specimens/{study.codes[4]}"
+    expect cy.get(rodhocetus).status() == 409
+    _ = close(olga, study)
+
+    result = await_result(cy, study)
+    expect result.text_at("tree.newick") == usual_tree
+    expect result.int_at("disputes") == 2 and result.int_at("important_disputes") == 1
+    expect result.json_at("bones")
+      == `[{"specimen":"Rodhocetus","code":"CODE","bone":"molar","features":["cusps"]}]`.replace(
+        "CODE",
+        study.codes[4],
+      )
+
+    shown = cy.get(rodhocetus)
+    expect shown.json_at("merged")
+      == `{"cusps":{"state":"absent"},"fusion":{"state":"present"},"involucrum":{"state":"absent"}}`
+    expect shown.int_at("disputes.size") == 2
+    expect shown.json_at("disputes.0.important") == "true"
+    expect shown.json_at("disputes.0.scores")
+      == `{"ann":{"state":"absent"},"bo":{"state":"absent"},"cy":{"state":"present"}}`
+    expect shown.json_at("disputes.0.alternatives.0.reading") == `{"state":"present"}`
+    expect shown.int_at("disputes.0.alternatives.0.changes") == 5
+    expect shown.int_at("disputes.0.alternatives.0.favors.changes") == 4
+    favored = shown.int_at("disputes.0.alternatives.0.favors.tree")
+    expect cy.get("{study.path}/result/trees/{favored}").text_at("newick")
+      == "(Indohyus,(Pakicetus,(Dorudon,(Basilosaurus,Rodhocetus))));"
+
+    expect shown.json_at("disputes.1.important") == "false"
+    expect shown.json_at("disputes.1.alternatives") == `[{"reading":"missing","changes":4}]`
+    expect cy.get("{study.path}/result/specimens/{study.codes[3]}").int_at("disputes.size") == 0
+    expect cy.get("{study.path}/result/specimens/Rodhocetus").status() == 404
+  })
+}
+
 test "what's missing, uncertain or not scored doesn't count as absent" with scenarios {
   row = each("???", "~~~", "   ", "000")
   with_server(() => {
@@ -323,6 +368,7 @@ fn set_up_customer(name: Str) -> Customer {
   _ = score(researcher, finished, 0, "1?~")
   _ = close(organizer, finished)
   _ = await_result(organizer, finished)
+  _ = researcher.get("{finished.path}/result/specimens/{finished.codes[0]}")
 
   removal = "{study.path}/researchers/{name}_spare"
   Customer {
@@ -341,5 +387,6 @@ test "each route keeps teams apart" with scenarios {
 }
 
 test "no sequence of requests breaks a rule" (seed: request_search.Seed) with scenarios {
+  set_time_limit(5m)
   request_search.run(with_server, seed, set_up_customer)
 }

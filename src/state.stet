@@ -3,8 +3,10 @@ import json { Json }
 import server/private_rows { Private }
 import server/saved_state { Tx }
 import server/store
-import ./analysis { FoundTree }
+import ./analysis { FoundTree, Trial }
+import ./bones { Bone }
 import ./design { CodeKey, Design, Name }
+import ./readings { Reading }
 import ./sheets { Sheet }
 
 pub data Person { id: Text, name: Text }
@@ -36,7 +38,15 @@ pub StudyIndexes is store.Indexes<Text, Study> {
 }
 
 // `shortest_count` is how many of the trees need as few changes as the reported one.
-pub data Outcome { shortest_count: Size, is_truncated: Bool }
+pub data Outcome {
+  shortest_count: Size,
+  is_truncated: Bool,
+  dispute_count: Size,
+  bones: List<Bone>,
+}
+
+// One specimen's merged reading of each feature, and the trials of its disputed readings.
+pub data Findings { merged: List<Reading>, trials: List<Trial> }
 
 // Each table's key begins with a study's id.
 pub type State {
@@ -48,7 +58,8 @@ pub type State {
 
   // The analysis adds these.
   pub outcomes: store.Table<Text, Outcome> = store.Table(),
-  pub trees: store.Table<(Text, Int), FoundTree> = store.Table(),  // by position
+  pub trees: store.Table<(Text, Int), FoundTree> = store.Table(),    // by position
+  pub findings: store.Table<(Text, Int), Findings> = store.Table(),  // by position in the key
 }
 
 pub State is store.Tables
@@ -72,7 +83,7 @@ pub State is saved_state.Stored {
 
   fn rules(before: State, after: State, edit tx: Tx) {
     // A new table won't compile until it's listed here.
-    State { studies, designs, code_keys, sheets, outcomes, trees } = after
+    State { studies, designs, code_keys, sheets, outcomes, trees, findings } = after
 
     only_organizer = studies.all_changes(before.studies, (_, was, now) => {
       (was is none or was?.organizer.id == tx.user_id)
@@ -112,7 +123,12 @@ pub State is saved_state.Stored {
     is_result_final = outcomes.all_changes(
       before.outcomes,
       (id, _, _) => may_change_result(before, after, id),
-    ) and trees.all_changes(before.trees, ((id, _), _, _) => may_change_result(before, after, id))
+    )
+      and trees.all_changes(before.trees, ((id, _), _, _) => may_change_result(before, after, id))
+      and findings.all_changes(
+        before.findings,
+        ((id, _), _, _) => may_change_result(before, after, id),
+      )
     tx.guard_rule("only a closed study gets a result, and only once", is_result_final)
 
     tx.guard_rule(

@@ -68,7 +68,7 @@ test "a closed study never reopens, and its scores never change" {
 }
 
 test "only a closed study gets a result, and only once" {
-  outcome = Outcome { shortest_count: 1, is_truncated: false }
+  outcome = Outcome { shortest_count: 1, is_truncated: false, dispute_count: 0, bones: [] }
   expect not is_allowed(open_state(), "", state => state.outcomes.put("s", outcome))
   expect is_allowed(closed_state(), "", state => state.outcomes.put("s", outcome))
 
@@ -77,6 +77,8 @@ test "only a closed study gets a result, and only once" {
   expect not is_allowed(finished, "", state => state.outcomes.remove("s"))
   tree = FoundTree { tree: :tip(0), changes: 0 }
   expect not is_allowed(finished, "", state => state.trees.put(("s", 0), tree))
+  findings = Findings { merged: [], trials: [] }
+  expect not is_allowed(finished, "", state => state.findings.put(("s", 0), findings))
 }
 
 test "a member organizes at most 200 studies" {
