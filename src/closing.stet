@@ -11,6 +11,7 @@ import ./access { Viewer }
 import ./analysis { analyze, FoundTree, Votes }
 import ./bones
 import ./design { Feature }
+import ./newick
 import ./readings { Reading }
 import ./state { database, Findings, Outcome, State, Status, Study }
 
@@ -67,10 +68,9 @@ fn collect_votes(state: State, viewer: Viewer) -> List<Votes> {
 // The rows that an analysis adds.
 data Report { outcome: Outcome, trees: List<FoundTree>, findings: List<Findings> }
 
-fn report_on(votes: [Votes], features: [Feature]) -> Report {
-  specimen_count = votes[0].size
-  found = analyze(votes, specimen_count)
-  var findings = List.filled_by(specimen_count, specimen => {
+fn report_on(votes: [Votes], features: [Feature], names: [Text]) -> Report {
+  found = analyze(votes, names.size)
+  var findings = List.filled_by(names.size, specimen => {
     Findings { merged: found.columns.map(column => column[specimen]), trials: [] }
   })
 
@@ -80,8 +80,10 @@ fn report_on(votes: [Votes], features: [Feature]) -> Report {
     disputes.add((trial.alternative.specimen, trial.alternative.feature))
   }
 
+  shortest = found.trees.filter(it => it.changes == found.trees[0].changes).map(it => it.tree)
   outcome = Outcome {
-    shortest_count: found.trees.count(tree => tree.changes == found.trees[0].changes),
+    shortest_count: shortest.size,
+    consensus: newick.consensus(shortest, names),
     is_truncated: found.is_truncated,
     dispute_count: disputes.size,
     bones: bones.to_examine(found.trials, features),
@@ -95,7 +97,8 @@ fn analyze_study(job: jobs.Job<Text>) -> Frozen<Report> {
   viewer = access.viewer_for_analysis(state, job.value) else panic("a study with a job is closed")
   votes = collect_votes(state, viewer)
   features = viewer.design(state).features
-  cores.compute(() => Frozen.of(report_on(votes, features)))
+  names = viewer.revealed_specimens(state).map(specimen => Text(specimen.name))
+  cores.compute(() => Frozen.of(report_on(votes, features, names)))
     else fail error.other("the analysis was stopped")
 }
 

@@ -250,6 +250,7 @@ test "closing ends the scoring, reveals the names and gives a tree" with scenari
     result = await_result(ann, study)
     expect result.text_at("tree.newick") == usual_tree and result.int_at("tree.changes") == 4
     expect result.int_at("shortest_trees") == 1 and result.json_at("some_trees_dropped") == "false"
+    expect result.text_at("consensus") == usual_tree
     last = result.int_at("trees_found") - 1
     expect ann.get("{study.path}/result/trees/{last}").int_at("changes") == 5
     expect ann.get("{study.path}/result/trees/{last + 1}").status() == 404
@@ -315,6 +316,19 @@ test "what's missing, uncertain or not scored doesn't count as absent" with scen
     score_all(recruit(olga, study, "ann"), study, ["111", "111", row, "111", "111"])
     _ = close(olga, study)
     expect await_result(olga, study).int_at("tree.changes") == if row == "000" { 3 } else { 0 }
+  })
+}
+
+test "the consensus doesn't pick between trees that tie" with scenarios {
+  with_server(() => {
+    olga = sign_up("olga")
+    study = create_study(olga)
+    score_all(recruit(olga, study, "ann"), study, ["0  ", "0  ", "1  ", "1  ", "1  "])
+    _ = close(olga, study)
+    result = await_result(olga, study)
+    expect result.int_at("shortest_trees") == 3
+    group = result.text_at("consensus").trim_prefix("(Indohyus,(Pakicetus,(").trim_suffix(")));")
+    expect group.split(',').list().sorted() == ["Basilosaurus", "Dorudon", "Rodhocetus"]
   })
 }
 

@@ -33,6 +33,7 @@ data ResultView is Json {
   tree: TreeView,
   trees_found: Int,
   shortest_trees: Int,
+  consensus: Text,
   some_trees_dropped: Bool,
   disputes: Int,
   important_disputes: Int,
@@ -49,6 +50,7 @@ fn show(caller: SignedIn<Text>, request: Request, id: Str) -> ResultView {
       tree: tree_view(state, viewer, 0),
       trees_found: state.trees.count_under(id),
       shortest_trees: outcome.shortest_count,
+      consensus: outcome.consensus,
       some_trees_dropped: outcome.is_truncated,
       disputes: outcome.dispute_count,
       important_disputes: outcome.bones.sum(bone => bone.features.size),

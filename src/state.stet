@@ -40,6 +40,7 @@ pub StudyIndexes is store.Indexes<Text, Study> {
 // `shortest_count` is how many of the trees need as few changes as the reported one.
 pub data Outcome {
   shortest_count: Size,
+  consensus: Text,  // of those trees, in the Newick format
   is_truncated: Bool,
   dispute_count: Size,
   bones: List<Bone>,

@@ -68,7 +68,14 @@ test "a closed study never reopens, and its scores never change" {
 }
 
 test "only a closed study gets a result, and only once" {
-  outcome = Outcome { shortest_count: 1, is_truncated: false, dispute_count: 0, bones: [] }
+  outcome = Outcome {
+    shortest_count: 1,
+    consensus: "",
+    is_truncated: false,
+    dispute_count: 0,
+    bones: [],
+  }
+
   expect not is_allowed(open_state(), "", state => state.outcomes.put("s", outcome))
   expect is_allowed(closed_state(), "", state => state.outcomes.put("s", outcome))
 
