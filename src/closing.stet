@@ -92,9 +92,10 @@ fn report_on(votes: [Votes], features: [Feature], names: [Text]) -> Report {
   Report { outcome, trees: found.trees, findings }
 }
 
-fn analyze_study(job: jobs.Job<Text>) -> Frozen<Report> {
+// Returns none if the study has been deleted.
+fn analyze_study(job: jobs.Job<Text>) -> Frozen<Report>? {
   state = database.state()
-  viewer = access.viewer_for_analysis(state, job.value) else panic("a study with a job is closed")
+  viewer = try access.viewer_for_analysis(state, job.value)
   votes = collect_votes(state, viewer)
   features = viewer.design(state).features
   names = viewer.revealed_specimens(state).map(specimen => Text(specimen.name))
@@ -102,7 +103,10 @@ fn analyze_study(job: jobs.Job<Text>) -> Frozen<Report> {
     else fail error.other("the analysis was stopped")
 }
 
-fn save(edit state: State, edit _tx: Tx, id: Text, report: Frozen<Report>) {
+fn save(edit state: State, edit _tx: Tx, id: Text, answer: Frozen<Report>?) {
+  report = answer else return
+  if not state.studies.has(id) { return }  // It was deleted during its analysis.
+
   state.outcomes.insert(id, report.outcome)
   for position, tree in report.trees { state.trees.insert((id, position), tree) }
   for specimen, findings in report.findings { state.findings.insert((id, specimen), findings) }

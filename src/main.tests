@@ -368,6 +368,27 @@ test "whatever fails, a closed study gets its result" with scenarios {
   })
 }
 
+test "only its organizer deletes a study, even while it's being analyzed" with scenarios {
+  with_server(() => {
+    olga = sign_up("olga")
+    (study, other) = (create_study(olga), create_study(olga))
+    ann = recruit(olga, study, "ann")
+    _ = add_researcher(olga, other, "ann")
+    for scored in [study, other] { score_all(ann, scored, usual_rows) }
+    expect ann.delete(study.path).status() == 403
+
+    statuses =
+      simulate(only: [], () => [close(olga, study).status(), olga.delete(study.path).status()])
+    expect statuses == [202, 204]
+    expect ann.get(study.path).status() == 404 and ann.get("{study.path}/result").status() == 404
+
+    _ = close(olga, other)
+    expect await_result(ann, other).text_at("tree.newick") == usual_tree
+    expect olga.delete(other.path).status() == 204
+    expect olga.get("/studies").int_at("studies.size") == 0
+  })
+}
+
 // A customer here is one study's team.
 fn set_up_customer(name: Str) -> Customer {
   organizer = sign_up(name)

@@ -74,6 +74,20 @@ pub fn State.status(self, id: Str, study: Study) -> Status {
   if not study.is_closed { :open } else if @outcomes.has(id) { :finished } else { :analyzing }
 }
 
+pub fn State.remove_study(edit self, id: Str) {
+  // A new table won't compile until it's listed here.
+  State { studies: _, designs: _, code_keys: _, sheets: _, outcomes: _, trees: _, findings: _ } =
+    self
+
+  @studies.remove(id)
+  @designs.remove(id)
+  @code_keys.remove(id)
+  @outcomes.remove(id)
+  _ = @sheets.remove_range(:under(id))
+  _ = @trees.remove_range(:under(id))
+  _ = @findings.remove_range(:under(id))
+}
+
 fn State.is_closed(self, id: Str) -> Bool { @studies.get(id) is some(study) and study.is_closed }
 
 const max_studies = 200
@@ -140,6 +154,8 @@ pub State is saved_state.Stored {
   }
 }
 
+// A result's rows are added together, and go only when their study does.
 fn may_change_result(before: State, after: State, id: Str) -> Bool {
-  (before.is_closed(id) and not before.outcomes.has(id)) or not after.studies.has(id)
+  if not after.studies.has(id) { return before.studies.has(id) }
+  before.is_closed(id) and not before.outcomes.has(id)
 }

@@ -67,16 +67,15 @@ test "a closed study never reopens, and its scores never change" {
   expect not is_allowed(closed_state(), "ann", state => state.sheets.remove(("s", "ann", "A")))
 }
 
+fn new_outcome() -> Outcome {
+  Outcome { shortest_count: 1, consensus: "", is_truncated: false, dispute_count: 0, bones: [] }
+}
+
 test "only a closed study gets a result, and only once" {
-  outcome = Outcome {
-    shortest_count: 1,
-    consensus: "",
-    is_truncated: false,
-    dispute_count: 0,
-    bones: [],
-  }
+  outcome = new_outcome()
 
   expect not is_allowed(open_state(), "", state => state.outcomes.put("s", outcome))
+  expect not is_allowed(closed_state(), "", state => state.outcomes.put("gone", outcome))
   expect is_allowed(closed_state(), "", state => state.outcomes.put("s", outcome))
 
   var finished = closed_state()
@@ -86,6 +85,25 @@ test "only a closed study gets a result, and only once" {
   expect not is_allowed(finished, "", state => state.trees.put(("s", 0), tree))
   findings = Findings { merged: [], trials: [] }
   expect not is_allowed(finished, "", state => state.findings.put(("s", 0), findings))
+}
+
+test "a removed study leaves nothing behind, and takes nothing of another's" {
+  var state = State {}
+  for id in ["s", "s2"] {
+    state.studies.put(id, new_study())
+    state.designs.put(id, Design { features: [], codes: [] })
+    state.code_keys.put(id, Private("olga", CodeKey { specimens: [] }))
+    state.sheets.put((id, "ann", "A"), Private("ann", Sheet { readings: [] }))
+    state.outcomes.put(id, new_outcome())
+    state.trees.put((id, 0), FoundTree { tree: :tip(0), changes: 0 })
+    state.findings.put((id, 0), Findings { merged: [], trials: [] })
+  }
+
+  state.remove_study("s")
+  expect state.studies.all().keys() == ["s2"] and state.designs.all().keys() == ["s2"]
+  expect state.code_keys.all().keys() == ["s2"] and state.outcomes.all().keys() == ["s2"]
+  expect state.sheets.all().keys() == [("s2", "ann", "A")]
+  expect state.trees.all().keys() == [("s2", 0)] and state.findings.all().keys() == [("s2", 0)]
 }
 
 test "a member organizes at most 200 studies" {

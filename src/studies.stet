@@ -16,6 +16,7 @@ pub fn add_routes(edit router: http.Router<Text>) {
   )
   router.read("GET /studies", list)
   router.read("GET /studies/:id", show)
+  router.write("DELETE /studies/:id", delete)
   router.write("POST /studies/:id/researchers", add_researcher)
   router.write("DELETE /studies/:id/researchers/:name", remove_researcher)
 }
@@ -76,6 +77,14 @@ fn create(caller: SignedIn<Text>, request: Request, new: NewStudy) -> Response {
 
 fn show(caller: SignedIn<Text>, request: Request, id: Str) -> StudyView {
   database.read(request, state => view(state, access.viewer_for(state, caller, id)))
+}
+
+fn delete(caller: SignedIn<Text>, request: Request, id: Str) -> Response {
+  database.write(request, caller, (state, tx) => {
+    access.writer_for(state, tx, id).require_organizer()
+    state.remove_study(id)
+    http.empty(204)
+  })
 }
 
 type PageSize = Int where 1 <= it <= 200
