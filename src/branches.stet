@@ -109,6 +109,8 @@ pub fn Branches.sides(self, tips: [Profile]) -> List<Profile> {
 fn Branches.fill_side(self, end: Size, edit sides: List<Profile>, edit is_known: List<Bool>) {
   if is_known[end] { return }
   (a, b) = @siblings(end) else panic("a specimen's side is known")
+
+  // allow(may-not-terminate): it walks away from `end`, and a tree has no cycles.
   @fill_side(@across[a], edit sides, edit is_known)
   @fill_side(@across[b], edit sides, edit is_known)
   sides[end] = join(sides[@across[a]], sides[@across[b]])
@@ -152,6 +154,8 @@ pub fn Branches.rooted(self) -> Tree { :fork(:tip(0), @subtree(@across[0]).0) }
 // Returns the subtree on this end's side, and its first specimen.
 fn Branches.subtree(self, end: Size) -> (Tree, Size) {
   (a, b) = @siblings(end) else return (:tip(end), end)
+
+  // allow(may-not-terminate): it walks away from `end`, and a tree has no cycles.
   (left, left_first) = @subtree(@across[a])
   (right, right_first) = @subtree(@across[b])
   if left_first < right_first {

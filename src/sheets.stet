@@ -17,10 +17,13 @@ fn reading_of(score: Score, feature: Feature) -> Reading? {
 
   match score {
     :missing => :missing
-    :state(name) => :seen(only(try feature.states.find(name)))
+    :state(name) => :seen(only(try feature.states.find_where(state => state == name)))
     :uncertain(names) => {
       var states: u16 = 0
-      for name in names { states |= only(try feature.states.find(name)) }
+      for name in names {
+        states |= only(try feature.states.find_where(state => state == name))
+      }
+
       if states.count_ones() < 2 { return none }
       :seen(States(states))
     }

@@ -21,6 +21,9 @@ test "a score that doesn't fit the study is refused" {
   text = each(
     `{"tail":"missing"}`,
     `{"fusion":{"state":"large"}}`,
+    `{"":"missing"}`,
+    `{"fusion":{"state":""}}`,
+    `{"cusps":{"uncertain":["small"," "]}}`,
     `{"cusps":{"uncertain":[]}}`,
     `{"cusps":{"uncertain":["small","small"]}}`,
     `{"cusps":{"uncertain":["small","large","huge"]}}`,
