@@ -105,7 +105,8 @@ fn analyze_study(job: jobs.Job<Text>) -> Frozen<Report>? {
 
 fn save(edit state: State, edit _tx: Tx, id: Text, answer: Frozen<Report>?) {
   report = answer else return
-  if not state.studies.has(id) { return }  // It was deleted during its analysis.
+  study = state.studies.get(id) else return  // It was deleted during its analysis.
+  if not study.is_closed { panic("a closed study never reopens") }
 
   state.outcomes.insert(id, report.outcome)
   for position, tree in report.trees { state.trees.insert((id, position), tree) }

@@ -8,13 +8,20 @@ import server/auth
 import server/config
 import server/http
 import server/members
+import server/private_rows
 import server/saved_state
+import ./access
 import ./accounts
 import ./closing
 import ./results
 import ./scoring
 import ./state { database }
 import ./studies
+
+// Scores and the key to the codes are read only through these two functions, whose claims say that
+// until closing they're for their owner alone.
+claim never uses private_rows.read_as except [access.Viewer.sheet, access.Viewer.code_key]
+claim never uses access.viewer_for_analysis except [closing.analyze_study]
 
 fn add_routes(edit router: http.Router<Text>) {
   accounts.add_routes(edit router)

@@ -105,18 +105,25 @@ pub State is saved_state.Stored {
         and (now is none or now?.organizer.id == tx.user_id)
     })
 
-    tx.guard_rule("only its organizer changes a study", only_organizer)
+    kept_organizer = tx.keeps_rule("only its organizer changes a study", only_organizer)
+    proved require kept_organizer
 
     // Scores refer to features and states by position, and to specimens by code.
-    is_design_fixed = designs.all_changes(
-      before.designs,
-      (id, was, _) => was is none or not studies.has(id),
-    )
-      and code_keys.all_changes(
-        before.code_keys,
-        (id, was, _) => was is none or not studies.has(id),
-      )
-    tx.guard_rule("a study's features and codes never change", is_design_fixed)
+    same_design =
+      designs.all_changes(before.designs, (id, was, _) => was is none or not studies.has(id))
+    same_key =
+      code_keys.all_changes(before.code_keys, (id, was, _) => was is none or not studies.has(id))
+    kept_design =
+      tx.keeps_rule("a study's features and codes never change", same_design and same_key)
+    proved require kept_design
+
+    // A key's owner decides who can read it.
+    true_owner = code_keys.all_changes(before.code_keys, (id, _, now) => {
+      now is none or now?.owner == studies.get(id)?.organizer.id
+    })
+
+    kept_key = tx.keeps_rule("the key to the codes belongs to the organizer", true_owner)
+    proved require kept_key
 
     // Scores also go when their researcher is removed from the study.
     only_own_scores = sheets.all_changes(before.sheets, ((id, researcher, _), _, now) => {
@@ -127,13 +134,19 @@ pub State is saved_state.Stored {
       }
     })
 
-    tx.guard_rule("only a researcher changes their own scores", only_own_scores)
+    kept_scores = tx.keeps_rule("only a researcher changes their own scores", only_own_scores)
+    proved require kept_scores
 
     stays_closed = studies.all_changes(before.studies, (id, was, now) => {
       not before.is_closed(id) or now is none or now == was
-    }) and sheets.all_changes(before.sheets, ((id, _, _), _, _) => not after.is_closed(id))
+    })
 
-    tx.guard_rule("a closed study never reopens, and its scores never change", stays_closed)
+    same_scores = sheets.all_changes(before.sheets, ((id, _, _), _, _) => not after.is_closed(id))
+    kept_closed = tx.keeps_rule(
+      "a closed study never reopens, and its scores never change",
+      stays_closed and same_scores,
+    )
+    proved require kept_closed
 
     is_result_final = outcomes.all_changes(
       before.outcomes,
@@ -144,7 +157,8 @@ pub State is saved_state.Stored {
         before.findings,
         ((id, _), _, _) => may_change_result(before, after, id),
       )
-    tx.guard_rule("only a closed study gets a result, and only once", is_result_final)
+    kept_result = tx.keeps_rule("only a closed study gets a result, and only once", is_result_final)
+    proved require kept_result
 
     tx.guard_rule(
       "a member organizes at most 200 studies",

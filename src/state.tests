@@ -41,6 +41,16 @@ test "a study's features and codes never change" {
   expect not is_allowed(open_state(), "olga", state => state.code_keys.remove("s"))
 }
 
+test "the key to the codes belongs to the organizer" {
+  owner = each("olga", "ann")
+  is_accepted = is_allowed(State {}, "olga", state => {
+    state.studies.insert("s", new_study())
+    state.code_keys.insert("s", Private(owner, CodeKey { specimens: [] }))
+  })
+
+  expect is_accepted == (owner == "olga")
+}
+
 test "only a researcher changes their own scores" {
   user = each("ann", "bo", "olga", "eve", "")
   expect is_allowed(open_state(), user, state => score(edit state, "ann", "B")) == (user == "ann")
