@@ -110,10 +110,7 @@ test "only the organizer adds researchers: other members, once each, up to 12" w
     expect add_researcher(olga, study, "nobody").status() == 400
     expect add_researcher(olga, study, "olga").contains("not_blind")
     expect add_researcher(olga, study, "ann").contains("already_added")
-    for i in 2..=12 {
-      wait(1h)  // Sign-ups from one address are limited.
-      _ = recruit(olga, study, "researcher{i}")
-    }
+    for i in 2..=12 { _ = recruit(olga, study, "researcher{i}") }
 
     expect add_researcher(olga, study, "bo").contains("too_many_researchers")
   })

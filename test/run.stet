@@ -1,39 +1,5 @@
-// Runs the built server, with real sockets and files.
-import exec
-import json { Json }
-import settings
-import web
+// This has few specimens, so that it's quick on an unoptimized build too. slow/largest.stet has the
+// most that a study can.
+import ./large_study
 
-data Login is Json { name: Text, password: Text }
-data Joined is Json { token: Text }
-data Feature is Json { name: Text, bone: Text, states: List<Text> }
-data NewStudy is Json { title: Text, specimens: List<Text>, features: List<Feature> }
-data Study is Json { id: Text, codes: List<Text> }
-
-// Starts the server, and waits until it says that it's ready.
-fn start() -> exec.Child {
-  program = settings.program("PROGRAM") else panic("PROGRAM isn't set")
-  options = exec.Start { output: :pipe, error: :inherit, overrides: exec.any_environment() }
-  :started(server) = exec.start(program, options) else panic("the server didn't start")
-  if Exec.stream(server, :output)?.next() is none { panic("the server didn't start") }
-  server
-}
-
-fn main() {
-  url = settings.url("URL") else panic("URL isn't set")
-  var api = web.Client { site: web.site(url) }, server = start()
-  login = Login { name: "olga", password: "a long password" }
-  token = api.post_json<Joined>("/join", json.encode(login)).token
-  api.auth = web.bearer_from_secret(copy token, url)
-  features: List<Feature> = [
-    Feature { name: "cusps", bone: "molar", states: ["absent", "present"] },
-  ]
-  new = NewStudy { title: "Whales", specimens: ["Indohyus", "Dorudon"], features }
-  study = api.post_json<Study>("/studies", json.encode(new))
-
-  _ = exec.stop(server, :kill, 0s)
-  server = start()
-  if api.get_json<Study>("/studies/{study.id}") != study { panic("the study is lost") }
-
-  if exec.stop(server, :term, 10s) is not :exited(0) { panic("the server didn't stop cleanly") }
-}
+fn main() { large_study.run(specimen_count: 12) }
