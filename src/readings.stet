@@ -53,14 +53,25 @@ pub fn merge(readings: [Reading]) -> Reading {
     }
   }
 
+  // It has just the states with the most support.
+  claim every state in 0..max_states {
+    if result is :seen(merged) {
+      includes(merged, state)
+        == every other in 0..max_states { support(readings, other) <= support(readings, state) }
+    }
+  }
+
   if 2 * readings.count(reading => reading is :missing) >= readings.size { return :missing }
 
   var leaders: u16 = 0, most = 1
   for state in 0..max_states {
     invariant most >= 1
-    invariant every earlier in 0..max_states {
-      if includes(leaders, earlier) { support(readings, earlier) >= 1 }
+    invariant every earlier in 0..state { support(readings, earlier) <= most }
+    invariant every other in 0..max_states {
+      includes(leaders, other) == (other < state and support(readings, other) == most)
     }
+
+    invariant leaders == 0 or any earlier in 0..state { support(readings, earlier) == most }
 
     count = support(readings, state)
     if count > most { (leaders, most) = (0, count) }
