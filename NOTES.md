@@ -3,10 +3,12 @@
 ## Open questions
 - **What does "favors a different tree" mean when trees tie?** Here a reading has to make a tree
   that was found strictly shorter than the reported one. A reading that only brings another tree
-  level, or only rules out one of the reported tree's equals, isn't important.
+  level, or only rules out one of the reported tree's equals, isn't important. Which of
+  several equals is reported is arbitrary, though the same study and scores always give the same one.
 - **How are scores merged?** SPEC.md doesn't say. Here a feature is missing if at least half of
   those who scored it say so. Otherwise it has the states that the most readings allow, so a tie
-  becomes uncertainty.
+  becomes uncertainty. Two who saw "absent" do outvote one who says that it wasn't preserved, and
+  that's listed as a dispute.
 - **Are a feature's states ordered?** Here they aren't: any change of state counts as one.
 - **May the organizer score?** Here they may not, since they know which specimen has which code.
 
@@ -16,7 +18,22 @@
 3. A dispute is called important only when its alternative reading favors a different tree among
    those found.
 4. Until closing, nobody else sees my scores, and I don't learn which specimen a code stands for.
-5. Only I can change my scores, and after closing nobody can. A closed study never reopens.
+5. Only I can change my scores, and after closing nobody can. A closed study never reopens. The
+   organizer can only discard them, by removing me before closing or by deleting the study.
 6. Nobody outside a study sees any of it.
 7. A score that was acknowledged isn't lost, and a study that was closed gets its result, even if
    the server crashes.
+
+## Other rules
+- Any difference between two researchers' readings is a dispute, including one over whether the
+  feature was preserved. Not scoring a feature isn't a reading.
+- Alternatives are tried one at a time, so two that only matter together aren't important.
+- A bone is one specimen's, and is listed only if it has an important dispute. Those with the most come
+  first, then those whose readings would save the most changes, and then the organizer's order.
+- A study can be closed once anyone has scored anything, without waiting for the others.
+- Saving an empty set of scores withdraws a researcher's scores for that specimen.
+- The team sees how many specimens each researcher has scored.
+- A study's specimens and features can't be edited. A researcher is added without being asked.
+- Names of specimens, features, states and bones that differ only in case or outer spaces are the same
+  name. A score has to spell its feature and state as the study does.
+- An account can't be deleted or renamed.

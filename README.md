@@ -2,3 +2,102 @@
 
 An HTTP service where researchers independently score fossil features, then learn which of their
 disagreements would change the resulting family tree.
+
+An organizer lists the specimens and features, and labels the fossils with the random codes that come
+back. Each researcher scores them alone, seeing only the codes. At closing, the service merges the
+scores and moves branches in search of the tree with the fewest evolutionary changes. It then tries
+each disputed reading against the trees that it found, and lists the bones to examine together.
+
+## Running it
+
+    stet build
+    tmp/main
+
+It listens on `HOST`:`PORT` (127.0.0.1:8080), and keeps its data in `DATA` (data/). This runs a small
+study in bash, with curl and python3:
+
+```bash
+api() { curl -s -X "$2" "127.0.0.1:8080$3" -H "Authorization: Bearer $1" ${4:+--json "$4"}; }
+pick() { python3 -c "import json, sys; print(json.load(sys.stdin)$1)"; }
+join() { curl -s 127.0.0.1:8080/join --json '{"name": "'$1'", "password": "a long password"}' | pick '["token"]'; }
+olga=$(join olga); ann=$(join ann); bo=$(join bo)
+
+created=$(api $olga POST /studies '{"title": "Early whales",
+  "specimens": ["Indohyus", "Pakicetus", "Rodhocetus", "Dorudon"],
+  "features": [{"name": "cusps", "bone": "molar", "states": ["absent", "present"]},
+               {"name": "fusion", "bone": "sacrum", "states": ["fused", "loose"]}]}')
+study=/studies/$(pick '["id"]' <<< "$created")
+api $olga POST $study/researchers '{"name": "ann"}'
+api $olga POST $study/researchers '{"name": "bo"}'
+
+code() { pick "['key'][$1]['code']" <<< "$created"; }
+score() { api $1 PUT $study/scores/$(code $2) '{"scores": {"cusps": {"state": "'$3'"}, "fusion": {"state": "'$4'"}}}'; }
+for who in $ann $bo; do score $who 0 absent fused; score $who 1 absent loose; score $who 2 present fused; done
+score $ann 3 present loose
+score $bo 3 absent fused
+
+api $olga POST $study/close; sleep 1
+api $ann GET $study/result
+api $ann GET $study/result/specimens/$(code 3)
+```
+
+## Routes
+
+| Route | Who | What it does |
+|-|-|-|
+| `POST /join`, `/login`, `/logout` | anyone | The first two take a `name` and a `password`, and return a bearer `token` |
+| `POST /studies` | a member | Takes a `title`, `specimens` and `features`. Trees are rooted beside the first specimen, so list the outgroup first |
+| `GET /studies?from=&limit=` | a member | Lists their studies, a page at a time. Pass `next` as `from` |
+| `GET /studies/:id` | its team | Its `status` (open, analyzing or finished), features, codes and progress. The `key` to the codes is the organizer's alone until closing |
+| `DELETE /studies/:id` | organizer | Deletes it, with its scores and result |
+| `POST /studies/:id/researchers` | organizer | Adds the member with this `name` |
+| `DELETE /studies/:id/researchers/:name` | organizer | Removes them and their scores, before closing |
+| `PUT`, `GET /studies/:id/scores/:code` | researcher | Replaces or shows their own `scores` for a specimen, by feature name |
+| `POST /studies/:id/close` | organizer | Ends the scoring for good, and starts the analysis |
+| `GET /studies/:id/result` | its team | The tree, and the bones to examine. It's 409 until the study is finished |
+| `GET /studies/:id/result/specimens/:code` | its team | The specimen's merged scores, who scored what in each dispute, and each alternative's verdict |
+| `GET /studies/:id/result/trees/:number` | its team | A tree that was found. Tree 0 is the reported one |
+
+A score is `{"state": "present"}`, `{"uncertain": ["small", "large"]}`, or `"missing"` if the feature
+wasn't preserved. A feature that's left out isn't scored.
+
+In a result, `tree` is in the Newick format, with its number of `changes`. `shortest_trees` is how many
+tie with it, and `consensus` has only the groups that they all share. `trees_found` also counts those
+that need one more change. At most 500 of each length are kept. If `some_trees_dropped` is true there
+were more, so the consensus may be too firm, and an important dispute may have been missed.
+
+Each alternative has the reported tree's `changes` under that reading. If it's important, `favors` has
+the number of a tree that then needs fewer, and how many.
+
+A study has up to 150 specimens, 500 features of 2 to 16 states, and 12 researchers, and its names have
+up to 200 bytes. The largest take about a minute to analyze. A member organizes up to 200 studies.
+
+## What's proved, and what isn't
+
+**Proved**
+- A feature's count of changes on a tree is the exact minimum: some choice of states for the specimens
+  and their ancestors has that many, and none has fewer. Each count that the analysis gives, for the
+  merged scores or for an alternative, is the sum of those. The reported tree is as short as any found.
+- A missing feature may have any state, and marking one missing never adds a change to any tree. A
+  score of "missing" is read as missing, and no other is.
+- A merged feature is missing exactly when at least half of those who scored it say so, or nobody
+  did. Otherwise it has just the states that the most readings allow, so never one that nobody saw.
+- Until closing, stored scores can be read only for the researcher who made them, and the key to the
+  codes only for the organizer. This trusts sign-in and the store.
+- No route or job changes someone else's scores, except by removing them from an open study or deleting
+  the study. A closed study never reopens, and its scores and result don't change until it's deleted.
+
+**Checked on every analysis**
+- A dispute is important only if an exact recount under its alternative makes another of the trees
+  found strictly shorter than the reported one. It's proved that no verdict skips that recount.
+- Each tree has each specimen once.
+
+**Only tested**
+- The search. It can miss the shortest tree there is, though it matches trying every tree on the small
+  studies in the tests.
+- That every disputed reading is tried, and that none that favors a tree found is overlooked.
+- The list of bones and its order, and the consensus.
+- Turning state names into readings, gathering the scores for the analysis, and saving and showing its
+  results.
+- That outsiders see nothing of a study, and that no reply gives away names or scores in another way.
+- That acknowledged scores, and a closed study's analysis, survive crashes and disk failures.
