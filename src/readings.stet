@@ -71,8 +71,6 @@ pub fn merge(readings: [Reading]) -> Reading {
       includes(leaders, other) == (other < state and support(readings, other) == most)
     }
 
-    invariant leaders == 0 or any earlier in 0..state { support(readings, earlier) == most }
-
     count = support(readings, state)
     if count > most { (leaders, most) = (0, count) }
     if count == most { leaders |= only(state) }

@@ -75,12 +75,7 @@ pub fn total_changes(tree: Tree, columns: [Column]) -> Int {
   claim every column in columns { is_minimum(fewest(tree, column), tree, column) }
 
   var total = 0
-  for done, column in columns {
-    invariant total == length(tree, columns[..done])
-    invariant every column in columns[..done] { is_minimum(fewest(tree, column), tree, column) }
-
-    total += feature_changes(tree, column)
-  }
+  for column in columns { total += feature_changes(tree, column) }
 
   total
 }

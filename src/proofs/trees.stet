@@ -32,12 +32,6 @@ pub spec fn fewest(tree: Tree, column: [Reading]) -> Int {
   }
 }
 
-proof fn set_operations(a: u16, b: u16, state: FeatureState) {
-  claim includes(a & b, state) == (includes(a, state) and includes(b, state))
-  claim includes(a | b, state) == (includes(a, state) or includes(b, state))
-  claim if includes(a, state) and includes(b, state) { a & b != 0 }
-}
-
 // No history has fewer changes, and one whose root isn't in the best states has more.
 proof fn none_is_shorter(history: History, tree: Tree, column: [Reading]) {
   require history.fits(tree, column)
@@ -45,10 +39,9 @@ proof fn none_is_shorter(history: History, tree: Tree, column: [Reading]) {
     >= fewest(tree, column)
       + (if includes(best_states(tree, column), history.state()) { 0 } else { 1 })
 
-  if history is :fork(state, left, right) and tree is :fork(left_tree, right_tree) {
+  if history is :fork(_, left, right) and tree is :fork(left_tree, right_tree) {
     none_is_shorter(left, left_tree, column)
     none_is_shorter(right, right_tree, column)
-    set_operations(best_states(left_tree, column), best_states(right_tree, column), state)
   }
 }
 
@@ -80,7 +73,6 @@ proof fn one_is_that_short(tree: Tree, column: [Reading], inherited: FeatureStat
   if tree is :fork(left, right) {
     one_is_that_short(left, column, history.state())
     one_is_that_short(right, column, history.state())
-    set_operations(best_states(left, column), best_states(right, column), history.state())
   }
 }
 
