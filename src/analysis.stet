@@ -29,6 +29,27 @@ pub data Analysis {
   trials: List<Trial>,
 }
 
+// Whether a researcher gave this reading, and the merge didn't adopt it.
+pub spec fn Alternative.is_disputed(self, votes: [Votes]) -> Bool {
+  @feature < votes.size
+    and @specimen < votes[@feature].size
+    and votes[@feature][@specimen].has(@reading)
+    and @reading != merge(votes[@feature][@specimen])
+}
+
+// Whether every disputed reading is tried once, and no other is.
+pub spec fn tries_each_once(trials: [Trial], votes: [Votes]) -> Bool {
+  (every trial in trials { trial.alternative.is_disputed(votes) })
+    and (every alternative: Alternative {
+      if alternative.is_disputed(votes) {
+        any trial in trials { trial.alternative == alternative }
+      }
+    })
+    and every j in 0..trials.size {
+      every i in 0..j { trials[i].alternative != trials[j].alternative }
+    }
+}
+
 // Whether the merged scores have a place for this reading.
 spec fn Alternative.is_inside(self, columns: [Column]) -> Bool {
   @feature < columns.size and @specimen < columns[@feature].size
@@ -62,6 +83,8 @@ pub fn analyze(votes: [Votes], specimens: Size) -> Analysis {
   claim every found in result.trees { found.changes == length(found.tree, result.columns) }
   claim every found in result.trees { result.trees[0].changes <= found.changes }
 
+  claim tries_each_once(result.trials, votes)
+
   // A dispute is important only when its alternative favors a different tree among those found.
   claim every trial in result.trials { trial.is_sound(result.trees, result.columns) }
 
@@ -73,6 +96,8 @@ pub fn analyze(votes: [Votes], specimens: Size) -> Analysis {
 
   var trials = List<Trial>()
   for i, alternative in disputed {
+    invariant trials.size == i and every k in 0..i { trials[k].alternative == disputed[k] }
+
     trials.push(try_reading(alternative, favorites[i], trees, columns))
   }
 
@@ -97,10 +122,33 @@ fn rank(trees: [Tree], columns: [Column], specimens: Size) -> List<FoundTree> {
 }
 
 fn all_alternatives(votes: [Votes]) -> List<Alternative> {
+  claim every alternative: Alternative { result.has(alternative) == alternative.is_disputed(votes) }
+  claim every j in 0..result.size {
+    every i in 0..j { result[i] != result[j] }
+  }
+
   var all = List<Alternative>()
   for feature, column in votes {
+    invariant every it: Alternative {
+      all.has(it) == (it.feature < feature and it.is_disputed(votes))
+    }
+
+    invariant every j in 0..all.size {
+      every i in 0..j { all[i] != all[j] }
+    }
+
     for specimen, readings in column {
-      for reading in alternatives(readings) { all.push(Alternative { feature, specimen, reading }) }
+      invariant every it: Alternative {
+        all.has(it)
+          == ((it.feature < feature or (it.feature == feature and it.specimen < specimen))
+            and it.is_disputed(votes))
+      }
+
+      invariant every j in 0..all.size {
+        every i in 0..j { all[i] != all[j] }
+      }
+
+      all.append(alternatives(readings).map(reading => Alternative { feature, specimen, reading }))
     }
   }
 

@@ -43,6 +43,8 @@ fn support(readings: [Reading], state: FeatureState) -> Int {
 
 // Merges the readings of everyone who scored one feature of one specimen.
 pub fn merge(readings: [Reading]) -> Reading {
+  claim never panics
+
   // It's missing unless most of them saw it, so also if nobody scored it.
   claim (result is :missing) == (2 * readings.count_of(:missing) >= readings.size)
 
@@ -63,9 +65,13 @@ pub fn merge(readings: [Reading]) -> Reading {
 
   if 2 * readings.count(reading => reading is :missing) >= readings.size { return :missing }
 
+  // Someone saw a state, so there will be a leader.
+  proof some_state_has_support(readings)
   var leaders: u16 = 0, most = 1
   for state in 0..max_states {
     invariant most >= 1
+    invariant leaders != 0
+      or (most == 1 and every earlier in 0..state { support(readings, earlier) == 0 })
     invariant every earlier in 0..state { support(readings, earlier) <= most }
     invariant every other in 0..max_states {
       includes(leaders, other) == (other < state and support(readings, other) == most)
@@ -79,10 +85,25 @@ pub fn merge(readings: [Reading]) -> Reading {
   :seen(States.of(leaders) else panic("someone saw a state"))
 }
 
+proof fn some_state_has_support(readings: [Reading]) {
+  require readings.count(reading => reading is :missing) < readings.size
+  claim any state in 0..max_states { support(readings, state) > 0 }
+
+  prove any reading in readings { reading is not :missing }
+
+  if readings.first_where(reading => reading is not :missing) is some(:seen(states)) {
+    prove includes(states, states.trailing_zeros())
+    prove support(readings, states.trailing_zeros()) > 0
+  }
+}
+
 // Returns each distinct reading that the merge didn't adopt. There are none if all of them agree.
 pub fn alternatives(readings: [Reading]) -> List<Reading> {
   claim every reading in result { readings.has(reading) and reading != merge(readings) }
   claim every reading in readings { reading == merge(readings) or result.has(reading) }
+  claim every j in 0..result.size {
+    every i in 0..j { result[i] != result[j] }
+  }
 
   merged = merge(readings)
   var others = List<Reading>()
@@ -91,4 +112,29 @@ pub fn alternatives(readings: [Reading]) -> List<Reading> {
   }
 
   others
+}
+
+// There's a dispute just when two researchers differ, whatever the merge makes of their readings.
+pub proof fn a_dispute_is_a_disagreement(readings: [Reading]) {
+  claim (any reading in readings { reading != merge(readings) })
+    == any reading in readings { reading != readings[0] }
+
+  if readings.size > 0 and every reading in readings { reading == readings[0] } {
+    if readings[0] is :seen(states) {
+      prove readings.count_of(:missing) == 0
+      prove every state in 0..max_states {
+        support(readings, state) == if includes(states, state) { readings.size } else { 0 }
+      }
+
+      prove includes(states, states.trailing_zeros())
+      if merge(readings) is :seen(merged) {
+        prove every state in 0..max_states { includes(merged, state) == includes(states, state) }
+        prove merged == states by bits
+      }
+    } else {
+      prove readings.count_of(:missing) == readings.size
+    }
+
+    prove merge(readings) == readings[0]
+  }
 }
