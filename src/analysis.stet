@@ -1,9 +1,9 @@
 // What happens at closing: the scores are merged, trees are searched for, and each disputed reading
 // is tried in turn against all of those trees.
-import ./branches { Branches }
+import ./profiles { are_profiles_of, Profile, profiles_of, rereading_costs }
 import ./readings { alternatives, merge, Reading }
 import ./search
-import ./trees { Column, feature_changes, length, total_changes, Tree }
+import ./trees { Column, length, mismatch, total_changes, Tree }
 
 // Everyone's readings of one feature, for each specimen.
 pub type Votes = List<List<Reading>>
@@ -62,7 +62,7 @@ spec fn Alternative.length(self, tree: Tree, columns: [Column]) -> Int {
 }
 
 // Whether its counts are exact, and its rival is another tree that the reading makes shorter.
-spec fn Trial.is_sound(self, trees: [FoundTree], columns: [Column]) -> Bool {
+pub spec fn Trial.is_sound(self, trees: [FoundTree], columns: [Column]) -> Bool {
   trees.size > 0
     and @changes == @alternative.length(trees[0].tree, columns)
     and if @rival is some(rival) {
@@ -73,6 +73,14 @@ spec fn Trial.is_sound(self, trees: [FoundTree], columns: [Column]) -> Bool {
     }
 }
 
+// Whether no tree that was found does better under the reading than its rival, or than the reported
+// tree if it has none.
+pub spec fn Trial.overlooks_none(self, trees: [FoundTree], columns: [Column]) -> Bool {
+  every found in trees {
+    @alternative.length(found.tree, columns) >= (@rival?.changes else @changes)
+  }
+}
+
 pub fn analyze(votes: [Votes], specimens: Size) -> Analysis {
   require specimens >= 2
 
@@ -81,26 +89,19 @@ pub fn analyze(votes: [Votes], specimens: Size) -> Analysis {
   // Each tree's count is exact, and the reported tree is the shortest of those found.
   claim result.trees.size > 0
   claim every found in result.trees { found.changes == length(found.tree, result.columns) }
+  claim every found in result.trees { found.tree.is_whole(specimens) }
   claim every found in result.trees { result.trees[0].changes <= found.changes }
 
   claim tries_each_once(result.trials, votes)
 
-  // A dispute is important only when its alternative favors a different tree among those found.
+  // A dispute is important exactly when its alternative favors a different tree among those found.
   claim every trial in result.trials { trial.is_sound(result.trees, result.columns) }
+  claim every trial in result.trials { trial.overlooks_none(result.trees, result.columns) }
 
   columns = votes.map(feature => feature.map(readings => merge(readings)))
   candidates = search.search(columns, specimens)
   trees = rank(candidates.trees, columns, specimens)
-  disputed = all_alternatives(votes)
-  favorites = favorite_trees(disputed, trees, columns, specimens)
-
-  var trials = List<Trial>()
-  for i, alternative in disputed {
-    invariant trials.size == i and every k in 0..i { trials[k].alternative == disputed[k] }
-
-    trials.push(try_reading(alternative, favorites[i], trees, columns))
-  }
-
+  trials = try_readings(all_alternatives(votes), trees, columns, specimens)
   Analysis { columns, trees, is_truncated: candidates.is_truncated, trials }
 }
 
@@ -108,12 +109,12 @@ fn rank(trees: [Tree], columns: [Column], specimens: Size) -> List<FoundTree> {
   require trees.size > 0
   claim result.size == trees.size
   claim every found in result { found.changes == length(found.tree, columns) }
+  claim every found in result { found.tree.is_whole(specimens) }
   claim every found in result { result[0].changes <= found.changes }
 
-  everyone = List.filled_by(specimens, i => Size(i))
   var ranked = List<FoundTree>()
   for tree in trees {
-    if tree.specimens().sorted() != everyone { panic("the search lost or repeated a specimen") }
+    if not tree.has_each_once(specimens) { panic("the search lost or repeated a specimen") }
     ranked.push(FoundTree { tree, changes: total_changes(tree, columns) })
   }
 
@@ -155,59 +156,97 @@ fn all_alternatives(votes: [Votes]) -> List<Alternative> {
   all
 }
 
-// Returns the position of the first of the shortest trees under each alternative. Counting every
-// tree again for each would take hours on a large study, so this looks only at the specimen's own
-// branch. It only proposes, and `try_reading` decides.
-fn favorite_trees(
+// Where several trees are shortest under a reading, its rival is the first of them.
+fn try_readings(
   disputed: [Alternative],
   trees: [FoundTree],
   columns: [Column],
   specimens: Size,
-) -> List<Size> {
-  tips = branches.profiles_of(columns, specimens)
-  var favorites = List.filled(disputed.size, Size(0))
-  var fewest = List.filled(disputed.size, Int.max_value())
-  for position, found in trees {
-    surroundings = Branches.of(found.tree, specimens).surroundings(tips)
-    for i, alternative in disputed {
-      Alternative { feature, specimen, reading } = alternative
-      around = surroundings[specimen][feature]
-      changes = found.changes
-        - mismatch(around, tips[specimen][feature])
-        + mismatch(around, reading.possible_states())
+) -> List<Trial> {
+  require trees.size > 0
+  proved require every found in trees {
+    found.changes == length(found.tree, columns) and found.tree.is_whole(specimens)
+  }
+
+  claim result.size == disputed.size
+  claim every i, trial in result { trial.alternative == disputed[i] }
+  claim every trial in result { trial.is_sound(trees, columns) }
+  claim every trial in result { trial.overlooks_none(trees, columns) }
+
+  tips = profiles_of(columns, specimens)
+  reported = changes_under(disputed, trees[0], tips, columns)
+  var fewest = copy reported, favorites = List.filled(disputed.size, Size(0))
+  for position in 1..trees.size {
+    invariant fewest.size == disputed.size and favorites.size == disputed.size
+    invariant every k, alternative in disputed {
+      alternative.is_shortest_on(favorites[k], fewest[k], trees[..position], columns)
+    }
+
+    for i, changes in changes_under(disputed, trees[position], tips, columns) {
+      invariant fewest.size == disputed.size and favorites.size == disputed.size
+      invariant every k in 0..i {
+        disputed[k].is_shortest_on(favorites[k], fewest[k], trees[..position + 1], columns)
+      }
+
+      invariant every k in i..disputed.size {
+        disputed[k].is_shortest_on(favorites[k], fewest[k], trees[..position], columns)
+      }
+
       if changes < fewest[i] { (favorites[i], fewest[i]) = (position, changes) }
     }
   }
 
-  favorites
+  List.filled_by(disputed.size, i => Trial {
+    alternative: disputed[i],
+    changes: reported[i],
+    rival: if fewest[i] < reported[i] {
+      Rival { position: favorites[i], changes: fewest[i] }
+    } else {
+      none
+    },
+  })
 }
 
-fn mismatch(a: u16, b: u16) -> Int {
-  if a & b == 0 { 1 } else { 0 }
-}
-
-fn try_reading(
-  alternative: Alternative,
-  favorite: Size,
+// Whether under this reading the tree at `position` needs `changes`, and none of the others fewer.
+spec fn Alternative.is_shortest_on(
+  self,
+  position: Size,
+  changes: Int,
   trees: [FoundTree],
   columns: [Column],
-) -> Trial {
-  proved require every found in trees { found.changes == length(found.tree, columns) }
-  claim result.alternative == alternative and result.is_sound(trees, columns)
-
-  changes = recount(trees[0], alternative, columns)
-  if favorite == 0 { return Trial { alternative, changes, rival: none } }
-  rival = Rival { position: favorite, changes: recount(trees[favorite], alternative, columns) }
-  if rival.changes >= changes { panic("the favorite isn't shorter than the reported tree") }
-  Trial { alternative, changes, rival }
+) -> Bool {
+  position < trees.size
+    and changes == @length(trees[position].tree, columns)
+    and every found in trees { changes <= @length(found.tree, columns) }
 }
 
-fn recount(found: FoundTree, alternative: Alternative, columns: [Column]) -> Int {
+// Returns the changes that the tree needs under each alternative. Counting the whole tree again for
+// each would take hours on a large study, so this looks only at the specimen's own branch.
+fn changes_under(
+  disputed: [Alternative],
+  found: FoundTree,
+  tips: [Profile],
+  columns: [Column],
+) -> List<Int> {
+  proved require are_profiles_of(tips, columns) and found.tree.is_whole(tips.size)
   proved require found.changes == length(found.tree, columns)
-  claim result == alternative.length(found.tree, columns)
+  claim result.size == disputed.size
+  claim every i, changes in result { changes == disputed[i].length(found.tree, columns) }
 
-  merged = columns[alternative.feature]
-  var reread = copy merged
-  reread[alternative.specimen] = alternative.reading
-  found.changes - feature_changes(found.tree, merged) + feature_changes(found.tree, reread)
+  surroundings = profiles.surroundings(found.tree, tips, columns)
+  var counts = List.filled(disputed.size, 0)
+  for i, alternative in disputed {
+    invariant counts.size == disputed.size
+    invariant every k in 0..i { counts[k] == disputed[k].length(found.tree, columns) }
+
+    Alternative { feature, specimen, reading } = alternative
+    around = surroundings[specimen][feature]
+    counts[i] = found.changes
+      - mismatch(around, tips[specimen][feature])
+      + mismatch(around, reading.possible_states())
+    proof rereading_costs(found.tree, columns[feature], specimen, reading)
+    prove counts[i] == alternative.length(found.tree, columns)
+  }
+
+  counts
 }

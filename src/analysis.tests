@@ -1,5 +1,6 @@
 import random
-import ./samples { columns_of, every_tree, random_columns, random_reading, reading_of }
+import ./samples { columns_of, every_tree, random_columns, random_reading, random_tree, reading_of }
+import ./trees { total_changes }
 
 // Each item is one researcher's scores.
 fn votes_of(researchers: [List<Column>]) -> List<Votes> {
@@ -96,5 +97,19 @@ test "every disputed reading is tried, and the verdict agrees with counting ever
     // On studies this small, no tree that the search left out would have done better.
     expect lengths_under(trial.alternative, every_tree(specimens), analysis.columns).min()
       == lengths.min()
+  }
+}
+
+test "on larger trees, a reading's rival is the first of the shortest under it" (seed: u64) {
+  var rng = random.new(seed)
+  specimens = rng.between(7, 30)
+  votes = random_votes(edit rng, specimens)[..2]
+  columns = votes.map(feature => feature.map(readings => merge(readings)))
+  found = rank(List.filled_by(8, _ => random_tree(edit rng, specimens)), columns, specimens)
+  for trial in try_readings(all_alternatives(votes), found, columns, specimens) {
+    lengths = lengths_under(trial.alternative, found.map(it => it.tree), columns)
+    expect trial.changes == lengths[0]
+    expect (trial.rival?.position else 0) == lengths.find_min_by(changes => changes)
+    expect (trial.rival?.changes else trial.changes) == lengths.min()
   }
 }

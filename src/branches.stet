@@ -2,15 +2,8 @@
 //
 // Where a tree is rooted doesn't affect its changes, so this form has no root. Each branch has two
 // ends. The first ends belong to the specimens, and the rest come in threes, one for each fork.
-import ./trees { Column, Tree }
-
-// The possible states of every feature, at one place in a tree. Loops over these are vectorized.
-pub type Profile = List<u16>
-
-// Returns a profile for each specimen.
-pub fn profiles_of(columns: [Column], specimens: Size) -> List<Profile> {
-  List.filled_by(specimens, specimen => columns.map(column => column[specimen].possible_states()))
-}
+import ./profiles { join, Profile }
+import ./trees { parent_states, Tree }
 
 pub type Branches { specimens: Size, across: List<Size> }
 
@@ -37,31 +30,6 @@ pub fn Branches.grow(tips: [Profile], order: [Size]) -> Branches {
   }
 
   tree
-}
-
-// The tree has to have each of the specimens once.
-pub fn Branches.of(tree: Tree, specimens: Size) -> Branches {
-  :fork(left, right) = tree else panic("a tree has at least two specimens")
-  var shape = Branches { specimens, across: List.filled_by(specimens, end => end) }
-  left_end = shape.add_subtree(left)
-  right_end = shape.add_subtree(right)
-  shape.link(left_end, right_end)
-  shape
-}
-
-// Returns the end at the subtree's root, which isn't linked yet.
-fn Branches.add_subtree(edit self, tree: Tree) -> Size {
-  match tree {
-    :tip(specimen) => specimen
-    :fork(left, right) => {
-      left_end = @add_subtree(left)
-      right_end = @add_subtree(right)
-      fork = @add_fork()
-      @link(fork + 1, left_end)
-      @link(fork + 2, right_end)
-      fork
-    }
-  }
 }
 
 // Returns the first of the new fork's three ends.
@@ -117,13 +85,6 @@ fn Branches.fill_side(self, end: Size, edit sides: List<Profile>, edit is_known:
   is_known[end] = true
 }
 
-// Returns for each specimen the best states of all the rest of the tree. A feature of the specimen
-// adds a change exactly if it has none of those.
-pub fn Branches.surroundings(self, tips: [Profile]) -> List<Profile> {
-  sides = @sides(tips)
-  List.filled_by(@specimens, specimen => sides[@across[specimen]])
-}
-
 // Returns every move from this cut that adds at most `max_extra` changes.
 pub fn Branches.moves(self, sides: [Profile], cut: Size, max_extra: Int) -> List<Move> {
   (a, b) = @siblings(cut) else return []
@@ -163,17 +124,6 @@ fn Branches.subtree(self, end: Size) -> (Tree, Size) {
   } else {
     (:fork(right, left), right_first)
   }
-}
-
-// The best states for the parent of two subtrees, by Fitch's rule.
-fn parent_states(a: u16, b: u16) -> u16 {
-  if a & b != 0 { a & b } else { a | b }
-}
-
-fn join(a: [u16], b: [u16]) -> Profile {
-  require a.size == b.size
-
-  List.filled_by(a.size, i => parent_states(a[i], b[i]))
 }
 
 // The changes that it takes to attach `pruned` to the branch between `a` and `b`.

@@ -1,4 +1,5 @@
 import random
+import ./profiles { profiles_of }
 import ./samples { columns_of, random_columns }
 import ./trees { total_changes }
 

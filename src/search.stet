@@ -1,6 +1,7 @@
 // The search for trees that need few changes. It isn't sure to find the shortest one there is.
 import random
-import ./branches { Branches, Profile }
+import ./branches { Branches }
+import ./profiles { Profile, profiles_of }
 import ./trees { Column, Tree, total_changes }
 
 const starts = 20
@@ -22,7 +23,7 @@ data Counted { shape: Branches, changes: Int }
 pub fn search(columns: [Column], specimens: Size, room: Size = 500) -> Candidates {
   require specimens >= 2, room >= 1
 
-  tips = branches.profiles_of(columns, specimens)
+  tips = profiles_of(columns, specimens)
   var rng = random.new(1), order = List.filled_by(specimens, i => Size(i)), peaks = List<Counted>()
   for _ in 0..starts {
     rng.shuffle(edit order)

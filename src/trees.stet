@@ -8,10 +8,39 @@ pub data Tree = tip(Size) | fork(Tree, Tree)
 
 // Returns the specimens from left to right.
 pub fn Tree.specimens(self) -> List<Size> {
+  claim every specimen: Size { result.count_of(specimen) == @tips_for(specimen) }
+
   match self {
     :tip(specimen) => [specimen]
     :fork(left, right) => left.specimens() + right.specimens()
   }
+}
+
+pub spec fn Tree.tips_for(self, specimen: Int) -> Int {
+  claim result >= 0
+
+  match self {
+    :tip(own) => if own == specimen { 1 } else { 0 }
+    :fork(left, right) => left.tips_for(specimen) + right.tips_for(specimen)
+  }
+}
+
+// Whether it has each of the study's specimens once, and nothing else.
+pub spec fn Tree.is_whole(self, specimens: Int) -> Bool {
+  every specimen: Size {
+    @tips_for(specimen) == if specimen < specimens { 1 } else { 0 }
+  }
+}
+
+pub fn Tree.has_each_once(self, specimens: Size) -> Bool {
+  claim if result { @is_whole(specimens) }
+
+  everyone = List.filled_by(specimens, i => Size(i))
+  prove every specimen: Size {
+    everyone.count_of(specimen) == if specimen < specimens { 1 } else { 0 }
+  }
+
+  @specimens().sorted() == everyone
 }
 
 // One feature's reading for each specimen.
@@ -112,4 +141,14 @@ fn fitch(tree: Tree, column: [Reading]) -> (States, Int) {
       }
     }
   }
+}
+
+// The best states for the parent of two subtrees, by Fitch's rule.
+pub fn parent_states(a: u16, b: u16) -> u16 {
+  if a & b != 0 { a & b } else { a | b }
+}
+
+// The changes that it takes to join two subtrees that have these best states.
+pub fn mismatch(a: u16, b: u16) -> Int {
+  if a & b == 0 { 1 } else { 0 }
 }

@@ -52,3 +52,9 @@ test "the count agrees with trying every state of every ancestor" (seed: u64) {
       == [0, 1, 2].map(root => cheapest_below(root, tree, column)).min()
   }
 }
+
+test "a tree that lost, repeated or gained a specimen isn't whole" {
+  expect two_pairs().has_each_once(4)
+  expect not two_pairs().has_each_once(3) and not two_pairs().has_each_once(5)
+  expect not Tree.fork(:tip(0), :fork(:tip(1), :tip(1))).has_each_once(3)
+}

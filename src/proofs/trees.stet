@@ -9,7 +9,7 @@ pub spec fn is_scored(tree: Tree, column: [Reading]) -> Bool {
   }
 }
 
-spec fn best_states(tree: Tree, column: [Reading]) -> u16 {
+pub spec fn best_states(tree: Tree, column: [Reading]) -> u16 {
   claim result != 0
 
   match tree {
