@@ -28,3 +28,23 @@ test "a dispute counts once, by its strongest alternative" {
   bones = ranked([trial(0, 0, 1), trial(0, 0, 1), trial(0, 0, 1), trial(1, 0, 2), trial(1, 0, 1)])
   expect bones.map(bone => bone.specimen) == [1, 0] and bones[1].features == [0]
 }
+
+type Place = Int where 0 <= it < 4
+type Saving = Int where 0 <= it <= 2
+
+test "bones are ranked by their disputes, then their savings, then their specimen" (
+  tried: List<(Place, Place, Saving)>,
+) {
+  ranks = ranked(tried.map(it => trial(it.0, it.1, it.2))).map(bone => {
+    savings = bone.features.map(feature => {
+      tried.filter(it => it.0 == bone.specimen and it.1 == feature).map(it => Int(it.2)).max()
+        else panic("a listed dispute was tried")
+    })
+
+    (-savings.size, -savings.sum(), bone.specimen)
+  })
+
+  expect ranks.is_sorted()
+  expect ranks.sum(rank => -rank.0)
+    == Set.of(tried.filter(it => it.2 > 0).map(it => (it.0, it.1))).size
+}
