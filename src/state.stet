@@ -5,7 +5,7 @@ import server/saved_state { Tx }
 import server/store
 import ./analysis { FoundTree, Trial }
 import ./bones { Bone }
-import ./design { CodeKey, Design, Name }
+import ./design { CodeKey, Design, Feature, Name }
 import ./readings { Reading }
 import ./sheets { Sheet }
 
@@ -64,6 +64,14 @@ pub type State {
 }
 
 pub State is store.Tables
+
+// These let a claim read a study's rows. Code has to go through src/access.stet.
+pub spec fn State.features(self, id: Str) -> [Feature] { @designs.row(id)?.features else [] }
+
+pub spec fn State.sheet(self, id: Str, researcher_id: Str, code: Str) -> Sheet? {
+  stored = try @sheets.row((id, researcher_id, code))
+  stored.read(private_rows.read_as(stored.owner))
+}
 
 pub const database = saved_state.Database<State>.new()
 
