@@ -11,7 +11,7 @@ import ./state { Outcome, State, Study }
 pub check Viewer { user_id: Text, pub readonly study_id: Text, pub readonly study: Study }
 
 // Whether it has this study as it's stored, and the viewer really takes part in it.
-spec fn Viewer.is_of(self, state: State, study_id: Str) -> Bool {
+pub spec fn Viewer.is_of(self, state: State, study_id: Str) -> Bool {
   @study_id == study_id
     and state.studies.row(study_id) == some(@study)
     and (@study.organizer.id == @user_id

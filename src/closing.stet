@@ -52,13 +52,45 @@ fn close(caller: SignedIn<Text>, request: Request, id: Str) -> Response {
 
 // Specimens are in the order of the key.
 fn collect_votes(state: State, viewer: Viewer) -> List<Votes> {
-  specimens = viewer.revealed_specimens(state)
-  feature_count = viewer.design(state).features.size
-  var votes = List.filled(feature_count, List.filled(specimens.size, List<Reading>()))
-  for at, specimen in specimens {
-    for researcher in viewer.study.researchers {
-      sheet = viewer.sheet(state, researcher.id, specimen.code) else continue
-      for feature, reading in sheet.readings { votes[feature][at].push(reading else continue) }
+  proved require viewer.is_of(state, viewer.study_id) and viewer.study.is_closed
+  claim state.has_votes(viewer.study_id, result)
+
+  by_specimen =
+    viewer.revealed_specimens(state).map(specimen => votes_on(state, viewer, specimen.code))
+  List.filled_by(
+    viewer.design(state).features.size,
+    feature => by_specimen.map(votes => votes[feature]),
+  )
+}
+
+// Returns everyone's readings of one specimen, by feature.
+fn votes_on(state: State, viewer: Viewer, code: Str) -> List<List<Reading>> {
+  proved require viewer.is_of(state, viewer.study_id) and viewer.study.is_closed
+  claim result.size == state.features(viewer.study_id).size
+  claim every feature, readings in result {
+    readings == state.readings(viewer.study_id, viewer.study.researchers, code, feature)
+  }
+
+  var votes = List.filled(viewer.design(state).features.size, List<Reading>())
+  for at, researcher in viewer.study.researchers {
+    invariant votes.size == state.features(viewer.study_id).size
+    invariant every feature, readings in votes {
+      readings == state.readings(viewer.study_id, viewer.study.researchers[..at], code, feature)
+    }
+
+    sheet = viewer.sheet(state, researcher.id, code) else continue
+    for feature, reading in sheet.readings {
+      invariant votes.size == state.features(viewer.study_id).size
+      invariant every other, readings in votes {
+        readings == state.readings(
+          viewer.study_id,
+          viewer.study.researchers[..if other < feature { at + 1 } else { at }],
+          code,
+          other,
+        )
+      }
+
+      votes[feature].push(reading else continue)
     }
   }
 

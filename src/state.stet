@@ -3,9 +3,9 @@ import json { Json }
 import server/private_rows { Private }
 import server/saved_state { Tx }
 import server/store
-import ./analysis { FoundTree, Trial }
+import ./analysis { FoundTree, Trial, Votes }
 import ./bones { Bone }
-import ./design { CodeKey, Design, Feature, Name }
+import ./design { CodeKey, Design, Feature, Name, Specimen }
 import ./readings { Reading }
 import ./sheets { Sheet }
 
@@ -68,9 +68,38 @@ pub State is store.Tables
 // These let a claim read a study's rows. Code has to go through src/access.stet.
 pub spec fn State.features(self, id: Str) -> [Feature] { @designs.row(id)?.features else [] }
 
+pub spec fn State.researchers(self, id: Str) -> [Person] { @studies.row(id)?.researchers else [] }
+
+pub spec fn State.specimens(self, id: Str) -> [Specimen] {
+  stored = @code_keys.row(id) else return []
+  stored.read(private_rows.read_as(stored.owner))?.specimens else []
+}
+
 pub spec fn State.sheet(self, id: Str, researcher_id: Str, code: Str) -> Sheet? {
   stored = try @sheets.row((id, researcher_id, code))
   stored.read(private_rows.read_as(stored.owner))
+}
+
+// Returns the reading of each of these researchers who scored this feature of this specimen.
+pub spec fn State.readings(self, id: Str, team: [Person], code: Str, feature: Int) -> [Reading] {
+  last = team.last() else return []
+  earlier = @readings(id, team[..team.size - 1], code, feature)
+  if @sheet(id, last.id, code) is some(sheet)
+      and sheet.readings.get(feature) is some(some(reading)) {
+    earlier + [reading]
+  } else {
+    earlier
+  }
+}
+
+// Whether these are the study's saved scores: for each feature and each specimen in the key, the
+// reading of each researcher who gave one.
+pub spec fn State.has_votes(self, id: Str, votes: [Votes]) -> Bool {
+  votes.size == @features(id).size and every feature, column in votes {
+    column.size == @specimens(id).size and every at, specimen in @specimens(id) {
+      column[at] == @readings(id, @researchers(id), specimen.code, feature)
+    }
+  }
 }
 
 pub const database = saved_state.Database<State>.new()
