@@ -1,7 +1,75 @@
 // Writes trees in the Newick format, which tree viewers read.
+part proofs/newick
+
 import ./trees { Tree }
 
-pub fn newick(tree: Tree, names: [Text]) -> Text { consensus([tree], names) }
+// A tree as a viewer reads it, with a name at each tip.
+pub spec data Clade = named([u8]) | pair(Clade, Clade)
+
+pub spec fn clade_of(tree: Tree, names: [Text]) -> Clade {
+  match tree {
+    :tip(specimen) => :named(if specimen < names.size { names[specimen].bytes } else { [] })
+    :fork(left, right) => :pair(clade_of(left, names), clade_of(right, names))
+  }
+}
+
+// Whether a viewer that's given this text shows this tree.
+pub spec fn spells(text: [u8], tree: Tree, names: [Text]) -> Bool {
+  read_clade(text) is some((clade, rest)) and clade == clade_of(tree, names) and rest == [';']
+}
+
+// These three read the format as its standard gives it, apart from the blanks, comments and branch
+// lengths that aren't written here. Each also returns the text that's left.
+spec fn read_clade(text: [u8]) -> (Clade, [u8])? {
+  claim if result is some((_, rest)) { rest.size <= text.size }
+  decreases text.size
+
+  if text.first() != '(' {
+    (name, rest) = if text.first() == '\'' { try read_quoted(text[1..]) } else { read_bare(text) }
+    return (:named(name), rest)
+  }
+
+  (left, after_left) = try read_clade(text[1..])
+  if after_left.first() != ',' { return none }
+  (right, after_right) = try read_clade(after_left[1..])
+  if after_right.first() != ')' { return none }
+  (:pair(left, right), after_right[1..])
+}
+
+spec fn read_bare(text: [u8]) -> ([u8], [u8]) {
+  claim result.1.size <= text.size
+
+  byte = text.first() else return ([], text)
+  if byte is ' ' | '(' | ')' | '[' | ']' | '\'' | ':' | ';' | ',' { return ([], text) }
+  (name, rest) = read_bare(text[1..])
+  ([if byte == '_' { ' ' } else { byte }] + name, rest)
+}
+
+// The text starts after the opening quote.
+spec fn read_quoted(text: [u8]) -> ([u8], [u8])? {
+  claim if result is some((_, rest)) { rest.size <= text.size }
+
+  byte = try text.first()
+  if byte == '\'' and text.get(1) != '\'' { return ([], text[1..]) }
+  (name, rest) = try read_quoted(text[if byte == '\'' { 2 } else { 1 }..])
+  ([byte] + name, rest)
+}
+
+pub fn newick(tree: Tree, names: [Text]) -> Text {
+  claim spells(result.bytes, tree, names)
+
+  proof clade_reads_back(clade_of(tree, names), [';'])
+  "{branching(tree, names)};"
+}
+
+fn branching(tree: Tree, names: [Text]) -> Text {
+  claim result.bytes == written(clade_of(tree, names))
+
+  match tree {
+    :tip(specimen) => label(names[specimen])
+    :fork(left, right) => "({branching(left, names)},{branching(right, names)})"
+  }
+}
 
 // The strict consensus, which has only the groups that all of the trees have. They must be rooted
 // beside the same specimen.
@@ -31,6 +99,9 @@ fn subtree(tree: Tree, shared: Set<List<Size>>, names: [Text]) -> Text {
 
 // Even an underscore needs quotes, since without them it stands for a space.
 fn label(name: Str) -> Text {
+  claim result.bytes == written(:named(name.bytes))
+
+  proof replace_doubles_quotes(name.bytes)
   if name.bytes.all(byte => byte.is_letter() or byte.is_digit()) { return name }
   "'{name.replace("'", "''")}'"
 }
