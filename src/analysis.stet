@@ -81,22 +81,27 @@ pub spec fn Trial.overlooks_none(self, trees: [FoundTree], columns: [Column]) ->
   }
 }
 
+// All that's promised of an analysis of these scores.
+pub spec fn Analysis.is_of(self, votes: [Votes], specimens: Int) -> Bool {
+  @columns == votes.map(feature => feature.map(readings => merge(readings)))
+    // Each tree's count is exact, and the reported tree is the shortest of those found.
+    and @trees.size > 0
+    and (every found in @trees {
+      found.tree.is_whole(specimens)
+        and found.changes == length(found.tree, @columns)
+        and @trees[0].changes <= found.changes
+    })
+    and tries_each_once(@trials, votes)
+    // A dispute is important exactly when its alternative favors a different tree among those
+    // found.
+    and every trial in @trials {
+      trial.is_sound(@trees, @columns) and trial.overlooks_none(@trees, @columns)
+    }
+}
+
 pub fn analyze(votes: [Votes], specimens: Size) -> Analysis {
   require specimens >= 2
-
-  claim result.columns == votes.map(feature => feature.map(readings => merge(readings)))
-
-  // Each tree's count is exact, and the reported tree is the shortest of those found.
-  claim result.trees.size > 0
-  claim every found in result.trees { found.changes == length(found.tree, result.columns) }
-  claim every found in result.trees { found.tree.is_whole(specimens) }
-  claim every found in result.trees { result.trees[0].changes <= found.changes }
-
-  claim tries_each_once(result.trials, votes)
-
-  // A dispute is important exactly when its alternative favors a different tree among those found.
-  claim every trial in result.trials { trial.is_sound(result.trees, result.columns) }
-  claim every trial in result.trials { trial.overlooks_none(result.trees, result.columns) }
+  claim result.is_of(votes, specimens)
 
   columns = votes.map(feature => feature.map(readings => merge(readings)))
   candidates = search.search(columns, specimens)

@@ -8,12 +8,10 @@ import server/jobs
 import server/saved_state { Tx }
 import server/verbs { Verbs }
 import ./access { Viewer }
-import ./analysis { analyze, FoundTree, Votes }
-import ./bones
-import ./design { Feature }
-import ./newick
+import ./analysis { Votes }
 import ./readings { Reading }
-import ./state { database, Findings, Outcome, State, Status, Study }
+import ./reports { Report, report_on }
+import ./state { database, State, Status, Study }
 
 // A job holds a study's id, and is owned by its organizer.
 type Analyses {}
@@ -97,35 +95,12 @@ fn votes_on(state: State, viewer: Viewer, code: Str) -> List<List<Reading>> {
   votes
 }
 
-// The rows that an analysis adds.
-data Report { outcome: Outcome, trees: List<FoundTree>, findings: List<Findings> }
-
-fn report_on(votes: [Votes], features: [Feature], names: [Text]) -> Report {
-  found = analyze(votes, names.size)
-  var findings = List.filled_by(names.size, specimen => {
-    Findings { merged: found.columns.map(column => column[specimen]), trials: [] }
-  })
-
-  var disputes = Set<(Size, Size)>()
-  for trial in found.trials {
-    findings[trial.alternative.specimen].trials.push(trial)
-    disputes.add((trial.alternative.specimen, trial.alternative.feature))
-  }
-
-  shortest = found.trees.filter(it => it.changes == found.trees[0].changes).map(it => it.tree)
-  outcome = Outcome {
-    shortest_count: shortest.size,
-    consensus: newick.consensus(shortest, names),
-    is_truncated: found.is_truncated,
-    dispute_count: disputes.size,
-    bones: bones.to_examine(found.trials, features),
-  }
-
-  Report { outcome, trees: found.trees, findings }
-}
-
 // Returns none if the study has been deleted.
 fn analyze_study(job: jobs.Job<Text>) -> Frozen<Report>? {
+  claim if succeeds and result is some(report) {
+    any saved_state.Database<State>.state(_) returned read { report.is_of(read, job.value) }
+  }
+
   state = database.state()
   viewer = try access.viewer_for_analysis(state, job.value)
   votes = collect_votes(state, viewer)
@@ -136,11 +111,13 @@ fn analyze_study(job: jobs.Job<Text>) -> Frozen<Report>? {
 }
 
 fn save(edit state: State, edit _tx: Tx, id: Text, answer: Frozen<Report>?) {
+  claim if answer is some(report) and (old state).studies.has(id) and report.is_of(old state, id) {
+    report.basis.is_stored(state, id)
+  }
+
   report = answer else return
   study = state.studies.get(id) else return  // It was deleted during its analysis.
   if not study.is_closed { panic("a closed study never reopens") }
 
-  state.outcomes.insert(id, report.outcome)
-  for position, tree in report.trees { state.trees.insert((id, position), tree) }
-  for specimen, findings in report.findings { state.findings.insert((id, specimen), findings) }
+  report.add_to(edit state, id)
 }

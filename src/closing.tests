@@ -1,3 +1,5 @@
+import ./design { Feature }
+
 test "the analysis of a study that was deleted meanwhile isn't saved" {
   feature = Feature { name: "cusps", bone: "molar", states: ["absent", "present"] }
   report = report_on([[[:seen(1)], [:seen(2)]]], [feature], ["Indohyus", "Dorudon"])

@@ -114,10 +114,13 @@ pub fn alternatives(readings: [Reading]) -> List<Reading> {
   others
 }
 
+pub fn is_disagreement(readings: [Reading]) -> Bool {
+  readings.any(reading => reading != readings[0])
+}
+
 // There's a dispute just when two researchers differ, whatever the merge makes of their readings.
 pub proof fn a_dispute_is_a_disagreement(readings: [Reading]) {
-  claim (any reading in readings { reading != merge(readings) })
-    == any reading in readings { reading != readings[0] }
+  claim (any reading in readings { reading != merge(readings) }) == is_disagreement(readings)
 
   if readings.size > 0 and every reading in readings { reading == readings[0] } {
     if readings[0] is :seen(states) {

@@ -1,0 +1,137 @@
+// The rows that an analysis adds to a study, and what makes them true.
+import ./analysis { Analysis, analyze, FoundTree, Votes }
+import ./bones { are_grouped_and_ranked, list_just_the_important }
+import ./design { Feature }
+import ./newick
+import ./readings { is_disagreement }
+import ./state { Findings, Outcome, State }
+
+// What a result's rows were worked out from. It isn't stored, and only claims read it.
+pub data Basis { votes: List<Votes>, analysis: Analysis }
+
+// Whether it has the study's saved scores, and a right analysis of them.
+pub spec fn Basis.is_of(self, state: State, id: Str) -> Bool {
+  state.has_votes(id, @votes) and @analysis.is_of(@votes, state.specimens(id).size)
+}
+
+pub spec fn are_findings_of(findings: Findings, analysis: Analysis, specimen: Int) -> Bool {
+  findings.merged.size == analysis.columns.size
+    and (every feature, column in analysis.columns {
+      column.get(specimen) == some(findings.merged[feature])
+    })
+    and findings.trials == analysis.trials.filter(trial => trial.alternative.specimen == specimen)
+}
+
+pub spec fn Basis.gives_outcome(self, outcome: Outcome, features: [Feature]) -> Bool {
+  @analysis.trees.size > 0
+    and outcome.shortest_count
+      == @analysis.trees.count(found => found.changes == @analysis.trees[0].changes)
+    and outcome.is_truncated == @analysis.is_truncated
+    and outcome.dispute_count
+      == @votes.sum(column => column.count(readings => is_disagreement(readings)))
+    and list_just_the_important(outcome.bones, @analysis.trials)
+    and are_grouped_and_ranked(outcome.bones, features)
+}
+
+// Whether the study's stored result is this right analysis of its saved scores.
+pub spec fn Basis.is_stored(self, state: State, id: Str) -> Bool {
+  @is_of(state, id)
+    and state.outcomes.row(id) is some(outcome)
+    and @gives_outcome(outcome, state.features(id))
+    and state.trees.count_in(:under(id)) == @analysis.trees.size
+    and (every number: Int { state.trees.row((id, number)) == @analysis.trees.get(number) })
+    and every specimen in 0..state.specimens(id).size {
+      state.findings.row((id, specimen)) is some(findings)
+        and are_findings_of(findings, @analysis, specimen)
+    }
+}
+
+pub data Report {
+  outcome: Outcome,
+  trees: List<FoundTree>,
+  findings: List<Findings>,
+  basis: ProofOnly<Basis>,
+}
+
+// Whether its rows are those of its basis, for a study with these features and this many specimens.
+pub spec fn Report.follows_basis(self, features: [Feature], specimens: Int) -> Bool {
+  @basis.gives_outcome(@outcome, features)
+    and @trees == @basis.analysis.trees
+    and @findings.size == specimens
+    and every specimen, findings in @findings {
+      are_findings_of(findings, @basis.analysis, specimen)
+    }
+}
+
+// Whether it's a true result for this study.
+pub spec fn Report.is_of(self, state: State, id: Str) -> Bool {
+  @basis.is_of(state, id) and @follows_basis(state.features(id), state.specimens(id).size)
+}
+
+pub fn report_on(votes: [Votes], features: [Feature], names: [Text]) -> Report {
+  claim result.basis.votes == votes and result.basis.analysis.is_of(votes, names.size)
+  claim result.follows_basis(features, names.size)
+
+  found = analyze(votes, names.size)
+  shortest = found.trees.filter(it => it.changes == found.trees[0].changes).map(it => it.tree)
+  outcome = Outcome {
+    shortest_count: shortest.size,
+    consensus: newick.consensus(shortest, names),
+    is_truncated: found.is_truncated,
+    dispute_count: votes.sum(column => column.count(readings => is_disagreement(readings))),
+    bones: bones.to_examine(found.trials, features),
+  }
+
+  Report {
+    outcome,
+    trees: found.trees,
+    findings: findings_of(found, names.size),
+    basis: proof_only(Basis { votes, analysis: found }),
+  }
+}
+
+fn findings_of(found: Analysis, specimens: Size) -> List<Findings> {
+  claim result.size == specimens
+  claim every specimen, findings in result { are_findings_of(findings, found, specimen) }
+
+  var findings = List.filled_by(specimens, specimen => {
+    Findings { merged: found.columns.map(column => column[specimen]), trials: [] }
+  })
+
+  spec empty = findings
+  for at, trial in found.trials {
+    invariant findings.size == specimens
+    invariant every specimen, own in findings {
+      own.merged == empty[specimen].merged
+        and own.trials == found.trials[..at].filter(it => it.alternative.specimen == specimen)
+    }
+
+    findings[trial.alternative.specimen].trials.push(trial)
+  }
+
+  findings
+}
+
+// Adds the rows of a study's result, which can be done only once.
+pub fn Report.add_to(self, edit state: State, id: Str) {
+  claim if @is_of(old state, id) { @basis.is_stored(state, id) }
+
+  if state.trees.count_under(id) != 0 { panic("a study gets one result") }
+  state.outcomes.insert(id, @outcome)
+  for position, tree in @trees {
+    invariant state.trees.count_in(:under(id)) == position
+    invariant every number: Int {
+      state.trees.row((id, number)) == @trees[..position].get(number)
+    }
+
+    state.trees.insert((id, position), tree)
+  }
+
+  for specimen, findings in @findings {
+    invariant every earlier in 0..specimen {
+      state.findings.row((id, earlier)) == some(@findings[earlier])
+    }
+
+    state.findings.insert((id, specimen), findings)
+  }
+}
