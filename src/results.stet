@@ -1,14 +1,19 @@
-// The routes that show what a closed study found.
+// The routes that show what a closed study found. Each claims that its reply is true of the scores
+// that were saved, given a result that was stored as src/closing.stet proves.
 import error
 import json { Json }
 import server/http { Request, SignedIn }
 import server/verbs { Verbs }
 import ./access { Viewer }
-import ./analysis { Trial }
-import ./design { Feature }
-import ./newick { newick }
-import ./sheets { Score, score_of }
+import ./analysis { Alternative, Analysis, Trial }
+import ./bones { Bone }
+import ./design { Feature, Specimen }
+import ./newick { newick, spells }
+import ./readings { is_disagreement }
+import ./reports { Basis }
+import ./sheets { Score, score_of, Sheet }
 import ./state { database, State }
+import ./trees { length }
 
 pub fn add_routes(edit router: http.Router<Text>) {
   router.read("GET /studies/:id/result", show)
@@ -16,20 +21,59 @@ pub fn add_routes(edit router: http.Router<Text>) {
   router.read("GET /studies/:id/result/specimens/:code", show_specimen)
 }
 
+fn show(caller: SignedIn<Text>, request: Request, id: Str) -> ResultView {
+  database.read(request, state => result_for(state, caller, id))
+}
+
+fn show_tree(caller: SignedIn<Text>, request: Request, id: Str, number: Int) -> TreeView {
+  database.read(request, state => tree_for(state, caller, id, number))
+}
+
+fn show_specimen(caller: SignedIn<Text>, request: Request, id: Str, code: Str) -> SpecimenView {
+  database.read(request, state => specimen_for(state, caller, id, code))
+}
+
 // `changes` is for the merged scores.
-data TreeView is Json { newick: Text, changes: Int }
+pub data TreeView is Json { newick: Text, changes: Int }
+
+// Whether its text is this one of the trees found, and its count is that tree's exact minimum.
+spec fn TreeView.shows(self, analysis: Analysis, number: Int, names: [Text]) -> Bool {
+  analysis.trees.get(number) is some(found)
+    and found.tree.is_whole(names.size)
+    and spells(@newick.bytes, found.tree, names)
+    and @changes == length(found.tree, analysis.columns)
+}
 
 // Tree 0 is the reported one.
-fn tree_view(state: State, viewer: Viewer, number: Int) -> TreeView {
-  found = error.found(state.trees.get((viewer.study_id, number)))
+pub fn tree_for(state: State, caller: SignedIn<Text>, id: Str, number: Int) -> TreeView {
+  claim every basis: Basis {
+    if succeeds and basis.is_stored(state, id) {
+      result.shows(basis.analysis, number, state.names(id))
+    }
+  }
+
+  viewer = access.viewer_for(state, caller, id)
+  _ = viewer.outcome(state)  // This fails until there is one.
+  found = error.found(state.trees.get((id, number)))
   names = viewer.revealed_specimens(state).map(specimen => Text(specimen.name))
   TreeView { newick: newick(found.tree, names), changes: found.changes }
 }
 
 // `features` are those that have an important dispute.
-data BoneView is Json { specimen: Text, code: Text, bone: Text, features: List<Text> }
+pub data BoneView is Json { specimen: Text, code: Text, bone: Text, features: List<Text> }
 
-data ResultView is Json {
+spec fn BoneView.shows(self, bone: Bone, specimens: [Specimen], features: [Feature]) -> Bool {
+  specimens.get(bone.specimen) is some(specimen)
+    and @specimen == specimen.name
+    and @code == specimen.code
+    and @bone == bone.name
+    and @features.size == bone.features.size
+    and every i, position in bone.features {
+      features.get(position) is some(feature) and @features[i] == feature.name
+    }
+}
+
+pub data ResultView is Json {
   tree: TreeView,
   trees_found: Int,
   shortest_trees: Int,
@@ -40,41 +84,58 @@ data ResultView is Json {
   bones: List<BoneView>,
 }
 
-fn show(caller: SignedIn<Text>, request: Request, id: Str) -> ResultView {
-  database.read(request, state => {
-    viewer = access.viewer_for(state, caller, id)
-    outcome = viewer.outcome(state)
-    specimens = viewer.revealed_specimens(state)
-    features = viewer.design(state).features
-    ResultView {
-      tree: tree_view(state, viewer, 0),
-      trees_found: state.trees.count_under(id),
-      shortest_trees: outcome.shortest_count,
-      consensus: outcome.consensus,
-      some_trees_dropped: outcome.is_truncated,
-      disputes: outcome.dispute_count,
-      important_disputes: outcome.bones.sum(bone => bone.features.size),
-      bones: outcome.bones.map(bone => BoneView {
-        specimen: specimens[bone.specimen].name,
-        code: specimens[bone.specimen].code,
-        bone: bone.name,
-        features: bone.features.map(feature => Text(features[feature].name)),
-      }),
+pub fn result_for(state: State, caller: SignedIn<Text>, id: Str) -> ResultView {
+  claim every basis: Basis {
+    if succeeds and basis.is_stored(state, id) {
+      result.tree.shows(basis.analysis, 0, state.names(id))
+        and result.trees_found == basis.analysis.trees.size
+        and result.shortest_trees
+          == basis.analysis.trees.count(found => found.changes == result.tree.changes)
+        and result.some_trees_dropped == basis.analysis.is_truncated
+        and result.disputes
+          == basis.votes.sum(column => column.count(readings => is_disagreement(readings)))
     }
-  })
-}
+  }
 
-fn show_tree(caller: SignedIn<Text>, request: Request, id: Str, number: Int) -> TreeView {
-  database.read(request, state => {
-    viewer = access.viewer_for(state, caller, id)
-    _ = viewer.outcome(state)  // This fails until there is one.
-    tree_view(state, viewer, number)
+  // The bones are the stored ones, which `Basis.is_stored` says hold just the important disputes.
+  claim if succeeds {
+    state.outcomes.row(id) is some(outcome)
+      and result.bones.size == outcome.bones.size
+      and every i, bone in outcome.bones {
+        result.bones[i].shows(bone, state.specimens(id), state.features(id))
+      }
+  }
+
+  claim if succeeds {
+    result.important_disputes == result.bones.sum(bone => bone.features.size)
+  }
+
+  viewer = access.viewer_for(state, caller, id)
+  outcome = viewer.outcome(state)
+  specimens = viewer.revealed_specimens(state)
+  features = viewer.design(state).features
+  bones = outcome.bones.map(bone => BoneView {
+    specimen: specimens[bone.specimen].name,
+    code: specimens[bone.specimen].code,
+    bone: bone.name,
+    features: bone.features.map(feature => Text(features[feature].name)),
   })
+
+  ResultView {
+    tree: tree_for(state, caller, id, 0),
+    trees_found: state.trees.count_under(id),
+    shortest_trees: outcome.shortest_count,
+    consensus: outcome.consensus,
+    some_trees_dropped: outcome.is_truncated,
+    disputes: outcome.dispute_count,
+    important_disputes: bones.sum(bone => bone.features.size),
+    bones,
+  }
 }
 
 // Both counts of changes are under the alternative: the reported tree's, and the favored one's.
-data TrialView is Json { reading: Score, changes: Int, favors: RivalView? }
-data RivalView is Json { tree: Int, changes: Int }
+pub data TrialView is Json { reading: Score, changes: Int, favors: RivalView? }
+pub data RivalView is Json { tree: Int, changes: Int }
 
 fn trial_view(trial: Trial, feature: Feature) -> TrialView {
   TrialView {
@@ -85,7 +146,7 @@ fn trial_view(trial: Trial, feature: Feature) -> TrialView {
 }
 
 // `scores` is by researcher.
-data DisputeView is Json {
+pub data DisputeView is Json {
   feature: Text,
   bone: Text,
   important: Bool,
@@ -93,39 +154,37 @@ data DisputeView is Json {
   alternatives: List<TrialView>,
 }
 
-data SpecimenView is Json { name: Text, merged: Map<Text, Score>, disputes: List<DisputeView> }
+pub data SpecimenView is Json { name: Text, merged: Map<Text, Score>, disputes: List<DisputeView> }
 
-fn show_specimen(caller: SignedIn<Text>, request: Request, id: Str, code: Str) -> SpecimenView {
-  database.read(request, state => {
-    viewer = access.viewer_for(state, caller, id)
-    _ = viewer.outcome(state)  // This fails until there is one.
-    specimens = viewer.revealed_specimens(state)
-    at = error.found(specimens.find_where(specimen => specimen.code == code))
-    findings = state.findings.get((id, at)) else panic("each specimen has findings")
-    team_sheets = viewer.study.researchers.filter_map(researcher => {
-      (researcher.name, try viewer.sheet(state, researcher.id, code))
-    })
+pub fn specimen_for(state: State, caller: SignedIn<Text>, id: Str, code: Str) -> SpecimenView {
+  viewer = access.viewer_for(state, caller, id)
+  _ = viewer.outcome(state)  // This fails until there is one.
+  specimens = viewer.revealed_specimens(state)
+  at = error.found(specimens.find_where(specimen => specimen.code == code))
+  findings = state.findings.get((id, at)) else panic("each specimen has findings")
+  team_sheets = viewer.study.researchers.filter_map(researcher => {
+    (researcher.name, try viewer.sheet(state, researcher.id, code))
+  })
 
-    var merged = Map<Text, Score>(), disputes = List<DisputeView>()
-    for position, feature in viewer.design(state).features {
-      merged[feature.name] = score_of(findings.merged[position], feature)
-      trials = findings.trials.filter(trial => trial.alternative.feature == position)
-      if trials.is_empty() { continue }
+  var merged = Map<Text, Score>(), disputes = List<DisputeView>()
+  for position, feature in viewer.design(state).features {
+    merged[feature.name] = score_of(findings.merged[position], feature)
+    trials = findings.trials.filter(trial => trial.alternative.feature == position)
+    if trials.is_empty() { continue }
 
-      var scores = Map<Text, Score>()
-      for (name, sheet) in team_sheets {
-        scores[name] = score_of(sheet.readings[position] else continue, feature)
-      }
-
-      disputes.push(DisputeView {
-        feature: feature.name,
-        bone: feature.bone,
-        important: trials.any(trial => trial.is_important()),
-        scores,
-        alternatives: trials.map(trial => trial_view(trial, feature)),
-      })
+    var scores = Map<Text, Score>()
+    for (name, sheet) in team_sheets {
+      scores[name] = score_of(sheet.readings[position] else continue, feature)
     }
 
-    SpecimenView { name: specimens[at].name, merged, disputes }
-  })
+    disputes.push(DisputeView {
+      feature: feature.name,
+      bone: feature.bone,
+      important: trials.any(trial => trial.is_important()),
+      scores,
+      alternatives: trials.map(trial => trial_view(trial, feature)),
+    })
+  }
+
+  SpecimenView { name: specimens[at].name, merged, disputes }
 }

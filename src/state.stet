@@ -75,6 +75,10 @@ pub spec fn State.specimens(self, id: Str) -> [Specimen] {
   stored.read(private_rows.read_as(stored.owner))?.specimens else []
 }
 
+pub spec fn State.names(self, id: Str) -> [Text] {
+  @specimens(id).map(specimen => Text(specimen.name))
+}
+
 pub spec fn State.sheet(self, id: Str, researcher_id: Str, code: Str) -> Sheet? {
   stored = try @sheets.row((id, researcher_id, code))
   stored.read(private_rows.read_as(stored.owner))
