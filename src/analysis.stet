@@ -1,7 +1,7 @@
 // What happens at closing: the scores are merged, trees are searched for, and each disputed reading
 // is tried in turn against all of those trees.
 import ./profiles { are_profiles_of, Profile, profiles_of, rereading_costs }
-import ./readings { alternatives, merge, Reading }
+import ./readings { alternatives, is_disagreement, merge, Reading }
 import ./search
 import ./trees { Column, length, mismatch, total_changes, Tree }
 
@@ -20,6 +20,10 @@ pub data Rival { position: Size, changes: Int }
 pub data Trial { alternative: Alternative, changes: Int, rival: Rival? }
 
 pub fn Trial.is_important(self) -> Bool { @rival is not none }
+
+pub spec fn Trial.is_about(self, specimen: Int, feature: Int) -> Bool {
+  @alternative.specimen == specimen and @alternative.feature == feature
+}
 
 // The first tree is the one that's reported.
 pub data Analysis {
@@ -56,7 +60,7 @@ spec fn Alternative.is_inside(self, columns: [Column]) -> Bool {
 }
 
 // The tree's minimum if this one reading replaces the merged one.
-spec fn Alternative.length(self, tree: Tree, columns: [Column]) -> Int {
+pub spec fn Alternative.length(self, tree: Tree, columns: [Column]) -> Int {
   if not @is_inside(columns) { return length(tree, columns) }
   length(tree, columns.with_item_at(@feature, columns[@feature].with_item_at(@specimen, @reading)))
 }
@@ -108,6 +112,60 @@ pub fn analyze(votes: [Votes], specimens: Size) -> Analysis {
   trees = rank(candidates.trees, columns, specimens)
   trials = try_readings(all_alternatives(votes), trees, columns, specimens)
   Analysis { columns, trees, is_truncated: candidates.is_truncated, trials }
+}
+
+// Whether some researcher's reading of this feature of this specimen makes one of the trees found
+// strictly shorter than the reported one.
+pub spec fn could_change_tree(
+  analysis: Analysis,
+  votes: [Votes],
+  specimen: Size,
+  feature: Size,
+) -> Bool {
+  feature < votes.size
+    and specimen < votes[feature].size
+    and any reading in votes[feature][specimen] {
+      Alternative { feature, specimen, reading }.favors_another(analysis.trees, analysis.columns)
+    }
+}
+
+spec fn Alternative.favors_another(self, trees: [FoundTree], columns: [Column]) -> Bool {
+  any found in trees {
+    @length(found.tree, columns) < @length(trees[0].tree, columns)
+  }
+}
+
+// Rule 3 as a researcher would put it, without trials' counts or rivals' positions.
+pub proof fn verdict_is_true(
+  analysis: Analysis,
+  votes: [Votes],
+  specimens: Int,
+  specimen: Size,
+  feature: Size,
+) {
+  require analysis.is_of(votes, specimens), feature < votes.size, specimen < votes[feature].size
+  claim (any trial in analysis.trials { trial.is_about(specimen, feature) })
+    == is_disagreement(votes[feature][specimen])
+  claim (any trial in analysis.trials {
+    trial.is_about(specimen, feature) and trial.rival is not none
+  }) == could_change_tree(analysis, votes, specimen, feature)
+
+  spec given = votes[feature][specimen]
+  spec columns = analysis.columns
+  readings.a_dispute_is_a_disagreement(given)
+  prove columns[feature][specimen] == merge(given)
+  prove columns.with_item_at(feature, columns[feature].with_item_at(specimen, merge(given)))
+    == columns
+  prove not Alternative { feature, specimen, reading: merge(given) }.favors_another(
+    analysis.trees, columns,
+  )
+  prove every reading in given {
+    reading == merge(given) or Alternative { feature, specimen, reading }.is_disputed(votes)
+  }
+
+  prove every trial in analysis.trials {
+    (trial.rival is not none) == trial.alternative.favors_another(analysis.trees, columns)
+  }
 }
 
 fn rank(trees: [Tree], columns: [Column], specimens: Size) -> List<FoundTree> {

@@ -9,9 +9,7 @@ pub data Bone { specimen: Size, name: Text, features: List<Size> }
 // Whether this feature of this specimen has an alternative that favors another tree.
 pub spec fn is_important(trials: [Trial], specimen: Int, feature: Int) -> Bool {
   any trial in trials {
-    trial.rival is not none
-      and trial.alternative.specimen == specimen
-      and trial.alternative.feature == feature
+    trial.rival is not none and trial.is_about(specimen, feature)
   }
 }
 

@@ -13,6 +13,7 @@ import server/saved_state
 import ./access
 import ./accounts
 import ./closing
+import ./disputes
 import ./results
 import ./scoring
 import ./state { database }
@@ -29,6 +30,7 @@ fn add_routes(edit router: http.Router<Text>) {
   scoring.add_routes(edit router)
   closing.add_routes(edit router)
   results.add_routes(edit router)
+  disputes.add_routes(edit router)
   router.health("/healthz", () => true)
 }
 

@@ -5,20 +5,18 @@ import json { Json }
 import server/http { Request, SignedIn }
 import server/verbs { Verbs }
 import ./access { Viewer }
-import ./analysis { Alternative, Analysis, Trial }
+import ./analysis { Analysis }
 import ./bones { Bone }
 import ./design { Feature, Specimen }
 import ./newick { newick, spells }
 import ./readings { is_disagreement }
 import ./reports { Basis }
-import ./sheets { Score, score_of, Sheet }
 import ./state { database, State }
 import ./trees { length }
 
 pub fn add_routes(edit router: http.Router<Text>) {
   router.read("GET /studies/:id/result", show)
   router.read("GET /studies/:id/result/trees/:number", show_tree)
-  router.read("GET /studies/:id/result/specimens/:code", show_specimen)
 }
 
 fn show(caller: SignedIn<Text>, request: Request, id: Str) -> ResultView {
@@ -27,10 +25,6 @@ fn show(caller: SignedIn<Text>, request: Request, id: Str) -> ResultView {
 
 fn show_tree(caller: SignedIn<Text>, request: Request, id: Str, number: Int) -> TreeView {
   database.read(request, state => tree_for(state, caller, id, number))
-}
-
-fn show_specimen(caller: SignedIn<Text>, request: Request, id: Str, code: Str) -> SpecimenView {
-  database.read(request, state => specimen_for(state, caller, id, code))
 }
 
 // `changes` is for the merged scores.
@@ -131,60 +125,4 @@ pub fn result_for(state: State, caller: SignedIn<Text>, id: Str) -> ResultView {
     important_disputes: bones.sum(bone => bone.features.size),
     bones,
   }
-}
-
-// Both counts of changes are under the alternative: the reported tree's, and the favored one's.
-pub data TrialView is Json { reading: Score, changes: Int, favors: RivalView? }
-pub data RivalView is Json { tree: Int, changes: Int }
-
-fn trial_view(trial: Trial, feature: Feature) -> TrialView {
-  TrialView {
-    reading: score_of(trial.alternative.reading, feature),
-    changes: trial.changes,
-    favors: trial.rival.map(rival => RivalView { tree: rival.position, changes: rival.changes }),
-  }
-}
-
-// `scores` is by researcher.
-pub data DisputeView is Json {
-  feature: Text,
-  bone: Text,
-  important: Bool,
-  scores: Map<Text, Score>,
-  alternatives: List<TrialView>,
-}
-
-pub data SpecimenView is Json { name: Text, merged: Map<Text, Score>, disputes: List<DisputeView> }
-
-pub fn specimen_for(state: State, caller: SignedIn<Text>, id: Str, code: Str) -> SpecimenView {
-  viewer = access.viewer_for(state, caller, id)
-  _ = viewer.outcome(state)  // This fails until there is one.
-  specimens = viewer.revealed_specimens(state)
-  at = error.found(specimens.find_where(specimen => specimen.code == code))
-  findings = state.findings.get((id, at)) else panic("each specimen has findings")
-  team_sheets = viewer.study.researchers.filter_map(researcher => {
-    (researcher.name, try viewer.sheet(state, researcher.id, code))
-  })
-
-  var merged = Map<Text, Score>(), disputes = List<DisputeView>()
-  for position, feature in viewer.design(state).features {
-    merged[feature.name] = score_of(findings.merged[position], feature)
-    trials = findings.trials.filter(trial => trial.alternative.feature == position)
-    if trials.is_empty() { continue }
-
-    var scores = Map<Text, Score>()
-    for (name, sheet) in team_sheets {
-      scores[name] = score_of(sheet.readings[position] else continue, feature)
-    }
-
-    disputes.push(DisputeView {
-      feature: feature.name,
-      bone: feature.bone,
-      important: trials.any(trial => trial.is_important()),
-      scores,
-      alternatives: trials.map(trial => trial_view(trial, feature)),
-    })
-  }
-
-  SpecimenView { name: specimens[at].name, merged, disputes }
 }
