@@ -35,17 +35,22 @@ data Closed is Json { status: Status }
 
 fn close(caller: SignedIn<Text>, request: Request, id: Str) -> Response {
   database.write(request, caller, (state, tx) => {
-    viewer = access.writer_for(state, tx, id)
-    viewer.require_organizer()
-    viewer.require_open()
-    if state.sheets.count_under(id) == 0 {
-      fail error.conflict("Nobody has scored anything yet.", code: "no_scores")
-    }
-
-    state.studies.put(id, Study { ..viewer.study, is_closed: true })
+    reply = close_study(edit state, tx, id)
     Analyses {}.add(edit tx, tx.user_id, id)
-    Accepted(Closed { status: :analyzing }).respond()
+    reply
   })
+}
+
+pub fn close_study(edit state: State, tx: Tx, id: Str) -> Response {
+  viewer = access.writer_for(state, tx, id)
+  viewer.require_organizer()
+  viewer.require_open()
+  if state.sheets.count_under(id) == 0 {
+    fail error.conflict("Nobody has scored anything yet.", code: "no_scores")
+  }
+
+  state.studies.put(id, Study { ..viewer.study, is_closed: true })
+  Accepted(Closed { status: :analyzing }).respond()
 }
 
 // Specimens are in the order of the key.

@@ -102,8 +102,8 @@ pub fn specimen_for(state: State, caller: SignedIn<Text>, id: Str, code: Str) ->
   specimens = viewer.revealed_specimens(state)
   at = error.found(specimens.find_where(specimen => specimen.code == code))
   findings = state.findings.get((id, at)) else panic("each specimen has findings")
-  team_sheets = viewer.study.researchers.filter_map(researcher => {
-    (researcher.name, try viewer.sheet(state, researcher.id, code))
+  team_sheets = viewer.study.researchers.map(researcher => {
+    (researcher.name, viewer.sheet(state, researcher.id, code))
   })
 
   specimen_view(specimens[at].name, findings, viewer.design(state).features, team_sheets)
@@ -113,7 +113,7 @@ fn specimen_view(
   name: Str,
   findings: Findings,
   features: [Feature],
-  team_sheets: [(Text, Sheet)],
+  team_sheets: [(Text, Sheet?)],
 ) -> SpecimenView {
   claim result.name == name and result.shows(findings, features)
 
@@ -147,13 +147,13 @@ fn dispute_view(
   trials: [Trial],
   feature: Feature,
   position: Size,
-  team_sheets: [(Text, Sheet)],
+  team_sheets: [(Text, Sheet?)],
 ) -> DisputeView {
   claim result.shows(trials, feature)
 
   var scores = Map<Text, Score>()
   for (name, sheet) in team_sheets {
-    scores[name] = score_of(sheet.readings[position] else continue, feature)
+    scores[name] = score_of((sheet else continue).readings[position] else continue, feature)
   }
 
   DisputeView {

@@ -14,6 +14,7 @@ import ./access
 import ./accounts
 import ./closing
 import ./disputes
+import ./privacy
 import ./results
 import ./scoring
 import ./state { database }

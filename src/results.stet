@@ -5,13 +5,13 @@ import json { Json }
 import server/http { Request, SignedIn }
 import server/verbs { Verbs }
 import ./access { Viewer }
-import ./analysis { Analysis }
+import ./analysis { Analysis, FoundTree }
 import ./bones { Bone }
 import ./design { Feature, Specimen }
 import ./newick { newick, spells }
 import ./readings { is_disagreement }
 import ./reports { Basis }
-import ./state { database, State }
+import ./state { database, Outcome, State }
 import ./trees { length }
 
 pub fn add_routes(edit router: http.Router<Text>) {
@@ -48,8 +48,11 @@ pub fn tree_for(state: State, caller: SignedIn<Text>, id: Str, number: Int) -> T
 
   viewer = access.viewer_for(state, caller, id)
   _ = viewer.outcome(state)  // This fails until there is one.
-  found = error.found(state.trees.get((id, number)))
-  names = viewer.revealed_specimens(state).map(specimen => Text(specimen.name))
+  tree_view(error.found(state.trees.get((id, number))), viewer.revealed_specimens(state))
+}
+
+fn tree_view(found: FoundTree, specimens: [Specimen]) -> TreeView {
+  names = specimens.map(specimen => Text(specimen.name))
   TreeView { newick: newick(found.tree, names), changes: found.changes }
 }
 
@@ -67,6 +70,18 @@ spec fn BoneView.shows(self, bone: Bone, specimens: [Specimen], features: [Featu
     }
 }
 
+fn bone_views(bones: [Bone], specimens: [Specimen], features: [Feature]) -> List<BoneView> {
+  claim result.size == bones.size
+  claim every i, bone in bones { result[i].shows(bone, specimens, features) }
+
+  bones.map(bone => BoneView {
+    specimen: specimens[bone.specimen].name,
+    code: specimens[bone.specimen].code,
+    bone: bone.name,
+    features: bone.features.map(feature => Text(features[feature].name)),
+  })
+}
+
 pub data ResultView is Json {
   tree: TreeView,
   trees_found: Int,
@@ -78,7 +93,8 @@ pub data ResultView is Json {
   bones: List<BoneView>,
 }
 
-pub fn result_for(state: State, caller: SignedIn<Text>, id: Str) -> ResultView {
+// It's inline so that the proof in src/privacy.stet follows its code, and not just its claims.
+pub inline fn result_for(state: State, caller: SignedIn<Text>, id: Str) -> ResultView {
   claim every basis: Basis {
     if succeeds and basis.is_stored(state, id) {
       result.tree.shows(basis.analysis, 0, state.names(id))
@@ -106,18 +122,28 @@ pub fn result_for(state: State, caller: SignedIn<Text>, id: Str) -> ResultView {
 
   viewer = access.viewer_for(state, caller, id)
   outcome = viewer.outcome(state)
+  reported = error.found(state.trees.get((id, 0)))
   specimens = viewer.revealed_specimens(state)
-  features = viewer.design(state).features
-  bones = outcome.bones.map(bone => BoneView {
-    specimen: specimens[bone.specimen].name,
-    code: specimens[bone.specimen].code,
-    bone: bone.name,
-    features: bone.features.map(feature => Text(features[feature].name)),
-  })
+  result_view(
+    outcome,
+    reported,
+    state.trees.count_under(id),
+    specimens,
+    viewer.design(state).features,
+  )
+}
 
+fn result_view(
+  outcome: Outcome,
+  reported: FoundTree,
+  trees_found: Int,
+  specimens: [Specimen],
+  features: [Feature],
+) -> ResultView {
+  bones = bone_views(outcome.bones, specimens, features)
   ResultView {
-    tree: tree_for(state, caller, id, 0),
-    trees_found: state.trees.count_under(id),
+    tree: tree_view(reported, specimens),
+    trees_found,
     shortest_trees: outcome.shortest_count,
     consensus: outcome.consensus,
     some_trees_dropped: outcome.is_truncated,

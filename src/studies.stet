@@ -3,6 +3,7 @@ import error
 import json { Json }
 import server/http { Created, Request, Response, SignedIn }
 import server/private_rows { Private }
+import server/saved_state { Tx }
 import server/verbs { Verbs }
 import ./access { Viewer }
 import ./design { are_distinct, Feature, Name, Specimen }
@@ -32,9 +33,9 @@ type Features = List<Feature>
 
 data NewStudy is Json { title: Name, specimens: SpecimenNames, features: Features }
 
-data ResearcherView is Json { name: Text, specimens_scored: Int }
+pub data ResearcherView is Json { name: Text, specimens_scored: Int }
 
-data StudyView is Json {
+pub data StudyView is Json {
   id: Text,
   title: Text,
   status: Status,
@@ -76,38 +77,46 @@ fn create(caller: SignedIn<Text>, request: Request, new: NewStudy) -> Response {
 }
 
 fn show(caller: SignedIn<Text>, request: Request, id: Str) -> StudyView {
-  database.read(request, state => view(state, access.viewer_for(state, caller, id)))
+  database.read(request, state => study_for(state, caller, id))
+}
+
+pub fn study_for(state: State, caller: SignedIn<Text>, id: Str) -> StudyView {
+  view(state, access.viewer_for(state, caller, id))
 }
 
 fn delete(caller: SignedIn<Text>, request: Request, id: Str) -> Response {
-  database.write(request, caller, (state, tx) => {
-    access.writer_for(state, tx, id).require_organizer()
-    state.remove_study(id)
-    http.empty(204)
-  })
+  database.write(request, caller, (state, tx) => delete_study(edit state, tx, id))
 }
 
-type PageSize = Int where 1 <= it <= 200
-data Wanted is http.Query { from: Text = "", limit: PageSize = 50 }
+pub fn delete_study(edit state: State, tx: Tx, id: Str) -> Response {
+  access.writer_for(state, tx, id).require_organizer()
+  state.remove_study(id)
+  http.empty(204)
+}
 
-data Listed is Json { id: Text, title: Text, status: Status, organizer: Text }
-data StudyList { studies: List<Listed>, next: Text? }
+pub type PageSize = Int where 1 <= it <= 200
+pub data Wanted is http.Query { from: Text = "", limit: PageSize = 50 }
+
+pub data Listed is Json { id: Text, title: Text, status: Status, organizer: Text }
+pub data StudyList { studies: List<Listed>, next: Text? }
 StudyList is Json { writes_null = true }
 
 fn list(caller: SignedIn<Text>, request: Request, wanted: Wanted) -> StudyList {
-  database.read(request, state => {
-    mine = state.studies.all_with_key(it => it.participant, caller.id)
-    page = mine.page(wanted.from, wanted.limit, (id, study) => {
-      Listed {
-        id,
-        title: study.title,
-        status: state.status(id, study),
-        organizer: study.organizer.name,
-      }
-    })
+  database.read(request, state => studies_for(state, caller, wanted))
+}
 
-    StudyList { studies: page.items, next: page.next }
+pub fn studies_for(state: State, caller: SignedIn<Text>, wanted: Wanted) -> StudyList {
+  mine = state.studies.all_with_key(it => it.participant, caller.id)
+  page = mine.page(wanted.from, wanted.limit, (id, study) => {
+    Listed {
+      id,
+      title: study.title,
+      status: state.status(id, study),
+      organizer: study.organizer.name,
+    }
   })
+
+  StudyList { studies: page.items, next: page.next }
 }
 
 data NewResearcher is Json { name: Text }
@@ -118,42 +127,46 @@ fn add_researcher(
   id: Str,
   new: NewResearcher,
 ) -> Response {
-  database.write(request, caller, (state, tx) => {
-    viewer = access.writer_for(state, tx, id)
-    viewer.require_organizer()
-    viewer.require_open()
-    study = viewer.study
-    member = error.check_field("name", tx.members.by_name(new.name), "isn't a member's name")
-    if member.id == study.organizer.id {
-      fail error.conflict("The organizer knows the codes, and can't score.", code: "not_blind")
-    }
+  database.write(request, caller, (state, tx) => add_to_team(edit state, tx, id, new.name))
+}
 
-    if study.has_researcher(member.id) {
-      fail error.conflict("They're already in this study.", code: "already_added")
-    }
+pub fn add_to_team(edit state: State, tx: Tx, id: Str, name: Str) -> Response {
+  viewer = access.writer_for(state, tx, id)
+  viewer.require_organizer()
+  viewer.require_open()
+  study = viewer.study
+  member = error.check_field("name", tx.members.by_name(name), "isn't a member's name")
+  if member.id == study.organizer.id {
+    fail error.conflict("The organizer knows the codes, and can't score.", code: "not_blind")
+  }
 
-    if study.researchers.size == max_researchers {
-      fail error.conflict("A study has at most 12 researchers.", code: "too_many_researchers")
-    }
+  if study.has_researcher(member.id) {
+    fail error.conflict("They're already in this study.", code: "already_added")
+  }
 
-    researchers = study.researchers + [Person { id: member.id, name: member.name }]
-    state.studies.put(id, Study { ..study, researchers })
-    Created(ResearcherView { name: member.name, specimens_scored: 0 }).respond()
-  })
+  if study.researchers.size == max_researchers {
+    fail error.conflict("A study has at most 12 researchers.", code: "too_many_researchers")
+  }
+
+  researchers = study.researchers + [Person { id: member.id, name: member.name }]
+  state.studies.put(id, Study { ..study, researchers })
+  Created(ResearcherView { name: member.name, specimens_scored: 0 }).respond()
 }
 
 fn remove_researcher(caller: SignedIn<Text>, request: Request, id: Str, name: Str) -> Response {
-  database.write(request, caller, (state, tx) => {
-    viewer = access.writer_for(state, tx, id)
-    viewer.require_organizer()
-    viewer.require_open()
-    study = viewer.study
-    member = error.found(tx.members.by_name(name))
-    if not study.has_researcher(member.id) { fail error.not_found() }
+  database.write(request, caller, (state, tx) => remove_from_team(edit state, tx, id, name))
+}
 
-    researchers = study.researchers.filter(person => person.id != member.id)
-    state.studies.put(id, Study { ..study, researchers })
-    _ = state.sheets.remove_range(:under((id, member.id)))
-    http.empty(204)
-  })
+pub fn remove_from_team(edit state: State, tx: Tx, id: Str, name: Str) -> Response {
+  viewer = access.writer_for(state, tx, id)
+  viewer.require_organizer()
+  viewer.require_open()
+  study = viewer.study
+  member = error.found(tx.members.by_name(name))
+  if not study.has_researcher(member.id) { fail error.not_found() }
+
+  researchers = study.researchers.filter(person => person.id != member.id)
+  state.studies.put(id, Study { ..study, researchers })
+  _ = state.sheets.remove_range(:under((id, member.id)))
+  http.empty(204)
 }
