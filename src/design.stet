@@ -40,6 +40,18 @@ fn new_codes(count: Size) -> List<Text> {
 
 // Gives each specimen a random code.
 pub fn blind(names: [Name], features: [Feature]) -> (Design, CodeKey) {
+  spec design = result.0
+  spec key = result.1
+  claim key.specimens.map(specimen => specimen.name) == names
+  claim every j, later in key.specimens {
+    every i in 0..j { key.specimens[i].code != later.code }
+  }
+
+  // A researcher is told which codes there are, and nothing of their order in the key.
+  claim design.features == features
+  claim design.codes.is_sorted()
+    and is_permutation(design.codes, key.specimens.map(specimen => specimen.code))
+
   codes = new_codes(names.size)
   specimens = List.filled_by(names.size, i => Specimen { code: codes[i], name: names[i] })
   (Design { features, codes: codes.sorted() }, CodeKey { specimens })

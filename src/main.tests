@@ -33,9 +33,12 @@ data Setup { path: Text, codes: List<Text> }
 
 fn create_study(organizer: TestClient, title: Str = "Whales", outgroup: Str = whales[0]) -> Setup {
   specimens = List.filled_by(whales.size, i => if i == 0 { outgroup } else { whales[i] })
-  reply = organizer.post("/studies", study_body(title, specimens, whale_features()))
+  setup_of(organizer.post("/studies", study_body(title, specimens, whale_features())))
+}
+
+fn setup_of(reply: Reply) -> Setup {
   expect reply.status() == 201
-  codes = List.filled_by(whales.size, i => reply.text_at("key.{i}.code"))
+  codes = List.filled_by(reply.int_at("key.size"), i => reply.text_at("key.{i}.code"))
   Setup { path: "/studies/{reply.text_at("id")}", codes }
 }
 
@@ -200,6 +203,33 @@ test "until closing, nobody else can tell what Ann scored" with scenarios {
       () => score(ann, study, 0, "0? "),
     )
     worlds.also_get([scores_path(study, 0)])
+  })
+}
+
+test "until closing, a researcher can't tell which specimen has which code" with scenarios {
+  set_time_limit(5m)
+
+  // Both worlds draw the same codes. The second gives them to the specimens in another order, or to
+  // other specimens.
+  others: List<Str> = each(whales.reversed(), ["A", "B", "O'Leary's find", "UM_93", "Maiacetus"])
+  two_worlds.run(with_server, worlds => {
+    (olga, ann, bo) = (sign_up("olga"), sign_up("ann"), sign_up("bo"))
+    created = worlds.secretly_either(
+      owner: olga,
+      outsiders: [ann, bo, anonymous()],
+      () => olga.post("/studies", study_body("Whales", whales, whale_features())),
+      () => olga.post("/studies", study_body("Whales", others, whale_features())),
+    )
+
+    study = setup_of(created)
+    expect add_researcher(olga, study, "ann").status() == 201
+    expect score(ann, study, 0, "1?~").status() == 204
+
+    // She tries each code, and each name in place of a code.
+    for guess in study.codes + whales.map(name => Text(name)) {
+      _ = ann.put("{study.path}/scores/{guess}", scores_body("000"))
+      worlds.also_get(["{study.path}/scores/{guess}", "{study.path}/result/specimens/{guess}"])
+    }
   })
 }
 
