@@ -20,8 +20,10 @@ Analyses is jobs.Queue { name = "analyses" }
 pub fn add_routes(edit router: http.Router<Text>) {
   router.write("POST /studies/:id/close", close)
 
-  // The largest studies take about a minute.
+  // The largest studies take about a minute. A study can't be closed again, so giving up on its
+  // job, as a queue does after three days of failures, would leave it without a result for good.
   options = jobs.Options {
+    give_up: :not_ever,
     max_concurrent: 2,
     max_concurrent_per_owner: 1,
     try_timeout: 1h,

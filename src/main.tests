@@ -3,7 +3,9 @@ import json
 import tasks
 import server/access_test { Customer }
 import server/request_search
-import server/scenarios { Reply, TestClient, anonymous, as_user, becomes_true, wait }
+import server/scenarios {
+  Reply, TestClient, anonymous, as_user, becomes_true, set_disk_fault, wait,
+}
 import server/two_worlds
 import ./sheets
 
@@ -391,6 +393,24 @@ test "whatever fails, a closed study gets its result" with scenarios {
       expect close(olga, study).status() == 202
     }
 
+    expect await_result(olga, study).text_at("tree.newick") == usual_tree
+  })
+}
+
+test "a closed study gets its result after the disk has been full for days" with scenarios {
+  with_server(() => {
+    olga = sign_up("olga")
+    study = create_study(olga)
+    score_all(recruit(olga, study, "ann"), study, usual_rows)
+
+    // The closing is saved, and the result can't be.
+    set_disk_fault(:error_after(1))
+    expect close(olga, study).status() == 202
+    set_disk_fault(:full)
+    wait(120h)
+    expect olga.get(study.path).text_at("status") == "analyzing"
+
+    set_disk_fault(:ok)
     expect await_result(olga, study).text_at("tree.newick") == usual_tree
   })
 }
