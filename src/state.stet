@@ -27,6 +27,12 @@ pub fn Study.has_researcher(self, id: Str) -> Bool {
   @researchers.any(researcher => researcher.id == id)
 }
 
+fn Study.lists_each_once(self) -> Bool {
+  every j in 0..@researchers.size {
+    every i in 0..j { @researchers[i].id != @researchers[j].id }
+  }
+}
+
 pub data StudyIndexes { organizer: store.Index<Text>, participant: store.Index<Text> }
 
 pub StudyIndexes is store.Indexes<Text, Study> {
@@ -149,6 +155,14 @@ pub State is saved_state.Stored {
     kept_organizer = tx.keeps_rule("only its organizer changes a study", only_organizer)
     proved require kept_organizer
 
+    // Otherwise their readings would count twice in a merge.
+    listed_once = studies.all_changes(before.studies, (_, was, now) => {
+      now?.lists_each_once() != false or was?.lists_each_once() == false
+    })
+
+    kept_team = tx.keeps_rule("nobody is a study's researcher twice", listed_once)
+    proved require kept_team
+
     // Scores refer to features and states by position, and to specimens by code.
     same_design =
       designs.all_changes(before.designs, (id, was, _) => was is none or not studies.has(id))
@@ -212,5 +226,5 @@ pub State is saved_state.Stored {
 // A result's rows are added together, and go only when their study does.
 fn may_change_result(before: State, after: State, id: Str) -> Bool {
   if not after.studies.has(id) { return before.studies.has(id) }
-  before.is_closed(id) and not before.outcomes.has(id)
+  before.is_closed(id) and not before.outcomes.has(id) and after.outcomes.has(id)
 }

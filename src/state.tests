@@ -35,6 +35,13 @@ test "only its organizer changes a study" {
     == (user == "olga")
 }
 
+test "nobody is a study's researcher twice" {
+  added = each("ann", "cy")
+  larger = Study { ..new_study(), researchers: new_study().researchers + [person(added)] }
+  expect is_allowed(open_state(), "olga", state => state.studies.put("s", larger))
+    == (added == "cy")
+}
+
 test "a study's features and codes never change" {
   other = Design { features: [], codes: ["B"] }
   expect not is_allowed(open_state(), "olga", state => state.designs.put("s", other))
@@ -95,6 +102,13 @@ test "only a closed study gets a result, and only once" {
   expect not is_allowed(finished, "", state => state.trees.put(("s", 0), tree))
   findings = Findings { merged: [], trials: [] }
   expect not is_allowed(finished, "", state => state.findings.put(("s", 0), findings))
+}
+
+test "no tree or finding is added ahead of its study's outcome" {
+  tree = FoundTree { tree: :tip(0), changes: 0 }
+  expect not is_allowed(closed_state(), "", state => state.trees.put(("s", 0), tree))
+  findings = Findings { merged: [], trials: [] }
+  expect not is_allowed(closed_state(), "", state => state.findings.put(("s", 0), findings))
 }
 
 test "a removed study leaves nothing behind, and takes nothing of another's" {
