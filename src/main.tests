@@ -1,5 +1,6 @@
 // These tests run the real server on a simulated network, disk and clock.
 import json
+import random
 import tasks
 import server/access_test { Customer }
 import server/request_search
@@ -7,7 +8,8 @@ import server/scenarios {
   Reply, TestClient, anonymous, as_user, becomes_true, set_disk_fault, wait,
 }
 import server/two_worlds
-import ./sheets
+import ./model { Notebook, parse_newick, Printed }
+import ./sheets { Score }
 
 fn with_server(scenario: fn()) { scenarios.run(main, scenario) }
 
@@ -135,7 +137,7 @@ test "a member's studies are listed in pages" with scenarios {
 // The row has a character for each feature: 0 if it's absent, 1 if it's present, ? if it's
 // missing, ~ if it's uncertain and a space if it isn't scored.
 fn scores_body(row: Str) -> Text {
-  var scores = Map<Text, sheets.Score>()
+  var scores = Map<Text, Score>()
   for i, name in ["cusps", "fusion", "involucrum"] {
     scores[name] = match row[i] {
       '0' => :state("absent")
@@ -345,6 +347,158 @@ test "what's missing, uncertain or not scored doesn't count as absent" with scen
     score_all(recruit(olga, study, "ann"), study, ["111", "111", row, "111", "111"])
     _ = close(olga, study)
     expect await_result(olga, study).int_at("tree.changes") == if row == "000" { 3 } else { 0 }
+  })
+}
+
+const odd_names: List<Text> = ["Dorudon", "UM_93", "O'Leary (a, b);", "''", "Ætiocetus [cf.]"]
+const team_names: List<Text> = ["ann", "bo", "cy"]
+
+// Each has its name, its bone and its states. "Absent" isn't always the first.
+const odd_features: List<(Text, Text, List<Text>)> = [
+  ("cusps", "molar", ["absent", "present"]),
+  ("fusion", "sacrum", ["present", "absent"]),
+  ("roots", "molar", ["one", "missing", "three"]),
+  ("involucrum", "ear", ["thin", "absent", "thick"]),
+]
+
+// Leaves some features and specimens out, and scores some specimens twice.
+fn score_at_random(
+  edit rng: random.Rng,
+  researcher: TestClient,
+  study: Setup,
+  names: [Text],
+) -> Notebook {
+  var notebook = Notebook()
+  for at, name in names {
+    for _ in 0..(if at == 0 { 1 } else { rng.between(0, 3) }) {
+      var scores = Map<Text, Score>()
+      for (feature_name, _, states) in odd_features {
+        if scores.is_empty() or rng.below(6) != 0 {
+          scores[feature_name] = model.random_score(edit rng, states)
+        }
+      }
+
+      expect researcher.put(scores_path(study, at), "\{\"scores\":{json.encode(scores)}}").status()
+        == 204
+      notebook[name] = scores
+    }
+  }
+
+  notebook
+}
+
+// Returns each researcher's score, if they gave one.
+fn scores_for(team: Map<Text, Notebook>, specimen: Str, feature_name: Str) -> Map<Text, Score> {
+  Map.of_pairs(
+    team.entry_list()
+      .filter_map(entry => (entry.key, try entry.value.get(specimen)?.get(feature_name)))
+  )
+}
+
+// `columns` has each feature's scores, by specimen name.
+fn changes_on(tree: Printed, columns: [Map<Text, Score>]) -> Int {
+  List.filled_by(columns.size, i => tree.changes(columns[i], odd_features[i].2)).sum()
+}
+
+// Returns the specimen's features that have an important dispute, each with its bone.
+fn check_specimen(
+  shown: Reply,
+  name: Str,
+  team: Map<Text, Notebook>,
+  trees: [Printed],
+  columns: [Map<Text, Score>],
+) -> List<(Text, Text)> {
+  expect shown.text_at("name") == name
+  var listed = 0, important = List<(Text, Text)>()
+  for i, (feature_name, bone, _) in odd_features {
+    expect shown.json_at("merged.{feature_name}") == json.encode(columns[i][name])
+    scores = scores_for(team, name, feature_name)
+    var alternatives = List<Score>(), verdicts = List<Text>(), is_important = false
+    for _, score in scores {
+      if score != columns[i][name] { alternatives.push_unique(score) }
+    }
+
+    for alternative in alternatives {
+      var reread = copy columns
+      reread[i][name] = alternative
+      counts = trees.map(tree => changes_on(tree, reread))
+      best = counts.find_min_by(count => count) else panic("a tree was found")
+      favors = if best == 0 {
+        ""
+      } else {
+        ",\"favors\":\{\"tree\":{best},\"changes\":{counts[best]}}"
+      }
+
+      verdicts.push("\{\"reading\":{json.encode(alternative)},\"changes\":{counts[0]}{favors}}")
+      if best != 0 { is_important = true }
+    }
+
+    if alternatives.is_empty() { continue }
+    dispute = "disputes.{listed}"
+    expect shown.text_at("{dispute}.feature") == feature_name
+      and shown.text_at("{dispute}.bone") == bone
+    expect shown.json_at("{dispute}.scores") == json.encode(scores)
+    expect shown.json_at("{dispute}.alternatives") == "[{verdicts.join(",")}]"
+    expect shown.json_at("{dispute}.important") == "{is_important}"
+    if is_important { important.push((feature_name, bone)) }
+    listed += 1
+  }
+
+  expect shown.int_at("disputes.size") == listed
+  important
+}
+
+test "each count, verdict and bone is true of the scores sent and the trees printed" (seed: u64)
+    with scenarios {
+  set_time_limit(5m)
+  with_server(() => {
+    var rng = random.new(seed), team = Map<Text, Notebook>()
+    names = rng.sample(odd_names, rng.between(4, 5))
+    olga = sign_up("olga")
+    features = odd_features.map(it => feature(it.0, it.1, it.2.map(state => state[..])))
+    study =
+      setup_of(olga.post("/studies", study_body("Whales", names.map(name => name[..]), features)))
+
+    // Dee's scores don't count, since she's removed.
+    _ = score_at_random(edit rng, recruit(olga, study, "dee"), study, names)
+    for name in team_names[..rng.between(2, 3)] {
+      team[name] = score_at_random(edit rng, recruit(olga, study, name), study, names)
+    }
+
+    expect olga.delete("{study.path}/researchers/dee").status() == 204
+    expect close(olga, study).status() == 202
+    result = await_result(olga, study)
+
+    columns = odd_features.map(
+      it => Map.of(names, name => (name, model.merged(scores_for(team, name, it.0).values(), it.2)))
+    )
+    trees = List.filled_by(result.int_at("trees_found"), number => {
+      shown = olga.get("{study.path}/result/trees/{number}")
+      tree = parse_newick(shown.text_at("newick"))
+      expect tree.names().sorted() == names.sorted()
+      expect shown.int_at("changes") == changes_on(tree, columns)
+      tree
+    })
+
+    counts = trees.map(tree => changes_on(tree, columns))
+    expect parse_newick(result.text_at("tree.newick")) == trees[0]
+    expect result.int_at("tree.changes") == counts[0] and counts.is_sorted()
+    expect result.int_at("shortest_trees") == counts.count(count => count == counts[0])
+
+    var disputes = 0, important = List<(Text, Text, Text, Text)>()
+    for at, name in names {
+      shown = olga.get("{study.path}/result/specimens/{study.codes[at]}")
+      disputes += shown.int_at("disputes.size")
+      for (feature_name, bone) in check_specimen(shown, name, team, trees, columns) {
+        important.push((name, study.codes[at], bone, feature_name))
+      }
+    }
+
+    bones = json.decode<List<results.BoneView>>(result.json_at("bones"))
+    listed = bones.flat_map(it => it.features.map(name => (it.specimen, it.code, it.bone, name)))
+    expect listed.sorted() == important.sorted()
+    expect result.int_at("disputes") == disputes
+      and result.int_at("important_disputes") == important.size
   })
 }
 

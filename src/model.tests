@@ -1,0 +1,107 @@
+// A slow, plain account of what a study's result has to be. It works on the names that researchers
+// send and the text that they get back, and shares no logic with the server.
+import random
+import ./sheets { Score }
+
+// One researcher's scores, by specimen name and then feature name.
+pub type Notebook = Map<Text, Map<Text, Score>>
+
+// A score's states are always in the feature's order here.
+fn score_with(states: [Text]) -> Score {
+  if states is [state] { :state(state) } else { :uncertain(states) }
+}
+
+fn states_in(score: Score) -> List<Text> {
+  match score {
+    :missing => []
+    :state(state) => [state]
+    :uncertain(states) => states
+  }
+}
+
+pub fn random_score(edit rng: random.Rng, states: [Text]) -> Score {
+  if rng.below(6) == 0 { return :missing }
+  chosen = rng.sample(states, if rng.below(5) == 0 { 2 } else { 1 })
+  score_with(states.filter(state => chosen.has(state)))
+}
+
+pub fn merged(scores: [Score], states: [Text]) -> Score {
+  if 2 * scores.count(score => score is :missing) >= scores.size { return :missing }
+  support = states.map(state => scores.count(score => states_in(score).has(state)))
+  score_with(
+    states.filter(state => scores.count(score => states_in(score).has(state)) == support.max())
+  )
+}
+
+pub data Printed = named(Text) | pair(Printed, Printed)
+
+pub fn parse_newick(text: Str) -> Printed {
+  var at = 0
+  tree = parse_clade(text, edit at)
+  expect text[at..] == ";"
+  tree
+}
+
+fn parse_clade(text: Str, edit at: Int) -> Printed {
+  if skip(text, edit at, "(") {
+    left = parse_clade(text, edit at)
+    expect skip(text, edit at, ",")
+    right = parse_clade(text, edit at)
+    expect skip(text, edit at, ")")
+    return :pair(left, right)
+  }
+
+  is_quoted = skip(text, edit at, "'")
+  start = at
+  if not is_quoted {
+    while not " ()[]':;,".has(text[at]) { at += 1 }
+    return :named(text[start..at].replace("_", " "))
+  }
+
+  while text[at] != '\'' or text[at + 1] == '\'' {
+    at += if text[at] == '\'' { 2 } else { 1 }
+  }
+
+  at += 1
+  :named(text[start..at - 1].replace("''", "'"))
+}
+
+fn skip(text: Str, edit at: Int, symbol: Str) -> Bool {
+  is_next = text[at..].starts_with(symbol)
+  if is_next { at += 1 }
+  is_next
+}
+
+pub fn Printed.names(self) -> List<Text> {
+  match self {
+    :named(name) => [name]
+    :pair(left, right) => left.names() + right.names()
+  }
+}
+
+// The fewest changes in one feature, by Sankoff's method. The scores are by specimen name.
+pub fn Printed.changes(self, scores: Map<Text, Score>, states: [Text]) -> Int {
+  @costs(scores, states).min() else panic("a feature has states")
+}
+
+const ruled_out = 1000
+
+// Returns the fewest changes if its root has each of the feature's states.
+fn Printed.costs(self, scores: Map<Text, Score>, states: [Text]) -> List<Int> {
+  match self {
+    :named(name) => states.map(
+      state => if scores[name] is :missing or states_in(scores[name]).has(state) {
+        0
+      } else {
+        ruled_out
+      }
+    )
+    :pair(left, right) => {
+      children = [left.costs(scores, states), right.costs(scores, states)]
+      List.filled_by(
+        states.size,
+        i => children.sum(costs => min(costs[i], 1 + (costs.min() else ruled_out))),
+      )
+    }
+  }
+}
