@@ -109,6 +109,15 @@ pub fn total_changes(tree: Tree, columns: [Column]) -> Int {
   total
 }
 
+// So wherever a claim gives a whole tree's `length`, each feature's part is its exact minimum.
+pub proof fn whole_trees_have_exact_counts(tree: Tree, column: [Reading]) {
+  require tree.is_whole(column.size)
+  claim is_minimum(fewest(tree, column), tree, column)
+
+  scored_unless_beyond(tree, column)
+  fewest_is_minimum(tree, column)
+}
+
 // A gap is never evidence against a tree. Had the feature been preserved, as "absent" or as
 // anything else, the tree would need at least as many changes.
 pub proof fn missing_costs_nothing(tree: Tree, column: [Reading], specimen: Size) {

@@ -97,3 +97,20 @@ proof fn fits_with_gap(history: History, tree: Tree, column: [Reading], specimen
     fits_with_gap(right, right_tree, column, specimen)
   }
 }
+
+proof fn scored_unless_beyond(tree: Tree, column: [Reading]) {
+  require every specimen: Size { specimen < column.size or tree.tips_for(specimen) == 0 }
+  claim is_scored(tree, column)
+
+  match tree {
+    :tip(specimen) => prove tree.tips_for(specimen) == 1
+    :fork(left, right) => {
+      prove every specimen: Size {
+        tree.tips_for(specimen) == left.tips_for(specimen) + right.tips_for(specimen)
+      }
+
+      scored_unless_beyond(left, column)
+      scored_unless_beyond(right, column)
+    }
+  }
+}
