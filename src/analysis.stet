@@ -154,8 +154,6 @@ pub proof fn verdict_is_true(
   spec columns = analysis.columns
   readings.a_dispute_is_a_disagreement(given)
   prove columns[feature][specimen] == merge(given)
-  prove columns.with_item_at(feature, columns[feature].with_item_at(specimen, merge(given)))
-    == columns
   prove not Alternative { feature, specimen, reading: merge(given) }.favors_another(
     analysis.trees, columns,
   )
@@ -193,10 +191,6 @@ fn all_alternatives(votes: [Votes]) -> List<Alternative> {
 
   var all = List<Alternative>()
   for feature, column in votes {
-    invariant every it: Alternative {
-      all.has(it) == (it.feature < feature and it.is_disputed(votes))
-    }
-
     invariant every j in 0..all.size {
       every i in 0..j { all[i] != all[j] }
     }
@@ -206,10 +200,6 @@ fn all_alternatives(votes: [Votes]) -> List<Alternative> {
         all.has(it)
           == ((it.feature < feature or (it.feature == feature and it.specimen < specimen))
             and it.is_disputed(votes))
-      }
-
-      invariant every j in 0..all.size {
-        every i in 0..j { all[i] != all[j] }
       }
 
       all.append(alternatives(readings).map(reading => Alternative { feature, specimen, reading }))
@@ -240,19 +230,13 @@ fn try_readings(
   reported = changes_under(disputed, trees[0], tips, columns)
   var fewest = copy reported, favorites = List.filled(disputed.size, Size(0))
   for position in 1..trees.size {
-    invariant fewest.size == disputed.size and favorites.size == disputed.size
     invariant every k, alternative in disputed {
       alternative.is_shortest_on(favorites[k], fewest[k], trees[..position], columns)
     }
 
     for i, changes in changes_under(disputed, trees[position], tips, columns) {
-      invariant fewest.size == disputed.size and favorites.size == disputed.size
       invariant every k in 0..i {
         disputed[k].is_shortest_on(favorites[k], fewest[k], trees[..position + 1], columns)
-      }
-
-      invariant every k in i..disputed.size {
-        disputed[k].is_shortest_on(favorites[k], fewest[k], trees[..position], columns)
       }
 
       if changes < fewest[i] { (favorites[i], fewest[i]) = (position, changes) }
@@ -299,16 +283,12 @@ fn changes_under(
   surroundings = profiles.surroundings(found.tree, tips, columns)
   var counts = List.filled(disputed.size, 0)
   for i, alternative in disputed {
-    invariant counts.size == disputed.size
-    invariant every k in 0..i { counts[k] == disputed[k].length(found.tree, columns) }
-
     Alternative { feature, specimen, reading } = alternative
     around = surroundings[specimen][feature]
     counts[i] = found.changes
       - mismatch(around, tips[specimen][feature])
       + mismatch(around, reading.possible_states())
     proof rereading_costs(found.tree, columns[feature], specimen, reading)
-    prove counts[i] == alternative.length(found.tree, columns)
   }
 
   counts

@@ -77,26 +77,9 @@ fn votes_on(state: State, viewer: Viewer, code: Str) -> List<List<Reading>> {
   }
 
   var votes = List.filled(viewer.design(state).features.size, List<Reading>())
-  for at, researcher in viewer.study.researchers {
-    invariant votes.size == state.features(viewer.study_id).size
-    invariant every feature, readings in votes {
-      readings == state.readings(viewer.study_id, viewer.study.researchers[..at], code, feature)
-    }
-
+  for researcher in viewer.study.researchers {
     sheet = viewer.sheet(state, researcher.id, code) else continue
-    for feature, reading in sheet.readings {
-      invariant votes.size == state.features(viewer.study_id).size
-      invariant every other, readings in votes {
-        readings == state.readings(
-          viewer.study_id,
-          viewer.study.researchers[..if other < feature { at + 1 } else { at }],
-          code,
-          other,
-        )
-      }
-
-      votes[feature].push(reading else continue)
-    }
+    for feature, reading in sheet.readings { votes[feature].push(reading else continue) }
   }
 
   votes

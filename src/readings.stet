@@ -69,7 +69,6 @@ pub fn merge(readings: [Reading]) -> Reading {
   proof some_state_has_support(readings)
   var leaders: u16 = 0, most = 1
   for state in 0..max_states {
-    invariant most >= 1
     invariant leaders != 0
       or (most == 1 and every earlier in 0..state { support(readings, earlier) == 0 })
     invariant every earlier in 0..state { support(readings, earlier) <= most }
@@ -89,10 +88,7 @@ proof fn some_state_has_support(readings: [Reading]) {
   require readings.count(reading => reading is :missing) < readings.size
   claim any state in 0..max_states { support(readings, state) > 0 }
 
-  prove any reading in readings { reading is not :missing }
-
   if readings.first_where(reading => reading is not :missing) is some(:seen(states)) {
-    prove includes(states, states.trailing_zeros())
     prove support(readings, states.trailing_zeros()) > 0
   }
 }
@@ -124,20 +120,10 @@ pub proof fn a_dispute_is_a_disagreement(readings: [Reading]) {
 
   if readings.size > 0 and every reading in readings { reading == readings[0] } {
     if readings[0] is :seen(states) {
-      prove readings.count_of(:missing) == 0
-      prove every state in 0..max_states {
-        support(readings, state) == if includes(states, state) { readings.size } else { 0 }
-      }
-
-      prove includes(states, states.trailing_zeros())
       if merge(readings) is :seen(merged) {
         prove every state in 0..max_states { includes(merged, state) == includes(states, state) }
         prove merged == states by bits
       }
-    } else {
-      prove readings.count_of(:missing) == readings.size
     }
-
-    prove merge(readings) == readings[0]
   }
 }

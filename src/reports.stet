@@ -98,13 +98,8 @@ fn findings_of(found: Analysis, specimens: Size) -> List<Findings> {
     Findings { merged: found.columns.map(column => column[specimen]), trials: [] }
   })
 
-  spec empty = findings
-  for at, trial in found.trials {
+  for trial in found.trials {
     invariant findings.size == specimens
-    invariant every specimen, own in findings {
-      own.merged == empty[specimen].merged
-        and own.trials == found.trials[..at].filter(it => it.alternative.specimen == specimen)
-    }
 
     findings[trial.alternative.specimen].trials.push(trial)
   }

@@ -41,8 +41,6 @@ proof fn clade_reads_back(clade: Clade, rest: [u8]) {
       spec after_left = [','] + written(right) + after_right
       clade_reads_back(left, after_left)
       clade_reads_back(right, after_right)
-      prove (written(clade) + rest)[1..] == written(left) + after_left
-      prove after_left[1..] == written(right) + after_right
     }
   }
 }

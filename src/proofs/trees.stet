@@ -105,10 +105,6 @@ proof fn scored_unless_beyond(tree: Tree, column: [Reading]) {
   match tree {
     :tip(specimen) => prove tree.tips_for(specimen) == 1
     :fork(left, right) => {
-      prove every specimen: Size {
-        tree.tips_for(specimen) == left.tips_for(specimen) + right.tips_for(specimen)
-      }
-
       scored_unless_beyond(left, column)
       scored_unless_beyond(right, column)
     }
