@@ -31,6 +31,7 @@
 - A bone is one specimen's, and is listed only if it has an important dispute. Those with the most come
   first, then those whose readings would save the most changes, and then the organizer's order.
 - A study can be closed once anyone has scored anything, without waiting for the others.
+- An analysis that fails is tried again until it succeeds or its study is deleted.
 - Saving an empty set of scores withdraws a researcher's scores for that specimen.
 - The team sees how many specimens each researcher has scored.
 - A study's specimens and features can't be edited. A researcher is added without being asked.

@@ -74,30 +74,65 @@ up to 200 bytes. The largest take about a minute to analyze. A member organizes 
 
 ## What's proved, and what isn't
 
-**Proved**
-- A feature's count of changes on a tree is the exact minimum: some choice of states for the specimens
-  and their ancestors has that many, and none has fewer. Each count that the analysis gives, for the
-  merged scores or for an alternative, is the sum of those. The reported tree is as short as any found.
-- A missing feature may have any state, and marking one missing never adds a change to any tree. A
-  score of "missing" is read as missing, and no other is.
+The proofs trust Stet's libraries, such as the store, sign-in, the job queue and JSON. They begin and
+end at the function that each route's handler calls. That the handler passes it the real caller and
+inputs, and sends what it returns, is only tested. They say what's true of a reply or a result if
+there is one. That a valid request is accepted, and that an analysis finishes, are only tested too.
+
+**Proved, from a score to the result**
+- A saved sheet has just the scores that were sent: "missing" as missing and nothing else as missing,
+  and otherwise just the states that were named. A score is called invalid only if it doesn't fit
+  the study.
+- The analysis is given each saved reading of the study's researchers, and no other.
 - A merged feature is missing exactly when at least half of those who scored it say so, or nobody
   did. Otherwise it has just the states that the most readings allow, so never one that nobody saw.
-- Until closing, stored scores can be read only for the researcher who made them, and the key to the
-  codes only for the organizer. This trusts sign-in and the store.
-- No route or job changes someone else's scores, except by removing them from an open study or deleting
-  the study. A closed study never reopens, and its scores and result don't change until it's deleted.
+- A missing feature may have any state, and marking one missing never adds a change to any tree.
+- A feature's count of changes on a tree is the exact minimum: some choice of states for the specimens
+  and their ancestors has that many, and none has fewer. Each count that's shown, for the merged
+  scores or for an alternative, is the sum of those. The reported tree is as short as any found.
+- A tree's Newick text reads back as the tree that was counted, whatever the specimens are called.
+  The reader is the one in src/newick.stet, which has the format's rules for quotes and underscores.
+- A feature is shown as a dispute exactly when two researchers' readings of it differ, and each
+  reading that the merge didn't adopt is tried once.
+- A dispute is shown as important exactly when one of its readings makes a tree that was found
+  strictly shorter than the reported one. The tree that it `favors` is as short under it as any found.
+- The bones hold every important dispute once, under its own specimen and bone, and no other. Those
+  with the most come first.
+- The merged scores, and the numbers of trees, ties and disputes, are shown as they were worked out.
 
-**Checked on every analysis**
-- A dispute is important only if an exact recount under its alternative makes another of the trees
-  found strictly shorter than the reported one. It's proved that no verdict skips that recount.
-- Each tree has each specimen once.
+That takes three proofs: the job's report is true of the scores that it read, saving a true report
+stores a true result, and the routes show a true result faithfully. What joins them is that a closed
+study's rows don't change, which is proved below, and that the queue saves the report that it was given.
+
+**Proved, of who can see and change what**
+- Until closing, no reply or refusal depends on which specimen has which code, except the organizer's.
+  Nor does any then depend on what's in someone else's sheet, and no write copies either secret to another
+  row of the studies' tables. The team does see how many sheets each researcher has. This covers the
+  routes that src/privacy.stet lists, which are all those under /studies but creating one. It says
+  nothing of timing.
+- A new study's list of codes is sorted, so its order says nothing. Storing and showing that list is
+  only tested.
+- In any code, including routes that are added later, an open study's stored scores can be read only
+  for the researcher who made them, and the key to the codes only for the organizer.
+- No route or job changes someone else's scores, except by removing them from an open study or deleting
+  the study. A closed study never reopens, and its researchers, features, codes, scores and result
+  don't change until it's deleted. Nobody is a study's researcher twice.
+
+**Checked at run time**
+- Each tree from the search has each specimen once, or the analysis stops. It's proved that no tree
+  skips that check.
+- A new study's specimens, its features and each feature's states have different names, so that a name
+  in a reply means one thing.
+- A member organizes at most 200 studies.
 
 **Only tested**
-- The search. It can miss the shortest tree there is, though it matches trying every tree on the small
-  studies in the tests.
-- That every disputed reading is tried, and that none that favors a tree found is overlooked.
-- The list of bones and its order, and the consensus.
-- Turning state names into readings, gathering the scores for the analysis, and saving and showing its
-  results.
-- That outsiders see nothing of a study, and that no reply gives away names or scores in another way.
+- The search, and `some_trees_dropped`. It can miss the shortest tree there is, though it matches
+  trying every tree on the small studies in the tests. "Important" is only ever among the trees found.
+- The consensus, the order of bones that have equally many disputes, and which of several equally
+  short trees a reading favors.
+- Who scored what in a dispute, and showing researchers their own scores.
+- That outsiders see nothing of a study, and that each study gets new random codes.
 - That acknowledged scores, and a closed study's analysis, survive crashes and disk failures.
+
+The tests also run drawn studies through the server and compare its results with a plain model
+(src/model.tests), and play a study in two worlds that differ only in a secret.
