@@ -49,6 +49,21 @@ test "researchers who agree have nothing to examine" {
   expect analyze_outvoted(["0011", "1?01"], ["0011", "1?01"]).trials.is_empty()
 }
 
+test "a reading is tried against a tree that was found before the reported one" {
+  // The search first gathers trees that need 56 changes, and only then meets one that needs 55.
+  majority = [
+    "0312012210", "1213211200", "3313023232", "1132301322", "2000302110", "3301021002",
+    "3322331000", "3133123010", "0231322011", "0323123310", "2303233102", "3123301131",
+  ]
+  var minority = copy majority
+  minority[2] = "3313003232"
+
+  analysis = analyze_outvoted(majority, minority)
+  expect analysis.trees[0].changes == 55 and not analysis.is_truncated
+  [trial] = analysis.trials else panic("one reading is disputed")
+  expect trial.changes == 56 and trial.rival?.changes == 55
+}
+
 // Three researchers who each misread about a quarter of the features.
 fn random_votes(edit rng: random.Rng, specimens: Size) -> List<Votes> {
   truth = random_columns(edit rng, specimens, 6)
