@@ -30,11 +30,15 @@ pub fn search(columns: [Column], specimens: Size, room: Size = 500) -> Candidate
     peaks.push(climb(Branches.grow(tips, order), tips, columns))
   }
 
+  gather(peaks, tips, columns, room)
+}
+
+// Collects the trees around these, and begins a new round whenever it meets a shorter one.
+fn gather(take peaks: List<Counted>, tips: [Profile], columns: [Column], room: Size) -> Candidates {
   loop {
     peaks.sort_by(peak => peak.changes)
-    var pool = Pool { room }
-    for peak in peaks { pool.offer(peak.shape, peak.changes - peaks[0].changes) }
-    shorter = pool.explore(tips) else return pool.candidates()
+    var pool = Pool { room, fewest: peaks[0].changes }
+    shorter = pool.explore(peaks, tips) else return pool.candidates()
     peaks.push(climb(shorter, tips, columns))
   }
 }
@@ -56,9 +60,10 @@ fn climb(take shape: Branches, tips: [Profile], columns: [Column]) -> Counted {
   Counted { shape, changes }
 }
 
-// Each list here is indexed by how many more changes its trees need than the shortest.
+// Each list here is indexed by how many more changes its trees need than `fewest`.
 type Pool {
   room: Size,
+  fewest: Int,
   kept: List<Set<Tree>> = List.filled(max_extra + 1, Set()),
   unexplored: List<Deque<Branches>> = List.filled(max_extra + 1, Deque()),
   has_overflowed: List<Bool> = List.filled(max_extra + 1, false),
@@ -79,9 +84,11 @@ fn Pool.offer(edit self, take shape: Branches, extra: Int) {
   @unexplored[extra].push_back(shape)
 }
 
-// Tries every move on each tree in the pool, shortest first, and adds the trees that it wants.
-// Stops at a tree that's shorter than all of them, and returns it.
-fn Pool.explore(edit self, tips: [Profile]) -> Branches? {
+// Offers these trees, then tries every move on each tree in the pool, shortest first, and adds the
+// trees that it wants. Stops at a tree that's shorter than all of them, and returns it.
+fn Pool.explore(edit self, seeds: [Counted], tips: [Profile]) -> Branches? {
+  for seed in seeds { @offer(seed.shape, seed.changes - @fewest) }
+
   while @unexplored.find_where(queue => not queue.is_empty()) is some(behind) {
     shape = @unexplored[behind].pop_front() else panic("the queue isn't empty")
     sides = shape.sides(tips)

@@ -18,6 +18,25 @@ test "it keeps distinct, whole trees within one change of the first, in order" (
   expect found.all(tree => tree.specimens().sorted() == List.filled_by(count, i => i))
 }
 
+// From a single start, the search often meets a shorter tree after it has gathered others.
+test "a tree that was found is left out only if it's too long, or with a warning" {
+  var rng = random.new(u64(each(0..300)))
+  count = rng.between(8, 11)
+  columns = random_columns(edit rng, count, 30)
+  tips = profiles_of(columns, count)
+  start = climb(Branches.grow(tips, List.filled_by(count, i => i)), tips, columns)
+  room = each(2, 50)
+
+  var first_round = Pool { room, fewest: start.changes }
+  _ = first_round.explore([start], tips)
+  early = first_round.candidates().trees
+
+  found = gather([start], tips, columns, room)
+  fewest = total_changes(found.trees[0], columns)
+  left_out = early.filter(tree => not found.trees.has(tree))
+  expect found.is_truncated or left_out.all(tree => total_changes(tree, columns) > fewest + 1)
+}
+
 fn groups_of(tree: Tree) -> List<List<Size>> {
   :fork(left, right) = tree else return []
   [tree.specimens()] + groups_of(left) + groups_of(right)
