@@ -35,10 +35,16 @@ pub fn search(columns: [Column], specimens: Size, room: Size = 500) -> Candidate
 
 // Collects the trees around these, and begins a new round whenever it meets a shorter one.
 fn gather(take peaks: List<Counted>, tips: [Profile], columns: [Column], room: Size) -> Candidates {
+  // Of all the earlier trees, only the last round's shortest can still be within one change.
+  var earlier = List<Counted>()
   loop {
     peaks.sort_by(peak => peak.changes)
     var pool = Pool { room, fewest: peaks[0].changes }
-    shorter = pool.explore(peaks, tips) else return pool.candidates()
+
+    // They go in last, or they could fill the room that the reported tree's neighbors need.
+    shorter =
+      pool.explore(peaks, tips) else pool.explore(earlier, tips) else return pool.candidates()
+    earlier = pool.shortest()
     peaks.push(climb(shorter, tips, columns))
   }
 }
@@ -60,28 +66,24 @@ fn climb(take shape: Branches, tips: [Profile], columns: [Column]) -> Counted {
   Counted { shape, changes }
 }
 
-// Each list here is indexed by how many more changes its trees need than `fewest`.
+// Each list here is indexed by how many more changes its trees need than `fewest`. Where there
+// are too many trees, `kept` holds one more than there's room for.
 type Pool {
   room: Size,
   fewest: Int,
-  kept: List<Set<Tree>> = List.filled(max_extra + 1, Set()),
+  kept: List<Map<Tree, Branches>> = List.filled(max_extra + 1, Map()),
   unexplored: List<Deque<Branches>> = List.filled(max_extra + 1, Deque()),
-  has_overflowed: List<Bool> = List.filled(max_extra + 1, false),
 }
 
-fn Pool.wants(self, extra: Int) -> Bool { extra <= max_extra and not @has_overflowed[extra] }
+fn Pool.wants(self, extra: Int) -> Bool { extra <= max_extra and @kept[extra].size <= @room }
 
 fn Pool.offer(edit self, take shape: Branches, extra: Int) {
   if not @wants(extra) { return }
   tree = shape.rooted()
   if @kept[extra].has(tree) { return }
-  if @kept[extra].size == @room {
-    @has_overflowed[extra] = true
-    return
-  }
 
-  @kept[extra].add(tree)
-  @unexplored[extra].push_back(shape)
+  @kept[extra][tree] = shape
+  if @kept[extra].size <= @room { @unexplored[extra].push_back(shape) }
 }
 
 // Offers these trees, then tries every move on each tree in the pool, shortest first, and adds the
@@ -107,9 +109,13 @@ fn Pool.explore(edit self, seeds: [Counted], tips: [Profile]) -> Branches? {
   none
 }
 
+fn Pool.shortest(self) -> List<Counted> {
+  @kept[0].map((_, shape) => Counted { shape, changes: @fewest })
+}
+
 fn Pool.candidates(self) -> Candidates {
   Candidates {
-    trees: @kept.flat_map(trees => trees.keys()),
-    is_truncated: @has_overflowed.has(true),
+    trees: @kept.flat_map(trees => copy trees.keys().first_items(@room)),
+    is_truncated: @kept.any(trees => trees.size > @room),
   }
 }
