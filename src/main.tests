@@ -123,6 +123,22 @@ test "only the organizer adds researchers: other members, once each, up to 12" w
   })
 }
 
+fn join_as(name: Str) -> Reply {
+  anonymous()
+    .post("/join", json.object().put("name", name).put("password", "a long password").finish())
+}
+
+test "nobody joins under an email address, which the server couldn't confirm" with scenarios {
+  with_server(() => {
+    refused = join_as("ann@museum.org")
+    expect refused.status() == 400 and refused.contains("bad_name")
+    expect anonymous()
+        .post("/login", `{"name":"ann@museum.org","password":"a long password"}`)
+        .status()
+      == 401
+  })
+}
+
 test "a member's studies are listed in pages" with scenarios {
   with_server(() => {
     olga = sign_up("olga")
