@@ -139,6 +139,25 @@ test "nobody joins under an email address, which the server couldn't confirm" wi
   })
 }
 
+test "whoever can join can be added to a study, and removed, by the name that they typed"
+    with scenarios {
+  middle = each("", " ", ".", "@", "/", "%2F", "?", "#", "+", "'", "É", "E\u{301}", "ß", "İ", "鯨")
+  name = each("{middle}Ann", "Ann{middle}Lee", "Ann{middle}")
+  with_server(() => {
+    joined = join_as(name)
+    if joined.status() == 400 {
+      expect name.has('/') or name.has('@') or name != name.trim()
+      return
+    }
+
+    olga = sign_up("olga")
+    study = create_study(olga)
+    expect add_researcher(olga, study, name).status() == 201
+    expect score(as_user("ann").with_login(joined), study, 0, "111").status() == 204
+    expect olga.delete("{study.path}/researchers/{name.percent_encode()}").status() == 204
+  })
+}
+
 test "a member's studies are listed in pages" with scenarios {
   with_server(() => {
     olga = sign_up("olga")
