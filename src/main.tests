@@ -215,6 +215,26 @@ test "a researcher saves, replaces and withdraws their own scores" with scenario
   })
 }
 
+// Each has as many of these letters as fit in 200 bytes.
+fn longest_names(count: Size, letter: Str) -> List<Text> {
+  List.filled_by(count, i => i.zero_pad(4) + letter.repeat(196 / letter.size))
+}
+
+test "the largest study fits in a request, from a client that escapes its letters" with scenarios {
+  set_time_limit(2m)
+  (letter, escaped) = ("Ж", `\u0416`)
+  names = longest_names(500, letter)
+  states = names[..16].map(name => name[..])
+  body = study_body(
+    names[0],
+    names[..150].map(name => name[..]),
+    names.map(name => feature(name, name, states)),
+  )
+  with_server(() => {
+    expect sign_up("olga").post("/studies", body.replace(letter, escaped)).status() == 201
+  })
+}
+
 test "a removed researcher's scores go with them" with scenarios {
   with_server(() => {
     olga = sign_up("olga")
