@@ -220,9 +220,10 @@ fn longest_names(count: Size, letter: Str) -> List<Text> {
   List.filled_by(count, i => i.zero_pad(4) + letter.repeat(196 / letter.size))
 }
 
-test "the largest study fits in a request, from a client that escapes its letters" with scenarios {
+test "the largest study and sheet fit in a request, from a client that escapes its letters"
+    with scenarios {
   set_time_limit(2m)
-  (letter, escaped) = ("Ж", `\u0416`)
+  (letter, escaped) = each(("/", `\/`), ("Ж", `\u0416`), ("鯨", `\u9be8`), ("🐋", `\ud83d\udc0b`))
   names = longest_names(500, letter)
   states = names[..16].map(name => name[..])
   body = study_body(
@@ -230,8 +231,12 @@ test "the largest study fits in a request, from a client that escapes its letter
     names[..150].map(name => name[..]),
     names.map(name => feature(name, name, states)),
   )
+  scores = json.encode(Map.of(names, name => (name, Score.uncertain(names[..16]))))
   with_server(() => {
-    expect sign_up("olga").post("/studies", body.replace(letter, escaped)).status() == 201
+    olga = sign_up("olga")
+    study = setup_of(olga.post("/studies", body.replace(letter, escaped)))
+    sheet = "\{\"scores\":{scores.replace(letter, escaped)}}"
+    expect recruit(olga, study, "ann").put(scores_path(study, 0), sheet).status() == 204
   })
 }
 
