@@ -70,7 +70,8 @@ Each alternative has the reported tree's `changes` under that reading. If it's i
 the number of a tree that then needs fewer, and how many.
 
 A study has up to 150 specimens, 500 features of 2 to 16 states, and 12 researchers, and its names have
-up to 200 bytes. The largest take about a minute to analyze. A member organizes up to 200 studies.
+up to 200 bytes. The request for a study or a sheet has up to 6 MB. The largest studies take about a
+minute to analyze. A member organizes up to 200 studies.
 
 ## What's proved, and what isn't
 

@@ -11,6 +11,10 @@ pub type StateNames = List<Name> where 2 <= it.size <= max_states, "must have 2 
 
 pub data Feature is Json { name: Name, bone: Name, states: StateNames }
 
+// A study or a sheet can have 1.8 MB of names, which triple if a client writes each letter outside
+// ASCII as a JSON escape.
+pub const max_body = 6 << 20
+
 // All that a researcher is told. The codes are sorted, so their order says nothing.
 pub data Design { features: List<Feature>, codes: List<Text> }
 

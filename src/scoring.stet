@@ -6,13 +6,14 @@ import server/private_rows { Private }
 import server/saved_state { Tx }
 import server/verbs { Verbs }
 import ./access
+import ./design
 import ./sheets { Score, Sheet }
 import ./state { database, State }
 
 pub fn add_routes(edit router: http.Router<Text>) {
   // This has room for being uncertain between all the states of every feature.
   router.with(
-    http.Options { max_body: 4 << 20 },
+    http.Options { max_body: design.max_body },
     group => group.write("PUT /studies/:id/scores/:code", save),
   )
   router.read("GET /studies/:id/scores/:code", show)

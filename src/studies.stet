@@ -12,7 +12,7 @@ import ./state { database, max_researchers, Person, State, Status, Study }
 pub fn add_routes(edit router: http.Router<Text>) {
   // This has room for the most features and states, all with the longest names.
   router.with(
-    http.Options { max_body: 4 << 20, cpu: 1s },
+    http.Options { max_body: design.max_body, cpu: 1s },
     group => group.write("POST /studies", create),
   )
   router.read("GET /studies", list)
