@@ -111,8 +111,8 @@ study's rows don't change, which is proved below, and that the queue saves the r
   row of the studies' tables. The team does see how many sheets each researcher has. This covers the
   routes that src/privacy.stet lists, which are all those under /studies but creating one. It says
   nothing of timing.
-- A new study's list of codes is sorted, so its order says nothing. Storing and showing that list is
-  only tested.
+- A new study's list of codes is sorted. Its order says nothing as long as the codes are dealt at
+  random. That, and storing and showing the list, are only tested.
 - In any code, including routes that are added later, an open study's stored scores can be read only
   for the researcher who made them, and the key to the codes only for the organizer.
 - No route or job changes someone else's scores, except by removing them from an open study or deleting
