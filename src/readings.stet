@@ -38,6 +38,9 @@ pub fn Reading.possible_states(self) -> States {
 
 // How many of the researchers saw this state, or were uncertain between it and others.
 fn support(readings: [Reading], state: FeatureState) -> Int {
+  // Merge's claims use this too, so this one holds it to the readings themselves.
+  claim result + readings.count_of(:missing) == readings.count(reading => reading.allows(state))
+
   readings.count(reading => reading is :seen(states) and includes(states, state))
 }
 
