@@ -30,6 +30,7 @@ pub fn replace_scores(edit state: State, tx: Tx, id: Str, code: Str, sent: Score
   claim if succeeds {
     match state.sheet(id, tx.user_id, code) {
       some(sheet) => sheet.records(sent.scores, state.features(id))
+        and sheet.has_only_states_of(state.features(id))
       none => sent.scores.is_empty()
     }
   }

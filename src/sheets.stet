@@ -59,6 +59,13 @@ pub spec fn Sheet.records(self, scores: Map<Text, Score>, features: [Feature]) -
     and every at, feature in features { @readings[at] is none or scores.has(feature.name) }
 }
 
+// `records` goes by names, so it can't see a state that has none. The count of changes would.
+pub spec fn Sheet.has_only_states_of(self, features: [Feature]) -> Bool {
+  every at, feature in features {
+    if @readings.get(at) is some(some(reading)) { fits(reading, feature) }
+  }
+}
+
 // Returns none unless the score names this feature's states, and at least two if it's uncertain.
 fn reading_of(score: Score, feature: Feature) -> Reading? {
   claim (result is some(:missing)) == (score is :missing)
@@ -111,7 +118,10 @@ pub fn score_of(reading: Reading, feature: Feature) -> Score {
 
 // The scores are by feature name. Fails with 400 if one doesn't fit the study.
 pub fn Sheet.of(scores: Map<Text, Score>, features: [Feature]) -> Sheet {
-  claim if succeeds { result.records(scores, features) }
+  claim if succeeds {
+    result.records(scores, features) and result.has_only_states_of(features)
+  }
+
   claim if fails {
     any name, score in scores {
       not (features.first_where(it => it.name == name) is some(feature) and score.is_valid(feature))
