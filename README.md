@@ -45,7 +45,7 @@ api $ann GET $study/result/specimens/$(code 3)
 
 | Route | Who | What it does |
 |-|-|-|
-| `POST /join`, `/login`, `/logout` | anyone | The first two take a `name` and a `password`, and return a bearer `token` |
+| `POST /join`, `/login`, `/logout` | anyone | The first two take a `name`, which isn't an email address, and a `password`, and return a bearer `token` |
 | `POST /studies` | a member | Takes a `title`, `specimens` and `features`. Trees are rooted beside the first specimen, so list the outgroup first |
 | `GET /studies?from=&limit=` | a member | Lists their studies, a page at a time. Pass `next` as `from` |
 | `GET /studies/:id` | its team | Its `status` (open, analyzing or finished), features, codes and progress. The `key` to the codes is the organizer's alone until closing |
@@ -67,7 +67,8 @@ that need one more change. At most 500 of each length are kept. If `some_trees_d
 were more, so the consensus may be too firm, and an important dispute may have been missed.
 
 Each alternative has the reported tree's `changes` under that reading. If it's important, `favors` has
-the number of a tree that then needs fewer, and how many.
+the number of a tree that then needs fewer, and how many. Where trees tie, which disputes are important
+depends on which of them is reported.
 
 A study has up to 150 specimens, 500 features of 2 to 16 states, and 12 researchers, and its names have
 up to 200 bytes. The request for a study or a sheet has up to 6 MB. The largest studies take about a
@@ -127,8 +128,9 @@ study's rows don't change, which is proved below, and that the queue saves the r
 - A member organizes at most 200 studies.
 
 **Only tested**
-- The search, and `some_trees_dropped`. It can miss the shortest tree there is, though it matches
-  trying every tree on the small studies in the tests. "Important" is only ever among the trees found.
+- The search, that it keeps the trees that it finds, and `some_trees_dropped`. It can miss the shortest
+  tree there is, though it matches trying every tree on the small studies in the tests. "Important" is
+  only ever among the trees found.
 - The consensus, the order of bones that have equally many disputes, and which of several equally
   short trees a reading favors.
 - Who scored what in a dispute, and showing researchers their own scores.
