@@ -6,9 +6,9 @@
   level, or only rules out one of the reported tree's equals, isn't important. Which of
   several equals is reported is arbitrary, though the same study and scores always give the same one.
   So the bones to examine can depend on the order in which the organizer listed the specimens. In one
-  study of ten, six orders each gave three important disputes, and none was on all six lists. The
-  alternative is to call a reading important if it makes any tree found shorter than any of those
-  that tie. The list would be longer, and steadier.
+  study with 10 specimens, six orders each gave three important disputes, and none was on all six
+  lists. The alternative is to call a reading important if it makes any tree found shorter than any
+  of those that tie. The list would be longer, and steadier.
 - **Are 500 trees of each length enough?** Studies of 15 specimens or more with many gaps often have
   more. In 12 such studies, 8 disputes that would have changed the tree weren't called important,
   beside 108 that were. One consensus had 12 groups, of which at most 3 held. Only `some_trees_dropped`
