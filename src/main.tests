@@ -8,6 +8,7 @@ import server/scenarios {
   Reply, TestClient, anonymous, as_user, becomes_true, set_disk_fault, wait,
 }
 import server/two_worlds
+import ./design { Feature }
 import ./model { Notebook, parse_newick, Printed }
 import ./sheets { Score }
 
@@ -559,6 +560,57 @@ test "each count, verdict and bone is true of the scores sent and the trees prin
     expect listed.sorted() == important.sorted()
     expect result.int_at("disputes") == disputes
       and result.int_at("important_disputes") == important.size
+  })
+}
+
+// Each of `team` is one researcher's scores: a word for each specimen, which has a digit for each
+// feature's state.
+fn close_with_scores(
+  organizer: TestClient,
+  specimens: [Str],
+  features: [Feature],
+  team: [Str],
+) -> Setup {
+  body = study_body("Whales", specimens, features.map(it => json.encode(it)))
+  study = setup_of(organizer.post("/studies", body))
+  for number, rows in team {
+    researcher = recruit(organizer, study, "researcher{number}")
+    for at, row in rows.words().list() {
+      var scores = Map<Text, Score>()
+      for i, it in features { scores[it.name] = :state(it.states[row[i] - '0']) }
+      expect researcher.put(scores_path(study, at), "\{\"scores\":{json.encode(scores)}}").status()
+        == 204
+    }
+  }
+
+  expect close(organizer, study).status() == 202
+  study
+}
+
+fn bones_in(result: Reply) -> List<Text> {
+  json.decode<List<results.BoneView>>(result.json_at("bones"))
+    .map(it => "{it.specimen}'s {it.bone}: {it.features.join(", ")}")
+}
+
+const readme_features: List<Feature> = [
+  Feature { name: "cusps", bone: "molar", states: ["absent", "present"] },
+  Feature { name: "fusion", bone: "sacrum", states: ["fused", "loose"] },
+]
+
+test "either bone could settle README.md's example, in whichever order its specimens are listed"
+    with scenarios {
+  (specimens, agreed) = each(
+    ("Indohyus Pakicetus Rodhocetus Dorudon", "00 01 10"),
+    ("Indohyus Rodhocetus Pakicetus Dorudon", "00 10 01"),
+  )
+  with_server(() => {
+    olga = sign_up("olga")
+    (ann, bo) = ("{agreed} 11", "{agreed} 00")
+    study = close_with_scores(olga, specimens.words().list(), readme_features, [ann, bo])
+    result = await_result(olga, study)
+    expect result.int_at("shortest_trees") == 3 and result.int_at("tree.changes") == 2
+    expect result.int_at("important_disputes") == 1
+    expect bones_in(result) == ["Dorudon's molar: cusps", "Dorudon's sacrum: fusion"]
   })
 }
 
