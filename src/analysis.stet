@@ -65,6 +65,17 @@ pub spec fn Alternative.length(self, tree: Tree, columns: [Column]) -> Int {
   length(tree, columns.with_item_at(@feature, columns[@feature].with_item_at(@specimen, @reading)))
 }
 
+// Whether `tied` is one of the shortest trees found, and under this reading another is shorter.
+spec fn Alternative.rules_out(
+  self,
+  tied: FoundTree,
+  trees: [FoundTree],
+  columns: [Column],
+) -> Bool {
+  (every found in trees { tied.changes <= found.changes })
+    and any found in trees { @length(found.tree, columns) < @length(tied.tree, columns) }
+}
+
 // Whether its counts are exact, and its rival is another tree that the reading makes shorter.
 pub spec fn Trial.is_sound(self, trees: [FoundTree], columns: [Column]) -> Bool {
   trees.size > 0
@@ -133,6 +144,22 @@ spec fn Alternative.favors_another(self, trees: [FoundTree], columns: [Column]) 
   any found in trees {
     @length(found.tree, columns) < @length(trees[0].tree, columns)
   }
+}
+
+// Whether some researcher's reading of this feature of this specimen rules out a tied tree.
+pub spec fn could_rule_out(
+  analysis: Analysis,
+  votes: [Votes],
+  specimen: Size,
+  feature: Size,
+) -> Bool {
+  feature < votes.size
+    and specimen < votes[feature].size
+    and any reading in votes[feature][specimen] {
+      any tied in analysis.trees {
+        Alternative { feature, specimen, reading }.rules_out(tied, analysis.trees, analysis.columns)
+      }
+    }
 }
 
 // Rule 3 as a researcher would put it, without trials' counts or rivals' positions.

@@ -6,6 +6,10 @@ import ./design { Feature }
 // One bone of one specimen, and its features that have an important dispute.
 pub data Bone { specimen: Size, name: Text, features: List<Size> }
 
+pub spec fn is_listed(bones: [Bone], specimen: Size, feature: Size) -> Bool {
+  any bone in bones { bone.specimen == specimen and bone.features.has(feature) }
+}
+
 // Whether this feature of this specimen has an alternative that favors another tree.
 pub spec fn is_important(trials: [Trial], specimen: Int, feature: Int) -> Bool {
   any trial in trials {

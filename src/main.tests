@@ -461,20 +461,24 @@ fn changes_on(tree: Printed, columns: [Map<Text, Score>]) -> Int {
   List.filled_by(columns.size, i => tree.changes(columns[i], odd_features[i].2)).sum()
 }
 
-// Returns the specimen's features that have an important dispute, each with its bone.
+data Verdict { feature: Text, bone: Text, is_important: Bool = false, rules_out: Int = 0 }
+
+// Returns the model's verdict on each of the specimen's disputes.
 fn check_specimen(
   shown: Reply,
   name: Str,
   team: Map<Text, Notebook>,
   trees: [Printed],
   columns: [Map<Text, Score>],
-) -> List<(Text, Text)> {
+) -> List<Verdict> {
   expect shown.text_at("name") == name
-  var listed = 0, important = List<(Text, Text)>()
+  tied = trees.filter(tree => changes_on(tree, columns) == changes_on(trees[0], columns))
+  var verdicts = List<Verdict>()
   for i, (feature_name, bone, _) in odd_features {
     expect shown.json_at("merged.{feature_name}") == json.encode(columns[i][name])
     scores = scores_for(team, name, feature_name)
-    var alternatives = List<Score>(), verdicts = List<Text>(), is_important = false
+    var alternatives = List<Score>(), trials = List<Text>()
+    var verdict = Verdict { feature: feature_name, bone }
     for _, score in scores {
       if score != columns[i][name] { alternatives.push_unique(score) }
     }
@@ -484,29 +488,30 @@ fn check_specimen(
       reread[i][name] = alternative
       counts = trees.map(tree => changes_on(tree, reread))
       best = counts.find_min_by(count => count) else panic("a tree was found")
+      rules_out = tied.count(tree => changes_on(tree, reread) > counts[best])
       favors = if best == 0 {
         ""
       } else {
         ",\"favors\":\{\"tree\":{best},\"changes\":{counts[best]}}"
       }
 
-      verdicts.push("\{\"reading\":{json.encode(alternative)},\"changes\":{counts[0]}{favors}}")
-      if best != 0 { is_important = true }
+      trials.push("\{\"reading\":{json.encode(alternative)},\"changes\":{counts[0]}{favors}}")
+      if best != 0 { verdict.is_important = true }
+      verdict.rules_out = max(verdict.rules_out, rules_out)
     }
 
     if alternatives.is_empty() { continue }
-    dispute = "disputes.{listed}"
+    dispute = "disputes.{verdicts.size}"
     expect shown.text_at("{dispute}.feature") == feature_name
       and shown.text_at("{dispute}.bone") == bone
     expect shown.json_at("{dispute}.scores") == json.encode(scores)
-    expect shown.json_at("{dispute}.alternatives") == "[{verdicts.join(",")}]"
-    expect shown.json_at("{dispute}.important") == "{is_important}"
-    if is_important { important.push((feature_name, bone)) }
-    listed += 1
+    expect shown.json_at("{dispute}.alternatives") == "[{trials.join(",")}]"
+    expect shown.json_at("{dispute}.important") == "{verdict.is_important}"
+    verdicts.push(verdict)
   }
 
-  expect shown.int_at("disputes.size") == listed
-  important
+  expect shown.int_at("disputes.size") == verdicts.size
+  verdicts
 }
 
 test "each count, verdict and bone is true of the scores sent and the trees printed" (seed: u64)
@@ -546,20 +551,23 @@ test "each count, verdict and bone is true of the scores sent and the trees prin
     expect result.int_at("tree.changes") == counts[0] and counts.is_sorted()
     expect result.int_at("shortest_trees") == counts.count(count => count == counts[0])
 
-    var disputes = 0, important = List<(Text, Text, Text, Text)>()
+    var verdicts = List<Verdict>(), to_examine = List<(Text, Text, Text, Text)>()
     for at, name in names {
       shown = olga.get("{study.path}/result/specimens/{study.codes[at]}")
-      disputes += shown.int_at("disputes.size")
-      for (feature_name, bone) in check_specimen(shown, name, team, trees, columns) {
-        important.push((name, study.codes[at], bone, feature_name))
+      for verdict in check_specimen(shown, name, team, trees, columns) {
+        if verdict.rules_out > 0 {
+          to_examine.push((name, study.codes[at], verdict.bone, verdict.feature))
+        }
+
+        verdicts.push(verdict)
       }
     }
 
     bones = json.decode<List<results.BoneView>>(result.json_at("bones"))
     listed = bones.flat_map(it => it.features.map(name => (it.specimen, it.code, it.bone, name)))
-    expect listed.sorted() == important.sorted()
-    expect result.int_at("disputes") == disputes
-      and result.int_at("important_disputes") == important.size
+    expect listed.sorted() == to_examine.sorted()
+    expect result.int_at("disputes") == verdicts.size
+    expect result.int_at("important_disputes") == verdicts.count(it => it.is_important)
   })
 }
 

@@ -1,6 +1,6 @@
 // The rows that an analysis adds to a study, and what makes them true.
-import ./analysis { Analysis, analyze, FoundTree, Votes }
-import ./bones { are_grouped_and_ranked, list_just_the_important }
+import ./analysis { Analysis, analyze, could_rule_out, FoundTree, Votes }
+import ./bones { are_grouped_and_ranked, is_listed, list_just_the_important }
 import ./design { Feature }
 import ./newick
 import ./readings { is_disagreement }
@@ -31,6 +31,20 @@ pub spec fn Basis.gives_outcome(self, outcome: Outcome, features: [Feature]) -> 
       == @votes.sum(column => column.count(readings => is_disagreement(readings)))
     and list_just_the_important(outcome.bones, @analysis.trials)
     and are_grouped_and_ranked(outcome.bones, features)
+}
+
+// The bones have every dispute with a reading that would rule out a tied tree, and no other.
+pub proof fn bones_could_rule_out(
+  basis: Basis,
+  outcome: Outcome,
+  features: [Feature],
+  specimens: Int,
+  specimen: Size,
+  feature: Size,
+) {
+  require basis.analysis.is_of(basis.votes, specimens), basis.gives_outcome(outcome, features)
+  claim is_listed(outcome.bones, specimen, feature)
+    == could_rule_out(basis.analysis, basis.votes, specimen, feature)
 }
 
 // Whether the study's stored result is this right analysis of its saved scores.
