@@ -1,14 +1,6 @@
 # Notes
 
 ## Open questions
-- **What does "favors a different tree" mean when trees tie?** Here a reading has to make a tree
-  that was found strictly shorter than the reported one. A reading that only brings another tree
-  level, or only rules out one of the reported tree's equals, isn't important. Which of
-  several equals is reported is arbitrary, though the same study and scores always give the same one.
-  So the bones to examine can depend on the order in which the organizer listed the specimens. In one
-  study with 10 specimens, six orders each gave three important disputes, and none was on all six
-  lists. The alternative is to call a reading important if it makes any tree found shorter than any
-  of those that tie. The list would be longer, and steadier.
 - **Are 500 trees of each length enough?** Studies of 15 specimens or more with many gaps often have
   more. In 12 such studies, 8 disputes that would have changed the tree weren't called important,
   beside 108 that were. One consensus had 12 groups, of which at most 3 held. Only `some_trees_dropped`
@@ -32,21 +24,24 @@
 ## Rules that must always hold
 1. A feature that wasn't preserved is never treated as absent.
 2. The number of changes reported for a tree is the exact minimum for that tree.
-3. A dispute is called important only when its alternative reading favors a different tree among
-   those found.
+3. A dispute is called important only when its alternative reading favors a tree found that isn't
+   the reported one.
 4. Until closing, nobody else sees my scores, and I don't learn which specimen a code stands for.
 5. Only I can change my scores, and after closing nobody can. A closed study never reopens. The
    organizer can only discard them, by removing me before closing or by deleting the study.
 6. Nobody outside a study sees any of it.
 7. A score that was acknowledged isn't lost, and a study that was closed gets its result, even if
    the server crashes.
+8. The bone list has every dispute whose alternative reading would rule out a tied tree, and no other.
+   Given the same trees found, it doesn't depend on which tied tree is reported.
 
 ## Other rules
 - Any difference between two researchers' readings is a dispute, including one over whether the
   feature was preserved. Not scoring a feature isn't a reading.
-- Alternatives are tried one at a time, so two that only matter together aren't important.
-- A bone is one specimen's, and is listed only if it has an important dispute. Those with the most come
-  first, then those whose readings would save the most changes, and then the organizer's order.
+- Alternatives are tried one at a time, so two that only matter together are neither important nor
+  worth examining.
+- Which of the tied trees is reported is arbitrary, but the same study and scores always give the same.
+- A bone is one specimen's.
 - A study can be closed once anyone has scored anything, without waiting for the others.
 - An analysis that fails is tried again until it succeeds or its study is deleted.
 - Saving an empty set of scores withdraws a researcher's scores for that specimen.

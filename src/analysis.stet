@@ -16,10 +16,14 @@ pub data Alternative { feature: Size, specimen: Size, reading: Reading }
 // One of the trees that were found, and the changes that it needs under an alternative.
 pub data Rival { position: Size, changes: Int }
 
-// `changes` is what the reported tree needs under the alternative.
-pub data Trial { alternative: Alternative, changes: Int, rival: Rival? }
+// `changes` is what the reported tree needs under the alternative. `rules_out` is how many of the
+// tied trees then need more than some tree found. It's none in a result from before that was
+// counted.
+pub data Trial { alternative: Alternative, changes: Int, rival: Rival?, rules_out: Size? }
 
 pub fn Trial.is_important(self) -> Bool { @rival is not none }
+
+pub fn Trial.is_worth_examining(self) -> Bool { @rules_out is some(count) and count > 0 }
 
 pub spec fn Trial.is_about(self, specimen: Int, feature: Int) -> Bool {
   @alternative.specimen == specimen and @alternative.feature == feature
@@ -76,6 +80,14 @@ spec fn Alternative.rules_out(
     and any found in trees { @length(found.tree, columns) < @length(tied.tree, columns) }
 }
 
+// Whether each trial says just how many tied trees its reading rules out.
+pub spec fn count_the_ruled_out(trials: [Trial], trees: [FoundTree], columns: [Column]) -> Bool {
+  every trial in trials {
+    trial.rules_out is some(count)
+      and count == trees.count(tied => trial.alternative.rules_out(tied, trees, columns))
+  }
+}
+
 // Whether its counts are exact, and its rival is another tree that the reading makes shorter.
 pub spec fn Trial.is_sound(self, trees: [FoundTree], columns: [Column]) -> Bool {
   trees.size > 0
@@ -96,7 +108,7 @@ pub spec fn Trial.overlooks_none(self, trees: [FoundTree], columns: [Column]) ->
   }
 }
 
-// All that's promised of an analysis of these scores.
+// All that's promised of an analysis of these scores, apart from `rules_out`, which old ones lack.
 pub spec fn Analysis.is_of(self, votes: [Votes], specimens: Int) -> Bool {
   @columns == votes.map(feature => feature.map(readings => merge(readings)))
     // Each tree's count is exact, and the reported tree is the shortest of those found.
@@ -117,6 +129,7 @@ pub spec fn Analysis.is_of(self, votes: [Votes], specimens: Int) -> Bool {
 pub fn analyze(votes: [Votes], specimens: Size) -> Analysis {
   require specimens >= 2
   claim result.is_of(votes, specimens)
+  claim count_the_ruled_out(result.trials, result.trees, result.columns)
 
   columns = votes.map(feature => feature.map(readings => merge(readings)))
   candidates = search.search(columns, specimens)
@@ -193,6 +206,30 @@ pub proof fn verdict_is_true(
   }
 }
 
+// Whether this many disputes have a reading that favors another tree, however many each has.
+pub spec fn is_important_count(count: Int, trials: [Trial]) -> Bool {
+  any disputes: Set<(Size, Size)> {
+    disputes.size == count and every dispute: (Size, Size) {
+      disputes.has(dispute) == any trial in trials {
+        trial.is_about(dispute.0, dispute.1) and trial.rival is not none
+      }
+    }
+  }
+}
+
+pub fn important_count(trials: [Trial]) -> Size {
+  claim is_important_count(result, trials)
+
+  var disputes = Set<(Size, Size)>()
+  for trial in trials {
+    if trial.is_important() {
+      disputes.add((trial.alternative.specimen, trial.alternative.feature))
+    }
+  }
+
+  disputes.size
+}
+
 fn rank(trees: [Tree], columns: [Column], specimens: Size) -> List<FoundTree> {
   require trees.size > 0
   claim result.size == trees.size
@@ -245,13 +282,16 @@ fn try_readings(
 ) -> List<Trial> {
   require trees.size > 0
   proved require every found in trees {
-    found.changes == length(found.tree, columns) and found.tree.is_whole(specimens)
+    found.changes == length(found.tree, columns)
+      and found.tree.is_whole(specimens)
+      and trees[0].changes <= found.changes
   }
 
   claim result.size == disputed.size
   claim every i, trial in result { trial.alternative == disputed[i] }
   claim every trial in result { trial.is_sound(trees, columns) }
   claim every trial in result { trial.overlooks_none(trees, columns) }
+  claim count_the_ruled_out(result, trees, columns)
 
   tips = profiles_of(columns, specimens)
   reported = changes_under(disputed, trees[0], tips, columns)
@@ -270,6 +310,7 @@ fn try_readings(
     }
   }
 
+  ruled_out = ruled_out_counts(disputed, fewest, trees, tips, columns)
   List.filled_by(disputed.size, i => Trial {
     alternative: disputed[i],
     changes: reported[i],
@@ -278,7 +319,46 @@ fn try_readings(
     } else {
       none
     },
+    rules_out: ruled_out[i],
   })
+}
+
+// Returns how many tied trees each alternative rules out. `fewest` has the fewest changes that any
+// of the trees needs under each.
+fn ruled_out_counts(
+  disputed: [Alternative],
+  fewest: [Int],
+  trees: [FoundTree],
+  tips: [Profile],
+  columns: [Column],
+) -> List<Size> {
+  proved require are_profiles_of(tips, columns)
+  proved require every found in trees {
+    found.changes == length(found.tree, columns)
+      and found.tree.is_whole(tips.size)
+      and trees[0].changes <= found.changes
+  }
+
+  proved require fewest.size == disputed.size and every i, alternative in disputed {
+    any position in 0..trees.size {
+      alternative.is_shortest_on(position, fewest[i], trees, columns)
+    }
+  }
+
+  claim result.size == disputed.size
+  claim every i, count in result {
+    count == trees.count(tied => disputed[i].rules_out(tied, trees, columns))
+  }
+
+  var counts = List.filled(disputed.size, Size(0))
+  for found in trees {
+    if found.changes != trees[0].changes { continue }
+    for i, changes in changes_under(disputed, found, tips, columns) {
+      if changes > fewest[i] { counts[i] += 1 }
+    }
+  }
+
+  counts
 }
 
 // Whether under this reading the tree at `position` needs `changes`, and none of the others fewer.

@@ -42,7 +42,7 @@ test "where two researchers split, the side that's against the reported tree is 
 test "a reading that only lengthens every tree isn't important" {
   analysis = analyze_outvoted(["0011", "0000"], ["0011", "0001"])
   alternative = Alternative { feature: 1, specimen: 3, reading: reading_of('1') }
-  expect analysis.trials == [Trial { alternative, changes: 2, rival: none }]
+  expect analysis.trials == [Trial { alternative, changes: 2, rival: none, rules_out: 0 }]
 }
 
 test "researchers who agree have nothing to examine" {
@@ -126,5 +126,7 @@ test "on larger trees, a reading's rival is the first of the shortest under it" 
     expect trial.changes == lengths[0]
     expect (trial.rival?.position else 0) == lengths.find_min_by(changes => changes)
     expect (trial.rival?.changes else trial.changes) == lengths.min()
+    tied = found.count(it => it.changes == found[0].changes)
+    expect trial.rules_out == lengths[..tied].count(changes => changes != lengths.min())
   }
 }

@@ -3,28 +3,28 @@ import unicode
 import ./analysis { Trial }
 import ./design { Feature }
 
-// One bone of one specimen, and its features that have an important dispute.
+// One bone of one specimen, and its features whose disputes are worth examining.
 pub data Bone { specimen: Size, name: Text, features: List<Size> }
 
 pub spec fn is_listed(bones: [Bone], specimen: Size, feature: Size) -> Bool {
   any bone in bones { bone.specimen == specimen and bone.features.has(feature) }
 }
 
-// Whether this feature of this specimen has an alternative that favors another tree.
-pub spec fn is_important(trials: [Trial], specimen: Int, feature: Int) -> Bool {
+// Whether this feature of this specimen has an alternative that rules out a tied tree.
+pub spec fn is_worth_examining(trials: [Trial], specimen: Int, feature: Int) -> Bool {
   any trial in trials {
-    trial.rival is not none and trial.is_about(specimen, feature)
+    trial.is_worth_examining() and trial.is_about(specimen, feature)
   }
 }
 
-// Whether the bones hold every important dispute and no other.
-pub spec fn list_just_the_important(bones: [Bone], trials: [Trial]) -> Bool {
+// Whether the bones hold every dispute that's worth examining, and no other.
+pub spec fn list_those_worth_examining(bones: [Bone], trials: [Trial]) -> Bool {
   (every bone in bones {
     bone.features.size > 0
-      and every feature in bone.features { is_important(trials, bone.specimen, feature) }
+      and every feature in bone.features { is_worth_examining(trials, bone.specimen, feature) }
   })
     and every trial in trials {
-      if trial.rival is not none {
+      if trial.is_worth_examining() {
         any bone in bones {
           bone.specimen == trial.alternative.specimen
             and bone.features.has(trial.alternative.feature)
@@ -52,10 +52,10 @@ pub spec fn are_grouped_and_ranked(bones: [Bone], features: [Feature]) -> Bool {
     }
 }
 
-// Returns each bone that has an important dispute. Those with the most come first, and then those
-// whose readings would save the most changes.
+// Returns each bone that has a dispute worth examining. Those with the most come first, and then
+// those whose readings would rule out the most trees.
 pub fn to_examine(trials: [Trial], features: [Feature]) -> List<Bone> {
-  claim list_just_the_important(result, trials)
+  claim list_those_worth_examining(result, trials)
   claim are_grouped_and_ranked(result, features)
 
   bone_keys = features.map(feature => unicode.name_key(feature.bone))
@@ -64,24 +64,25 @@ pub fn to_examine(trials: [Trial], features: [Feature]) -> List<Bone> {
     invariant every key, tally in tallies {
       tally.specimen == key.0
         and unicode.name_key(tally.name) == key.1
-        and tally.savings.size > 0
-        and every feature, _ in tally.savings {
-          is_important(trials, key.0, feature)
+        and tally.ruled_out.size > 0
+        and every feature, _ in tally.ruled_out {
+          is_worth_examining(trials, key.0, feature)
             and feature < bone_keys.size
             and bone_keys[feature] == key.1
         }
     }
 
     invariant every done in trials[..at] {
-      if done.rival is not none {
+      if done.is_worth_examining() {
         done.alternative.feature < bone_keys.size
           and tallies.get((done.alternative.specimen, bone_keys[done.alternative.feature]))
             is some(tally)
-          and tally.savings.has(done.alternative.feature)
+          and tally.ruled_out.has(done.alternative.feature)
       }
     }
 
-    rival = trial.rival else continue
+    rules_out = trial.rules_out else panic("a new trial has its count")
+    if rules_out == 0 { continue }
     (feature, specimen) = (trial.alternative.feature, trial.alternative.specimen)
     edit tally = tallies.get_or_insert((specimen, bone_keys[feature]), Tally {
       specimen,
@@ -89,18 +90,25 @@ pub fn to_examine(trials: [Trial], features: [Feature]) -> List<Bone> {
     })
 
     // A dispute may have several alternatives, and only one of them can be right.
-    edit saving = tally.savings.get_or_insert(feature, 0)
-    saving = max(saving, trial.changes - rival.changes)
+    edit most = tally.ruled_out.get_or_insert(feature, 0)
+    most = max(most, rules_out)
   }
 
   var ranked = tallies.values()
-  ranked.sort_by(tally => (-tally.savings.size, -tally.savings.values().sum(), tally.specimen))
+  ranked.sort_by(
+    tally => (
+      -tally.ruled_out.size,
+      -tally.ruled_out.values().sum(),
+      tally.specimen,
+      tally.ruled_out.keys()[0],
+    )
+  )
   ranked.map(tally => Bone {
     specimen: tally.specimen,
     name: tally.name,
-    features: tally.savings.keys(),
+    features: tally.ruled_out.keys(),
   })
 }
 
-// `savings` is by feature.
-data Tally { specimen: Size, name: Text, savings: Map<Size, Int> = Map() }
+// `ruled_out` is by feature.
+data Tally { specimen: Size, name: Text, ruled_out: Map<Size, Int> = Map() }

@@ -1,22 +1,22 @@
-import ./analysis { Alternative, Rival }
+import ./analysis { Alternative }
 
 fn ranked(trials: [Trial]) -> List<Bone> {
   bones: List<design.Name> = ["molar", "Molar", "ear", "ear"]
   to_examine(trials, bones.map(bone => Feature { name: "shape", bone, states: ["flat", "round"] }))
 }
 
-fn trial(specimen: Size, feature: Size, saving: Int) -> Trial {
-  rival: Rival? = if saving == 0 { none } else { Rival { position: 1, changes: 10 - saving } }
-  Trial { alternative: Alternative { feature, specimen, reading: :missing }, changes: 10, rival }
+fn trial(specimen: Size, feature: Size, rules_out: Size) -> Trial {
+  alternative = Alternative { feature, specimen, reading: :missing }
+  Trial { alternative, changes: 10, rival: none, rules_out }
 }
 
-test "only important disputes put a bone on the list" {
+test "only disputes that rule out a tree put a bone on the list" {
   expect ranked([trial(0, 0, 0)]).is_empty()
   expect ranked([trial(0, 2, 0), trial(0, 3, 1)])
     == [Bone { specimen: 0, name: "ear", features: [3] }]
 }
 
-test "a specimen's bone with more important disputes comes first, however it's capitalized" {
+test "a specimen's bone with more disputes to examine comes first, however it's capitalized" {
   expect ranked([trial(0, 0, 2), trial(1, 0, 1), trial(1, 1, 1), trial(1, 2, 1)]) == [
     Bone { specimen: 1, name: "molar", features: [0, 1] },
     Bone { specimen: 0, name: "molar", features: [0] },
@@ -30,18 +30,18 @@ test "a dispute counts once, by its strongest alternative" {
 }
 
 type Place = Int where 0 <= it < 4
-type Saving = Int where 0 <= it <= 2
+type RuledOut = Int where 0 <= it <= 2
 
-test "bones are ranked by their disputes, then their savings, then their specimen" (
-  tried: List<(Place, Place, Saving)>,
+test "bones are ranked by their disputes, the trees ruled out, their specimen and first feature" (
+  tried: List<(Place, Place, RuledOut)>,
 ) {
   ranks = ranked(tried.map(it => trial(it.0, it.1, it.2))).map(bone => {
-    savings = bone.features.map(feature => {
+    highest = bone.features.map(feature => {
       tried.filter(it => it.0 == bone.specimen and it.1 == feature).map(it => Int(it.2)).max()
         else panic("a listed dispute was tried")
     })
 
-    (-savings.size, -savings.sum(), bone.specimen)
+    (-highest.size, -highest.sum(), bone.specimen, bone.features[0])
   })
 
   expect ranks.is_sorted()

@@ -1,6 +1,9 @@
 // The rows that an analysis adds to a study, and what makes them true.
-import ./analysis { Analysis, analyze, could_rule_out, FoundTree, Votes }
-import ./bones { are_grouped_and_ranked, is_listed, list_just_the_important }
+import ./analysis {
+  Analysis, analyze, could_rule_out, count_the_ruled_out, FoundTree, important_count,
+  is_important_count, Votes,
+}
+import ./bones { are_grouped_and_ranked, is_listed, list_those_worth_examining }
 import ./design { Feature }
 import ./newick
 import ./readings { is_disagreement }
@@ -29,8 +32,13 @@ pub spec fn Basis.gives_outcome(self, outcome: Outcome, features: [Feature]) -> 
     and outcome.is_truncated == @analysis.is_truncated
     and outcome.dispute_count
       == @votes.sum(column => column.count(readings => is_disagreement(readings)))
-    and list_just_the_important(outcome.bones, @analysis.trials)
     and are_grouped_and_ranked(outcome.bones, features)
+    // An old result is let off this part alone, so that the routes' claims still cover it.
+    and if outcome.important_count is some(count) {
+      is_important_count(count, @analysis.trials)
+        and count_the_ruled_out(@analysis.trials, @analysis.trees, @analysis.columns)
+        and list_those_worth_examining(outcome.bones, @analysis.trials)
+    }
 }
 
 // The bones have every dispute with a reading that would rule out a tied tree, and no other.
@@ -43,6 +51,7 @@ pub proof fn bones_could_rule_out(
   feature: Size,
 ) {
   require basis.analysis.is_of(basis.votes, specimens), basis.gives_outcome(outcome, features)
+  require outcome.important_count is not none
   claim is_listed(outcome.bones, specimen, feature)
     == could_rule_out(basis.analysis, basis.votes, specimen, feature)
 }
@@ -70,6 +79,7 @@ pub data Report {
 // Whether its rows are those of its basis, for a study with these features and this many specimens.
 pub spec fn Report.follows_basis(self, features: [Feature], specimens: Int) -> Bool {
   @basis.gives_outcome(@outcome, features)
+    and @outcome.important_count is not none
     and @trees == @basis.analysis.trees
     and @findings.size == specimens
     and every specimen, findings in @findings {
@@ -94,6 +104,7 @@ pub fn report_on(votes: [Votes], features: [Feature], names: [Text]) -> Report {
     is_truncated: found.is_truncated,
     dispute_count: votes.sum(column => column.count(readings => is_disagreement(readings))),
     bones: bones.to_examine(found.trials, features),
+    important_count: important_count(found.trials),
   }
 
   Report {

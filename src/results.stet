@@ -56,7 +56,7 @@ fn tree_view(found: FoundTree, specimens: [Specimen]) -> TreeView {
   TreeView { newick: newick(found.tree, names), changes: found.changes }
 }
 
-// `features` are those that have an important dispute.
+// `features` are those whose disputes are worth examining.
 pub data BoneView is Json { specimen: Text, code: Text, bone: Text, features: List<Text> }
 
 spec fn BoneView.shows(self, bone: Bone, specimens: [Specimen], features: [Feature]) -> Bool {
@@ -107,7 +107,7 @@ pub inline fn result_for(state: State, caller: SignedIn<Text>, id: Str) -> Resul
     }
   }
 
-  // The bones are the stored ones, which `Basis.is_stored` says hold just the important disputes.
+  // The bones are the stored ones, which `Basis.is_stored` says are the right ones.
   claim if succeeds {
     state.outcomes.row(id) is some(outcome)
       and result.bones.size == outcome.bones.size
@@ -117,7 +117,8 @@ pub inline fn result_for(state: State, caller: SignedIn<Text>, id: Str) -> Resul
   }
 
   claim if succeeds {
-    result.important_disputes == result.bones.sum(bone => bone.features.size)
+    result.important_disputes
+      == (state.outcomes.row(id)?.important_count else result.bones.sum(bone => bone.features.size))
   }
 
   viewer = access.viewer_for(state, caller, id)
@@ -148,7 +149,7 @@ fn result_view(
     consensus: outcome.consensus,
     some_trees_dropped: outcome.is_truncated,
     disputes: outcome.dispute_count,
-    important_disputes: bones.sum(bone => bone.features.size),
+    important_disputes: outcome.important_count else bones.sum(bone => bone.features.size),
     bones,
   }
 }

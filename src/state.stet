@@ -50,6 +50,9 @@ pub data Outcome {
   is_truncated: Bool,
   dispute_count: Size,
   bones: List<Bone>,
+  // It's none in an old result, whose trials lack `rules_out`, and whose bones hold just the
+  // important disputes.
+  important_count: Size?,
 }
 
 // One specimen's merged reading of each feature, and the trials of its disputed readings.

@@ -85,7 +85,14 @@ test "a closed study never reopens, and its scores never change" {
 }
 
 fn new_outcome() -> Outcome {
-  Outcome { shortest_count: 1, consensus: "", is_truncated: false, dispute_count: 0, bones: [] }
+  Outcome {
+    shortest_count: 1,
+    consensus: "",
+    is_truncated: false,
+    dispute_count: 0,
+    bones: [],
+    important_count: 0,
+  }
 }
 
 test "only a closed study gets a result, and only once" {
