@@ -71,10 +71,11 @@ the number of a tree that then needs fewer, and how many. Where trees tie, which
 depends on which of them is reported.
 
 The tied trees are those that `shortest_trees` counts, even if there's only one. A reading rules one out
-if, under that reading, some tree found needs strictly fewer changes. `bones` holds just the disputes
-that have such a reading, and so every important one. Bones with the most come first. Next comes the
-larger sum of the most trees that each dispute could rule out, then the organizer's order of specimens,
-and then that of the first of each bone's `features`.
+if, under that reading, some tree found needs strictly fewer changes. An alternative's `rules_out` says
+how many. A dispute is `worth_examining` if one of its alternatives rules out any, as every important
+one does. `disputes_to_examine` counts those disputes, and `bones` holds just them. Bones with the most
+come first. Next comes the larger sum of each dispute's highest `rules_out`, then the organizer's order
+of specimens, and then that of the first of each bone's `features`.
 
 A study has up to 150 specimens, 500 features of 2 to 16 states, and 12 researchers, and its names have
 up to 200 bytes. The request for a study or a sheet has up to 6 MB. The largest studies take about a

@@ -20,7 +20,7 @@ fn show(caller: SignedIn<Text>, request: Request, id: Str, code: Str) -> Specime
 }
 
 // Both counts of changes are under the alternative: the reported tree's, and the favored one's.
-pub data TrialView is Json { reading: Score, changes: Int, favors: RivalView? }
+pub data TrialView is Json { reading: Score, changes: Int, favors: RivalView?, rules_out: Size? }
 pub data RivalView is Json { tree: Int, changes: Int }
 
 spec fn TrialView.shows(self, trial: Trial, feature: Feature) -> Bool {
@@ -28,6 +28,7 @@ spec fn TrialView.shows(self, trial: Trial, feature: Feature) -> Bool {
     and @changes == trial.changes
     and @favors?.tree == trial.rival?.position
     and @favors?.changes == trial.rival?.changes
+    and @rules_out == trial.rules_out
 }
 
 fn trial_view(trial: Trial, feature: Feature) -> TrialView {
@@ -37,23 +38,31 @@ fn trial_view(trial: Trial, feature: Feature) -> TrialView {
     reading: score_of(trial.alternative.reading, feature),
     changes: trial.changes,
     favors: trial.rival.map(rival => RivalView { tree: rival.position, changes: rival.changes }),
+    rules_out: trial.rules_out,
   }
 }
 
-// `scores` is by researcher.
+// `scores` is by researcher. An old result has no `worth_examining`, since its trials lack
+// `rules_out`.
 pub data DisputeView is Json {
   feature: Text,
   bone: Text,
   important: Bool,
+  worth_examining: Bool?,
   scores: Map<Text, Score>,
   alternatives: List<TrialView>,
 }
 
-// Whether it shows each of these trials of one feature, and is important if one of them is.
+// Whether it shows each of these trials of one feature, and is important or worth examining if one
+// of them is.
 spec fn DisputeView.shows(self, trials: [Trial], feature: Feature) -> Bool {
   @feature == feature.name
     and @bone == feature.bone
     and @important == (any trial in trials { trial.rival is not none })
+    and (@worth_examining is none) == (any trial in trials { trial.rules_out is none })
+    and (if @worth_examining is some(is_worth) {
+      is_worth == any trial in trials { trial.is_worth_examining() }
+    })
     and @alternatives.size == trials.size
     and every i, trial in trials { @alternatives[i].shows(trial, feature) }
 }
@@ -156,10 +165,12 @@ fn dispute_view(
     scores[name] = score_of((sheet else continue).readings[position] else continue, feature)
   }
 
+  is_old = trials.any(trial => trial.rules_out is none)
   DisputeView {
     feature: feature.name,
     bone: feature.bone,
     important: trials.any(trial => trial.is_important()),
+    worth_examining: if is_old { none } else { trials.any(trial => trial.is_worth_examining()) },
     scores,
     alternatives: trials.map(trial => trial_view(trial, feature)),
   }

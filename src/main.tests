@@ -9,6 +9,7 @@ import server/scenarios {
 }
 import server/two_worlds
 import ./design { Feature }
+import ./disputes { DisputeView }
 import ./model { Notebook, parse_newick, Printed }
 import ./sheets { Score }
 
@@ -394,7 +395,8 @@ test "the result says which dispute would change the tree, and which bone to exa
       == "(Indohyus,(Pakicetus,(Dorudon,(Basilosaurus,Rodhocetus))));"
 
     expect shown.json_at("disputes.1.important") == "false"
-    expect shown.json_at("disputes.1.alternatives") == `[{"reading":"missing","changes":4}]`
+    expect shown.json_at("disputes.1.alternatives")
+      == `[{"reading":"missing","changes":4,"rules_out":0}]`
     expect cy.get("{study.path}/result/specimens/{study.codes[3]}").int_at("disputes.size") == 0
     expect cy.get("{study.path}/result/specimens/Rodhocetus").status() == 404
   })
@@ -495,7 +497,10 @@ fn check_specimen(
         ",\"favors\":\{\"tree\":{best},\"changes\":{counts[best]}}"
       }
 
-      trials.push("\{\"reading\":{json.encode(alternative)},\"changes\":{counts[0]}{favors}}")
+      reading = json.encode(alternative)
+      trials.push(
+        "\{\"reading\":{reading},\"changes\":{counts[0]}{favors},\"rules_out\":{rules_out}}"
+      )
       if best != 0 { verdict.is_important = true }
       verdict.rules_out = max(verdict.rules_out, rules_out)
     }
@@ -507,6 +512,7 @@ fn check_specimen(
     expect shown.json_at("{dispute}.scores") == json.encode(scores)
     expect shown.json_at("{dispute}.alternatives") == "[{trials.join(",")}]"
     expect shown.json_at("{dispute}.important") == "{verdict.is_important}"
+    expect shown.json_at("{dispute}.worth_examining") == "{verdict.rules_out > 0}"
     verdicts.push(verdict)
   }
 
@@ -568,11 +574,12 @@ test "each count, verdict and bone is true of the scores sent and the trees prin
     expect listed.sorted() == to_examine.sorted()
     expect result.int_at("disputes") == verdicts.size
     expect result.int_at("important_disputes") == verdicts.count(it => it.is_important)
+    expect result.int_at("disputes_to_examine") == to_examine.size
   })
 }
 
 // Each of `team` is one researcher's scores: a word for each specimen, which has a digit for each
-// feature's state.
+// feature's state, or ? if it's missing.
 fn close_with_scores(
   organizer: TestClient,
   specimens: [Str],
@@ -585,7 +592,10 @@ fn close_with_scores(
     researcher = recruit(organizer, study, "researcher{number}")
     for at, row in rows.words().list() {
       var scores = Map<Text, Score>()
-      for i, it in features { scores[it.name] = :state(it.states[row[i] - '0']) }
+      for i, it in features {
+        scores[it.name] = if row[i] == '?' { :missing } else { :state(it.states[row[i] - '0']) }
+      }
+
       expect researcher.put(scores_path(study, at), "\{\"scores\":{json.encode(scores)}}").status()
         == 204
     }
@@ -600,25 +610,104 @@ fn bones_in(result: Reply) -> List<Text> {
     .map(it => "{it.specimen}'s {it.bone}: {it.features.join(", ")}")
 }
 
+fn specimen_result(client: TestClient, study: Setup, specimen: Size) -> Reply {
+  client.get("{study.path}/result/specimens/{study.codes[specimen]}")
+}
+
+fn disputes_in(specimen: Reply) -> List<DisputeView> {
+  json.decode<List<DisputeView>>(specimen.json_at("disputes"))
+}
+
+fn ruled_out_by(dispute: DisputeView) -> List<(Score, Size?)> {
+  dispute.alternatives.map(it => (it.reading, it.rules_out))
+}
+
 const readme_features: List<Feature> = [
   Feature { name: "cusps", bone: "molar", states: ["absent", "present"] },
   Feature { name: "fusion", bone: "sacrum", states: ["fused", "loose"] },
 ]
 
+fn check_readme_example(client: TestClient, study: Setup, important: Str) {
+  result = await_result(client, study)
+  expect result.int_at("shortest_trees") == 3 and result.int_at("tree.changes") == 2
+  expect result.int_at("important_disputes") == 1 and result.int_at("disputes_to_examine") == 2
+  expect bones_in(result) == ["Dorudon's molar: cusps", "Dorudon's sacrum: fusion"]
+
+  dorudon = specimen_result(client, study, 3)
+  [cusps, fusion] = disputes_in(dorudon) else panic("both features are disputed")
+  expect ruled_out_by(cusps) == [(:state("present"), 2), (:state("absent"), 0)]
+  expect ruled_out_by(fusion) == [(:state("loose"), 2), (:state("fused"), 0)]
+  for dispute in [cusps, fusion] {
+    expect dispute.worth_examining == true and dispute.important == (dispute.feature == important)
+  }
+}
+
 test "either bone could settle README.md's example, in whichever order its specimens are listed"
     with scenarios {
-  (specimens, agreed) = each(
-    ("Indohyus Pakicetus Rodhocetus Dorudon", "00 01 10"),
-    ("Indohyus Rodhocetus Pakicetus Dorudon", "00 10 01"),
+  (specimens, agreed, important) = each(
+    ("Indohyus Pakicetus Rodhocetus Dorudon", "00 01 10", "cusps"),
+    ("Indohyus Rodhocetus Pakicetus Dorudon", "00 10 01", "fusion"),
   )
   with_server(() => {
     olga = sign_up("olga")
     (ann, bo) = ("{agreed} 11", "{agreed} 00")
     study = close_with_scores(olga, specimens.words().list(), readme_features, [ann, bo])
+    check_readme_example(olga, study, important)
+  })
+}
+
+fn letters(count: Size) -> List<Str> { List.filled_by(count, i => "ABCDEFGHIJKLMNO"[i..i + 1]) }
+
+// Returns a feature on each of these bones. They're named f1, f2 and so on.
+fn features_on(bones: [design.Name]) -> List<Feature> {
+  List.filled_by(bones.size, i => Feature { name: "f{i + 1}", bone: bones[i], states: ["0", "1"] })
+}
+
+test "readings that only bring other trees level rule out none" with scenarios {
+  with_server(() => {
+    olga = sign_up("olga")
+    team = ["0 0 1 1", "0 0 1 1", "0 0 1 0", "0 0 1 ?"]
+    study = close_with_scores(olga, letters(4), features_on(["molar"]), team)
     result = await_result(olga, study)
-    expect result.int_at("shortest_trees") == 3 and result.int_at("tree.changes") == 2
-    expect result.int_at("important_disputes") == 1
-    expect bones_in(result) == ["Dorudon's molar: cusps", "Dorudon's sacrum: fusion"]
+    expect result.int_at("shortest_trees") == 1 and result.int_at("tree.changes") == 1
+    expect result.int_at("disputes_to_examine") == 0 and bones_in(result).is_empty()
+
+    [f1] = disputes_in(specimen_result(olga, study, 3)) else panic("D has a dispute")
+    expect ruled_out_by(f1) == [(:state("0"), 0), (:missing, 0)]
+    expect not f1.important and f1.worth_examining == false
+  })
+}
+
+test "a reading can rule out the only shortest tree" with scenarios {
+  with_server(() => {
+    olga = sign_up("olga")
+    team = ["000 001 100 110 011", "000 001 100 110 011", "000 001 100 110 111"]
+    study = close_with_scores(olga, letters(5), features_on(["molar", "skull", "skull"]), team)
+    result = await_result(olga, study)
+    expect result.int_at("shortest_trees") == 1 and result.int_at("tree.changes") == 4
+    expect bones_in(result) == ["E's molar: f1"]
+
+    [f1] = disputes_in(specimen_result(olga, study, 4)) else panic("E has a dispute")
+    expect ruled_out_by(f1) == [(:state("1"), 1)]
+    expect f1.alternatives[0].changes == 5 and f1.alternatives[0].favors?.changes == 4
+    expect f1.important and f1.worth_examining == true
+  })
+}
+
+test "the bone that could rule out more trees comes first" with scenarios {
+  with_server(() => {
+    olga = sign_up("olga")
+    team = ["00 10 10 00 01 01", "00 10 10 10 01 00"]
+    study = close_with_scores(olga, letters(6), features_on(["molar", "sacrum"]), team)
+    result = await_result(olga, study)
+    expect result.int_at("trees_found") == 105
+    expect result.int_at("shortest_trees") == 21 and result.int_at("tree.changes") == 2
+    expect bones_in(result) == ["F's sacrum: f2", "D's molar: f1"]
+
+    [f1] = disputes_in(specimen_result(olga, study, 3)) else panic("D has a dispute")
+    expect ruled_out_by(f1) == [(:state("0"), 6), (:state("1"), 12)]
+    [f2] = disputes_in(specimen_result(olga, study, 5)) else panic("F has a dispute")
+    expect ruled_out_by(f2) == [(:state("1"), 16), (:state("0"), 0)]
   })
 }
 

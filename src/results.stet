@@ -90,6 +90,7 @@ pub data ResultView is Json {
   some_trees_dropped: Bool,
   disputes: Int,
   important_disputes: Int,
+  disputes_to_examine: Int?,  // none in an old result
   bones: List<BoneView>,
 }
 
@@ -116,9 +117,15 @@ pub inline fn result_for(state: State, caller: SignedIn<Text>, id: Str) -> Resul
       }
   }
 
-  claim if succeeds {
-    result.important_disputes
-      == (state.outcomes.row(id)?.important_count else result.bones.sum(bone => bone.features.size))
+  claim if succeeds and state.outcomes.row(id) is some(outcome) {
+    listed = result.bones.sum(bone => bone.features.size)
+    if outcome.important_count is some(count) {
+      result.important_disputes == count
+        and result.disputes_to_examine is some(shown)
+        and shown == listed
+    } else {
+      result.important_disputes == listed and result.disputes_to_examine is none
+    }
   }
 
   viewer = access.viewer_for(state, caller, id)
@@ -142,6 +149,7 @@ fn result_view(
   features: [Feature],
 ) -> ResultView {
   bones = bone_views(outcome.bones, specimens, features)
+  listed = bones.sum(bone => bone.features.size)
   ResultView {
     tree: tree_view(reported, specimens),
     trees_found,
@@ -149,7 +157,8 @@ fn result_view(
     consensus: outcome.consensus,
     some_trees_dropped: outcome.is_truncated,
     disputes: outcome.dispute_count,
-    important_disputes: outcome.important_count else bones.sum(bone => bone.features.size),
+    important_disputes: outcome.important_count else listed,
+    disputes_to_examine: if outcome.important_count is none { none } else { listed },
     bones,
   }
 }
