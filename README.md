@@ -77,6 +77,9 @@ one does. `disputes_to_examine` counts those disputes, and `bones` holds just th
 come first. Next comes the larger sum of each dispute's highest `rules_out`, then the organizer's order
 of specimens, and then that of the first of each bone's `features`.
 
+A study that finished before `rules_out`, `worth_examining` and `disputes_to_examine` were added keeps its
+result as it was, without them. Its `bones` has just the important disputes.
+
 A study has up to 150 specimens, 500 features of 2 to 16 states, and 12 researchers, and its names have
 up to 200 bytes. The request for a study or a sheet has up to 6 MB. The largest studies take about a
 minute to analyze. A member organizes up to 200 studies.

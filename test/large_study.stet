@@ -3,16 +3,13 @@
 import exec
 import json { Json }
 import random
-import settings
-import tasks
 import web
+import ./running { await_result, sign_up, start }
 
-data Login is Json { name: Text, password: Text }
-data Joined is Json { token: Text }
 data Feature is Json { name: Text, bone: Text, states: List<Text> }
 data NewStudy is Json { title: Text, specimens: List<Text>, features: List<Feature> }
 data Coded is Json { code: Text }
-data Study is Json { id: Text, status: Text, key: List<Coded> }
+data Study is Json { id: Text, key: List<Coded> }
 data Researcher is Json { name: Text }
 data Score is Json { uncertain: List<Text> }
 data Scores is Json { scores: Map<Text, Score> }
@@ -20,24 +17,6 @@ data Tree is Json { newick: Text, changes: Int }
 data Outcome is Json { tree: Tree, trees_found: Int, disputes: Int, important_disputes: Int }
 data Dispute is Json { important: Bool }
 data Specimen is Json { disputes: List<Dispute> }
-
-// Starts the server, and waits until it says that it's ready.
-fn start() -> exec.Child {
-  program = settings.program("PROGRAM") else panic("PROGRAM isn't set")
-  options = exec.Start { output: :pipe, error: :inherit, overrides: exec.any_environment() }
-  :started(server) = exec.start(program, options) else panic("the server didn't start")
-  if Exec.stream(server, :output)?.next() is none { panic("the server didn't start") }
-  server
-}
-
-fn sign_up(name: Str) -> web.Client {
-  url = settings.url("URL") else panic("URL isn't set")
-  var api = web.Client { site: web.site(url) }
-  login = Login { name, password: "a long password" }
-  token = api.post_json<Joined>("/join", json.encode(login)).token
-  api.auth = web.bearer_from_secret(copy token, url)
-  api
-}
 
 fn long_names(kind: Str, count: Size) -> List<Text> {
   List.filled_by(count, i => "{kind} {i} ".pad_end(200, 'x'))
@@ -81,12 +60,7 @@ pub fn run(specimen_count: Size) {
   _ = exec.stop(server, :kill, 0s)
   server = start()
 
-  deadline = Clock.monotonic() + 5m
-  while organizer.get_json<Study>("/studies/{study.id}").status != "finished" {
-    if Clock.monotonic() > deadline { panic("the analysis didn't finish") }
-    _ = tasks.sleep(500ms)
-  }
-
+  await_result(organizer, study.id)
   outcome = organizer.get_json<Outcome>("/studies/{study.id}/result")
   if outcome.disputes != specimen_count * 500 { panic("some disputes are lost") }
   Console.print("{outcome.trees_found} trees, and {outcome.important_disputes} important disputes")

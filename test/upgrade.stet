@@ -1,0 +1,55 @@
+// Starts the built server on data that the program saved before it counted `rules_out`. There, Olga
+// has README.md's example twice: one study is finished, and the other is scored but still open.
+import exec
+import io
+import json
+import web
+import ./running { await_result, log_in, start }
+
+const old_data = embed "old/data/"
+const finished = "0664972efe6c28a29d3c6ad58b94a9de"
+const dorudon = "LFLV7D"
+const still_open = "0664972f1d42b0e5532dedba5e83ca73"
+
+// The old program's replies for the finished study.
+const old_result: [u8] = embed "old/result.json"
+const old_dorudon: [u8] = embed "old/dorudon.json"
+
+fn main() {
+  io.make_folders("data")
+  for (name, bytes) in old_data { io.save("data/{name}", bytes) }
+  server = start()
+  olga = log_in("olga")
+  check_finished(olga)
+  check_still_open(olga)
+  if exec.stop(server, :term, 10s) is not :exited(0) { panic("the server didn't stop cleanly") }
+}
+
+fn check_finished(olga: web.Client) {
+  result = olga.get_json<json.Tree>("/studies/{finished}/result")
+  if result != json.decode<json.Tree>(old_result) { panic("the old result has changed") }
+
+  specimen = olga.get_json<json.Tree>("/studies/{finished}/result/specimens/{dorudon}")
+  if specimen != json.decode<json.Tree>(old_dorudon) { panic("the old verdicts have changed") }
+}
+
+fn check_still_open(olga: web.Client) {
+  _ = olga.request("/studies/{still_open}/close", web.Request { method: "POST" })
+  await_result(olga, still_open)
+
+  result = olga.get_json<json.Tree>("/studies/{still_open}/result")
+  bones = result.at("bones").items().map(bone => bone.at("bone").text())
+  if bones != ["molar", "sacrum"] { panic("a bone isn't listed") }
+  if result.at("disputes_to_examine").int() != 2 or result.at("important_disputes").int() != 1 {
+    panic("the disputes are miscounted")
+  }
+
+  code = result.at("bones").item(0).at("code").text()
+  specimen = olga.get_json<json.Tree>("/studies/{still_open}/result/specimens/{code}")
+  verdicts = specimen.at("disputes").items().map(dispute => {
+    counts = dispute.at("alternatives").items().map(it => it.at("rules_out").int())
+    (dispute.at("important").bool(), dispute.at("worth_examining").bool(), counts)
+  })
+
+  if verdicts != [(true, true, [2, 0]), (false, true, [2, 0])] { panic("a verdict is wrong") }
+}
