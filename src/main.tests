@@ -724,6 +724,23 @@ test "the consensus doesn't pick between trees that tie" with scenarios {
   })
 }
 
+test "the consensus lacks a group that an equally short tree lacks, though there's no room for it"
+    with scenarios {
+  set_time_limit(2m)
+  with_server(() => {
+    olga = sign_up("olga")
+    scores = """
+      0001000 0011000 0010010 1111011 0010100 0101011 1001101 0000101
+      0110111 1110011 0100111 1011010 0110001 1011101 0100101
+      """
+    study = close_with_scores(olga, letters(15), features_on(List.filled(7, "skull")), [scores])
+    result = await_result(olga, study)
+    expect result.int_at("tree.changes") == 20 and result.json_at("some_trees_dropped") == "true"
+    expect result.int_at("shortest_trees") == 500 and result.int_at("trees_found") == 1000
+    expect result.text_at("consensus") == "(A,(B,C,E,D,J,F,M,G,N,H,O,K,I,L));"
+  })
+}
+
 test "a score that races with closing is either counted or refused" with scenarios {
   with_server(() => {
     olga = sign_up("olga")
