@@ -97,10 +97,9 @@ pub fn report_on(votes: [Votes], features: [Feature], names: [Text]) -> Report {
   claim result.follows_basis(features, names.size)
 
   found = analyze(votes, names.size)
-  shortest = found.trees.filter(it => it.changes == found.trees[0].changes).map(it => it.tree)
   outcome = Outcome {
-    shortest_count: shortest.size,
-    consensus: newick.consensus(shortest, names),
+    shortest_count: found.trees.count(it => it.changes == found.trees[0].changes),
+    consensus: consensus_of(found, names),
     is_truncated: found.is_truncated,
     dispute_count: votes.sum(column => column.count(readings => is_disagreement(readings))),
     bones: bones.to_examine(found.trials, features),
@@ -113,6 +112,11 @@ pub fn report_on(votes: [Votes], features: [Feature], names: [Text]) -> Report {
     findings: findings_of(found, names.size),
     basis: proof_only(Basis { votes, analysis: found }),
   }
+}
+
+fn consensus_of(found: Analysis, names: [Text]) -> Text {
+  tied = found.trees.filter(it => it.changes == found.trees[0].changes).map(it => it.tree)
+  newick.consensus(tied, names)
 }
 
 fn findings_of(found: Analysis, specimens: Size) -> List<Findings> {

@@ -40,18 +40,33 @@ pub fn random_tree(edit rng: random.Rng, specimens: Size) -> Tree {
 pub fn every_tree(specimens: Size) -> List<Tree> {
   var subtrees: List<Tree> = [:tip(1)]
   for specimen in 2..specimens {
-    subtrees = subtrees.flat_map(tree => with_tip_anywhere(tree, specimen))
+    subtrees = subtrees.flat_map(tree => grafts(:tip(specimen), tree))
   }
 
   subtrees.map(tree => Tree.fork(:tip(0), tree))
 }
 
-fn with_tip_anywhere(tree: Tree, specimen: Size) -> List<Tree> {
-  var grown: List<Tree> = [:fork(tree, :tip(specimen))]
+// Returns the tree with `part` joined to each of its branches in turn, and to its root.
+pub fn grafts(part: Tree, tree: Tree) -> List<Tree> {
+  var grown: List<Tree> = [:fork(tree, part)]
   if tree is :fork(left, right) {
-    for changed in with_tip_anywhere(left, specimen) { grown.push(:fork(changed, right)) }
-    for changed in with_tip_anywhere(right, specimen) { grown.push(:fork(left, changed)) }
+    for changed in grafts(part, left) { grown.push(:fork(changed, right)) }
+    for changed in grafts(part, right) { grown.push(:fork(left, changed)) }
   }
 
   grown
+}
+
+// Returns the letters inside each pair of parentheses.
+pub fn groups_in(text: Str) -> Set<List<u8>> {
+  var opened = List<Size>(), found = Set<List<u8>>()
+  for at, symbol in text.bytes {
+    if symbol == '(' { opened.push(at) }
+    if symbol == ')' {
+      start = opened.pop() else panic("the parentheses match")
+      found.add(text.bytes[start..at].filter(byte => byte.is_letter()).sorted())
+    }
+  }
+
+  found
 }
