@@ -34,6 +34,8 @@
    the server crashes.
 8. The bone list has every dispute whose alternative reading would rule out a tied tree, and no other.
    Given the same trees found, it doesn't depend on which tied tree is reported.
+9. The consensus never shows a group that a tied tree lacks, or that an equally short tree one move from
+   a tied tree lacks.
 
 ## Other rules
 - Any difference between two researchers' readings is a dispute, including one over whether the

@@ -62,9 +62,13 @@ A score is `{"state": "present"}`, `{"uncertain": ["small", "large"]}`, or `"mis
 wasn't preserved. A feature that's left out isn't scored.
 
 In a result, `tree` is in the Newick format, with its number of `changes`. `shortest_trees` is how many
-tie with it, and `consensus` has only the groups that they all share. `trees_found` also counts those
-that need one more change. At most 500 of each length are kept. If `some_trees_dropped` is true there
-were more, so the consensus may be too firm, and an important dispute may have been missed.
+tie with it, and `trees_found` also counts those that need one more change. At most 500 of each length
+are kept. If `some_trees_dropped` is true there were more, so a dispute that matters may have been missed.
+
+`consensus` has just the groups shared by all the tied trees, and by every equally short tree that one
+move makes from any of them, whether or not it was kept. A move cuts one branch, and joins either part,
+by its cut end, to a branch of the other. Equally short trees that are further away may still lack a
+group that the consensus shows.
 
 Each alternative has the reported tree's `changes` under that reading. If it's important, `favors` has
 the number of a tree that then needs fewer, and how many. Where trees tie, which disputes are important

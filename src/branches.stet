@@ -3,7 +3,7 @@
 // Where a tree is rooted doesn't affect its changes, so this form has no root. Each branch has two
 // ends. The first ends belong to the specimens, and the rest come in threes, one for each fork.
 import ./profiles { join, Profile }
-import ./trees { parent_states, Tree }
+import ./trees { Group, parent_states, Tree }
 
 pub type Branches { specimens: Size, across: List<Size> }
 
@@ -30,6 +30,30 @@ pub fn Branches.grow(tips: [Profile], order: [Size]) -> Branches {
   }
 
   tree
+}
+
+pub fn Branches.of(tree: Tree, specimens: Size) -> Branches {
+  :fork(left, right) = tree else panic("a tree has a branch")
+  var shape = Branches { specimens, across: List.filled_by(specimens, end => end) }
+  left_end = shape.add_subtree(left)
+  right_end = shape.add_subtree(right)
+  shape.link(left_end, right_end)
+  shape
+}
+
+// Returns the end at its root, which isn't linked yet.
+fn Branches.add_subtree(edit self, tree: Tree) -> Size {
+  match tree {
+    :tip(specimen) => specimen
+    :fork(left, right) => {
+      left_end = @add_subtree(left)
+      right_end = @add_subtree(right)
+      fork = @add_fork()
+      @link(fork + 1, left_end)
+      @link(fork + 2, right_end)
+      fork
+    }
+  }
 }
 
 // Returns the first of the new fork's three ends.
@@ -107,6 +131,45 @@ pub fn Branches.moves(self, sides: [Profile], cut: Size, max_extra: Int) -> List
   }
 
   moves
+}
+
+// Returns each of its groups that an equally short tree one move away lacks. A move breaks up just
+// the groups of the branches that it carries its part across. So those trees, of which there may be
+// tens of thousands, needn't be built.
+pub fn Branches.weak_groups(self, tips: [Profile]) -> List<Group> {
+  sides = @sides(tips)
+  var is_crossed = List.filled(@across.size, false)
+  for cut in 0..@across.size {
+    (a, b) = @siblings(cut) else continue
+    var is_target = List.filled(@across.size, false)
+    for move in @moves(sides, cut, max_extra: 0) { is_target[move.target] = move.extra == 0 }
+    for end in [a, b] { _ = @mark_crossed(end, is_target, edit is_crossed) }
+  }
+
+  // A branch's group is the side that lacks the first specimen.
+  var groups = List<Group>()
+  for end in 0..@across.size {
+    if not is_crossed[end] { continue }
+    (side, first) = @subtree(end)
+    if first != 0 { groups.push(side.specimens().sorted()) }
+  }
+
+  groups
+}
+
+// Marks both ends of each branch that's on the way from this end to a target, short of the target
+// itself. Returns whether this end's branch is a target or leads to one.
+fn Branches.mark_crossed(self, end: Size, is_target: [Bool], edit is_crossed: List<Bool>) -> Bool {
+  (a, b) = @siblings(@across[end]) else return is_target[end]
+
+  // allow(may-not-terminate): it walks away from `end`, and a tree has no cycles.
+  goes_left = @mark_crossed(a, is_target, edit is_crossed)
+  goes_right = @mark_crossed(b, is_target, edit is_crossed)
+  if not (goes_left or goes_right) { return is_target[end] }
+
+  is_crossed[end] = true
+  is_crossed[@across[end]] = true
+  true
 }
 
 // Roots the tree beside the first specimen. Trees with the same branches come out equal.

@@ -20,6 +20,7 @@ test "each move keeps every specimen, and costs what the exact count says" (seed
   var order = in_order(count)
   rng.shuffle(edit order)
   tree = Branches.grow(tips, order)
+  expect Branches.of(tree.rooted(), count).rooted() == tree.rooted()
   before = total_changes(tree.rooted(), columns)
 
   var neighbors = Set<Tree>()

@@ -1,7 +1,7 @@
 // Writes trees in the Newick format, which tree viewers read.
 part proofs/newick
 
-import ./trees { Tree }
+import ./trees { Group, Tree }
 
 // A tree as a viewer reads it, with a name at each tip.
 pub spec data Clade = named([u8]) | pair(Clade, Clade)
@@ -71,23 +71,23 @@ fn branching(tree: Tree, names: [Text]) -> Text {
   }
 }
 
-// The strict consensus, which has only the groups that all of the trees have. They must be rooted
-// beside the same specimen.
-pub fn consensus(trees: [Tree], names: [Text]) -> Text {
+// The strict consensus, which has only the groups that all of the trees have, apart from the `weak`
+// ones. The trees must be rooted beside the same specimen.
+pub fn consensus(trees: [Tree], weak: Set<Group>, names: [Text]) -> Text {
   require trees.size > 0
 
-  var shared = Set.of(groups(trees[0]))
+  var shared = Set.of(groups(trees[0])).difference(weak)
   for tree in trees[1..] { shared = shared.intersection(Set.of(groups(tree))) }
   "{subtree(trees[0], shared, names)};"
 }
 
 // Returns the specimens below each fork.
-fn groups(tree: Tree) -> List<List<Size>> {
+fn groups(tree: Tree) -> List<Group> {
   :fork(left, right) = tree else return []
   [tree.specimens().sorted()] + groups(left) + groups(right)
 }
 
-fn subtree(tree: Tree, shared: Set<List<Size>>, names: [Text]) -> Text {
+fn subtree(tree: Tree, shared: Set<Group>, names: [Text]) -> Text {
   match tree {
     :tip(specimen) => label(names[specimen])
     :fork(left, right) => {
@@ -112,5 +112,5 @@ expect newick(:fork(:tip(0), :fork(:tip(2), :tip(1))), ["Dorudon", "O'Leary (a, 
 test "a consensus leaves unresolved what the trees disagree on" {
   first: Tree = :fork(:tip(0), :fork(:tip(1), :fork(:tip(2), :fork(:tip(3), :tip(4)))))
   second: Tree = :fork(:tip(0), :fork(:tip(1), :fork(:fork(:tip(2), :tip(4)), :tip(3))))
-  expect consensus([first, second], ["A", "B", "C", "D", "E"]) == "(A,(B,(C,D,E)));"
+  expect consensus([first, second], Set(), ["A", "B", "C", "D", "E"]) == "(A,(B,(C,D,E)));"
 }

@@ -4,10 +4,13 @@ import ./analysis {
   is_important_count, Votes,
 }
 import ./bones { are_grouped_and_ranked, is_listed, list_those_worth_examining }
+import ./branches { Branches }
 import ./design { Feature }
 import ./newick
+import ./profiles { profiles_of }
 import ./readings { is_disagreement }
 import ./state { Findings, Outcome, State }
+import ./trees { Group }
 
 // What a result's rows were worked out from. It isn't stored, and only claims read it.
 pub data Basis { votes: List<Votes>, analysis: Analysis }
@@ -114,9 +117,13 @@ pub fn report_on(votes: [Votes], features: [Feature], names: [Text]) -> Report {
   }
 }
 
+// The search may have had no room for some equally short trees, so those one move away count too.
 fn consensus_of(found: Analysis, names: [Text]) -> Text {
   tied = found.trees.filter(it => it.changes == found.trees[0].changes).map(it => it.tree)
-  newick.consensus(tied, names)
+  tips = profiles_of(found.columns, names.size)
+  var weak = Set<Group>()
+  for tree in tied { weak.extend(Branches.of(tree, names.size).weak_groups(tips)) }
+  newick.consensus(tied, weak, names)
 }
 
 fn findings_of(found: Analysis, specimens: Size) -> List<Findings> {

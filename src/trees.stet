@@ -6,6 +6,9 @@ import ./readings { FeatureState, includes, max_states, Reading, States }
 // A tip is a specimen's position in the study.
 pub data Tree = tip(Size) | fork(Tree, Tree)
 
+// The specimens below a fork, in the study's order.
+pub type Group = List<Size>
+
 // Returns the specimens from left to right.
 pub fn Tree.specimens(self) -> List<Size> {
   claim every specimen: Size { result.count_of(specimen) == @tips_for(specimen) }
