@@ -55,7 +55,7 @@ api $ann GET $study/result/specimens/$(code 3)
 | `PUT`, `GET /studies/:id/scores/:code` | researcher | Replaces or shows their own `scores` for a specimen, by feature name |
 | `POST /studies/:id/close` | organizer | Ends the scoring for good, and starts the analysis |
 | `GET /studies/:id/result` | its team | The tree, and the bones to examine. It's 409 until the study is finished |
-| `GET /studies/:id/result/specimens/:code` | its team | The specimen's merged scores, who scored what in each dispute, and each alternative's verdict |
+| `GET /studies/:id/result/specimens/:code` | its team | The specimen's merged scores, who scored what in each dispute, each alternative's verdict, and the study's `some_trees_dropped` |
 | `GET /studies/:id/result/trees/:number` | its team | A tree that was found. Tree 0 is the reported one |
 
 A score is `{"state": "present"}`, `{"uncertain": ["small", "large"]}`, or `"missing"` if the feature

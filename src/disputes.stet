@@ -67,7 +67,12 @@ spec fn DisputeView.shows(self, trials: [Trial], feature: Feature) -> Bool {
     and every i, trial in trials { @alternatives[i].shows(trial, feature) }
 }
 
-pub data SpecimenView is Json { name: Text, merged: Map<Text, Score>, disputes: List<DisputeView> }
+pub data SpecimenView is Json {
+  name: Text,
+  merged: Map<Text, Score>,
+  disputes: List<DisputeView>,
+  some_trees_dropped: Bool,
+}
 
 // Whether it has each feature's merged score, and a dispute for just those that had trials.
 spec fn SpecimenView.shows(self, findings: Findings, features: [Feature]) -> Bool {
@@ -106,8 +111,12 @@ pub fn specimen_for(state: State, caller: SignedIn<Text>, id: Str, code: Str) ->
     }
   }
 
+  claim if succeeds {
+    state.outcomes.row(id)?.is_truncated == result.some_trees_dropped
+  }
+
   viewer = access.viewer_for(state, caller, id)
-  _ = viewer.outcome(state)  // This fails until there is one.
+  outcome = viewer.outcome(state)
   specimens = viewer.revealed_specimens(state)
   at = error.found(specimens.find_where(specimen => specimen.code == code))
   findings = state.findings.get((id, at)) else panic("each specimen has findings")
@@ -115,7 +124,13 @@ pub fn specimen_for(state: State, caller: SignedIn<Text>, id: Str, code: Str) ->
     (researcher.name, viewer.sheet(state, researcher.id, code))
   })
 
-  specimen_view(specimens[at].name, findings, viewer.design(state).features, team_sheets)
+  specimen_view(
+    specimens[at].name,
+    findings,
+    viewer.design(state).features,
+    team_sheets,
+    outcome.is_truncated,
+  )
 }
 
 fn specimen_view(
@@ -123,8 +138,10 @@ fn specimen_view(
   findings: Findings,
   features: [Feature],
   team_sheets: [(Text, Sheet?)],
+  some_trees_dropped: Bool,
 ) -> SpecimenView {
   claim result.name == name and result.shows(findings, features)
+  claim result.some_trees_dropped == some_trees_dropped
 
   var merged = Map<Text, Score>(), disputes = List<DisputeView>()
   for position, feature in features {
@@ -149,7 +166,7 @@ fn specimen_view(
     }
   }
 
-  SpecimenView { name, merged, disputes }
+  SpecimenView { name, merged, disputes, some_trees_dropped }
 }
 
 fn dispute_view(

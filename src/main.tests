@@ -634,6 +634,7 @@ fn check_readme_example(client: TestClient, study: Setup, important: Str) {
   expect bones_in(result) == ["Dorudon's molar: cusps", "Dorudon's sacrum: fusion"]
 
   dorudon = specimen_result(client, study, 3)
+  expect dorudon.json_at("some_trees_dropped") == "false"
   [cusps, fusion] = disputes_in(dorudon) else panic("both features are disputed")
   expect ruled_out_by(cusps) == [(:state("present"), 2), (:state("absent"), 0)]
   expect ruled_out_by(fusion) == [(:state("loose"), 2), (:state("fused"), 0)]
@@ -738,6 +739,7 @@ test "the consensus lacks a group that an equally short tree lacks, though there
     expect result.int_at("tree.changes") == 20 and result.json_at("some_trees_dropped") == "true"
     expect result.int_at("shortest_trees") == 500 and result.int_at("trees_found") == 1000
     expect result.text_at("consensus") == "(A,(B,C,E,D,J,F,M,G,N,H,O,K,I,L));"
+    expect specimen_result(olga, study, 6).json_at("some_trees_dropped") == "true"
   })
 }
 

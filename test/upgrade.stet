@@ -11,7 +11,7 @@ const finished = "0664972efe6c28a29d3c6ad58b94a9de"
 const dorudon = "LFLV7D"
 const still_open = "0664972f1d42b0e5532dedba5e83ca73"
 
-// The old program's replies for the finished study.
+// The old program's replies for the finished study, with `some_trees_dropped` added to Dorudon's.
 const old_result: [u8] = embed "old/result.json"
 const old_dorudon: [u8] = embed "old/dorudon.json"
 
