@@ -112,8 +112,11 @@ there is one. That a valid request is accepted, and that an analysis finishes, a
   reading that the merge didn't adopt is tried once.
 - A dispute is shown as important exactly when one of its readings makes a tree that was found
   strictly shorter than the reported one. The tree that it `favors` is as short under it as any found.
-- The bones hold every important dispute once, under its own specimen and bone, and no other. Those
-  with the most come first.
+- Each `rules_out` is just the number of tied trees that its reading rules out. A dispute is shown as
+  worth examining exactly when one of its readings rules out any, and every important dispute is.
+- The bones hold each of those disputes once, under its own specimen and bone, and no other. Those
+  with the most come first. Given the same trees found, which disputes they hold doesn't depend on which
+  tied tree is reported.
 - The merged scores, and the numbers of trees, ties and disputes, are shown as they were worked out.
 
 That takes three proofs: the job's report is true of the scores that it read, saving a true report
@@ -143,10 +146,13 @@ study's rows don't change, which is proved below, and that the queue saves the r
 
 **Only tested**
 - The search, that it keeps the trees that it finds, and `some_trees_dropped`. It can miss the shortest
-  tree there is, though it matches trying every tree on the small studies in the tests. "Important" is
-  only ever among the trees found.
-- The consensus, the order of bones that have equally many disputes, and which of several equally
-  short trees a reading favors.
+  tree there is, though it matches trying every tree on the small studies in the tests. "Important" and
+  "worth examining" are only ever among the trees found.
+- The consensus. On drawn studies, it matches building and counting every tree that's one move from a
+  tied one (src/reports.tests).
+- The order of bones that have equally many disputes, and which of several equally short trees a
+  reading favors.
+- That data from before `rules_out` still opens, with its results as they were (test/upgrade.stet).
 - Who scored what in a dispute, and showing researchers their own scores.
 - That outsiders see nothing of a study, and that each study gets new random codes.
 - That acknowledged scores, and a closed study's analysis, survive crashes and disk failures.

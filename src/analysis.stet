@@ -206,6 +206,69 @@ pub proof fn verdict_is_true(
   }
 }
 
+// Rule 8 as a researcher would put it, and that every important dispute is worth examining.
+pub proof fn worth_is_true(
+  analysis: Analysis,
+  votes: [Votes],
+  specimens: Int,
+  specimen: Size,
+  feature: Size,
+) {
+  require analysis.is_of(votes, specimens)
+  require count_the_ruled_out(analysis.trials, analysis.trees, analysis.columns)
+  claim (any trial in analysis.trials {
+    trial.is_about(specimen, feature) and trial.is_worth_examining()
+  }) == could_rule_out(analysis, votes, specimen, feature)
+
+  claim if could_change_tree(analysis, votes, specimen, feature) {
+    could_rule_out(analysis, votes, specimen, feature)
+  }
+
+  spec trees = analysis.trees
+  spec columns = analysis.columns
+  prove every trial in analysis.trials {
+    trial.is_worth_examining()
+      == any tied in trees { trial.alternative.rules_out(tied, trees, columns) }
+  } by {
+    count_range(trees, tied => trial.alternative.rules_out(tied, trees, columns))
+  }
+
+  if feature < votes.size and specimen < votes[feature].size {
+    spec given = votes[feature][specimen]
+    spec merged = Alternative { feature, specimen, reading: merge(given) }
+    prove columns[feature][specimen] == merge(given)
+    prove every found in trees { merged.length(found.tree, columns) == found.changes }
+    prove every tied in trees { not merged.rules_out(tied, trees, columns) }
+    prove every reading in given {
+      reading == merge(given) or Alternative { feature, specimen, reading }.is_disputed(votes)
+    }
+
+    prove every alternative: Alternative {
+      alternative.favors_another(trees, columns) == alternative.rules_out(trees[0], trees, columns)
+    }
+  }
+}
+
+// Given the same trees found, it doesn't matter which of them comes first, and so is reported.
+pub proof fn worth_ignores_the_order(
+  a: Analysis,
+  b: Analysis,
+  votes: [Votes],
+  specimen: Size,
+  feature: Size,
+) {
+  require a.columns == b.columns
+  require every found: FoundTree { a.trees.has(found) == b.trees.has(found) }
+  claim could_rule_out(a, votes, specimen, feature) == could_rule_out(b, votes, specimen, feature)
+
+  prove every alternative: Alternative {
+    every tied: FoundTree {
+      alternative.rules_out(tied, a.trees, a.columns)
+        == alternative.rules_out(tied, b.trees, b.columns)
+    }
+  }
+}
+
 // Whether this many disputes have a reading that favors another tree, however many each has.
 pub spec fn is_important_count(count: Int, trials: [Trial]) -> Bool {
   any disputes: Set<(Size, Size)> {
@@ -221,7 +284,13 @@ pub fn important_count(trials: [Trial]) -> Size {
   claim is_important_count(result, trials)
 
   var disputes = Set<(Size, Size)>()
-  for trial in trials {
+  for at, trial in trials {
+    invariant every dispute: (Size, Size) {
+      disputes.has(dispute) == any done in trials[..at] {
+        done.is_about(dispute.0, dispute.1) and done.rival is not none
+      }
+    }
+
     if trial.is_important() {
       disputes.add((trial.alternative.specimen, trial.alternative.feature))
     }

@@ -4,7 +4,7 @@ import json { Json }
 import server/http { Request, SignedIn }
 import server/verbs { Verbs }
 import ./access { Viewer }
-import ./analysis { could_change_tree, Trial, verdict_is_true }
+import ./analysis { could_change_tree, could_rule_out, Trial, verdict_is_true, worth_is_true }
 import ./design { Feature }
 import ./readings { is_disagreement, Reading }
 import ./reports { are_findings_of, Basis }
@@ -223,4 +223,32 @@ pub proof fn shown_verdicts_are_true(
   prove if trials.size > 0 {
     basis.analysis.trials.has(trials[0]) and trials[0].is_about(specimen, feature)
   }
+}
+
+// And it's shown as worth examining just when one of those scores would rule out a tied tree.
+pub proof fn shown_worth_is_true(
+  state: State,
+  id: Text,
+  basis: Basis,
+  specimen: Size,
+  feature: Size,
+) {
+  require basis.is_stored(state, id),
+    state.outcomes.row(id)?.important_count is not none,
+    specimen < state.specimens(id).size
+
+  spec trials = trials_of(state.findings.row((id, specimen))?.trials else [], feature)
+  claim every trial in trials { trial.rules_out is not none }
+  claim (any trial in trials { trial.is_worth_examining() })
+    == could_rule_out(basis.analysis, basis.votes, specimen, feature)
+
+  prove trials == trials_of(
+    basis.analysis.trials.filter(trial => trial.alternative.specimen == specimen),
+    feature,
+  )
+  prove every trial: Trial {
+    trials.has(trial) == (basis.analysis.trials.has(trial) and trial.is_about(specimen, feature))
+  }
+
+  worth_is_true(basis.analysis, basis.votes, state.specimens(id).size, specimen, feature)
 }

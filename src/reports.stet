@@ -1,7 +1,7 @@
 // The rows that an analysis adds to a study, and what makes them true.
 import ./analysis {
   Analysis, analyze, could_rule_out, count_the_ruled_out, FoundTree, important_count,
-  is_important_count, Votes,
+  is_important_count, Votes, worth_is_true,
 }
 import ./bones { are_grouped_and_ranked, is_listed, list_those_worth_examining }
 import ./branches { Branches }
@@ -57,6 +57,8 @@ pub proof fn bones_could_rule_out(
   require outcome.important_count is not none
   claim is_listed(outcome.bones, specimen, feature)
     == could_rule_out(basis.analysis, basis.votes, specimen, feature)
+
+  worth_is_true(basis.analysis, basis.votes, specimens, specimen, feature)
 }
 
 // Whether the study's stored result is this right analysis of its saved scores.
