@@ -1,25 +1,9 @@
 # Notes
 
 ## Open questions
-- **Are 500 trees of each length enough?** Studies of 15 specimens or more with many gaps often have
-  more. In 12 such studies, 8 disputes that would have changed the tree weren't called important,
-  beside 108 that were. One consensus had 12 groups, of which at most 3 held. Only `some_trees_dropped`
-  warns of this, and it isn't shown beside a specimen's disputes. The alternative is a short search of
-  its own for each disputed reading, which would be slower.
-- **How are scores merged?** SPEC.md doesn't say. Here a feature is missing if at least half of
-  those who scored it say so. Otherwise it has the states that the most readings allow, so a tie
-  becomes uncertainty. Two who saw "absent" do outvote one who says that it wasn't preserved, and
-  that's listed as a dispute. So does one who saw "absent", if two are uncertain and two say "missing".
-  The alternative is that anyone's "missing" makes it missing.
-- **Are a feature's states ordered?** Here they aren't: any change of state counts as one.
-- **May the organizer score?** Here they may not, since they know which specimen has which code.
-  Nothing stops them from adding a second account of their own.
-- **Should anyone be able to join?** Here they can, and can add any member to a study that the member
-  can't leave. All results are kept in memory. Four small requests can make one of 3 MB, so one
-  account's 200 studies can take over 500 MB, and many accounts could fill the server. The
-  alternatives are invitations, or a smaller quota.
-- **Should an email address work as a name?** Here it doesn't, since the server sends no mail, and so
-  can't tell that it's the member's own.
+- **Which is a bone's "first listed feature"?** It's the last thing that bones are ranked by. Here it's
+  the first of the bone's `features` in the result, which are those worth examining. The alternative is
+  the bone's first feature in the study, disputed or not.
 
 ## Rules that must always hold
 1. A feature that wasn't preserved is never treated as absent.
@@ -38,6 +22,12 @@
    a tied tree lacks.
 
 ## Other rules
+- At most 500 trees of each length are kept, and readings are tried against those alone.
+- A merged feature is missing if at least half of those who scored it say so. Otherwise it has the
+  states that the most readings allow, so a tie becomes uncertainty, and "absent" can outvote "missing".
+- A feature's states aren't ordered: any change of state counts as one.
+- The organizer may not score, since they know which specimen has which code.
+- Anyone who can reach the service may join.
 - Any difference between two researchers' readings is a dispute, including one over whether the
   feature was preserved. Not scoring a feature isn't a reading.
 - Alternatives are tried one at a time, so two that only matter together are neither important nor

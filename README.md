@@ -13,8 +13,10 @@ each disputed reading against the trees that it found, and lists the bones to ex
     stet build
     tmp/main
 
-It listens on `HOST`:`PORT` (127.0.0.1:8080), and keeps its data in `DATA` (data/). This runs a small
-study in bash, with curl and python3:
+It listens on `HOST`:`PORT` (127.0.0.1:8080), and keeps its data in `DATA` (data/). It's meant for a
+team's own network, because anyone who can reach it can join and fill its memory.
+
+This runs a small study in bash, with curl and python3:
 
 ```bash
 api() { curl -s -X "$2" "127.0.0.1:8080$3" -H "Authorization: Bearer $1" ${4:+--json "$4"}; }
