@@ -14,8 +14,17 @@ data Researcher is Json { name: Text }
 data Score is Json { uncertain: List<Text> }
 data Scores is Json { scores: Map<Text, Score> }
 data Tree is Json { newick: Text, changes: Int }
-data Outcome is Json { tree: Tree, trees_found: Int, disputes: Int, important_disputes: Int }
-data Dispute is Json { important: Bool }
+
+data Outcome is Json {
+  tree: Tree,
+  trees_found: Int,
+  consensus: Text,
+  disputes: Int,
+  important_disputes: Int,
+  disputes_to_examine: Int,
+}
+
+data Dispute is Json { important: Bool, worth_examining: Bool }
 data Specimen is Json { disputes: List<Dispute> }
 
 fn long_names(kind: Str, count: Size) -> List<Text> {
@@ -31,7 +40,8 @@ fn random_scores(edit rng: random.Rng, features: [Feature]) -> Scores {
   Scores { scores }
 }
 
-pub fn run(specimen_count: Size) {
+// If `is_all_tied`, each researcher gives every specimen the same scores, so that all trees tie.
+pub fn run(specimen_count: Size, is_all_tied: Bool = false) {
   var server = start(), rng = random.new(1)
   organizer = sign_up("olga")
   states = long_names("state", 16)
@@ -47,6 +57,7 @@ pub fn run(specimen_count: Size) {
     added = Researcher { name: "researcher{i}" }
     _ = organizer.post_json<Researcher>("/studies/{study.id}/researchers", json.encode(added))
     for code in codes {
+      if is_all_tied { rng = random.new(u64(i)) }
       body = json.encode(random_scores(edit rng, features))
       _ = researcher.request("/studies/{study.id}/scores/{code}", web.Request {
         method: "PUT",
@@ -68,14 +79,18 @@ pub fn run(specimen_count: Size) {
     panic("the tree lacks a specimen")
   }
 
-  var important = 0
+  if is_all_tied and outcome.consensus.count("(") != 2 { panic("the consensus has a false group") }
+
+  var important = 0, to_examine = 0
   for code in codes {
     specimen = organizer.get_json<Specimen>("/studies/{study.id}/result/specimens/{code}")
     if specimen.disputes.size != 500 { panic("a specimen's disputes are lost") }
     important += specimen.disputes.count(dispute => dispute.important)
+    to_examine += specimen.disputes.count(dispute => dispute.worth_examining)
   }
 
   if important != outcome.important_disputes { panic("the important disputes don't add up") }
+  if to_examine != outcome.disputes_to_examine { panic("the disputes to examine don't add up") }
 
   if exec.stop(server, :term, 10s) is not :exited(0) { panic("the server didn't stop cleanly") }
 }
