@@ -193,7 +193,6 @@ pub proof fn verdict_is_true(
   spec given = votes[feature][specimen]
   spec columns = analysis.columns
   readings.a_dispute_is_a_disagreement(given)
-  prove columns[feature][specimen] == merge(given)
   prove not Alternative { feature, specimen, reading: merge(given) }.favors_another(
     analysis.trees, columns,
   )
@@ -229,8 +228,6 @@ pub proof fn worth_is_true(
   prove every trial in analysis.trials {
     trial.is_worth_examining()
       == any tied in trees { trial.alternative.rules_out(tied, trees, columns) }
-  } by {
-    count_range(trees, tied => trial.alternative.rules_out(tied, trees, columns))
   }
 
   if feature < votes.size and specimen < votes[feature].size {

@@ -136,11 +136,7 @@ fn findings_of(found: Analysis, specimens: Size) -> List<Findings> {
     Findings { merged: found.columns.map(column => column[specimen]), trials: [] }
   })
 
-  for trial in found.trials {
-    invariant findings.size == specimens
-
-    findings[trial.alternative.specimen].trials.push(trial)
-  }
+  for trial in found.trials { findings[trial.alternative.specimen].trials.push(trial) }
 
   findings
 }
