@@ -1,9 +1,7 @@
 # Notes
 
 ## Open questions
-- **Which is a bone's "first listed feature"?** It's the last thing that bones are ranked by. Here it's
-  the first of the bone's `features` in the result, which are those worth examining. The alternative is
-  the bone's first feature in the study, disputed or not.
+None.
 
 ## Rules that must always hold
 1. A feature that wasn't preserved is never treated as absent.
@@ -14,12 +12,17 @@
 5. Only I can change my scores, and after closing nobody can. A closed study never reopens. The
    organizer can only discard them, by removing me before closing or by deleting the study.
 6. Nobody outside a study sees any of it.
-7. A score that was acknowledged isn't lost, and a study that was closed gets its result, even if
-   the server crashes.
+7. A score that was acknowledged isn't lost, and a study that was closed or a revision that was
+   acknowledged gets its result, even if the server crashes. A revision goes only with its study.
 8. The bone list has every dispute whose alternative reading would rule out a tied tree, and no other.
    Given the same trees found, it doesn't depend on which tied tree is reported.
 9. The consensus never shows a group that a tied tree lacks, or that an equally short tree one move from
    a tied tree lacks.
+10. A revision never changes anyone's scores, the blind result or an earlier revision.
+11. A revision is analyzed on just the agreements in force, and the merged scores everywhere else.
+    Rules 1 to 3, 8 and 9 hold of its result, for those scores.
+12. A revision's tree never needs more changes, under its scores, than any tree found in an earlier
+    result of the study.
 
 ## Other rules
 - At most 500 trees of each length are kept, and readings are tried against those alone.
@@ -44,3 +47,18 @@
 - An account can't be deleted or renamed. A new one's name can't be an email address, which is any name
   with an @ after its first character. An older account with such a name can organize, but can't be
   added to a study.
+- Only the organizer makes a revision, and only of a finished study whose last revision is finished.
+- Any dispute of the blind scores can be agreed, with any valid score, and nothing else can. Agreeing
+  the score that's already in force is accepted, and `agreed` then names the later revision.
+- A refused entry is named by its list and position, as in `agree[0]`. It's the first one that's wrong,
+  with `agree` read before `withdraw`, so a dispute that's named twice is refused at its second entry.
+- A revision's request whose form is wrong, such as one with no entries, is 400 whoever sends it. The
+  entries are only compared with the study after the 404, the 403 and the 409s. While the 20th revision
+  is being analyzed, another gets `analyzing`.
+- A revision that doesn't exist is 404 even if the study is open or being analyzed. The record of such a
+  study is empty.
+- The record shows an uncertain score's states once each, in the feature's order.
+- A revision's search also takes up the earlier results' trees, so those that are still within one change
+  of the shortest are among its trees found, if there's room.
+- `groups_gained` and `groups_lost` go by the consensus that the blind result shows, even one that was
+  worked out under an older rule.
