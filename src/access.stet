@@ -97,11 +97,11 @@ pub fn Viewer.sheet(self, state: State, researcher_id: Str, code: Str) -> Sheet?
   stored.read(private_rows.read_as(if @study.is_closed { stored.owner } else { @user_id }))
 }
 
-pub fn Viewer.outcome(self, state: State) -> Outcome {
+pub fn Viewer.outcome(self, state: State, revision: Int) -> Outcome {
   if not @study.is_closed {
     fail error.conflict("This study is still open.", code: "not_closed")
   }
 
-  state.outcomes.get(@study_id)
+  state.outcomes.get((@study_id, revision))
     else fail error.conflict("The analysis hasn't finished.", code: "analyzing")
 }

@@ -102,12 +102,12 @@ fn analyze_study(job: jobs.Job<Text>) -> Frozen<Report>? {
 
 fn save(edit state: State, edit _tx: Tx, id: Text, answer: Frozen<Report>?) {
   claim if answer is some(report) and (old state).studies.has(id) and report.is_of(old state, id) {
-    report.basis.is_stored(state, id)
+    report.basis.is_stored(state, id, 0)
   }
 
   report = answer else return
   study = state.studies.get(id) else return  // It was deleted during its analysis.
   if not study.is_closed { panic("a closed study never reopens") }
 
-  report.add_to(edit state, id)
+  report.add_to(edit state, id, 0)
 }

@@ -106,20 +106,20 @@ pub fn specimen_for(state: State, caller: SignedIn<Text>, id: Str, code: Str) ->
     any at, specimen in state.specimens(id) {
       specimen.code == code
         and result.name == specimen.name
-        and state.findings.row((id, at)) is some(findings)
+        and state.findings.row((id, 0, at)) is some(findings)
         and result.shows(findings, state.features(id))
     }
   }
 
   claim if succeeds {
-    state.outcomes.row(id)?.is_truncated == result.some_trees_dropped
+    state.outcomes.row((id, 0))?.is_truncated == result.some_trees_dropped
   }
 
   viewer = access.viewer_for(state, caller, id)
-  outcome = viewer.outcome(state)
+  outcome = viewer.outcome(state, 0)
   specimens = viewer.revealed_specimens(state)
   at = error.found(specimens.find_where(specimen => specimen.code == code))
-  findings = state.findings.get((id, at)) else panic("each specimen has findings")
+  findings = state.findings.get((id, 0, at)) else panic("each specimen has findings")
   team_sheets = viewer.study.researchers.map(researcher => {
     (researcher.name, viewer.sheet(state, researcher.id, code))
   })
@@ -202,11 +202,11 @@ pub proof fn shown_verdicts_are_true(
   specimen: Size,
   feature: Size,
 ) {
-  require basis.is_stored(state, id),
+  require basis.is_stored(state, id, 0),
     specimen < state.specimens(id).size,
     feature < state.features(id).size
 
-  spec trials = trials_of(state.findings.row((id, specimen))?.trials else [], feature)
+  spec trials = trials_of(state.findings.row((id, 0, specimen))?.trials else [], feature)
   claim (trials.size > 0) == is_disagreement(basis.votes[feature][specimen])
   claim (any trial in trials { trial.rival is not none })
     == could_change_tree(basis.analysis, basis.votes, specimen, feature)
@@ -233,11 +233,11 @@ pub proof fn shown_worth_is_true(
   specimen: Size,
   feature: Size,
 ) {
-  require basis.is_stored(state, id),
-    state.outcomes.row(id)?.important_count is not none,
+  require basis.is_stored(state, id, 0),
+    state.outcomes.row((id, 0))?.important_count is not none,
     specimen < state.specimens(id).size
 
-  spec trials = trials_of(state.findings.row((id, specimen))?.trials else [], feature)
+  spec trials = trials_of(state.findings.row((id, 0, specimen))?.trials else [], feature)
   claim every trial in trials { trial.rules_out is not none }
   claim (any trial in trials { trial.is_worth_examining() })
     == could_rule_out(basis.analysis, basis.votes, specimen, feature)

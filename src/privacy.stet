@@ -78,8 +78,8 @@ spec fn differ_only_by(a: State, b: State, swap: Swap) -> Bool {
 
   studies.contents() == b.studies.contents()
     and designs.contents() == b.designs.contents()
-    and outcomes.contents() == b.outcomes.contents()
-    and (every key: (Text, Int) {
+    and (every key: (Text, Int) { outcomes.row(key) == b.outcomes.row(key) })
+    and (every key: (Text, Int, Int) {
       trees.row(key) == b.trees.row(key) and findings.row(key) == b.findings.row(key)
     })
     and (every id: Text {

@@ -62,14 +62,16 @@ pub proof fn bones_could_rule_out(
 }
 
 // Whether the study's stored result is this right analysis of its saved scores.
-pub spec fn Basis.is_stored(self, state: State, id: Str) -> Bool {
+pub spec fn Basis.is_stored(self, state: State, id: Str, revision: Int) -> Bool {
   @is_of(state, id)
-    and state.outcomes.row(id) is some(outcome)
+    and state.outcomes.row((id, revision)) is some(outcome)
     and @gives_outcome(outcome, state.features(id))
-    and state.trees.count_in(:under(id)) == @analysis.trees.size
-    and (every number: Int { state.trees.row((id, number)) == @analysis.trees.get(number) })
+    and state.trees.count_in(:under((id, revision))) == @analysis.trees.size
+    and (every number: Int {
+      state.trees.row((id, revision, number)) == @analysis.trees.get(number)
+    })
     and every specimen in 0..state.specimens(id).size {
-      state.findings.row((id, specimen)) is some(findings)
+      state.findings.row((id, revision, specimen)) is some(findings)
         and are_findings_of(findings, @analysis, specimen)
     }
 }
@@ -141,26 +143,26 @@ fn findings_of(found: Analysis, specimens: Size) -> List<Findings> {
   findings
 }
 
-// Adds the rows of a study's result, which can be done only once.
-pub fn Report.add_to(self, edit state: State, id: Str) {
-  claim if @is_of(old state, id) { @basis.is_stored(state, id) }
+// Adds the rows of one of a study's results, which can be done only once.
+pub fn Report.add_to(self, edit state: State, id: Str, revision: Int) {
+  claim if @is_of(old state, id) { @basis.is_stored(state, id, revision) }
 
-  if state.trees.count_under(id) != 0 { panic("a study gets one result") }
-  state.outcomes.insert(id, @outcome)
+  if state.trees.count_under((id, revision)) != 0 { panic("a result is saved once") }
+  state.outcomes.insert((id, revision), @outcome)
   for position, tree in @trees {
-    invariant state.trees.count_in(:under(id)) == position
+    invariant state.trees.count_in(:under((id, revision))) == position
     invariant every number: Int {
-      state.trees.row((id, number)) == @trees[..position].get(number)
+      state.trees.row((id, revision, number)) == @trees[..position].get(number)
     }
 
-    state.trees.insert((id, position), tree)
+    state.trees.insert((id, revision, position), tree)
   }
 
   for specimen, findings in @findings {
     invariant every earlier in 0..specimen {
-      state.findings.row((id, earlier)) == some(@findings[earlier])
+      state.findings.row((id, revision, earlier)) == some(@findings[earlier])
     }
 
-    state.findings.insert((id, specimen), findings)
+    state.findings.insert((id, revision, specimen), findings)
   }
 }

@@ -41,14 +41,14 @@ spec fn TreeView.shows(self, analysis: Analysis, number: Int, names: [Text]) -> 
 // Tree 0 is the reported one.
 pub fn tree_for(state: State, caller: SignedIn<Text>, id: Str, number: Int) -> TreeView {
   claim every basis: Basis {
-    if succeeds and basis.is_stored(state, id) {
+    if succeeds and basis.is_stored(state, id, 0) {
       result.shows(basis.analysis, number, state.names(id))
     }
   }
 
   viewer = access.viewer_for(state, caller, id)
-  _ = viewer.outcome(state)  // This fails until there is one.
-  tree_view(error.found(state.trees.get((id, number))), viewer.revealed_specimens(state))
+  _ = viewer.outcome(state, 0)  // This fails until there is one.
+  tree_view(error.found(state.trees.get((id, 0, number))), viewer.revealed_specimens(state))
 }
 
 fn tree_view(found: FoundTree, specimens: [Specimen]) -> TreeView {
@@ -97,7 +97,7 @@ pub data ResultView is Json {
 // It's inline so that the proof in src/privacy.stet follows its code, and not just its claims.
 pub inline fn result_for(state: State, caller: SignedIn<Text>, id: Str) -> ResultView {
   claim every basis: Basis {
-    if succeeds and basis.is_stored(state, id) {
+    if succeeds and basis.is_stored(state, id, 0) {
       result.tree.shows(basis.analysis, 0, state.names(id))
         and result.trees_found == basis.analysis.trees.size
         and result.shortest_trees
@@ -110,14 +110,14 @@ pub inline fn result_for(state: State, caller: SignedIn<Text>, id: Str) -> Resul
 
   // The bones are the stored ones, which `Basis.is_stored` says are the right ones.
   claim if succeeds {
-    state.outcomes.row(id) is some(outcome)
+    state.outcomes.row((id, 0)) is some(outcome)
       and result.bones.size == outcome.bones.size
       and every i, bone in outcome.bones {
         result.bones[i].shows(bone, state.specimens(id), state.features(id))
       }
   }
 
-  claim if succeeds and state.outcomes.row(id) is some(outcome) {
+  claim if succeeds and state.outcomes.row((id, 0)) is some(outcome) {
     listed = result.bones.sum(bone => bone.features.size)
     if outcome.important_count is some(count) {
       result.important_disputes == count
@@ -129,13 +129,13 @@ pub inline fn result_for(state: State, caller: SignedIn<Text>, id: Str) -> Resul
   }
 
   viewer = access.viewer_for(state, caller, id)
-  outcome = viewer.outcome(state)
-  reported = error.found(state.trees.get((id, 0)))
+  outcome = viewer.outcome(state, 0)
+  reported = error.found(state.trees.get((id, 0, 0)))
   specimens = viewer.revealed_specimens(state)
   result_view(
     outcome,
     reported,
-    state.trees.count_under(id),
+    state.trees.count_under((id, 0)),
     specimens,
     viewer.design(state).features,
   )

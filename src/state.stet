@@ -66,13 +66,21 @@ pub type State {
   // By study, researcher and code, and owned by that researcher.
   pub sheets: store.Table<(Text, Text, Text), Private<Sheet>> = store.Table(),
 
-  // The analysis adds these.
-  pub outcomes: store.Table<Text, Outcome> = store.Table(),
-  pub trees: store.Table<(Text, Int), FoundTree> = store.Table(),    // by position
-  pub findings: store.Table<(Text, Int), Findings> = store.Table(),  // by position in the key
+  // An analysis adds these, under its study and revision. Revision 0 is the blind result.
+  pub outcomes: store.Table<(Text, Int), Outcome> = store.Table(),
+  pub trees: store.Table<(Text, Int, Int), FoundTree> = store.Table(),    // by position
+  pub findings: store.Table<(Text, Int, Int), Findings> = store.Table(),  // by position in the key
 }
 
-pub State is store.Tables
+pub State is store.Tables {
+  outcomes as store.key_version(2, by: blind_outcome_key)
+  trees as store.key_version(2, by: blind_row_key)
+  findings as store.key_version(2, by: blind_row_key)
+}
+
+// A result that was saved before there were revisions is its study's blind one.
+fn blind_outcome_key(id: Text) -> (Text, Int)? { (id, 0) }
+fn blind_row_key(key: (Text, Int)) -> (Text, Int, Int)? { (key.0, 0, key.1) }
 
 // These let a claim read a study's rows. Code has to go through src/access.stet.
 pub spec fn State.features(self, id: Str) -> [Feature] { @designs.row(id)?.features else [] }
@@ -121,7 +129,7 @@ pub type Status = open | analyzing | finished
 pub Status is Json
 
 pub fn State.status(self, id: Str, study: Study) -> Status {
-  if not study.is_closed { :open } else if @outcomes.has(id) { :finished } else { :analyzing }
+  if not study.is_closed { :open } else if @outcomes.has((id, 0)) { :finished } else { :analyzing }
 }
 
 pub fn State.remove_study(edit self, id: Str) {
@@ -132,8 +140,8 @@ pub fn State.remove_study(edit self, id: Str) {
   @studies.remove(id)
   @designs.remove(id)
   @code_keys.remove(id)
-  @outcomes.remove(id)
   _ = @sheets.remove_range(:under(id))
+  _ = @outcomes.remove_range(:under(id))
   _ = @trees.remove_range(:under(id))
   _ = @findings.remove_range(:under(id))
 }
@@ -208,12 +216,15 @@ pub State is saved_state.Stored {
 
     is_result_final = outcomes.all_changes(
       before.outcomes,
-      (id, _, _) => may_change_result(before, after, id),
+      ((id, revision), _, _) => may_change_result(before, after, id, revision),
     )
-      and trees.all_changes(before.trees, ((id, _), _, _) => may_change_result(before, after, id))
+      and trees.all_changes(
+        before.trees,
+        ((id, revision, _), _, _) => may_change_result(before, after, id, revision),
+      )
       and findings.all_changes(
         before.findings,
-        ((id, _), _, _) => may_change_result(before, after, id),
+        ((id, revision, _), _, _) => may_change_result(before, after, id, revision),
       )
     kept_result = tx.keeps_rule("only a closed study gets a result, and only once", is_result_final)
     proved require kept_result
@@ -227,7 +238,10 @@ pub State is saved_state.Stored {
 }
 
 // A result's rows are added together, and go only when their study does.
-fn may_change_result(before: State, after: State, id: Str) -> Bool {
+fn may_change_result(before: State, after: State, id: Str, revision: Int) -> Bool {
   if not after.studies.has(id) { return before.studies.has(id) }
-  before.is_closed(id) and not before.outcomes.has(id) and after.outcomes.has(id)
+  before.is_closed(id)
+    and revision == 0
+    and not before.outcomes.has((id, revision))
+    and after.outcomes.has((id, revision))
 }

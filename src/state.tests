@@ -98,24 +98,24 @@ fn new_outcome() -> Outcome {
 test "only a closed study gets a result, and only once" {
   outcome = new_outcome()
 
-  expect not is_allowed(open_state(), "", state => state.outcomes.put("s", outcome))
-  expect not is_allowed(closed_state(), "", state => state.outcomes.put("gone", outcome))
-  expect is_allowed(closed_state(), "", state => state.outcomes.put("s", outcome))
+  expect not is_allowed(open_state(), "", state => state.outcomes.put(("s", 0), outcome))
+  expect not is_allowed(closed_state(), "", state => state.outcomes.put(("gone", 0), outcome))
+  expect is_allowed(closed_state(), "", state => state.outcomes.put(("s", 0), outcome))
 
   var finished = closed_state()
-  finished.outcomes.put("s", outcome)
-  expect not is_allowed(finished, "", state => state.outcomes.remove("s"))
+  finished.outcomes.put(("s", 0), outcome)
+  expect not is_allowed(finished, "", state => state.outcomes.remove(("s", 0)))
   tree = FoundTree { tree: :tip(0), changes: 0 }
-  expect not is_allowed(finished, "", state => state.trees.put(("s", 0), tree))
+  expect not is_allowed(finished, "", state => state.trees.put(("s", 0, 0), tree))
   findings = Findings { merged: [], trials: [] }
-  expect not is_allowed(finished, "", state => state.findings.put(("s", 0), findings))
+  expect not is_allowed(finished, "", state => state.findings.put(("s", 0, 0), findings))
 }
 
 test "no tree or finding is added ahead of its study's outcome" {
   tree = FoundTree { tree: :tip(0), changes: 0 }
-  expect not is_allowed(closed_state(), "", state => state.trees.put(("s", 0), tree))
+  expect not is_allowed(closed_state(), "", state => state.trees.put(("s", 0, 0), tree))
   findings = Findings { merged: [], trials: [] }
-  expect not is_allowed(closed_state(), "", state => state.findings.put(("s", 0), findings))
+  expect not is_allowed(closed_state(), "", state => state.findings.put(("s", 0, 0), findings))
 }
 
 test "a removed study leaves nothing behind, and takes nothing of another's" {
@@ -125,16 +125,17 @@ test "a removed study leaves nothing behind, and takes nothing of another's" {
     state.designs.put(id, Design { features: [], codes: [] })
     state.code_keys.put(id, Private("olga", CodeKey { specimens: [] }))
     state.sheets.put((id, "ann", "A"), Private("ann", Sheet { readings: [] }))
-    state.outcomes.put(id, new_outcome())
-    state.trees.put((id, 0), FoundTree { tree: :tip(0), changes: 0 })
-    state.findings.put((id, 0), Findings { merged: [], trials: [] })
+    state.outcomes.put((id, 0), new_outcome())
+    state.trees.put((id, 0, 0), FoundTree { tree: :tip(0), changes: 0 })
+    state.findings.put((id, 0, 0), Findings { merged: [], trials: [] })
   }
 
   state.remove_study("s")
   expect state.studies.all().keys() == ["s2"] and state.designs.all().keys() == ["s2"]
-  expect state.code_keys.all().keys() == ["s2"] and state.outcomes.all().keys() == ["s2"]
+  expect state.code_keys.all().keys() == ["s2"] and state.outcomes.all().keys() == [("s2", 0)]
   expect state.sheets.all().keys() == [("s2", "ann", "A")]
-  expect state.trees.all().keys() == [("s2", 0)] and state.findings.all().keys() == [("s2", 0)]
+  expect state.trees.all().keys() == [("s2", 0, 0)]
+  expect state.findings.all().keys() == [("s2", 0, 0)]
 }
 
 test "a member organizes at most 200 studies" {
