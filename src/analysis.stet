@@ -1,6 +1,6 @@
 // What happens at closing: the scores are merged, trees are searched for, and each disputed reading
 // is tried in turn against all of those trees.
-import ./profiles { are_profiles_of, Profile, profiles_of, rereading_costs }
+import ./profiles { are_profiles_of, changes_on, Profile, profiles_of, rereading_costs }
 import ./readings { alternatives, is_disagreement, merge, Reading }
 import ./search
 import ./trees { Column, length, mismatch, total_changes, Tree }
@@ -126,14 +126,28 @@ pub spec fn Analysis.is_of(self, votes: [Votes], specimens: Int) -> Bool {
     }
 }
 
-pub fn analyze(votes: [Votes], specimens: Size) -> Analysis {
+// Whether the reported tree needs no more changes than this one, under the analysis's scores.
+pub spec fn Analysis.is_as_short_as(self, tree: Tree) -> Bool {
+  @trees.size > 0 and length(@trees[0].tree, @columns) <= length(tree, @columns)
+}
+
+// `earlier` has the trees that the study's earlier results found.
+pub fn analyze(votes: [Votes], specimens: Size, earlier: [Tree] = []) -> Analysis {
   require specimens >= 2
   claim result.is_of(votes, specimens)
   claim count_the_ruled_out(result.trials, result.trees, result.columns)
+  claim every tree in earlier { result.is_as_short_as(tree) }
 
   columns = votes.map(feature => feature.map(readings => merge(readings)))
-  candidates = search.search(columns, specimens)
+  candidates = search.search(columns, specimens, earlier)
   trees = rank(candidates.trees, columns, specimens)
+  tips = profiles_of(columns, specimens)
+  for tree in earlier {
+    if changes_on(tree, tips, columns) < trees[0].changes {
+      panic("the search lost a shorter tree")
+    }
+  }
+
   trials = try_readings(all_alternatives(votes), trees, columns, specimens)
   Analysis { columns, trees, is_truncated: candidates.is_truncated, trials }
 }

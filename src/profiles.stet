@@ -2,7 +2,7 @@
 part proofs/profiles
 
 import ./readings { Reading }
-import ./trees { best_states, Column, fewest, mismatch, parent_states, Tree }
+import ./trees { best_states, Column, fewest, length, mismatch, parent_states, Tree }
 
 // The possible states of every feature. Loops over these are vectorized.
 pub type Profile = List<u16>
@@ -88,5 +88,41 @@ fn best_profile(tree: Tree, tips: [Profile], columns: ProofOnly<List<Column>>) -
     :tip(specimen) => tips[specimen]
     :fork(left, right) =>
       join(best_profile(left, tips, columns), best_profile(right, tips, columns))
+  }
+}
+
+// Returns the same as `trees.total_changes`, but counts all the features at once. That's many times
+// quicker, for when there are thousands of trees to count.
+pub fn changes_on(tree: Tree, tips: [Profile], columns: [Column]) -> Int {
+  proved require are_profiles_of(tips, columns)
+  claim result == length(tree, columns)
+
+  var counts = List.filled(columns.size, 0)
+  _ = add_changes(tree, tips, proof_only(columns), edit counts)
+  counts.sum()
+}
+
+// Adds each feature's changes in this subtree to its count, and returns the subtree's best states.
+fn add_changes(
+  tree: Tree,
+  tips: [Profile],
+  columns: ProofOnly<List<Column>>,
+  edit counts: List<Int>,
+) -> Profile {
+  proved require are_profiles_of(tips, columns) and counts.size == columns.size
+  claim result.size == columns.size and counts.size == columns.size
+  claim every feature, column in columns {
+    result[feature] == best_states(tree, column)
+      and counts[feature] == (old counts)[feature] + fewest(tree, column)
+  }
+
+  match tree {
+    :tip(specimen) => tips[specimen]
+    :fork(left, right) => {
+      a = add_changes(left, tips, columns, edit counts)
+      b = add_changes(right, tips, columns, edit counts)
+      for feature in 0..counts.size { counts[feature] += mismatch(a[feature], b[feature]) }
+      join(a, b)
+    }
   }
 }

@@ -1,7 +1,7 @@
 // The search for trees that need few changes. It isn't sure to find the shortest one there is.
 import random
 import ./branches { Branches }
-import ./profiles { Profile, profiles_of }
+import ./profiles { changes_on, Profile, profiles_of }
 import ./trees { Column, Tree, total_changes }
 
 const starts = 20
@@ -19,8 +19,14 @@ pub data Candidates {
 
 data Counted { shape: Branches, changes: Int }
 
-// Keeps up to `room` trees of each length. The same scores always give the same trees.
-pub fn search(columns: [Column], specimens: Size, room: Size = 500) -> Candidates {
+// Keeps up to `room` trees of each length. It also goes on from the `known` trees, so its first is
+// as short as any of those. The same scores and known trees always give the same trees.
+pub fn search(
+  columns: [Column],
+  specimens: Size,
+  known: [Tree] = [],
+  room: Size = 500,
+) -> Candidates {
   require specimens >= 2, room >= 1
 
   tips = profiles_of(columns, specimens)
@@ -30,11 +36,38 @@ pub fn search(columns: [Column], specimens: Size, room: Size = 500) -> Candidate
     peaks.push(climb(Branches.grow(tips, order), tips, columns))
   }
 
-  gather(peaks, tips, columns, room)
+  seeds = shortest_among(known, tips, columns)
+  if seeds.min_by(seed => seed.changes) is some(best) {
+    peaks.push(climb(best.shape, tips, columns))
+  }
+
+  gather(peaks, seeds, tips, columns, room)
 }
 
-// Collects the trees around these, and begins a new round whenever it meets a shorter one.
-fn gather(take peaks: List<Counted>, tips: [Profile], columns: [Column], room: Size) -> Candidates {
+// Returns the trees that are within one change of the shortest of them.
+fn shortest_among(trees: [Tree], tips: [Profile], columns: [Column]) -> List<Counted> {
+  proved require profiles.are_profiles_of(tips, columns)
+
+  counts = trees.map(tree => changes_on(tree, tips, columns))
+  fewest = counts.min() else return []
+  var shortest = List<Counted>()
+  for at, changes in counts {
+    if changes > fewest + max_extra { continue }
+    shortest.push(Counted { shape: Branches.of(trees[at], tips.size), changes })
+  }
+
+  shortest
+}
+
+// Collects the trees around the peaks and the known trees, and begins a new round whenever it meets
+// a shorter one. No known tree may be shorter than all of the peaks.
+fn gather(
+  take peaks: List<Counted>,
+  known: [Counted],
+  tips: [Profile],
+  columns: [Column],
+  room: Size,
+) -> Candidates {
   // Of all the earlier trees, only the last round's shortest can still be within one change.
   var earlier = List<Counted>()
   loop {
@@ -42,8 +75,10 @@ fn gather(take peaks: List<Counted>, tips: [Profile], columns: [Column], room: S
     var pool = Pool { room, fewest: peaks[0].changes }
 
     // They go in last, or they could fill the room that the reported tree's neighbors need.
-    shorter =
-      pool.explore(peaks, tips) else pool.explore(earlier, tips) else return pool.candidates()
+    shorter = pool.explore(peaks, tips)
+      else pool.explore(earlier, tips)
+      else pool.explore(known, tips)
+      else return pool.candidates()
     earlier = pool.shortest()
     peaks.push(climb(shorter, tips, columns))
   }

@@ -31,7 +31,7 @@ test "a tree that was found is left out only if it's too long, or with a warning
   _ = first_round.explore([start], tips)
   early = first_round.candidates().trees
 
-  found = gather([start], tips, columns, room)
+  found = gather([start], [], tips, columns, room)
   fewest = total_changes(found.trees[0], columns)
   left_out = early.filter(tree => not found.trees.has(tree))
   expect found.is_truncated or left_out.all(tree => total_changes(tree, columns) > fewest + 1)
@@ -58,4 +58,47 @@ test "it says when more trees tie than it can keep" {
   expect Set.of(whole.trees) == Set.of(every_tree(5)) and not whole.is_truncated
   part = search(columns, 5, room: 14)
   expect part.trees.size == 14 and part.is_truncated
+}
+
+// It climbs from other starts than `search` does, and so often ends elsewhere.
+fn trees_from_another_search(columns: [Column], specimens: Size) -> List<Tree> {
+  tips = profiles_of(columns, specimens)
+  var rng = random.new(2), order = List.filled_by(specimens, i => Size(i))
+  List.filled_by(60, _ => {
+    rng.shuffle(edit order)
+    climb(Branches.grow(tips, order), tips, columns).shape.rooted()
+  })
+}
+
+test "it keeps the known trees that are short enough, including those that it would have missed" {
+  set_time_limit(2m)
+  var shorter_count = 0, missed_count = 0
+  for seed in 0..8 {
+    var rng = random.new(u64(seed))
+    columns = random_columns(edit rng, 18, 60)
+    known = trees_from_another_search(columns, 18)
+    (alone, found) = (search(columns, 18), search(columns, 18, known))
+    fewest = total_changes(found.trees[0], columns)
+    expect not found.is_truncated and fewest <= total_changes(alone.trees[0], columns)
+    for tree in known {
+      expect fewest <= total_changes(tree, columns)
+      expect found.trees.has(tree) == (total_changes(tree, columns) <= fewest + 1)
+    }
+
+    if fewest < total_changes(alone.trees[0], columns) {
+      shorter_count += 1
+    } else if known.any(tree => found.trees.has(tree) and not alone.trees.has(tree)) {
+      missed_count += 1
+    }
+  }
+
+  // Otherwise a search that ignored the known trees would pass.
+  expect shorter_count > 0 and missed_count > 0
+}
+
+test "counting all the features at once agrees with counting each" (seed: u64) {
+  var rng = random.new(seed)
+  count = rng.between(2, 20)
+  (columns, tree) = (random_columns(edit rng, count, rng.below(40)), random_tree(edit rng, count))
+  expect changes_on(tree, profiles_of(columns, count), columns) == total_changes(tree, columns)
 }
