@@ -74,10 +74,11 @@ inline fn writes_alike<T>(
 
 spec fn differ_only_by(a: State, b: State, swap: Swap) -> Bool {
   // A new table won't compile until it's listed here.
-  State { studies, designs, code_keys, sheets, outcomes, trees, findings } = a
+  State { studies, designs, code_keys, sheets, revisions, outcomes, trees, findings } = a
 
   studies.contents() == b.studies.contents()
     and designs.contents() == b.designs.contents()
+    and revisions.contents() == b.revisions.contents()
     and (every key: (Text, Int) { outcomes.row(key) == b.outcomes.row(key) })
     and (every key: (Text, Int, Int) {
       trees.row(key) == b.trees.row(key) and findings.row(key) == b.findings.row(key)

@@ -3,6 +3,7 @@ import json { Json }
 import server/private_rows { Private }
 import server/saved_state { Tx }
 import server/store
+import ./agreements { Revision }
 import ./analysis { FoundTree, Trial, Votes }
 import ./bones { Bone }
 import ./design { CodeKey, Design, Feature, Name, Specimen }
@@ -12,6 +13,7 @@ import ./sheets { Sheet }
 pub data Person { id: Text, name: Text }
 
 pub const max_researchers = 12
+pub const max_revisions = 20
 
 pub data Study {
   title: Name,
@@ -65,6 +67,7 @@ pub type State {
   pub code_keys: store.Table<Text, Private<CodeKey>> = store.Table(),  // owned by the organizer
   // By study, researcher and code, and owned by that researcher.
   pub sheets: store.Table<(Text, Text, Text), Private<Sheet>> = store.Table(),
+  pub revisions: store.Table<Text, List<Revision>> = store.Table(),  // Revision 1 comes first.
 
   // An analysis adds these, under its study and revision. Revision 0 is the blind result.
   pub outcomes: store.Table<(Text, Int), Outcome> = store.Table(),
@@ -129,17 +132,32 @@ pub type Status = open | analyzing | finished
 pub Status is Json
 
 pub fn State.status(self, id: Str, study: Study) -> Status {
-  if not study.is_closed { :open } else if @outcomes.has((id, 0)) { :finished } else { :analyzing }
+  if study.is_closed { @result_status(id, 0) } else { :open }
 }
+
+pub fn State.result_status(self, id: Str, revision: Int) -> Status {
+  if @outcomes.has((id, revision)) { :finished } else { :analyzing }
+}
+
+pub fn State.revisions_of(self, id: Str) -> List<Revision> { @revisions.get(id) else [] }
 
 pub fn State.remove_study(edit self, id: Str) {
   // A new table won't compile until it's listed here.
-  State { studies: _, designs: _, code_keys: _, sheets: _, outcomes: _, trees: _, findings: _ } =
-    self
+  State {
+    studies: _,
+    designs: _,
+    code_keys: _,
+    sheets: _,
+    revisions: _,
+    outcomes: _,
+    trees: _,
+    findings: _,
+  } = self
 
   @studies.remove(id)
   @designs.remove(id)
   @code_keys.remove(id)
+  @revisions.remove(id)
   _ = @sheets.remove_range(:under(id))
   _ = @outcomes.remove_range(:under(id))
   _ = @trees.remove_range(:under(id))
@@ -156,7 +174,7 @@ pub State is saved_state.Stored {
 
   fn rules(before: State, after: State, edit tx: Tx) {
     // A new table won't compile until it's listed here.
-    State { studies, designs, code_keys, sheets, outcomes, trees, findings } = after
+    State { studies, designs, code_keys, sheets, revisions, outcomes, trees, findings } = after
 
     only_organizer = studies.all_changes(before.studies, (_, was, now) => {
       (was is none or was?.organizer.id == tx.user_id)
@@ -226,8 +244,33 @@ pub State is saved_state.Stored {
         before.findings,
         ((id, revision, _), _, _) => may_change_result(before, after, id, revision),
       )
-    kept_result = tx.keeps_rule("only a closed study gets a result, and only once", is_result_final)
+    kept_result =
+      tx.keeps_rule("only a closed study gets results, and each only once", is_result_final)
     proved require kept_result
+
+    only_added = revisions.all_changes(before.revisions, (id, was, now) => {
+      study = studies.get(id) else return now is none
+      earlier = was else []
+      study.organizer.id == tx.user_id
+        and before.outcomes.has((id, earlier.size))
+        and now is some(all)
+        and all.size == earlier.size + 1
+        and all.size <= max_revisions
+        and all[..earlier.size] == earlier
+    })
+
+    kept_revisions = tx.keeps_rule(
+      "revisions never change, and only the organizer adds one, after the last result and up to 20",
+      only_added,
+    )
+    proved require kept_revisions
+
+    only_recorded = outcomes.all_changes(before.outcomes, ((id, revision), _, now) => {
+      now is none or 0 <= revision <= before.revisions_of(id).size
+    })
+
+    kept_recorded = tx.keeps_rule("a revision is recorded before it gets a result", only_recorded)
+    proved require kept_recorded
 
     tx.guard_rule(
       "a member organizes at most 200 studies",
@@ -241,7 +284,6 @@ pub State is saved_state.Stored {
 fn may_change_result(before: State, after: State, id: Str, revision: Int) -> Bool {
   if not after.studies.has(id) { return before.studies.has(id) }
   before.is_closed(id)
-    and revision == 0
     and not before.outcomes.has((id, revision))
     and after.outcomes.has((id, revision))
 }

@@ -95,7 +95,7 @@ fn new_outcome() -> Outcome {
   }
 }
 
-test "only a closed study gets a result, and only once" {
+test "only a closed study gets results, and each only once" {
   outcome = new_outcome()
 
   expect not is_allowed(open_state(), "", state => state.outcomes.put(("s", 0), outcome))
@@ -118,6 +118,59 @@ test "no tree or finding is added ahead of its study's outcome" {
   expect not is_allowed(closed_state(), "", state => state.findings.put(("s", 0, 0), findings))
 }
 
+fn new_revision(note: Name = "Examined") -> Revision {
+  Revision { note, agree: Map(), withdraw: Set() }
+}
+
+// It has its blind result, and this many revisions with theirs.
+fn revised_state(count: Size) -> State {
+  var state = closed_state()
+  if count > 0 { state.revisions.put("s", List.filled(count, new_revision())) }
+  for revision in 0..=count { state.outcomes.put(("s", revision), new_outcome()) }
+  state
+}
+
+fn add_revision(edit state: State) {
+  state.revisions.put("s", state.revisions_of("s") + [new_revision()])
+}
+
+test "only the organizer adds a revision, after the last result and up to 20" {
+  (user, count) = (each("olga", "ann", ""), each(0, 1, 19, 20))
+  var before = revised_state(count)
+  expect is_allowed(before, user, state => add_revision(edit state))
+    == (user == "olga" and count < 20)
+  expect not is_allowed(before, user, state => {
+    for _ in 0..2 { add_revision(edit state) }
+  })
+
+  before.outcomes.remove(("s", count))
+  expect not is_allowed(before, user, state => add_revision(edit state))
+}
+
+test "a revision never changes, and goes only with its study" {
+  other: List<Revision> =
+    each([], [new_revision("Reworded")], [new_revision("Reworded"), new_revision()])
+  expect not is_allowed(revised_state(1), "olga", state => state.revisions.put("s", other))
+  expect not is_allowed(revised_state(1), "olga", state => state.revisions.remove("s"))
+  expect not is_allowed(State {}, "olga", state => add_revision(edit state))
+  expect is_allowed(revised_state(1), "olga", state => state.remove_study("s"))
+}
+
+test "a revision is recorded before it gets a result, which changes no earlier one" {
+  var before = revised_state(1)
+  add_revision(edit before)
+  (revision, outcome) = (each(-1..=3), Outcome { ..new_outcome(), dispute_count: 1 })
+  expect is_allowed(before, "", state => state.outcomes.put(("s", revision), outcome))
+    == (revision == 2)
+
+  is_tree_accepted = is_allowed(before, "", state => {
+    state.outcomes.put(("s", 2), outcome)
+    state.trees.put(("s", revision, 0), FoundTree { tree: :tip(0), changes: 0 })
+  })
+
+  expect is_tree_accepted == (revision == 2)
+}
+
 test "a removed study leaves nothing behind, and takes nothing of another's" {
   var state = State {}
   for id in ["s", "s2"] {
@@ -125,17 +178,21 @@ test "a removed study leaves nothing behind, and takes nothing of another's" {
     state.designs.put(id, Design { features: [], codes: [] })
     state.code_keys.put(id, Private("olga", CodeKey { specimens: [] }))
     state.sheets.put((id, "ann", "A"), Private("ann", Sheet { readings: [] }))
-    state.outcomes.put((id, 0), new_outcome())
-    state.trees.put((id, 0, 0), FoundTree { tree: :tip(0), changes: 0 })
-    state.findings.put((id, 0, 0), Findings { merged: [], trials: [] })
+    state.revisions.put(id, [new_revision()])
+    for revision in 0..=1 {
+      state.outcomes.put((id, revision), new_outcome())
+      state.trees.put((id, revision, 0), FoundTree { tree: :tip(0), changes: 0 })
+      state.findings.put((id, revision, 0), Findings { merged: [], trials: [] })
+    }
   }
 
   state.remove_study("s")
   expect state.studies.all().keys() == ["s2"] and state.designs.all().keys() == ["s2"]
-  expect state.code_keys.all().keys() == ["s2"] and state.outcomes.all().keys() == [("s2", 0)]
+  expect state.code_keys.all().keys() == ["s2"] and state.revisions.all().keys() == ["s2"]
+  expect state.outcomes.all().keys() == [("s2", 0), ("s2", 1)]
   expect state.sheets.all().keys() == [("s2", "ann", "A")]
-  expect state.trees.all().keys() == [("s2", 0, 0)]
-  expect state.findings.all().keys() == [("s2", 0, 0)]
+  expect state.trees.all().keys() == [("s2", 0, 0), ("s2", 1, 0)]
+  expect state.findings.all().keys() == [("s2", 0, 0), ("s2", 1, 0)]
 }
 
 test "a member organizes at most 200 studies" {
