@@ -1,4 +1,4 @@
-// Closing a study, and the job that then analyzes it.
+// Closing a study, and the job that analyzes it then and after each revision.
 import cores
 import error
 import json { Json }
@@ -8,12 +8,15 @@ import server/jobs
 import server/saved_state { Tx }
 import server/verbs { Verbs }
 import ./access { Viewer }
+import ./agreements { in_force }
 import ./analysis { Votes }
 import ./readings { Reading }
 import ./reports { Report, report_on }
 import ./state { database, State, Status, Study }
+import ./trees { Tree }
 
-// A job holds a study's id, and is owned by its organizer.
+// A job holds a study's id, and is owned by its organizer. A study has at most one at a time, since
+// it can't be revised until its last result is saved.
 type Analyses {}
 Analyses is jobs.Queue { name = "analyses" }
 
@@ -33,12 +36,14 @@ pub fn add_routes(edit router: http.Router<Text>) {
   router.background(() => Analyses {}.run(database, :exact, analyze_study, save, options))
 }
 
+pub fn queue_analysis(edit tx: Tx, id: Str) { Analyses {}.add(edit tx, tx.user_id, id) }
+
 data Closed is Json { status: Status }
 
 fn close(caller: SignedIn<Text>, request: Request, id: Str) -> Response {
   database.write(request, caller, (state, tx) => {
     reply = close_study(edit state, tx, id)
-    Analyses {}.add(edit tx, tx.user_id, id)
+    queue_analysis(edit tx, id)
     reply
   })
 }
@@ -85,29 +90,59 @@ fn votes_on(state: State, viewer: Viewer, code: Str) -> List<List<Reading>> {
   votes
 }
 
-// Returns none if the study has been deleted.
-fn analyze_study(job: jobs.Job<Text>) -> Frozen<Report>? {
-  claim if succeeds and result is some(report) {
-    any saved_state.Database<State>.state(_) returned read { report.is_of(read, job.value) }
+// Returns the trees that were found in the results before this revision's.
+fn earlier_trees(state: State, id: Str, revision: Size) -> List<Tree> {
+  claim every earlier in 0..revision {
+    every number: Int {
+      if state.trees.row((id, earlier, number)) is some(found) { result.has(found.tree) }
+    }
+  }
+
+  var trees = List<Tree>()
+  for earlier in 0..revision {
+    for found in take state.trees.all().under((id, earlier)).values() {
+      trees.push(take found.tree)
+    }
+  }
+
+  trees
+}
+
+data Analyzed { revision: Size, report: Frozen<Report> }
+
+// Works out the study's next result, which is for its last revision if it has any. Returns none if
+// the study has been deleted.
+fn analyze_study(job: jobs.Job<Text>) -> Analyzed? {
+  claim if succeeds and result is some(done) {
+    any saved_state.Database<State>.state(_) returned read {
+      done.report.is_of(read, job.value, done.revision)
+    }
   }
 
   state = database.state()
   viewer = try access.viewer_for_analysis(state, job.value)
   votes = collect_votes(state, viewer)
+  revisions = state.revisions_of(job.value)
+  agreed = in_force(revisions)
+  earlier = earlier_trees(state, job.value, revisions.size)
   features = viewer.design(state).features
   names = viewer.revealed_specimens(state).map(specimen => Text(specimen.name))
-  cores.compute(() => Frozen.of(report_on(votes, features, names)))
+  report = cores.compute(() => Frozen.of(report_on(votes, agreed, earlier, features, names)))
     else fail error.other("the analysis was stopped")
+  Analyzed { revision: revisions.size, report }
 }
 
-fn save(edit state: State, edit _tx: Tx, id: Text, answer: Frozen<Report>?) {
-  claim if answer is some(report) and (old state).studies.has(id) and report.is_of(old state, id) {
-    report.basis.is_stored(state, id, 0)
+fn save(edit state: State, edit _tx: Tx, id: Text, answer: Analyzed?) {
+  claim if answer is some(done)
+      and (old state).studies.has(id)
+      and done.report.is_of(old state, id, done.revision) {
+    done.report.basis.is_stored(state, id, done.revision)
   }
 
-  report = answer else return
+  done = answer else return
   study = state.studies.get(id) else return  // It was deleted during its analysis.
   if not study.is_closed { panic("a closed study never reopens") }
+  if done.revision > state.revisions_of(id).size { panic("a revision goes only with its study") }
 
-  report.add_to(edit state, id, 0)
+  done.report.add_to(edit state, id, done.revision)
 }

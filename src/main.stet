@@ -16,6 +16,7 @@ import ./closing
 import ./disputes
 import ./privacy
 import ./results
+import ./revisions
 import ./scoring
 import ./state { database }
 import ./studies
@@ -32,6 +33,7 @@ fn add_routes(edit router: http.Router<Text>) {
   closing.add_routes(edit router)
   results.add_routes(edit router)
   disputes.add_routes(edit router)
+  revisions.add_routes(edit router)
   router.health("/healthz", () => true)
 }
 

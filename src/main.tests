@@ -11,6 +11,7 @@ import server/two_worlds
 import ./design { Feature }
 import ./disputes { DisputeView }
 import ./model { Notebook, parse_newick, Printed }
+import ./revisions { AgreeEntry, RevisionList, RevisionView, WithdrawEntry }
 import ./sheets { Score }
 
 fn with_server(scenario: fn()) { scenarios.run(main, scenario) }
@@ -268,6 +269,10 @@ test "until closing, nobody else can tell what Ann scored" with scenarios {
       () => score(ann, study, 0, "100"),
       () => score(ann, study, 0, "0? "),
     )
+    for outsider in [bo, olga] {
+      _ = revise(outsider, study, [agreeing(study, 0, "cusps", :missing)])
+    }
+
     worlds.also_get([scores_path(study, 0)])
   })
 }
@@ -290,6 +295,10 @@ test "until closing, a researcher can't tell which specimen has which code" with
     study = setup_of(created)
     expect add_researcher(olga, study, "ann").status() == 201
     expect score(ann, study, 0, "1?~").status() == 204
+
+    for outsider in [ann, bo] {
+      _ = revise(outsider, study, [agreeing(study, 0, "cusps", :missing)])
+    }
 
     // She tries each code, and each name in place of a code.
     for guess in study.codes + whales.map(name => Text(name)) {
@@ -818,6 +827,161 @@ test "only its organizer deletes a study, even while it's being analyzed" with s
   })
 }
 
+// README.md's example, once it's finished. `ann` is the first of its two researchers.
+data Example { olga: TestClient, ann: TestClient, study: Setup }
+
+fn finished_example() -> Example {
+  olga = sign_up("olga")
+  specimens = ["Indohyus", "Pakicetus", "Rodhocetus", "Dorudon"]
+  study = close_with_scores(olga, specimens, readme_features, ["00 01 10 11", "00 01 10 00"])
+  _ = await_result(olga, study)
+  login = anonymous().post("/login", "name=researcher0&password=researcher0+password", :form)
+  Example { olga, ann: as_user("researcher0").with_login(login), study }
+}
+
+fn agreeing(study: Setup, specimen: Size, feature_name: Str, take score: Score) -> AgreeEntry {
+  AgreeEntry { code: study.codes[specimen], feature: feature_name, score }
+}
+
+fn withdrawing(study: Setup, specimen: Size, feature_name: Str) -> WithdrawEntry {
+  WithdrawEntry { code: study.codes[specimen], feature: feature_name }
+}
+
+// A list that's empty is left out.
+fn revise(
+  client: TestClient,
+  study: Setup,
+  agree: [AgreeEntry],
+  withdraw: [WithdrawEntry] = [],
+  note: Str = "Examined",
+) -> Reply {
+  var body = json.object().put("note", note)
+  if not agree.is_empty() { body = body.put("agree", agree) }
+  if not withdraw.is_empty() { body = body.put("withdraw", withdraw) }
+  client.post("{study.path}/revisions", body.finish())
+}
+
+fn record_of(client: TestClient, study: Setup) -> List<RevisionView> {
+  json.decode<RevisionList>(client.get("{study.path}/revisions").body).revisions
+}
+
+fn await_revisions(client: TestClient, study: Setup) {
+  expect becomes_true(15m, () => record_of(client, study).all(it => it.status is :finished))
+}
+
+fn is_refusal(reply: Reply, status: Int, code: Str) -> Bool {
+  reply.status() == status and reply.text_at("error") == code
+}
+
+test "the team sees each revision in the record, with its note and entries" with scenarios {
+  with_server(() => {
+    Example { olga, ann, study } = finished_example()
+    cusps = agreeing(study, 3, "cusps", :state("present"))
+    started = revise(olga, study, [cusps], note: "Examined on 9 January")
+    expect started.status() == 202 and started.body == `{"revision":1,"status":"analyzing"}`
+    await_revisions(ann, study)
+    expect ann.get("{study.path}/revisions").body
+      == `{"revisions":[{"revision":1,"status":"finished","note":"Examined on 9 January","agree":[`
+        + `{"code":"CODE","feature":"cusps","score":{"state":"present"}}],"withdraw":[]}]}`.replace(
+          "CODE",
+          study.codes[3],
+        )
+
+    fusion = agreeing(study, 3, "fusion", :uncertain(["fused", "loose"]))
+    expect revise(olga, study, [fusion, cusps], note: "Second").int_at("revision") == 2
+    await_revisions(ann, study)
+    withdrawn = [withdrawing(study, 3, "cusps"), withdrawing(study, 3, "fusion")]
+    expect revise(olga, study, [], withdrawn, note: "Third").int_at("revision") == 3
+    await_revisions(ann, study)
+    expect record_of(ann, study)[1..] == [
+      RevisionView {
+        revision: 2,
+        status: :finished,
+        note: "Second",
+        agree: [fusion, cusps],
+        withdraw: [],
+      },
+      RevisionView {
+        revision: 3,
+        status: :finished,
+        note: "Third",
+        agree: [],
+        withdraw: withdrawn,
+      },
+    ]
+
+    expect sign_up("eve").get("{study.path}/revisions").status() == 404
+  })
+}
+
+fn refused_field(reply: Reply) -> Text {
+  expect reply.status() == 400
+  reply.text_at("field")
+}
+
+test "a revision with a wrong entry is refused, and nothing of it is saved" with scenarios {
+  with_server(() => {
+    Example { olga, study, .. } = finished_example()
+    cusps = agreeing(study, 3, "cusps", :state("present"))
+    expect revise(olga, study, []).status() == 400
+    expect revise(olga, study, List.filled(1001, cusps)).contains("1 to 1,000 entries")
+    expect refused_field(revise(olga, study, [cusps], note: "")) == "note"
+    expect refused_field(revise(olga, study, [], [withdrawing(study, 3, "fusion")]))
+      == "withdraw[0]"
+    for wrong in [
+      cusps,
+      agreeing(study, 0, "cusps", :state("absent")),
+      agreeing(study, 3, "fusion", :state("huge")),
+      agreeing(study, 3, "fusion", :uncertain(["loose", "loose"])),
+      agreeing(study, 3, "Fusion", :missing),
+      AgreeEntry { code: "Dorudon", feature: "fusion", score: :missing },
+    ] {
+      expect refused_field(revise(olga, study, [cusps, wrong])) == "agree[1]"
+    }
+
+    expect refused_field(revise(olga, study, [agreeing(study, 3, "cusps", :state("huge"))]))
+      == "agree[0]"
+    expect record_of(olga, study).is_empty()
+
+    _ = revise(olga, study, [cusps])
+    await_revisions(olga, study)
+    withdrawn = withdrawing(study, 3, "cusps")
+    expect refused_field(revise(olga, study, [cusps], [withdrawn])) == "withdraw[0]"
+    for wrong in [
+      withdrawn,
+      withdrawing(study, 3, "roots"),
+      WithdrawEntry { ..withdrawn, code: "" },
+    ] {
+      expect refused_field(revise(olga, study, [], [withdrawn, wrong])) == "withdraw[1]"
+    }
+
+    expect revise(olga, study, [], [withdrawn]).int_at("revision") == 2
+    await_revisions(olga, study)
+    expect refused_field(revise(olga, study, [], [withdrawn])) == "withdraw[0]"
+  })
+}
+
+test "only the organizer revises a study, once it's closed, and up to 20 times" with scenarios {
+  with_server(() => {
+    Example { olga, ann, study } = finished_example()
+    cusps = agreeing(study, 3, "cusps", :state("present"))
+    expect is_refusal(revise(ann, study, [cusps]), 403, "not_organizer")
+    expect revise(sign_up("eve"), study, [cusps]).status() == 404
+
+    open = create_study(olga)
+    expect is_refusal(revise(olga, open, [agreeing(open, 3, "cusps", :missing)]), 409, "not_closed")
+    expect record_of(olga, open).is_empty()
+
+    for number in 1..=20 {
+      expect revise(olga, study, [cusps]).int_at("revision") == number
+      await_revisions(olga, study)
+    }
+
+    expect is_refusal(revise(olga, study, [cusps]), 409, "too_many_revisions")
+    expect record_of(ann, study).size == 20
+  })
+}
+
 // A customer here is one study's team.
 fn set_up_customer(name: Str) -> Customer {
   organizer = sign_up(name)
@@ -847,10 +1011,40 @@ test "each route keeps teams apart" with scenarios {
   // An organizer may add any member whose name they know.
   access_test.run(with_server, set_up_customer, [
     :shared_input("POST /studies/:id/researchers", "name"),
+    :untested("/studies/:id/revisions"),  // The next test has a dispute to agree.
+  ])
+}
+
+fn set_up_revising_customer(name: Str) -> Customer {
+  organizer = sign_up(name)
+  study = create_study(organizer, "{name}'s whales", outgroup: "{name}'s find")
+  (ann, bo) = (recruit(organizer, study, "{name}_ann"), recruit(organizer, study, "{name}_bo"))
+  _ = score(ann, study, 0, "1?~")
+  _ = score(bo, study, 0, "000")
+  _ = close(organizer, study)
+  _ = await_result(organizer, study)
+  _ = revise(organizer, study, [agreeing(study, 0, "cusps", :missing)], note: "{name}'s note")
+  await_revisions(organizer, study)
+  Customer { people: [organizer, ann, bo] }
+}
+
+test "each route keeps teams' revisions apart" with scenarios {
+  set_time_limit(5m)
+  access_test.run(with_server, set_up_revising_customer, [
+    :shared_input("POST /studies/:id/researchers", "name"),
+    // The test above has a study that's still open.
+    :untested("/studies/:id/scores/:code"),
+    :untested("DELETE /studies/:id/researchers/:name"),
   ])
 }
 
 test "no sequence of requests breaks a rule" (seed: request_search.Seed) with scenarios {
   set_time_limit(5m)
   request_search.run(with_server, seed, set_up_customer)
+}
+
+test "no sequence of requests to a revised study breaks a rule" (seed: request_search.Seed)
+    with scenarios {
+  set_time_limit(5m)
+  request_search.run(with_server, seed, set_up_revising_customer)
 }

@@ -8,6 +8,7 @@ import ./closing
 import ./design { CodeKey }
 import ./disputes
 import ./results
+import ./revisions { NewRevision }
 import ./scoring { Scores }
 import ./sheets { Sheet }
 import ./state { State }
@@ -157,6 +158,17 @@ pub fn showing_a_specimen(
   reads_alike(state, caller.id, swap, it => disputes.specimen_for(it, caller, id, code))
 }
 
+pub fn showing_the_revisions(
+  state: State,
+  caller: SignedIn<Text>,
+  swap: Swap,
+  id: Str,
+) -> ProofOnly<Bool> fails nothing {
+  claim result
+
+  reads_alike(state, caller.id, swap, it => revisions.revisions_for(it, caller, id))
+}
+
 pub fn saving_scores(
   edit state: State,
   tx: Tx,
@@ -204,6 +216,18 @@ pub fn closing_a_study(edit state: State, tx: Tx, swap: Swap, id: Str) -> ProofO
   claim result
 
   writes_alike(edit state, tx.user_id, swap, it => closing.close_study(edit it, tx, id))
+}
+
+pub fn revising_a_study(
+  edit state: State,
+  tx: Tx,
+  swap: Swap,
+  id: Str,
+  new: NewRevision,
+) -> ProofOnly<Bool> fails nothing {
+  claim result
+
+  writes_alike(edit state, tx.user_id, swap, it => revisions.revise(edit it, tx, id, new))
 }
 
 pub fn deleting_a_study(edit state: State, tx: Tx, swap: Swap, id: Str) -> ProofOnly<Bool>

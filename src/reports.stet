@@ -1,4 +1,5 @@
 // The rows that an analysis adds to a study, and what makes them true.
+import ./agreements { Agreements, are_in_force, are_settled, settle }
 import ./analysis {
   Analysis, analyze, could_rule_out, count_the_ruled_out, FoundTree, important_count,
   is_important_count, Votes, worth_is_true,
@@ -10,14 +11,25 @@ import ./newick
 import ./profiles { profiles_of }
 import ./readings { is_disagreement }
 import ./state { Findings, Outcome, State }
-import ./trees { Group }
+import ./trees { Group, Tree }
 
 // What a result's rows were worked out from. It isn't stored, and only claims read it.
-pub data Basis { votes: List<Votes>, analysis: Analysis }
+pub data Basis { blind: List<Votes>, agreed: Agreements, votes: List<Votes>, analysis: Analysis }
 
-// Whether it has the study's saved scores, and a right analysis of them.
-pub spec fn Basis.is_of(self, state: State, id: Str) -> Bool {
-  state.has_votes(id, @votes) and @analysis.is_of(@votes, state.specimens(id).size)
+// Whether it has the study's saved scores and the agreements in force at this revision, and a right
+// analysis of them, whose tree is as short as any in an earlier result.
+pub spec fn Basis.is_of(self, state: State, id: Str, revision: Int) -> Bool {
+  state.has_votes(id, @blind)
+    and are_in_force(@agreed, state.history(id, revision))
+    and are_settled(@votes, @blind, @agreed)
+    and @analysis.is_of(@votes, state.specimens(id).size)
+    and every earlier in 0..revision {
+      every number: Int {
+        if state.trees.row((id, earlier, number)) is some(found) {
+          @analysis.is_as_short_as(found.tree)
+        }
+      }
+    }
 }
 
 pub spec fn are_findings_of(findings: Findings, analysis: Analysis, specimen: Int) -> Bool {
@@ -34,7 +46,7 @@ pub spec fn Basis.gives_outcome(self, outcome: Outcome, features: [Feature]) -> 
       == @analysis.trees.count(found => found.changes == @analysis.trees[0].changes)
     and outcome.is_truncated == @analysis.is_truncated
     and outcome.dispute_count
-      == @votes.sum(column => column.count(readings => is_disagreement(readings)))
+      == @blind.sum(column => column.count(readings => is_disagreement(readings)))
     and are_grouped_and_ranked(outcome.bones, features)
     // An old result is let off this part alone, so that the routes' claims still cover it.
     and if outcome.important_count is some(count) {
@@ -63,7 +75,7 @@ pub proof fn bones_could_rule_out(
 
 // Whether the study's stored result is this right analysis of its saved scores.
 pub spec fn Basis.is_stored(self, state: State, id: Str, revision: Int) -> Bool {
-  @is_of(state, id)
+  @is_of(state, id, revision)
     and state.outcomes.row((id, revision)) is some(outcome)
     and @gives_outcome(outcome, state.features(id))
     and state.trees.count_in(:under((id, revision))) == @analysis.trees.size
@@ -94,21 +106,32 @@ pub spec fn Report.follows_basis(self, features: [Feature], specimens: Int) -> B
     }
 }
 
-// Whether it's a true result for this study.
-pub spec fn Report.is_of(self, state: State, id: Str) -> Bool {
-  @basis.is_of(state, id) and @follows_basis(state.features(id), state.specimens(id).size)
+// Whether it's a true result for this revision of the study.
+pub spec fn Report.is_of(self, state: State, id: Str, revision: Int) -> Bool {
+  @basis.is_of(state, id, revision) and @follows_basis(state.features(id), state.specimens(id).size)
 }
 
-pub fn report_on(votes: [Votes], features: [Feature], names: [Text]) -> Report {
-  claim result.basis.votes == votes and result.basis.analysis.is_of(votes, names.size)
+// `earlier` has the trees that the study's earlier results found.
+pub fn report_on(
+  blind: [Votes],
+  agreed: Agreements,
+  earlier: [Tree],
+  features: [Feature],
+  names: [Text],
+) -> Report {
+  claim result.basis.blind == blind and identical(result.basis.agreed, agreed)
+  claim are_settled(result.basis.votes, blind, agreed)
+  claim result.basis.analysis.is_of(result.basis.votes, names.size)
+  claim every tree in earlier { result.basis.analysis.is_as_short_as(tree) }
   claim result.follows_basis(features, names.size)
 
-  found = analyze(votes, names.size)
+  votes = settle(blind, agreed)
+  found = analyze(votes, names.size, earlier)
   outcome = Outcome {
     shortest_count: found.trees.count(it => it.changes == found.trees[0].changes),
     consensus: consensus_of(found, names),
     is_truncated: found.is_truncated,
-    dispute_count: votes.sum(column => column.count(readings => is_disagreement(readings))),
+    dispute_count: blind.sum(column => column.count(readings => is_disagreement(readings))),
     bones: bones.to_examine(found.trials, features),
     important_count: important_count(found.trials),
   }
@@ -117,7 +140,7 @@ pub fn report_on(votes: [Votes], features: [Feature], names: [Text]) -> Report {
     outcome,
     trees: found.trees,
     findings: findings_of(found, names.size),
-    basis: proof_only(Basis { votes, analysis: found }),
+    basis: proof_only(Basis { blind, agreed, votes, analysis: found }),
   }
 }
 
@@ -145,7 +168,7 @@ fn findings_of(found: Analysis, specimens: Size) -> List<Findings> {
 
 // Adds the rows of one of a study's results, which can be done only once.
 pub fn Report.add_to(self, edit state: State, id: Str, revision: Int) {
-  claim if @is_of(old state, id) { @basis.is_stored(state, id, revision) }
+  claim if @is_of(old state, id, revision) { @basis.is_stored(state, id, revision) }
 
   if state.trees.count_under((id, revision)) != 0 { panic("a result is saved once") }
   state.outcomes.insert((id, revision), @outcome)

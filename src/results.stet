@@ -104,7 +104,7 @@ pub inline fn result_for(state: State, caller: SignedIn<Text>, id: Str) -> Resul
           == basis.analysis.trees.count(found => found.changes == result.tree.changes)
         and result.some_trees_dropped == basis.analysis.is_truncated
         and result.disputes
-          == basis.votes.sum(column => column.count(readings => is_disagreement(readings)))
+          == basis.blind.sum(column => column.count(readings => is_disagreement(readings)))
     }
   }
 

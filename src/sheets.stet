@@ -67,7 +67,7 @@ pub spec fn Sheet.has_only_states_of(self, features: [Feature]) -> Bool {
 }
 
 // Returns none unless the score names this feature's states, and at least two if it's uncertain.
-fn reading_of(score: Score, feature: Feature) -> Reading? {
+pub fn reading_of(score: Score, feature: Feature) -> Reading? {
   claim (result is some(:missing)) == (score is :missing)
   claim (result is not none) == score.is_valid(feature)
   claim if result is some(reading) { score.means(reading, feature) and fits(reading, feature) }

@@ -104,6 +104,12 @@ pub spec fn State.sheet(self, id: Str, researcher_id: Str, code: Str) -> Sheet? 
   stored.read(private_rows.read_as(stored.owner))
 }
 
+// The revisions up to and including this one.
+pub spec fn State.history(self, id: Str, revision: Int) -> [Revision] {
+  all = @revisions.row(id) else return []
+  if 0 <= revision <= all.size { all[..revision] } else { all }
+}
+
 // Returns the reading of each of these researchers who scored this feature of this specimen.
 pub spec fn State.readings(self, id: Str, team: [Person], code: Str, feature: Int) -> [Reading] {
   last = team.last() else return []
