@@ -97,7 +97,9 @@ pub fn Viewer.sheet(self, state: State, researcher_id: Str, code: Str) -> Sheet?
   stored.read(private_rows.read_as(if @study.is_closed { stored.owner } else { @user_id }))
 }
 
+// Revision 0 is the blind result.
 pub fn Viewer.outcome(self, state: State, revision: Int) -> Outcome {
+  if not 0 <= revision <= state.revisions_of(@study_id).size { fail error.not_found() }
   if not @study.is_closed {
     fail error.conflict("This study is still open.", code: "not_closed")
   }

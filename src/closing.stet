@@ -8,7 +8,6 @@ import server/jobs
 import server/saved_state { Tx }
 import server/verbs { Verbs }
 import ./access { Viewer }
-import ./agreements { in_force }
 import ./analysis { Votes }
 import ./readings { Reading }
 import ./reports { Report, report_on }
@@ -122,14 +121,14 @@ fn analyze_study(job: jobs.Job<Text>) -> Analyzed? {
   state = database.state()
   viewer = try access.viewer_for_analysis(state, job.value)
   votes = collect_votes(state, viewer)
-  revisions = state.revisions_of(job.value)
-  agreed = in_force(revisions)
-  earlier = earlier_trees(state, job.value, revisions.size)
+  revision = state.revisions_of(job.value).size
+  agreed = state.agreed_at(job.value, revision)
+  earlier = earlier_trees(state, job.value, revision)
   features = viewer.design(state).features
   names = viewer.revealed_specimens(state).map(specimen => Text(specimen.name))
   report = cores.compute(() => Frozen.of(report_on(votes, agreed, earlier, features, names)))
     else fail error.other("the analysis was stopped")
-  Analyzed { revision: revisions.size, report }
+  Analyzed { revision, report }
 }
 
 fn save(edit state: State, edit _tx: Tx, id: Text, answer: Analyzed?) {

@@ -4,10 +4,12 @@ import json { Json }
 import server/http { Request, SignedIn }
 import server/verbs { Verbs }
 import ./access { Viewer }
+import ./agreements { Agreement, Agreements, are_in_force, Dispute }
 import ./analysis { could_change_tree, could_rule_out, Trial, verdict_is_true, worth_is_true }
 import ./design { Feature }
-import ./readings { is_disagreement, Reading }
+import ./readings { is_disagreement, merge, Reading }
 import ./reports { are_findings_of, Basis }
+import ./results { WhichResult }
 import ./sheets { Score, score_of, Sheet }
 import ./state { database, Findings, State }
 
@@ -15,8 +17,14 @@ pub fn add_routes(edit router: http.Router<Text>) {
   router.read("GET /studies/:id/result/specimens/:code", show)
 }
 
-fn show(caller: SignedIn<Text>, request: Request, id: Str, code: Str) -> SpecimenView {
-  database.read(request, state => specimen_for(state, caller, id, code))
+fn show(
+  caller: SignedIn<Text>,
+  request: Request,
+  id: Str,
+  code: Str,
+  which: WhichResult,
+) -> SpecimenView {
+  database.read(request, state => specimen_for(state, caller, id, which.revision, code))
 }
 
 // Both counts of changes are under the alternative: the reported tree's, and the favored one's.
@@ -42,8 +50,11 @@ fn trial_view(trial: Trial, feature: Feature) -> TrialView {
   }
 }
 
-// `scores` is by researcher. An old result has no `worth_examining`, since its trials lack
-// `rules_out`.
+// `revision` is the one that last set it.
+pub data AgreedView is Json { score: Score, revision: Int }
+
+// `scores` is by researcher, and always blind. An old result has no `worth_examining`, since its
+// trials lack `rules_out`.
 pub data DisputeView is Json {
   feature: Text,
   bone: Text,
@@ -51,17 +62,22 @@ pub data DisputeView is Json {
   worth_examining: Bool?,
   scores: Map<Text, Score>,
   alternatives: List<TrialView>,
+  agreed: AgreedView?,
 }
 
-// Whether it shows each of these trials of one feature, and is important or worth examining if one
-// of them is.
-spec fn DisputeView.shows(self, trials: [Trial], feature: Feature) -> Bool {
+// Whether it shows one feature's agreement and each of its trials, and is important or worth
+// examining if one of them is.
+spec fn DisputeView.shows(self, trials: [Trial], agreement: Agreement?, feature: Feature) -> Bool {
   @feature == feature.name
     and @bone == feature.bone
     and @important == (any trial in trials { trial.rival is not none })
     and (@worth_examining is none) == (any trial in trials { trial.rules_out is none })
     and (if @worth_examining is some(is_worth) {
       is_worth == any trial in trials { trial.is_worth_examining() }
+    })
+    and @agreed?.revision == agreement?.revision
+    and (if @agreed is some(shown) and agreement is some(made) {
+      shown.score.means(made.reading, feature)
     })
     and @alternatives.size == trials.size
     and every i, trial in trials { @alternatives[i].shows(trial, feature) }
@@ -74,8 +90,15 @@ pub data SpecimenView is Json {
   some_trees_dropped: Bool,
 }
 
-// Whether it has each feature's merged score, and a dispute for just those that had trials.
-spec fn SpecimenView.shows(self, findings: Findings, features: [Feature]) -> Bool {
+// Whether it has each feature's merged score, and a dispute for just those that had trials or are
+// agreed.
+spec fn SpecimenView.shows(
+  self,
+  findings: Findings,
+  agreed: Agreements,
+  specimen: Size,
+  features: [Feature],
+) -> Bool {
   (every feature in features { @merged.has(feature.name) })
     and (every name, score in @merged {
       any position, feature in features {
@@ -84,9 +107,13 @@ spec fn SpecimenView.shows(self, findings: Findings, features: [Feature]) -> Boo
           and score.means(reading, feature)
       }
     })
-    and @disputes.size == disputed(findings.trials, features.size).size
-    and every i, position in disputed(findings.trials, features.size) {
-      @disputes[i].shows(trials_of(findings.trials, position), features[position])
+    and @disputes.size == disputed(findings.trials, agreed, specimen, features.size).size
+    and every i, position in disputed(findings.trials, agreed, specimen, features.size) {
+      @disputes[i].shows(
+        trials_of(findings.trials, position),
+        agreement_on(agreed, specimen, position),
+        features[position],
+      )
     }
 }
 
@@ -94,39 +121,56 @@ spec fn trials_of(trials: [Trial], feature: Int) -> [Trial] {
   trials.filter(trial => trial.alternative.feature == feature)
 }
 
-// The features that had trials, in order.
-spec fn disputed(trials: [Trial], features: Int) -> [Int] {
-  claim every feature in result { 0 <= feature < features }
-
-  range_list(0, features).filter(feature => trials_of(trials, feature).size > 0)
+spec fn agreement_on(agreed: Agreements, specimen: Size, feature: Int) -> Agreement? {
+  agreed.get(Dispute { specimen, feature: try Size.of(feature) })
 }
 
-pub fn specimen_for(state: State, caller: SignedIn<Text>, id: Str, code: Str) -> SpecimenView {
+// The specimen's features that had trials or are agreed, in order.
+spec fn disputed(trials: [Trial], agreed: Agreements, specimen: Size, features: Int) -> [Int] {
+  claim every feature in result { 0 <= feature < features }
+
+  range_list(0, features).filter(feature => {
+    trials_of(trials, feature).size > 0 or agreement_on(agreed, specimen, feature) is not none
+  })
+}
+
+pub fn specimen_for(
+  state: State,
+  caller: SignedIn<Text>,
+  id: Str,
+  revision: Int,
+  code: Str,
+) -> SpecimenView {
   claim if succeeds {
     any at, specimen in state.specimens(id) {
       specimen.code == code
         and result.name == specimen.name
-        and state.findings.row((id, 0, at)) is some(findings)
-        and result.shows(findings, state.features(id))
+        and state.findings.row((id, revision, at)) is some(findings)
+        and any agreed: Agreements {
+          are_in_force(agreed, state.history(id, revision))
+            and result.shows(findings, agreed, at, state.features(id))
+        }
     }
   }
 
   claim if succeeds {
-    state.outcomes.row((id, 0))?.is_truncated == result.some_trees_dropped
+    state.outcomes.row((id, revision))?.is_truncated == result.some_trees_dropped
   }
 
   viewer = access.viewer_for(state, caller, id)
-  outcome = viewer.outcome(state, 0)
+  outcome = viewer.outcome(state, revision)
   specimens = viewer.revealed_specimens(state)
   at = error.found(specimens.find_where(specimen => specimen.code == code))
-  findings = state.findings.get((id, 0, at)) else panic("each specimen has findings")
+  findings = state.findings.get((id, revision, at)) else panic("each specimen has findings")
   team_sheets = viewer.study.researchers.map(researcher => {
     (researcher.name, viewer.sheet(state, researcher.id, code))
   })
 
   specimen_view(
     specimens[at].name,
+    at,
     findings,
+    state.agreed_at(id, revision),
     viewer.design(state).features,
     team_sheets,
     outcome.is_truncated,
@@ -135,12 +179,14 @@ pub fn specimen_for(state: State, caller: SignedIn<Text>, id: Str, code: Str) ->
 
 fn specimen_view(
   name: Str,
+  specimen: Size,
   findings: Findings,
+  agreed: Agreements,
   features: [Feature],
   team_sheets: [(Text, Sheet?)],
   some_trees_dropped: Bool,
 ) -> SpecimenView {
-  claim result.name == name and result.shows(findings, features)
+  claim result.name == name and result.shows(findings, agreed, specimen, features)
   claim result.some_trees_dropped == some_trees_dropped
 
   var merged = Map<Text, Score>(), disputes = List<DisputeView>()
@@ -154,15 +200,20 @@ fn specimen_view(
       }
     }
 
-    invariant disputes.size == disputed(findings.trials, position).size
-    invariant every i, at in disputed(findings.trials, position) {
-      disputes[i].shows(trials_of(findings.trials, at), features[at])
+    invariant disputes.size == disputed(findings.trials, agreed, specimen, position).size
+    invariant every i, at in disputed(findings.trials, agreed, specimen, position) {
+      disputes[i].shows(
+        trials_of(findings.trials, at),
+        agreement_on(agreed, specimen, at),
+        features[at],
+      )
     }
 
     merged[feature.name] = score_of(findings.merged[position], feature)
     trials = findings.trials.filter(trial => trial.alternative.feature == position)
-    if not trials.is_empty() {
-      disputes.push(dispute_view(trials, feature, position, team_sheets))
+    agreement = agreed.get(Dispute { specimen, feature: position })
+    if not trials.is_empty() or agreement is not none {
+      disputes.push(dispute_view(trials, agreement, feature, position, team_sheets))
     }
   }
 
@@ -171,11 +222,12 @@ fn specimen_view(
 
 fn dispute_view(
   trials: [Trial],
+  agreement: Agreement?,
   feature: Feature,
   position: Size,
   team_sheets: [(Text, Sheet?)],
 ) -> DisputeView {
-  claim result.shows(trials, feature)
+  claim result.shows(trials, agreement, feature)
 
   var scores = Map<Text, Score>()
   for (name, sheet) in team_sheets {
@@ -190,24 +242,32 @@ fn dispute_view(
     worth_examining: if is_old { none } else { trials.any(trial => trial.is_worth_examining()) },
     scores,
     alternatives: trials.map(trial => trial_view(trial, feature)),
+    agreed: agreement.map(it => AgreedView {
+      score: score_of(it.reading, feature),
+      revision: it.revision,
+    }),
   }
 }
 
-// So a feature is shown as a dispute just when the saved scores differ, and as important just when
-// one of those scores would make a tree that was found shorter than the reported one.
+// So a feature has alternatives just when the saved scores differ and it isn't agreed. It's shown
+// as important just when one of them would make a tree that was found shorter than the reported
+// one.
 pub proof fn shown_verdicts_are_true(
   state: State,
   id: Text,
+  revision: Int,
   basis: Basis,
   specimen: Size,
   feature: Size,
 ) {
-  require basis.is_stored(state, id, 0),
+  require basis.is_stored(state, id, revision),
     specimen < state.specimens(id).size,
     feature < state.features(id).size
 
-  spec trials = trials_of(state.findings.row((id, 0, specimen))?.trials else [], feature)
-  claim (trials.size > 0) == is_disagreement(basis.votes[feature][specimen])
+  spec trials = trials_of(state.findings.row((id, revision, specimen))?.trials else [], feature)
+  claim (trials.size > 0)
+    == (is_disagreement(basis.blind[feature][specimen])
+      and not basis.agreed.has(Dispute { specimen, feature }))
   claim (any trial in trials { trial.rival is not none })
     == could_change_tree(basis.analysis, basis.votes, specimen, feature)
 
@@ -229,15 +289,16 @@ pub proof fn shown_verdicts_are_true(
 pub proof fn shown_worth_is_true(
   state: State,
   id: Text,
+  revision: Int,
   basis: Basis,
   specimen: Size,
   feature: Size,
 ) {
-  require basis.is_stored(state, id, 0),
-    state.outcomes.row((id, 0))?.important_count is not none,
+  require basis.is_stored(state, id, revision),
+    state.outcomes.row((id, revision))?.important_count is not none,
     specimen < state.specimens(id).size
 
-  spec trials = trials_of(state.findings.row((id, 0, specimen))?.trials else [], feature)
+  spec trials = trials_of(state.findings.row((id, revision, specimen))?.trials else [], feature)
   claim every trial in trials { trial.rules_out is not none }
   claim (any trial in trials { trial.is_worth_examining() })
     == could_rule_out(basis.analysis, basis.votes, specimen, feature)
@@ -251,4 +312,31 @@ pub proof fn shown_worth_is_true(
   }
 
   worth_is_true(basis.analysis, basis.votes, state.specimens(id).size, specimen, feature)
+}
+
+// And its merged score is the agreed one if there is one, or else the merge of the saved scores.
+pub proof fn shown_scores_are_true(
+  state: State,
+  id: Text,
+  revision: Int,
+  basis: Basis,
+  specimen: Size,
+  feature: Size,
+) {
+  require basis.is_stored(state, id, revision),
+    specimen < state.specimens(id).size,
+    feature < state.features(id).size
+
+  spec shown = (state.findings.row((id, revision, specimen))?.merged else []).get(feature)
+  claim every agreement: Agreement {
+    if agreement.is_in_force(Dispute { specimen, feature }, state.history(id, revision)) {
+      shown == some(agreement.reading)
+    }
+  }
+
+  claim if not basis.agreed.has(Dispute { specimen, feature }) {
+    shown == some(merge(basis.blind[feature][specimen]))
+  }
+
+  readings.a_dispute_is_a_disagreement(basis.votes[feature][specimen])
 }

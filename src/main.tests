@@ -619,8 +619,8 @@ fn bones_in(result: Reply) -> List<Text> {
     .map(it => "{it.specimen}'s {it.bone}: {it.features.join(", ")}")
 }
 
-fn specimen_result(client: TestClient, study: Setup, specimen: Size) -> Reply {
-  client.get("{study.path}/result/specimens/{study.codes[specimen]}")
+fn specimen_result(client: TestClient, study: Setup, specimen: Size, query: Str = "") -> Reply {
+  client.get("{study.path}/result/specimens/{study.codes[specimen]}{query}")
 }
 
 fn disputes_in(specimen: Reply) -> List<DisputeView> {
@@ -869,6 +869,13 @@ fn await_revisions(client: TestClient, study: Setup) {
   expect becomes_true(15m, () => record_of(client, study).all(it => it.status is :finished))
 }
 
+// Asks each of the three result routes for this revision.
+fn statuses_of(client: TestClient, study: Setup, revision: Int) -> List<Int> {
+  ["", "/trees/0", "/specimens/{study.codes[0]}"].map(
+    route => client.get("{study.path}/result{route}?revision={revision}").status()
+  )
+}
+
 fn is_refusal(reply: Reply, status: Int, code: Str) -> Bool {
   reply.status() == status and reply.text_at("error") == code
 }
@@ -942,6 +949,8 @@ test "a revision with a wrong entry is refused, and nothing of it is saved" with
     expect refused_field(revise(olga, study, [agreeing(study, 3, "cusps", :state("huge"))]))
       == "agree[0]"
     expect record_of(olga, study).is_empty()
+    expect statuses_of(olga, study, 1) == [404, 404, 404]
+      and statuses_of(olga, study, -1) == [404, 404, 404]
 
     _ = revise(olga, study, [cusps])
     await_revisions(olga, study)
@@ -970,7 +979,7 @@ test "only the organizer revises a study, once it's closed, and up to 20 times" 
 
     open = create_study(olga)
     expect is_refusal(revise(olga, open, [agreeing(open, 3, "cusps", :missing)]), 409, "not_closed")
-    expect record_of(olga, open).is_empty()
+    expect record_of(olga, open).is_empty() and statuses_of(olga, open, 1) == [404, 404, 404]
 
     for number in 1..=20 {
       expect revise(olga, study, [cusps]).int_at("revision") == number
@@ -979,6 +988,118 @@ test "only the organizer revises a study, once it's closed, and up to 20 times" 
 
     expect is_refusal(revise(olga, study, [cusps]), 409, "too_many_revisions")
     expect record_of(ann, study).size == 20
+  })
+}
+
+// Makes a revision, and returns its result.
+fn revised(
+  organizer: TestClient,
+  study: Setup,
+  agree: [AgreeEntry],
+  withdraw: [WithdrawEntry] = [],
+) -> Reply {
+  number = revise(organizer, study, agree, withdraw).int_at("revision")
+  await_revisions(organizer, study)
+  result = organizer.get("{study.path}/result?revision={number}")
+  expect result.int_at("revision") == number
+  result
+}
+
+// Returns the body of every reply that the three result routes have.
+fn whole_result(client: TestClient, study: Setup, query: Str) -> List<Text> {
+  result = client.get("{study.path}/result{query}")
+  [copy result.body]
+    + List.filled_by(
+      result.int_at("trees_found"),
+      i => client.get("{study.path}/result/trees/{i}{query}").body,
+    )
+    + List.filled_by(study.codes.size, i => specimen_result(client, study, i, query).body)
+}
+
+// Returns how many trees tie, and their changes.
+fn shortest_in(result: Reply) -> (Int, Int) {
+  (result.int_at("shortest_trees"), result.int_at("tree.changes"))
+}
+
+test "each revision of README.md's example has its own result, and changes no earlier one"
+    with scenarios {
+  with_server(() => {
+    Example { olga, ann, study } = finished_example()
+    blind = whole_result(ann, study, "")
+    expect not blind.any(body => ["revision", "agreed", "groups"].any(word => body.contains(word)))
+
+    first = revised(olga, study, [agreeing(study, 3, "cusps", :state("present"))])
+    expect shortest_in(first) == (1, 2) and first.int_at("trees_found") == 3
+    expect first.int_at("disputes") == 2 and first.int_at("agreed_disputes") == 1
+    expect first.int_at("disputes_to_examine") == 0 and bones_in(first).is_empty()
+
+    dorudon = specimen_result(ann, study, 3, "?revision=1")
+    expect dorudon.json_at("merged.cusps") == `{"state":"present"}`
+    expect dorudon.json_at("disputes.0.scores")
+      == `{"researcher0":{"state":"present"},"researcher1":{"state":"absent"}}`
+    expect dorudon.json_at("disputes.0.agreed") == `{"score":{"state":"present"},"revision":1}`
+    [cusps, fusion] = disputes_in(dorudon) else panic("both features are disputed")
+    expect cusps.alternatives.is_empty() and not cusps.important and cusps.worth_examining == false
+    expect ruled_out_by(fusion) == [(:state("loose"), 0), (:state("fused"), 0)]
+    expect fusion.agreed is none
+    revision_1 = whole_result(ann, study, "?revision=1")
+
+    second = revised(olga, study, [agreeing(study, 3, "fusion", :state("loose"))])
+    expect shortest_in(second) == (2, 3) and second.int_at("agreed_disputes") == 2
+    expect disputes_in(specimen_result(ann, study, 3, "?revision=2")).map(it => it.agreed?.revision)
+      == [1, 2]
+
+    third = revised(olga, study, [], [withdrawing(study, 3, "cusps")])
+    expect shortest_in(third) == (1, 2) and third.int_at("agreed_disputes") == 1
+    reopened = specimen_result(ann, study, 3, "?revision=3")
+    expect reopened.json_at("merged.cusps") == `{"uncertain":["absent","present"]}`
+    expect disputes_in(reopened)[0].alternatives.size == 2
+      and disputes_in(reopened)[0].agreed is none
+
+    expect whole_result(ann, study, "") == blind
+      and whole_result(ann, study, "?revision=0") == blind
+    expect whole_result(ann, study, "?revision=1") == revision_1
+    expect ann.get(scores_path(study, 3)).json_at("scores")
+      == `{"cusps":{"state":"present"},"fusion":{"state":"loose"}}`
+    expect statuses_of(ann, study, 4) == [404, 404, 404]
+    expect statuses_of(sign_up("eve"), study, 1) == [404, 404, 404]
+  })
+}
+
+test "a feature that's agreed to be missing isn't absent, though nobody scored it so"
+    with scenarios {
+  with_server(() => {
+    olga = sign_up("olga")
+    study =
+      close_with_scores(olga, letters(4), readme_features[..1], ["0 1 1 0", "0 1 1 0", "0 1 1 1"])
+    blind = await_result(olga, study)
+    expect shortest_in(blind) == (1, 1) and blind.text_at("consensus") == "(A,((B,C),D));"
+
+    missing = revised(olga, study, [agreeing(study, 3, "cusps", :missing)])
+    expect shortest_in(missing) == (3, 1)
+
+    absent = revised(olga, study, [agreeing(study, 3, "cusps", :state("absent"))])
+    expect shortest_in(absent) == (1, 1) and absent.int_at("agreed_disputes") == 1
+    expect specimen_result(olga, study, 3, "?revision=2").int_at("disputes.0.agreed.revision") == 2
+  })
+}
+
+test "settling a dispute that wasn't listed can bring up a bone" with scenarios {
+  with_server(() => {
+    olga = sign_up("olga")
+    team = ["000 001 110 111", "000 001 110 111", "000 001 100 011"]
+    study = close_with_scores(olga, letters(4), features_on(["molar", "sacrum", "skull"]), team)
+    blind = await_result(olga, study)
+    expect blind.int_at("tree.changes") == 4 and blind.text_at("tree.newick") == "(A,(B,(C,D)));"
+    expect bones_in(blind).is_empty()
+
+    first = revised(olga, study, [agreeing(study, 3, "f1", :state("0"))])
+    expect shortest_in(first) == (2, 4) and bones_in(first) == ["C's sacrum: f2"]
+    [f2] = disputes_in(specimen_result(olga, study, 2, "?revision=1")) else panic("C has a dispute")
+    expect ruled_out_by(f2) == [(:state("0"), 1)]
+
+    second = revised(olga, study, [agreeing(study, 2, "f2", :state("0"))])
+    expect shortest_in(second) == (1, 3) and bones_in(second).is_empty()
   })
 }
 

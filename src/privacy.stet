@@ -128,10 +128,11 @@ pub fn showing_a_result(
   caller: SignedIn<Text>,
   swap: Swap,
   id: Str,
+  revision: Int,
 ) -> ProofOnly<Bool> fails nothing {
   claim result
 
-  reads_alike(state, caller.id, swap, it => results.result_for(it, caller, id))
+  reads_alike(state, caller.id, swap, it => results.result_for(it, caller, id, revision))
 }
 
 pub fn showing_a_tree(
@@ -139,11 +140,12 @@ pub fn showing_a_tree(
   caller: SignedIn<Text>,
   swap: Swap,
   id: Str,
+  revision: Int,
   number: Int,
 ) -> ProofOnly<Bool> fails nothing {
   claim result
 
-  reads_alike(state, caller.id, swap, it => results.tree_for(it, caller, id, number))
+  reads_alike(state, caller.id, swap, it => results.tree_for(it, caller, id, revision, number))
 }
 
 pub fn showing_a_specimen(
@@ -151,11 +153,12 @@ pub fn showing_a_specimen(
   caller: SignedIn<Text>,
   swap: Swap,
   id: Str,
+  revision: Int,
   code: Str,
 ) -> ProofOnly<Bool> fails nothing {
   claim result
 
-  reads_alike(state, caller.id, swap, it => disputes.specimen_for(it, caller, id, code))
+  reads_alike(state, caller.id, swap, it => disputes.specimen_for(it, caller, id, revision, code))
 }
 
 pub fn showing_the_revisions(

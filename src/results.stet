@@ -19,15 +19,24 @@ pub fn add_routes(edit router: http.Router<Text>) {
   router.read("GET /studies/:id/result/trees/:number", show_tree)
 }
 
-fn show(caller: SignedIn<Text>, request: Request, id: Str) -> ResultView {
-  database.read(request, state => result_for(state, caller, id))
+// Revision 0 is the blind result.
+pub data WhichResult is http.Query { revision: Int = 0 }
+
+fn show(caller: SignedIn<Text>, request: Request, id: Str, which: WhichResult) -> ResultView {
+  database.read(request, state => result_for(state, caller, id, which.revision))
 }
 
-fn show_tree(caller: SignedIn<Text>, request: Request, id: Str, number: Int) -> TreeView {
-  database.read(request, state => tree_for(state, caller, id, number))
+fn show_tree(
+  caller: SignedIn<Text>,
+  request: Request,
+  id: Str,
+  number: Int,
+  which: WhichResult,
+) -> TreeView {
+  database.read(request, state => tree_for(state, caller, id, which.revision, number))
 }
 
-// `changes` is for the merged scores.
+// `changes` is for the merged scores, or in a revision the agreed ones where there are any.
 pub data TreeView is Json { newick: Text, changes: Int }
 
 // Whether its text is this one of the trees found, and its count is that tree's exact minimum.
@@ -39,16 +48,22 @@ spec fn TreeView.shows(self, analysis: Analysis, number: Int, names: [Text]) -> 
 }
 
 // Tree 0 is the reported one.
-pub fn tree_for(state: State, caller: SignedIn<Text>, id: Str, number: Int) -> TreeView {
+pub fn tree_for(
+  state: State,
+  caller: SignedIn<Text>,
+  id: Str,
+  revision: Int,
+  number: Int,
+) -> TreeView {
   claim every basis: Basis {
-    if succeeds and basis.is_stored(state, id, 0) {
+    if succeeds and basis.is_stored(state, id, revision) {
       result.shows(basis.analysis, number, state.names(id))
     }
   }
 
   viewer = access.viewer_for(state, caller, id)
-  _ = viewer.outcome(state, 0)  // This fails until there is one.
-  tree_view(error.found(state.trees.get((id, 0, number))), viewer.revealed_specimens(state))
+  _ = viewer.outcome(state, revision)  // This fails until there is one.
+  tree_view(error.found(state.trees.get((id, revision, number))), viewer.revealed_specimens(state))
 }
 
 fn tree_view(found: FoundTree, specimens: [Specimen]) -> TreeView {
@@ -92,17 +107,27 @@ pub data ResultView is Json {
   important_disputes: Int,
   disputes_to_examine: Int?,  // none in an old result
   bones: List<BoneView>,
+
+  // The blind result has none of these.
+  revision: Int? = none,
+  agreed_disputes: Int? = none,
 }
 
 // It's inline so that the proof in src/privacy.stet follows its code, and not just its claims.
-pub inline fn result_for(state: State, caller: SignedIn<Text>, id: Str) -> ResultView {
+pub inline fn result_for(
+  state: State,
+  caller: SignedIn<Text>,
+  id: Str,
+  revision: Int,
+) -> ResultView {
   claim every basis: Basis {
-    if succeeds and basis.is_stored(state, id, 0) {
+    if succeeds and basis.is_stored(state, id, revision) {
       result.tree.shows(basis.analysis, 0, state.names(id))
         and result.trees_found == basis.analysis.trees.size
         and result.shortest_trees
           == basis.analysis.trees.count(found => found.changes == result.tree.changes)
         and result.some_trees_dropped == basis.analysis.is_truncated
+        and (result.agreed_disputes else 0) == basis.agreed.size
         and result.disputes
           == basis.blind.sum(column => column.count(readings => is_disagreement(readings)))
     }
@@ -110,14 +135,14 @@ pub inline fn result_for(state: State, caller: SignedIn<Text>, id: Str) -> Resul
 
   // The bones are the stored ones, which `Basis.is_stored` says are the right ones.
   claim if succeeds {
-    state.outcomes.row((id, 0)) is some(outcome)
+    state.outcomes.row((id, revision)) is some(outcome)
       and result.bones.size == outcome.bones.size
       and every i, bone in outcome.bones {
         result.bones[i].shows(bone, state.specimens(id), state.features(id))
       }
   }
 
-  claim if succeeds and state.outcomes.row((id, 0)) is some(outcome) {
+  claim if succeeds and state.outcomes.row((id, revision)) is some(outcome) {
     listed = result.bones.sum(bone => bone.features.size)
     if outcome.important_count is some(count) {
       result.important_disputes == count
@@ -129,16 +154,23 @@ pub inline fn result_for(state: State, caller: SignedIn<Text>, id: Str) -> Resul
   }
 
   viewer = access.viewer_for(state, caller, id)
-  outcome = viewer.outcome(state, 0)
-  reported = error.found(state.trees.get((id, 0, 0)))
+  outcome = viewer.outcome(state, revision)
+  reported = error.found(state.trees.get((id, revision, 0)))
   specimens = viewer.revealed_specimens(state)
-  result_view(
+  var view = result_view(
     outcome,
     reported,
-    state.trees.count_under((id, 0)),
+    state.trees.count_under((id, revision)),
     specimens,
     viewer.design(state).features,
   )
+
+  if revision > 0 {
+    view.revision = revision
+    view.agreed_disputes = state.agreed_at(id, revision).size
+  }
+
+  view
 }
 
 fn result_view(

@@ -3,7 +3,7 @@ import json { Json }
 import server/private_rows { Private }
 import server/saved_state { Tx }
 import server/store
-import ./agreements { Revision }
+import ./agreements { Agreements, are_in_force, in_force, Revision }
 import ./analysis { FoundTree, Trial, Votes }
 import ./bones { Bone }
 import ./design { CodeKey, Design, Feature, Name, Specimen }
@@ -146,6 +146,13 @@ pub fn State.result_status(self, id: Str, revision: Int) -> Status {
 }
 
 pub fn State.revisions_of(self, id: Str) -> List<Revision> { @revisions.get(id) else [] }
+
+// Returns the agreements that this revision was analyzed on.
+pub fn State.agreed_at(self, id: Str, revision: Int) -> Agreements {
+  claim are_in_force(result, @history(id, revision))
+
+  in_force(@revisions_of(id)[..revision])
+}
 
 pub fn State.remove_study(edit self, id: Str) {
   // A new table won't compile until it's listed here.
