@@ -1021,6 +1021,10 @@ fn shortest_in(result: Reply) -> (Int, Int) {
   (result.int_at("shortest_trees"), result.int_at("tree.changes"))
 }
 
+fn gained_and_lost(result: Reply) -> (Text, Text) {
+  (result.json_at("groups_gained"), result.json_at("groups_lost"))
+}
+
 test "each revision of README.md's example has its own result, and changes no earlier one"
     with scenarios {
   with_server(() => {
@@ -1030,6 +1034,7 @@ test "each revision of README.md's example has its own result, and changes no ea
 
     first = revised(olga, study, [agreeing(study, 3, "cusps", :state("present"))])
     expect shortest_in(first) == (1, 2) and first.int_at("trees_found") == 3
+    expect gained_and_lost(first) == (`[["Rodhocetus","Dorudon"]]`, "[]")
     expect first.int_at("disputes") == 2 and first.int_at("agreed_disputes") == 1
     expect first.int_at("disputes_to_examine") == 0 and bones_in(first).is_empty()
 
@@ -1046,11 +1051,13 @@ test "each revision of README.md's example has its own result, and changes no ea
 
     second = revised(olga, study, [agreeing(study, 3, "fusion", :state("loose"))])
     expect shortest_in(second) == (2, 3) and second.int_at("agreed_disputes") == 2
+    expect gained_and_lost(second) == ("[]", "[]")
     expect disputes_in(specimen_result(ann, study, 3, "?revision=2")).map(it => it.agreed?.revision)
       == [1, 2]
 
     third = revised(olga, study, [], [withdrawing(study, 3, "cusps")])
     expect shortest_in(third) == (1, 2) and third.int_at("agreed_disputes") == 1
+    expect gained_and_lost(third) == (`[["Pakicetus","Dorudon"]]`, "[]")
     reopened = specimen_result(ann, study, 3, "?revision=3")
     expect reopened.json_at("merged.cusps") == `{"uncertain":["absent","present"]}`
     expect disputes_in(reopened)[0].alternatives.size == 2
@@ -1076,10 +1083,11 @@ test "a feature that's agreed to be missing isn't absent, though nobody scored i
     expect shortest_in(blind) == (1, 1) and blind.text_at("consensus") == "(A,((B,C),D));"
 
     missing = revised(olga, study, [agreeing(study, 3, "cusps", :missing)])
-    expect shortest_in(missing) == (3, 1)
+    expect shortest_in(missing) == (3, 1) and gained_and_lost(missing) == ("[]", `[["B","C"]]`)
 
     absent = revised(olga, study, [agreeing(study, 3, "cusps", :state("absent"))])
     expect shortest_in(absent) == (1, 1) and absent.int_at("agreed_disputes") == 1
+    expect gained_and_lost(absent) == ("[]", "[]")
     expect specimen_result(olga, study, 3, "?revision=2").int_at("disputes.0.agreed.revision") == 2
   })
 }
@@ -1095,11 +1103,29 @@ test "settling a dispute that wasn't listed can bring up a bone" with scenarios 
 
     first = revised(olga, study, [agreeing(study, 3, "f1", :state("0"))])
     expect shortest_in(first) == (2, 4) and bones_in(first) == ["C's sacrum: f2"]
+    expect gained_and_lost(first) == ("[]", `[["C","D"]]`)
     [f2] = disputes_in(specimen_result(olga, study, 2, "?revision=1")) else panic("C has a dispute")
     expect ruled_out_by(f2) == [(:state("0"), 1)]
 
     second = revised(olga, study, [agreeing(study, 2, "f2", :state("0"))])
     expect shortest_in(second) == (1, 3) and bones_in(second).is_empty()
+    expect gained_and_lost(second) == (`[["B","D"]]`, `[["C","D"]]`)
+  })
+}
+
+test "agreeing an important reading gives the tree that it favored" with scenarios {
+  with_server(() => {
+    olga = sign_up("olga")
+    team = ["000 001 100 110 011", "000 001 100 110 011", "000 001 100 110 111"]
+    study = close_with_scores(olga, letters(5), features_on(["molar", "skull", "skull"]), team)
+    _ = await_result(olga, study)
+    favored = specimen_result(olga, study, 4).int_at("disputes.0.alternatives.0.favors.tree")
+
+    result = revised(olga, study, [agreeing(study, 4, "f1", :state("1"))])
+    expect shortest_in(result) == (1, 4)
+    expect result.text_at("tree.newick")
+      == olga.get("{study.path}/result/trees/{favored}").text_at("newick")
+    expect gained_and_lost(result) == (`[["D","E"],["C","D","E"]]`, `[["B","E"],["C","D"]]`)
   })
 }
 

@@ -1,4 +1,4 @@
-// Writes trees in the Newick format, which tree viewers read.
+// Writes trees in the Newick format, which tree viewers read, and compares their consensuses.
 part proofs/newick
 
 import ./trees { Group, Tree }
@@ -79,6 +79,40 @@ pub fn consensus(trees: [Tree], weak: Set<Group>, names: [Text]) -> Text {
   var shared = Set.of(groups(trees[0])).difference(weak)
   for tree in trees[1..] { shared = shared.intersection(Set.of(groups(tree))) }
   "{subtree(trees[0], shared, names)};"
+}
+
+// Returns the groups that the consensus `shown` has and `other` lacks. Smaller ones come first, and
+// then the one with the earlier specimen where they first differ.
+pub fn groups_only_in(shown: Str, other: Str, names: [Text]) -> List<Group> {
+  read_groups(shown, names)
+    .difference(read_groups(other, names))
+    .keys()
+    .sorted_by(group => (group.size, group))
+}
+
+// Reads the text that `consensus` wrote. An old result's groups can't be worked out again from its
+// trees, since the rule for them has changed.
+fn read_groups(text: Str, names: [Text]) -> Set<Group> {
+  labels = names.map(name => label(name))
+  var found = Set<Group>(), tips = List<Size>(), opened = List<Size>()
+  var start = 0, is_quoted = false
+  for at, byte in text.bytes {
+    // A quote inside a name is doubled, so it closes and opens again.
+    if byte == '\'' { is_quoted = not is_quoted }
+    if is_quoted or byte is not '(' | ',' | ')' { continue }
+    if start < at {
+      tips.push(labels.find_where(it => it == text[start..at]) else panic("a tip is a specimen"))
+    }
+
+    start = at + 1
+    if byte == '(' { opened.push(tips.size) }
+    if byte == ')' {
+      first = opened.pop() else panic("the parentheses match")
+      found.add(tips[first..].sorted())
+    }
+  }
+
+  found
 }
 
 // Returns the specimens below each fork.

@@ -11,3 +11,23 @@ test "a consensus has just the groups that every tree has" (seed: u64) {
   expect groups_in(consensus(trees, Set(), letters)) == shared
   expect consensus([trees[0], trees[0]], Set(), letters) == newick(trees[0], letters)
 }
+
+const awkward: List<Text> = ["'", "''", "O'Leary (a, b);", "UM_93", "A", "'A'", "),(", "Ætiocetus"]
+
+test "two consensuses differ by the same groups, whatever the specimens are called" (seed: u64) {
+  var rng = random.new(seed)
+  names = rng.sample(awkward, letters.size)
+  all = every_tree(letters.size)
+  (shown, other) = (rng.sample(all, rng.between(1, 2)), rng.sample(all, rng.between(1, 2)))
+  expected = groups_in(consensus(shown, Set(), letters))
+    .difference(groups_in(consensus(other, Set(), letters)))
+    .map(group => group.map(letter => Size(letter - 'A')))
+  found = groups_only_in(consensus(shown, Set(), names), consensus(other, Set(), names), names)
+  expect found.sorted() == expected.sorted()
+}
+
+test "smaller groups come first, and then the one with the earlier specimen" {
+  expect groups_only_in("(A,((F,(E,C)),(D,B)));", "(A,(B,C,D,E,F));", letters)
+    == [[1, 3], [2, 4], [2, 4, 5]]
+  expect groups_only_in("(A,((F,E),(D,C,B)));", "(A,(B,C,D,E,F));", letters) == [[4, 5], [1, 2, 3]]
+}

@@ -8,7 +8,7 @@ import ./access { Viewer }
 import ./analysis { Analysis, FoundTree }
 import ./bones { Bone }
 import ./design { Feature, Specimen }
-import ./newick { newick, spells }
+import ./newick { groups_only_in, newick, spells }
 import ./readings { is_disagreement }
 import ./reports { Basis }
 import ./state { database, Outcome, State }
@@ -111,6 +111,8 @@ pub data ResultView is Json {
   // The blind result has none of these.
   revision: Int? = none,
   agreed_disputes: Int? = none,
+  groups_gained: List<List<Text>>? = none,
+  groups_lost: List<List<Text>>? = none,
 }
 
 // It's inline so that the proof in src/privacy.stet follows its code, and not just its claims.
@@ -168,9 +170,18 @@ pub inline fn result_for(
   if revision > 0 {
     view.revision = revision
     view.agreed_disputes = state.agreed_at(id, revision).size
+    blind = viewer.outcome(state, 0)
+    view.groups_gained = group_views(outcome.consensus, blind.consensus, specimens)
+    view.groups_lost = group_views(blind.consensus, outcome.consensus, specimens)
   }
 
   view
+}
+
+// Returns the names in each group that the consensus `shown` has and `other` lacks.
+fn group_views(shown: Str, other: Str, specimens: [Specimen]) -> List<List<Text>> {
+  names = specimens.map(specimen => Text(specimen.name))
+  groups_only_in(shown, other, names).map(group => group.map(specimen => names[specimen]))
 }
 
 fn result_view(
