@@ -9,7 +9,7 @@ import server/scenarios {
 }
 import server/two_worlds
 import ./design { Feature }
-import ./disputes { DisputeView }
+import ./disputes { AgreedView, DisputeView }
 import ./model { Notebook, parse_newick, Printed }
 import ./revisions { AgreeEntry, RevisionList, RevisionView, WithdrawEntry }
 import ./sheets { Score }
@@ -474,11 +474,15 @@ fn changes_on(tree: Printed, columns: [Map<Text, Score>]) -> Int {
 
 data Verdict { feature: Text, bone: Text, is_important: Bool = false, rules_out: Int = 0 }
 
+// The agreements in force, by specimen name and feature name.
+type Agreed = Map<(Text, Text), AgreedView>
+
 // Returns the model's verdict on each of the specimen's disputes.
 fn check_specimen(
   shown: Reply,
   name: Str,
   team: Map<Text, Notebook>,
+  agreed: Agreed,
   trees: [Printed],
   columns: [Map<Text, Score>],
 ) -> List<Verdict> {
@@ -490,8 +494,9 @@ fn check_specimen(
     scores = scores_for(team, name, feature_name)
     var alternatives = List<Score>(), trials = List<Text>()
     var verdict = Verdict { feature: feature_name, bone }
+    agreement = agreed.get((name, feature_name))
     for _, score in scores {
-      if score != columns[i][name] { alternatives.push_unique(score) }
+      if agreement is none and score != columns[i][name] { alternatives.push_unique(score) }
     }
 
     for alternative in alternatives {
@@ -514,7 +519,7 @@ fn check_specimen(
       verdict.rules_out = max(verdict.rules_out, rules_out)
     }
 
-    if alternatives.is_empty() { continue }
+    if Set.of(scores.values().map(score => json.encode(score))).size < 2 { continue }
     dispute = "disputes.{verdicts.size}"
     expect shown.text_at("{dispute}.feature") == feature_name
       and shown.text_at("{dispute}.bone") == bone
@@ -522,11 +527,90 @@ fn check_specimen(
     expect shown.json_at("{dispute}.alternatives") == "[{trials.join(",")}]"
     expect shown.json_at("{dispute}.important") == "{verdict.is_important}"
     expect shown.json_at("{dispute}.worth_examining") == "{verdict.rules_out > 0}"
+    expect disputes_in(shown)[verdicts.size].agreed == agreement
     verdicts.push(verdict)
   }
 
   expect shown.int_at("disputes.size") == verdicts.size
   verdicts
+}
+
+// Returns the result's trees. `earlier` has those of the results before it.
+fn check_result(
+  client: TestClient,
+  study: Setup,
+  query: Str,
+  names: [Text],
+  team: Map<Text, Notebook>,
+  agreed: Agreed,
+  earlier: [Printed],
+) -> List<Printed> {
+  result = client.get("{study.path}/result{query}")
+  columns = odd_features.map(it => Map.of(names, name => {
+    merged = model.merged(scores_for(team, name, it.0).values(), it.2)
+    (name, agreed.get((name, it.0))?.score else merged)
+  }))
+
+  trees = List.filled_by(result.int_at("trees_found"), number => {
+    shown = client.get("{study.path}/result/trees/{number}{query}")
+    tree = parse_newick(shown.text_at("newick"))
+    expect tree.names().sorted() == names.sorted()
+    expect shown.int_at("changes") == changes_on(tree, columns)
+    tree
+  })
+
+  counts = trees.map(tree => changes_on(tree, columns))
+  expect parse_newick(result.text_at("tree.newick")) == trees[0]
+  expect result.int_at("tree.changes") == counts[0] and counts.is_sorted()
+  expect result.int_at("shortest_trees") == counts.count(count => count == counts[0])
+  expect earlier.all(tree => counts[0] <= changes_on(tree, columns))
+
+  var verdicts = List<Verdict>(), to_examine = List<(Text, Text, Text, Text)>()
+  for at, name in names {
+    shown = client.get("{study.path}/result/specimens/{study.codes[at]}{query}")
+    for verdict in check_specimen(shown, name, team, agreed, trees, columns) {
+      if verdict.rules_out > 0 {
+        to_examine.push((name, study.codes[at], verdict.bone, verdict.feature))
+      }
+
+      verdicts.push(verdict)
+    }
+  }
+
+  bones = json.decode<List<results.BoneView>>(result.json_at("bones"))
+  listed = bones.flat_map(it => it.features.map(name => (it.specimen, it.code, it.bone, name)))
+  expect listed.sorted() == to_examine.sorted()
+  expect result.int_at("disputes") == verdicts.size
+  expect result.int_at("important_disputes") == verdicts.count(it => it.is_important)
+  expect result.int_at("disputes_to_examine") == to_examine.size
+  trees
+}
+
+// Agrees some of the disputes and withdraws some of the agreements, and notes that in `agreed`.
+fn draw_entries(
+  edit rng: random.Rng,
+  study: Setup,
+  names: [Text],
+  team: Map<Text, Notebook>,
+  edit agreed: Agreed,
+  revision: Int,
+) -> (List<AgreeEntry>, List<WithdrawEntry>) {
+  var agree = List<AgreeEntry>(), withdraw = List<WithdrawEntry>()
+  for at, name in names {
+    for (feature_name, _, states) in odd_features {
+      scores = scores_for(team, name, feature_name).values()
+      if scores.all(score => score == scores[0]) { continue }
+      if rng.below(3) == 0 {
+        score = model.random_score(edit rng, states)
+        agree.push(agreeing(study, at, feature_name, score))
+        agreed[(name, feature_name)] = AgreedView { score, revision }
+      } else if rng.below(2) == 0 and agreed.swap_remove((name, feature_name)) is not none {
+        withdraw.push(withdrawing(study, at, feature_name))
+      }
+    }
+  }
+
+  (agree, withdraw)
 }
 
 test "each count, verdict and bone is true of the scores sent and the trees printed" (seed: u64)
@@ -548,42 +632,22 @@ test "each count, verdict and bone is true of the scores sent and the trees prin
 
     expect olga.delete("{study.path}/researchers/dee").status() == 204
     expect close(olga, study).status() == 202
-    result = await_result(olga, study)
+    blind = await_result(olga, study)
+    var agreed = Agreed(), earlier = check_result(olga, study, "", names, team, Agreed(), [])
 
-    columns = odd_features.map(
-      it => Map.of(names, name => (name, model.merged(scores_for(team, name, it.0).values(), it.2)))
-    )
-    trees = List.filled_by(result.int_at("trees_found"), number => {
-      shown = olga.get("{study.path}/result/trees/{number}")
-      tree = parse_newick(shown.text_at("newick"))
-      expect tree.names().sorted() == names.sorted()
-      expect shown.int_at("changes") == changes_on(tree, columns)
-      tree
-    })
+    for revision in 1..=rng.between(0, 3) {
+      (agree, withdraw) = draw_entries(edit rng, study, names, team, edit agreed, revision)
+      if agree.is_empty() and withdraw.is_empty() { break }
 
-    counts = trees.map(tree => changes_on(tree, columns))
-    expect parse_newick(result.text_at("tree.newick")) == trees[0]
-    expect result.int_at("tree.changes") == counts[0] and counts.is_sorted()
-    expect result.int_at("shortest_trees") == counts.count(count => count == counts[0])
-
-    var verdicts = List<Verdict>(), to_examine = List<(Text, Text, Text, Text)>()
-    for at, name in names {
-      shown = olga.get("{study.path}/result/specimens/{study.codes[at]}")
-      for verdict in check_specimen(shown, name, team, trees, columns) {
-        if verdict.rules_out > 0 {
-          to_examine.push((name, study.codes[at], verdict.bone, verdict.feature))
-        }
-
-        verdicts.push(verdict)
-      }
+      result = revised(olga, study, agree, withdraw)
+      earlier.append(
+        check_result(olga, study, "?revision={revision}", names, team, agreed, earlier)
+      )
+      expect result.int_at("agreed_disputes") == agreed.size
+      (now, was) = (result.text_at("consensus"), blind.text_at("consensus"))
+      expect result.json_at("groups_gained") == json.encode(model.groups_only_in(now, was, names))
+      expect result.json_at("groups_lost") == json.encode(model.groups_only_in(was, now, names))
     }
-
-    bones = json.decode<List<results.BoneView>>(result.json_at("bones"))
-    listed = bones.flat_map(it => it.features.map(name => (it.specimen, it.code, it.bone, name)))
-    expect listed.sorted() == to_examine.sorted()
-    expect result.int_at("disputes") == verdicts.size
-    expect result.int_at("important_disputes") == verdicts.count(it => it.is_important)
-    expect result.int_at("disputes_to_examine") == to_examine.size
   })
 }
 
@@ -1126,6 +1190,29 @@ test "agreeing an important reading gives the tree that it favored" with scenari
     expect result.text_at("tree.newick")
       == olga.get("{study.path}/result/trees/{favored}").text_at("newick")
     expect gained_and_lost(result) == (`[["D","E"],["C","D","E"]]`, `[["B","E"],["C","D"]]`)
+  })
+}
+
+test "a revision keeps a tree that the team has seen, though a fresh search would miss it"
+    with scenarios {
+  set_time_limit(2m)
+  with_server(() => {
+    olga = sign_up("olga")
+    scores = """
+      231231033030101331301330 022103130203322203332103 012032331121301103021221
+      222103310200012323030222 331001121303221300213030 230110203230002213320123
+      322131213010121301320121 010321333202300213330301 200331002202330303300003
+      000210032213203131021133 123213102230113310010233 022111231211132333002101
+      030120210001203131030211 120020332222102032331013 310033301302110011132212
+      """
+    features = features_on(List.filled(24, "skull"))
+      .map(it => Feature { ..it, states: ["0", "1", "2", "3"] })
+    doubting = scores.replace("222103310200", "?22103310200")
+    study = close_with_scores(olga, letters(15), features, [scores, scores, doubting])
+    expect await_result(olga, study).int_at("tree.changes") == 161
+
+    // The search alone finds nothing under 161 for these scores, but a blind tree needs just 160.
+    expect revised(olga, study, [agreeing(study, 3, "f1", :missing)]).int_at("tree.changes") == 160
   })
 }
 

@@ -51,11 +51,15 @@ fn parse_clade(text: Str, edit at: Int) -> Printed {
     return :pair(left, right)
   }
 
+  :named(parse_name(text, edit at))
+}
+
+fn parse_name(text: Str, edit at: Int) -> Text {
   is_quoted = skip(text, edit at, "'")
   start = at
   if not is_quoted {
     while not " ()[]':;,".has(text[at]) { at += 1 }
-    return :named(text[start..at].replace("_", " "))
+    return text[start..at].replace("_", " ")
   }
 
   while text[at] != '\'' or text[at + 1] == '\'' {
@@ -63,7 +67,32 @@ fn parse_clade(text: Str, edit at: Int) -> Printed {
   }
 
   at += 1
-  :named(text[start..at - 1].replace("''", "'"))
+  text[start..at - 1].replace("''", "'")
+}
+
+// Returns the groups of the consensus `shown` that `other` lacks, in the order that they're listed.
+pub fn groups_only_in(shown: Str, other: Str, names: [Text]) -> List<List<Text>> {
+  others = consensus_groups(other, names)
+  consensus_groups(shown, names)
+    .filter(group => not others.has(group))
+    .sorted_by(group => (group.size, group.map(name => names.find(name) else panic("it's named"))))
+}
+
+// Each group is in the order of `names`.
+fn consensus_groups(text: Str, names: [Text]) -> List<List<Text>> {
+  var at = 0, groups = List<List<Text>>()
+  _ = parse_group(text, edit at, edit groups)
+  groups.map(group => names.filter(name => group.has(name)))
+}
+
+// Returns the names in it, and adds it and the groups inside it to `groups`.
+fn parse_group(text: Str, edit at: Int, edit groups: List<List<Text>>) -> List<Text> {
+  if not skip(text, edit at, "(") { return [parse_name(text, edit at)] }
+  var members = parse_group(text, edit at, edit groups)
+  while skip(text, edit at, ",") { members.append(parse_group(text, edit at, edit groups)) }
+  expect skip(text, edit at, ")")
+  groups.push(members)
+  members
 }
 
 fn skip(text: Str, edit at: Int, symbol: Str) -> Bool {
