@@ -5,7 +5,7 @@ import tasks
 import server/access_test { Customer }
 import server/request_search
 import server/scenarios {
-  Reply, TestClient, anonymous, as_user, becomes_true, set_disk_fault, wait,
+  Reply, TestClient, anonymous, as_user, becomes_true, kill, set_disk_fault, start, wait,
 }
 import server/two_worlds
 import ./design { Feature }
@@ -1213,6 +1213,133 @@ test "a revision keeps a tree that the team has seen, though a fresh search woul
 
     // The search alone finds nothing under 161 for these scores, but a blind tree needs just 160.
     expect revised(olga, study, [agreeing(study, 3, "f1", :missing)]).int_at("tree.changes") == 160
+  })
+}
+
+// The request is saved, and then the disk is too full for its result. Don't use it in a test that
+// calls `simulate`, which may order the tasks so that one sync saves both.
+fn with_result_held_up(request: fn() -> Reply) {
+  set_disk_fault(:error_after(1))
+  expect request().status() == 202
+  set_disk_fault(:full)
+  wait(1m)
+}
+
+test "a study that's still being analyzed can't be revised" with scenarios {
+  with_server(() => {
+    olga = sign_up("olga")
+    study = create_study(olga)
+    for (name, row) in [("ann", "000"), ("bo", "100")] {
+      _ = score(recruit(olga, study, name), study, 0, row)
+    }
+
+    with_result_held_up(() => close(olga, study))
+    expect is_refusal(
+      revise(olga, study, [agreeing(study, 0, "cusps", :missing)]),
+      409,
+      "analyzing",
+    )
+    expect statuses_of(olga, study, 0) == [409, 409, 409]
+      and statuses_of(olga, study, 1) == [404, 404, 404]
+  })
+}
+
+test "an unfinished revision holds up only itself and the next, and outlasts a kill"
+    with scenarios {
+  with_server(() => {
+    Example { olga, ann, study } = finished_example()
+    blind = whole_result(ann, study, "")
+    cusps = agreeing(study, 3, "cusps", :state("present"))
+    with_result_held_up(() => revise(olga, study, [cusps]))
+    expect record_of(ann, study).map(it => it.status) == [:analyzing]
+    expect is_refusal(ann.get("{study.path}/result?revision=1"), 409, "analyzing")
+    expect statuses_of(ann, study, 1) == [409, 409, 409]
+    expect is_refusal(revise(olga, study, [cusps]), 409, "analyzing")
+    expect ann.get(study.path).text_at("status") == "finished"
+    expect ann.get("/studies").text_at("studies.0.status") == "finished"
+    expect whole_result(ann, study, "") == blind
+
+    kill()
+    set_disk_fault(:ok)
+    start([])
+    await_revisions(ann, study)
+    expect shortest_in(ann.get("{study.path}/result?revision=1")) == (1, 2)
+  })
+}
+
+test "whatever fails, a revision that was acknowledged gets its result" with scenarios {
+  with_server(() => {
+    Example { olga, study, .. } = finished_example()
+    reply = simulate(() => {
+      sent = revise(olga, study, [agreeing(study, 3, "cusps", :state("present"))])
+      wait(5s)
+      sent
+    })
+
+    await_revisions(olga, study)
+    if record_of(olga, study).is_empty() {
+      expect reply.end is not :status(202)
+    } else {
+      expect shortest_in(olga.get("{study.path}/result?revision=1")) == (1, 2)
+    }
+  })
+}
+
+test "revisions that race are each refused, or numbered and analyzed in turn" with scenarios {
+  with_server(() => {
+    Example { olga, study, .. } = finished_example()
+    scores: List<Score> = [:state("absent"), :state("present"), :missing]
+    replies = simulate(only: [], () => {
+      tasks.map_index(3, i => revise(olga, study, [agreeing(study, 3, "cusps", scores[i])]))
+    })
+
+    await_revisions(olga, study)
+    var numbers = List<Int>()
+    for i, reply in replies {
+      if is_refusal(reply, 409, "analyzing") { continue }
+      number = reply.int_at("revision")
+      shown = specimen_result(olga, study, 3, "?revision={number}")
+      expect shown.json_at("merged.cusps") == json.encode(scores[i])
+      numbers.push(number)
+    }
+
+    expect numbers.size > 0 and numbers.sorted() == record_of(olga, study).map(it => it.revision)
+  })
+}
+
+fn check_deleted(olga: TestClient, study: Setup) {
+  wait(1h)
+  expect olga.get("{study.path}/revisions").status() == 404
+  for revision in 0..=2 { expect statuses_of(olga, study, revision) == [404, 404, 404] }
+  for name in ["revisions", "outcomes", "trees", "findings"] {
+    expect scenarios.stored_rows(name).is_empty()
+  }
+}
+
+test "a revision that's still being analyzed goes with its study" with scenarios {
+  with_server(() => {
+    Example { olga, study, .. } = finished_example()
+    with_result_held_up(() => revise(olga, study, [agreeing(study, 3, "cusps", :missing)]))
+    expect record_of(olga, study).map(it => it.status) == [:analyzing]
+    set_disk_fault(:ok)
+    expect olga.delete(study.path).status() == 204
+    check_deleted(olga, study)
+  })
+}
+
+test "a finished revision goes with its study, and so does one that races with the deletion"
+    with scenarios {
+  with_server(() => {
+    Example { olga, study, .. } = finished_example()
+    cusps = agreeing(study, 3, "cusps", :state("present"))
+    _ = revised(olga, study, [cusps])
+    expect not scenarios.stored_rows("revisions").is_empty()
+    statuses = simulate(only: [], () => [
+      revise(olga, study, [cusps]).status(),
+      olga.delete(study.path).status(),
+    ])
+    expect statuses == [202, 204]
+    check_deleted(olga, study)
   })
 }
 

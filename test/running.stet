@@ -38,3 +38,13 @@ pub fn await_result(client: web.Client, study_id: Str) {
     _ = tasks.sleep(500ms)
   }
 }
+
+// This asks for a tree and not the record, which can be very large.
+pub fn await_revision(client: web.Client, study_id: Str, revision: Int) {
+  deadline = Clock.monotonic() + 5m
+  path: Url = "/studies/{study_id}/result/trees/0?revision={revision}"
+  while client.send(path, web.Request {}).status() == 409 {
+    if Clock.monotonic() > deadline { panic("the revision didn't finish") }
+    _ = tasks.sleep(200ms)
+  }
+}

@@ -4,7 +4,7 @@ import exec
 import io
 import json
 import web
-import ./running { await_result, log_in, start }
+import ./running { await_result, await_revision, log_in, start }
 
 const old_data = embed "old/data/"
 const finished = "0664972efe6c28a29d3c6ad58b94a9de"
@@ -15,11 +15,17 @@ const still_open = "0664972f1d42b0e5532dedba5e83ca73"
 const old_result: [u8] = embed "old/result.json"
 const old_dorudon: [u8] = embed "old/dorudon.json"
 
+// The replies once Dorudon's cusps are agreed to be present.
+const revised_result: [u8] = embed "old/revised_result.json"
+const revised_dorudon: [u8] = embed "old/revised_dorudon.json"
+
 fn main() {
   io.make_folders("data")
   for (name, bytes) in old_data { io.save("data/{name}", bytes) }
   server = start()
   olga = log_in("olga")
+  check_finished(olga)
+  check_revised(olga)
   check_finished(olga)
   check_still_open(olga)
   if exec.stop(server, :term, 10s) is not :exited(0) { panic("the server didn't stop cleanly") }
@@ -31,6 +37,21 @@ fn check_finished(olga: web.Client) {
 
   specimen = olga.get_json<json.Tree>("/studies/{finished}/result/specimens/{dorudon}")
   if specimen != json.decode<json.Tree>(old_dorudon) { panic("the old verdicts have changed") }
+}
+
+fn check_revised(olga: web.Client) {
+  body =
+    `{"note":"Examined","agree":[{"code":"CODE","feature":"cusps","score":{"state":"present"}}]}`
+  _ = olga.post_json<json.Tree>("/studies/{finished}/revisions", body.replace("CODE", dorudon))
+  await_revision(olga, finished, 1)
+
+  result = olga.get_json<json.Tree>("/studies/{finished}/result?revision=1")
+  if result != json.decode<json.Tree>(revised_result) { panic("the revision's result is wrong") }
+
+  specimen = olga.get_json<json.Tree>("/studies/{finished}/result/specimens/{dorudon}?revision=1")
+  if specimen != json.decode<json.Tree>(revised_dorudon) {
+    panic("the revision's verdicts are wrong")
+  }
 }
 
 fn check_still_open(olga: web.Client) {
