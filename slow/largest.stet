@@ -3,4 +3,4 @@
 // PORT, and that port's address in URL.
 import /test/large_study
 
-fn main() { large_study.run(specimen_count: 150) }
+fn main() { large_study.run(specimen_count: 150, revision_count: 20) }

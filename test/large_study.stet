@@ -1,10 +1,11 @@
 // Runs a study through the built server, with the most features, states and researchers, all with
-// the longest names, and a dispute over every feature of every specimen.
+// the longest names, and a dispute over every feature of every specimen. It's then revised, with
+// the most entries each time.
 import exec
 import json { Json }
 import random
 import web
-import ./running { await_result, sign_up, start }
+import ./running { await_result, await_revision, sign_up, start }
 
 data Feature is Json { name: Text, bone: Text, states: List<Text> }
 data NewStudy is Json { title: Text, specimens: List<Text>, features: List<Feature> }
@@ -22,10 +23,15 @@ data Outcome is Json {
   disputes: Int,
   important_disputes: Int,
   disputes_to_examine: Int,
+  agreed_disputes: Int = 0,
 }
 
 data Dispute is Json { important: Bool, worth_examining: Bool }
 data Specimen is Json { disputes: List<Dispute> }
+data Entry is Json { code: Text, feature: Text, score: Score }
+data Revision is Json { note: Text, agree: List<Entry> }
+data Started is Json { revision: Int }
+data Record is Json { revisions: List<Revision> }
 
 fn long_names(kind: Str, count: Size) -> List<Text> {
   List.filled_by(count, i => "{kind} {i} ".pad_end(200, 'x'))
@@ -41,7 +47,7 @@ fn random_scores(edit rng: random.Rng, features: [Feature]) -> Scores {
 }
 
 // If `is_all_tied`, each researcher gives every specimen the same scores, so that all trees tie.
-pub fn run(specimen_count: Size, is_all_tied: Bool = false) {
+pub fn run(specimen_count: Size, revision_count: Size, is_all_tied: Bool = false) {
   var server = start(), rng = random.new(1)
   organizer = sign_up("olga")
   states = long_names("state", 16)
@@ -72,8 +78,51 @@ pub fn run(specimen_count: Size, is_all_tied: Bool = false) {
   server = start()
 
   await_result(organizer, study.id)
-  outcome = organizer.get_json<Outcome>("/studies/{study.id}/result")
-  if outcome.disputes != specimen_count * 500 { panic("some disputes are lost") }
+  check_result(organizer, study, new, 0, is_all_tied)
+
+  var sent = List<Revision>()
+  for number in 1..=revision_count {
+    sent.push(largest_revision(number, codes, features))
+    started_at = Clock.monotonic()
+    _ = organizer.post_json<Started>("/studies/{study.id}/revisions", json.encode(sent[number - 1]))
+    await_revision(organizer, study.id, number)
+    Console.print("revision {number} took {Clock.monotonic() - started_at}")
+  }
+
+  _ = exec.stop(server, :kill, 0s)
+  server = start()
+  check_result(organizer, study, new, revision_count, is_all_tied)
+  record = organizer.request("/studies/{study.id}/revisions", web.Request { max_body: 200 << 20 })
+  if json.decode<Record>(record.body).revisions != sent { panic("the record is wrong") }
+
+  _ = organizer.request("/studies/{study.id}", web.Request { method: "DELETE" })
+  if exec.stop(server, :term, 10s) is not :exited(0) { panic("the server didn't stop cleanly") }
+}
+
+// Agrees every feature of the next two specimens, as uncertain between all of its states.
+fn largest_revision(number: Int, codes: [Text], features: [Feature]) -> Revision {
+  agree = [2 * number, 2 * number + 1].flat_map(at => features.map(feature => Entry {
+    code: codes[at % codes.size],
+    feature: feature.name,
+    score: Score { uncertain: feature.states },
+  }))
+
+  Revision { note: "Revision {number} ".pad_end(200, 'x'), agree }
+}
+
+fn check_result(
+  organizer: web.Client,
+  study: Study,
+  new: NewStudy,
+  revision: Int,
+  is_all_tied: Bool,
+) {
+  outcome = organizer.get_json<Outcome>("/studies/{study.id}/result?revision={revision}")
+  if outcome.agreed_disputes != min(2 * revision, study.key.size) * 500 {
+    panic("some agreements are lost")
+  }
+
+  if outcome.disputes != study.key.size * 500 { panic("some disputes are lost") }
   Console.print("{outcome.trees_found} trees, and {outcome.important_disputes} important disputes")
   if not new.specimens.all(name => outcome.tree.newick.contains(name)) {
     panic("the tree lacks a specimen")
@@ -82,8 +131,10 @@ pub fn run(specimen_count: Size, is_all_tied: Bool = false) {
   if is_all_tied and outcome.consensus.count("(") != 2 { panic("the consensus has a false group") }
 
   var important = 0, to_examine = 0
-  for code in codes {
-    specimen = organizer.get_json<Specimen>("/studies/{study.id}/result/specimens/{code}")
+  for coded in study.key {
+    specimen = organizer.get_json<Specimen>(
+      "/studies/{study.id}/result/specimens/{coded.code}?revision={revision}"
+    )
     if specimen.disputes.size != 500 { panic("a specimen's disputes are lost") }
     important += specimen.disputes.count(dispute => dispute.important)
     to_examine += specimen.disputes.count(dispute => dispute.worth_examining)
@@ -91,6 +142,4 @@ pub fn run(specimen_count: Size, is_all_tied: Bool = false) {
 
   if important != outcome.important_disputes { panic("the important disputes don't add up") }
   if to_examine != outcome.disputes_to_examine { panic("the disputes to examine don't add up") }
-
-  if exec.stop(server, :term, 10s) is not :exited(0) { panic("the server didn't stop cleanly") }
 }
