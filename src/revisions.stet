@@ -17,7 +17,12 @@ pub fn add_routes(edit router: http.Router<Text>) {
     http.Options { max_body: design.max_body, cpu: 1s },
     group => group.write("POST /studies/:id/revisions", create),
   )
-  router.read("GET /studies/:id/revisions", list)
+
+  // The record of the 20 largest requests has 120 MB.
+  router.with(
+    http.Options { cpu: 3s, memory: 512 << 20 },
+    group => group.read("GET /studies/:id/revisions", list),
+  )
 }
 
 pub data AgreeEntry is Json { code: Text, feature: Text, score: Score }

@@ -4,6 +4,7 @@
 import exec
 import json { Json }
 import random
+import tasks
 import web
 import ./running { await_result, await_revision, sign_up, start }
 
@@ -92,8 +93,13 @@ pub fn run(specimen_count: Size, revision_count: Size, is_all_tied: Bool = false
   _ = exec.stop(server, :kill, 0s)
   server = start()
   check_result(organizer, study, new, revision_count, is_all_tied)
-  record = organizer.request("/studies/{study.id}/revisions", web.Request { max_body: 200 << 20 })
-  if json.decode<Record>(record.body).revisions != sent { panic("the record is wrong") }
+  records = tasks.map_index(4, _ => {
+    organizer.request("/studies/{study.id}/revisions", web.Request { max_body: 200 << 20 })
+  })
+
+  for record in records {
+    if json.decode<Record>(record.body).revisions != sent { panic("the record is wrong") }
+  }
 
   _ = organizer.request("/studies/{study.id}", web.Request { method: "DELETE" })
   if exec.stop(server, :term, 10s) is not :exited(0) { panic("the server didn't stop cleanly") }
