@@ -40,8 +40,17 @@ pub fn in_force(revisions: [Revision]) -> Agreements {
   for at, revision in revisions {
     invariant are_in_force(agreed, revisions[..at])
 
-    for dispute in revision.withdraw { _ = agreed.swap_remove(dispute) }
+    agreed.retain((dispute, _) => not revision.withdraw.has(dispute))
+    spec carried = agreed
     for dispute, reading in revision.agree {
+      invariant every it: Dispute {
+        if revision.agree.get(it) is some(given) and not _rest.has(it) {
+          agreed.get(it) is some(made) and made.reading == given and made.revision == at + 1
+        } else {
+          agreed.get(it) == carried.get(it)
+        }
+      }
+
       agreed[dispute] = Agreement { reading, revision: at + 1 }
     }
   }

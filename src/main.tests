@@ -10,8 +10,9 @@ import server/scenarios {
 import server/two_worlds
 import ./design { Feature }
 import ./disputes { AgreedView, DisputeView }
+import ./entries { AgreeEntry, WithdrawEntry }
 import ./model { Notebook, parse_newick, Printed }
-import ./revisions { AgreeEntry, RevisionList, RevisionView, WithdrawEntry }
+import ./revisions { RevisionList, RevisionView }
 import ./sheets { Score }
 
 fn with_server(scenario: fn()) { scenarios.run(main, scenario) }

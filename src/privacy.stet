@@ -7,8 +7,9 @@ import server/saved_state { Tx }
 import ./closing
 import ./design { CodeKey }
 import ./disputes
+import ./entries { NewRevision }
 import ./results
-import ./revisions { NewRevision }
+import ./revisions
 import ./scoring { Scores }
 import ./sheets { Sheet }
 import ./state { State }

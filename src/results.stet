@@ -5,6 +5,7 @@ import json { Json }
 import server/http { Request, SignedIn }
 import server/verbs { Verbs }
 import ./access { Viewer }
+import ./agreements { Agreements, are_in_force }
 import ./analysis { Analysis, FoundTree }
 import ./bones { Bone }
 import ./design { Feature, Specimen }
@@ -129,9 +130,14 @@ pub inline fn result_for(
         and result.shortest_trees
           == basis.analysis.trees.count(found => found.changes == result.tree.changes)
         and result.some_trees_dropped == basis.analysis.is_truncated
-        and (result.agreed_disputes else 0) == basis.agreed.size
         and result.disputes
           == basis.blind.sum(column => column.count(readings => is_disagreement(readings)))
+    }
+  }
+
+  claim if succeeds and revision > 0 {
+    any agreed: Agreements {
+      are_in_force(agreed, state.history(id, revision)) and result.agreed_disputes == agreed.size
     }
   }
 
@@ -159,7 +165,7 @@ pub inline fn result_for(
   outcome = viewer.outcome(state, revision)
   reported = error.found(state.trees.get((id, revision, 0)))
   specimens = viewer.revealed_specimens(state)
-  var view = result_view(
+  view = result_view(
     outcome,
     reported,
     state.trees.count_under((id, revision)),
@@ -167,15 +173,16 @@ pub inline fn result_for(
     viewer.design(state).features,
   )
 
-  if revision > 0 {
-    view.revision = revision
-    view.agreed_disputes = state.agreed_at(id, revision).size
-    blind = viewer.outcome(state, 0)
-    view.groups_gained = group_views(outcome.consensus, blind.consensus, specimens)
-    view.groups_lost = group_views(blind.consensus, outcome.consensus, specimens)
-  }
+  if revision == 0 { return view }
 
-  view
+  blind = viewer.outcome(state, 0)
+  ResultView {
+    ..view,
+    revision,
+    agreed_disputes: state.agreed_at(id, revision).size,
+    groups_gained: group_views(outcome.consensus, blind.consensus, specimens),
+    groups_lost: group_views(blind.consensus, outcome.consensus, specimens),
+  }
 }
 
 // Returns the names in each group that the consensus `shown` has and `other` lacks.

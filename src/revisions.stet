@@ -5,11 +5,11 @@ import server/http { Accepted, Reply, Request, Response, SignedIn }
 import server/saved_state { Tx }
 import server/verbs { Verbs }
 import ./access
-import ./agreements { Agreements, Dispute, in_force, Revision }
+import ./agreements { in_force }
 import ./closing
-import ./design { Feature, Name, Specimen }
-import ./readings { Reading }
-import ./sheets { reading_of, Score, score_of }
+import ./design
+import ./entries { AgreeEntry, NewRevision, WithdrawEntry }
+import ./sheets { score_of }
 import ./state { database, max_revisions, State, Status }
 
 pub fn add_routes(edit router: http.Router<Text>) {
@@ -25,15 +25,6 @@ pub fn add_routes(edit router: http.Router<Text>) {
   )
 }
 
-pub data AgreeEntry is Json { code: Text, feature: Text, score: Score }
-pub data WithdrawEntry is Json { code: Text, feature: Text }
-
-pub data NewRevision is Json {
-  note: Name,
-  agree: List<AgreeEntry> = [],
-  withdraw: List<WithdrawEntry> = [],
-} where 1 <= agree.size + withdraw.size <= 1000, "must have 1 to 1,000 entries"
-
 data Started is Json { revision: Int, status: Status }
 
 fn create(caller: SignedIn<Text>, request: Request, id: Str, new: NewRevision) -> Response {
@@ -44,7 +35,14 @@ fn create(caller: SignedIn<Text>, request: Request, id: Str, new: NewRevision) -
   })
 }
 
-pub fn revise(edit state: State, tx: Tx, id: Str, new: NewRevision) -> Response {
+// It's inline so that the proof in src/privacy.stet follows its code, and not just its claims.
+pub inline fn revise(edit state: State, tx: Tx, id: Str, new: NewRevision) -> Response {
+  claim if succeeds {
+    state.revisions_of(id).size == (old state).revisions_of(id).size + 1
+      and state.revisions_of(id).last() is some(saved)
+      and new.is_kept_as(saved, state.specimens(id), state.features(id), state.findings, id)
+  }
+
   viewer = access.writer_for(state, tx, id)
   viewer.require_organizer()
   earlier = state.revisions_of(id)
@@ -55,86 +53,9 @@ pub fn revise(edit state: State, tx: Tx, id: Str, new: NewRevision) -> Response 
 
   specimens = viewer.revealed_specimens(state)
   features = viewer.design(state).features
-  agree = readings_agreed(new.agree, specimens, features, state, id)
-  withdraw = disputes_withdrawn(new.withdraw, specimens, features, in_force(earlier), agree)
-  state.revisions.put(id, earlier + [Revision { note: new.note, agree, withdraw }])
+  revision = new.to_revision(specimens, features, in_force(earlier), state.findings, id)
+  state.revisions.put(id, earlier + [revision])
   Accepted(Started { revision: earlier.size + 1, status: :analyzing }).respond()
-}
-
-fn readings_agreed(
-  entries: [AgreeEntry],
-  specimens: [Specimen],
-  features: [Feature],
-  state: State,
-  id: Str,
-) -> Map<Dispute, Reading> {
-  var agree = Map<Dispute, Reading>()
-  for at, entry in entries {
-    field = "agree[{at}]"
-    dispute = dispute_named(entry.code, entry.feature, specimens, features, field)
-    reading = error.check_field(
-      field,
-      reading_of(entry.score, features[dispute.feature]),
-      "must name one of the feature's states, or at least two if it's uncertain",
-    )
-
-    if not is_disputed(state, id, dispute) { fail bad_entry(field, "isn't a dispute") }
-    if agree.has(dispute) {
-      fail bad_entry(field, "names the same dispute as another entry")
-    }
-
-    agree[dispute] = reading
-  }
-
-  agree
-}
-
-// `agreed` is what's in force so far, and `agree` is what the same request agrees.
-fn disputes_withdrawn(
-  entries: [WithdrawEntry],
-  specimens: [Specimen],
-  features: [Feature],
-  agreed: Agreements,
-  agree: Map<Dispute, Reading>,
-) -> Set<Dispute> {
-  var withdraw = Set<Dispute>()
-  for at, entry in entries {
-    field = "withdraw[{at}]"
-    dispute = dispute_named(entry.code, entry.feature, specimens, features, field)
-    if agree.has(dispute) or withdraw.has(dispute) {
-      fail bad_entry(field, "names the same dispute as another entry")
-    }
-
-    if not agreed.has(dispute) { fail bad_entry(field, "isn't agreed") }
-    withdraw.add(dispute)
-  }
-
-  withdraw
-}
-
-fn dispute_named(
-  code: Str,
-  name: Str,
-  specimens: [Specimen],
-  features: [Feature],
-  field: Str,
-) -> Dispute {
-  specimen = specimens.find_where(it => it.code == code)
-    else fail bad_entry(field, "has a code that isn't this study's")
-  feature = features.find_where(it => it.name == name)
-    else fail bad_entry(field, "has a feature that isn't this study's")
-  Dispute { specimen, feature }
-}
-
-// The blind result has a trial for every dispute, and for nothing else.
-fn is_disputed(state: State, id: Str, dispute: Dispute) -> Bool {
-  state.findings.read((id, 0, dispute.specimen), findings => {
-    findings.trials.any(trial => trial.alternative.feature == dispute.feature)
-  }) else panic("each specimen has findings")
-}
-
-fn bad_entry(field: Str, take reason: error.Sentence) -> error.Error {
-  error.with_field(error.new_with_cause(400, reason, :invalid), field)
 }
 
 pub data RevisionView is Json {
