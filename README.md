@@ -6,7 +6,8 @@ disagreements would change the resulting family tree.
 An organizer lists the specimens and features, and labels the fossils with the random codes that come
 back. Each researcher scores them alone, seeing only the codes. At closing, the service merges the
 scores and moves branches in search of the tree with the fewest evolutionary changes. It then tries
-each disputed reading against the trees that it found, and lists the bones to examine together.
+each disputed reading against the trees that it found, and lists the bones to examine together. The
+organizer records what the team then agrees as a revision, which gets a tree and a list of its own.
 
 ## Running it
 
@@ -41,6 +42,10 @@ score $bo 3 absent fused
 api $olga POST $study/close; sleep 1
 api $ann GET $study/result
 api $ann GET $study/result/specimens/$(code 3)
+
+api $olga POST $study/revisions '{"note": "Examined on 9 January",
+  "agree": [{"code": "'$(code 3)'", "feature": "cusps", "score": {"state": "present"}}]}'; sleep 1
+api $ann GET "$study/result?revision=1"
 ```
 
 ## Routes
@@ -51,7 +56,7 @@ api $ann GET $study/result/specimens/$(code 3)
 | `POST /studies` | a member | Takes a `title`, `specimens` and `features`. Trees are rooted beside the first specimen, so list the outgroup first |
 | `GET /studies?from=&limit=` | a member | Lists their studies, a page at a time. Pass `next` as `from` |
 | `GET /studies/:id` | its team | Its `status` (open, analyzing or finished), features, codes and progress. The `key` to the codes is the organizer's alone until closing |
-| `DELETE /studies/:id` | organizer | Deletes it, with its scores and result |
+| `DELETE /studies/:id` | organizer | Deletes it, with its scores, revisions and results |
 | `POST /studies/:id/researchers` | organizer | Adds the member with this `name` |
 | `DELETE /studies/:id/researchers/:name` | organizer | Removes them and their scores, before closing |
 | `PUT`, `GET /studies/:id/scores/:code` | researcher | Replaces or shows their own `scores` for a specimen, by feature name |
@@ -59,6 +64,8 @@ api $ann GET $study/result/specimens/$(code 3)
 | `GET /studies/:id/result` | its team | The tree, and the bones to examine. It's 409 until the study is finished |
 | `GET /studies/:id/result/specimens/:code` | its team | The specimen's merged scores, who scored what in each dispute, each alternative's verdict, and the study's `some_trees_dropped` |
 | `GET /studies/:id/result/trees/:number` | its team | A tree that was found. Tree 0 is the reported one |
+| `POST /studies/:id/revisions` | organizer | Records a `note`, the scores to `agree` and the agreements to `withdraw`, and starts that revision's analysis |
+| `GET /studies/:id/revisions` | its team | The `revisions`, oldest first, each with its number, `status` (analyzing or finished), note and entries |
 
 A score is `{"state": "present"}`, `{"uncertain": ["small", "large"]}`, or `"missing"` if the feature
 wasn't preserved. A feature that's left out isn't scored.
@@ -89,6 +96,38 @@ result as it was, without them. Its `bones` has just the important disputes.
 A study has up to 150 specimens, 500 features of 2 to 16 states, and 12 researchers, and its names have
 up to 200 bytes. The request for a study or a sheet has up to 6 MB. The largest studies take about a
 minute to analyze. A member organizes up to 200 studies.
+
+## Revisions
+
+    {"note": "Examined on 9 January",
+     "agree": [{"code": "HXLXRE", "feature": "cusps", "score": {"state": "present"}}],
+     "withdraw": [{"code": "HXLXRE", "feature": "fusion"}]}
+
+The `note` follows the rules for a title. Either list may be left out, and together they have 1 to 1,000
+entries, in up to 6 MB. Any dispute can be agreed, with any valid score. An agreement carries forward
+until it's agreed again or withdrawn, which brings back the merged score and its dispute.
+
+The reply is 202, with the `revision`'s number, from 1. A wrong entry is 400, with the entry in `field`,
+and nothing is then saved. It's 409 `not_closed` for an open study, `analyzing` until the study's last
+result is finished, and `too_many_revisions` after 20.
+
+A revision searches again, with the agreed scores in place of the merged ones, and tries the remaining
+disputes against its own trees. It also goes on from the trees in the study's earlier results, so its tree
+is never longer, under its scores, than any of those. The study stays finished meanwhile.
+
+The three result routes take `?revision=N`, and without it, or with 0, give the blind result. A revision
+that doesn't exist is 404, and an unfinished one is 409 `analyzing`. In a revision's replies:
+- `merged` shows the agreed scores.
+- An agreed dispute keeps everyone's blind `scores`, and still counts in `disputes`. Its `agreed` has the
+  `score`, and the `revision` that last set it. It has no alternatives, so it's neither important nor
+  worth examining.
+- The result has its `revision`, and `agreed_disputes`, which counts the agreements in force.
+- `groups_gained` and `groups_lost` compare its consensus with the one that the blind result shows. A
+  group is a list of names in the organizer's order. Smaller groups come first, and then the one with the
+  earlier specimen where they first differ.
+
+Each revision keeps a whole result. For the largest study that's about 50 MB of memory, so with 20
+revisions it takes over 1 GB.
 
 ## What's proved, and what isn't
 
@@ -121,9 +160,20 @@ there is one. That a valid request is accepted, and that an analysis finishes, a
   tied tree is reported.
 - The merged scores, and the numbers of trees, ties and disputes, are shown as they were worked out.
 
-That takes three proofs: the job's report is true of the scores that it read, saving a true report
+**Proved, of a revision**
+- A saved revision has just the note and entries that were sent. It agrees only disputes, with only
+  their features' states, and names none twice.
+- The agreements in force are just those that it or an earlier revision made, and that none since has
+  replaced or withdrawn. `agreed` and `agreed_disputes` show those.
+- It's analyzed on those agreements, and on the merged scores everywhere else. An agreed score is shown
+  as the merged one, and has no alternatives.
+- All that's said above of counts, verdicts and bones holds for those scores. `disputes` counts the
+  blind scores' disputes, agreed or not.
+
+For any result, that takes three proofs: the job's report is true of the scores that it read, saving a true report
 stores a true result, and the routes show a true result faithfully. What joins them is that a closed
-study's rows don't change, which is proved below, and that the queue saves the report that it was given.
+study's rows don't change once they're saved, which is proved below, and that the queue saves the report
+that it was given.
 
 **Proved, of who can see and change what**
 - Until closing, no reply or refusal depends on which specimen has which code, except the organizer's.
@@ -136,12 +186,15 @@ study's rows don't change, which is proved below, and that the queue saves the r
 - In any code, including routes that are added later, an open study's stored scores can be read only
   for the researcher who made them, and the key to the codes only for the organizer.
 - No route or job changes someone else's scores, except by removing them from an open study or deleting
-  the study. A closed study never reopens, and its researchers, features, codes, scores and result
-  don't change until it's deleted. Nobody is a study's researcher twice.
+  the study. A closed study never reopens, and its researchers, features, codes, scores, revisions
+  and results don't change until it's deleted. Nobody is a study's researcher twice.
+- Only the organizer adds a revision, once the study's last result is saved, and at most 20 times.
 
 **Checked at run time**
 - Each tree from the search has each specimen once, or the analysis stops. It's proved that no tree
   skips that check.
+- A revision's tree is as short, under its scores, as every tree in the study's earlier results, or the
+  analysis stops. It's proved that the counts are exact, and that no earlier tree skips that check.
 - A new study's specimens, its features and each feature's states have different names, so that a name
   in a reply means one thing.
 - A member organizes at most 200 studies.
@@ -152,12 +205,16 @@ study's rows don't change, which is proved below, and that the queue saves the r
   "worth examining" are only ever among the trees found.
 - The consensus. On drawn studies, it matches building and counting every tree that's one move from a
   tied one (src/reports.tests).
+- `groups_gained` and `groups_lost`.
+- That the search goes on from the earlier results' trees, so that a revision passes the check above.
+- Which error a refused revision gets, and showing the record of revisions.
 - The order of bones that have equally many disputes, and which of several equally short trees a
   reading favors.
-- That data from before `rules_out` still opens, with its results as they were (test/upgrade.stet).
+- That data from before `rules_out` still opens, with its results as they were, and can be revised
+  (test/upgrade.stet).
 - Who scored what in a dispute, and showing researchers their own scores.
 - That outsiders see nothing of a study, and that each study gets new random codes.
-- That acknowledged scores, and a closed study's analysis, survive crashes and disk failures.
+- That acknowledged scores and revisions, and each analysis that is due, survive crashes and disk failures.
 
-The tests also run drawn studies through the server and compare its results with a plain model
-(src/model.tests), and play a study in two worlds that differ only in a secret.
+The tests also run drawn studies and revisions through the server and compare its results with a plain
+model (src/model.tests), and play a study in two worlds that differ only in a secret.
