@@ -1,7 +1,11 @@
 # Notes
 
 ## Open questions
-None.
+- Should a researcher be able to download their own work while a study is open? The ticket says that
+  `?researcher=` doesn't wait for a result, but its rows are named and in the organizer's order. That
+  would tell a researcher which specimen each code stands for, and show anyone else their scores. Rule 4
+  forbids both, so until closing it's 409 `not_closed` for the whole team, whatever has been scored. A
+  researcher's own matrix could keep the rule if its rows had codes for labels, in the codes' order.
 
 ## Rules that must always hold
 1. A feature that wasn't preserved is never treated as absent.
@@ -23,6 +27,9 @@ None.
     Rules 1 to 3, 8 and 9 hold of its result, for those scores.
 12. A revision's tree never needs more changes, under its scores, than any tree found in an earlier
     result of the study.
+13. A matrix has just the scores that its result was analyzed on, or that its researcher saved, each
+    under its own specimen and feature.
+14. Every name in a matrix reads back as it was given, whatever is in it.
 
 ## Other rules
 - At most 500 trees of each length are kept, and readings are tried against those alone.
@@ -62,3 +69,7 @@ None.
   of the shortest are among its trees found, if there's room.
 - `groups_gained` and `groups_lost` go by the consensus that the blind result shows, even one that was
   worked out under an older rule.
+- A request for a matrix is refused in this order: 400 for a `revision` that isn't a number, as on the
+  result routes, 404 for an outsider, 400 for both `researcher` and `revision`, 404 for a researcher or
+  revision that the study lacks, and then the 409s.
+- An empty `?researcher=` names nobody, so it's 404 and not the merged matrix.
