@@ -1,6 +1,7 @@
 // Writes trees in the Newick format, which tree viewers read, and compares their consensuses.
 part proofs/newick
 
+import ./quotes { in_quotes, quoted, quoted_reads_back, read_quoted, with_quotes_doubled }
 import ./trees { Group, Tree }
 
 // A tree as a viewer reads it, with a name at each tip.
@@ -18,7 +19,7 @@ pub spec fn spells(text: [u8], tree: Tree, names: [Text]) -> Bool {
   read_clade(text) is some((clade, rest)) and clade == clade_of(tree, names) and rest == [';']
 }
 
-// These three read the format as its standard gives it, apart from the blanks, comments and branch
+// These two read the format as its standard gives it, apart from the blanks, comments and branch
 // lengths that aren't written here. Each also returns the text that's left.
 spec fn read_clade(text: [u8]) -> (Clade, [u8])? {
   claim if result is some((_, rest)) { rest.size <= text.size }
@@ -43,16 +44,6 @@ spec fn read_bare(text: [u8]) -> ([u8], [u8]) {
   if byte is ' ' | '(' | ')' | '[' | ']' | '\'' | ':' | ';' | ',' { return ([], text) }
   (name, rest) = read_bare(text[1..])
   ([if byte == '_' { ' ' } else { byte }] + name, rest)
-}
-
-// The text starts after the opening quote.
-spec fn read_quoted(text: [u8]) -> ([u8], [u8])? {
-  claim if result is some((_, rest)) { rest.size <= text.size }
-
-  byte = try text.first()
-  if byte == '\'' and text.get(1) != '\'' { return ([], text[1..]) }
-  (name, rest) = try read_quoted(text[if byte == '\'' { 2 } else { 1 }..])
-  ([byte] + name, rest)
 }
 
 pub fn newick(tree: Tree, names: [Text]) -> Text {
@@ -135,9 +126,8 @@ fn subtree(tree: Tree, shared: Set<Group>, names: [Text]) -> Text {
 fn label(name: Str) -> Text {
   claim result.bytes == written(:named(name.bytes))
 
-  proof replace_doubles_quotes(name.bytes)
   if name.bytes.all(byte => byte.is_letter() or byte.is_digit()) { return name }
-  "'{name.replace("'", "''")}'"
+  quoted(name)
 }
 
 expect newick(:fork(:tip(0), :fork(:tip(2), :tip(1))), ["Dorudon", "O'Leary (a, b)", "UM_93"])

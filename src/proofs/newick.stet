@@ -3,24 +3,13 @@ part of newick
 
 spec fn written(clade: Clade) -> [u8] {
   match clade {
-    :named(name) => if is_plain(name) { name } else { ['\''] + with_quotes_doubled(name) + ['\''] }
+    :named(name) => if is_plain(name) { name } else { in_quotes(name) }
     :pair(left, right) => ['('] + written(left) + [','] + written(right) + [')']
   }
 }
 
 spec fn is_plain(name: [u8]) -> Bool {
   every byte in name { byte.is_letter() or byte.is_digit() }
-}
-
-spec fn with_quotes_doubled(name: [u8]) -> [u8] {
-  byte = name.first() else return []
-  (if byte == '\'' { [byte, byte] } else { [byte] }) + with_quotes_doubled(name[1..])
-}
-
-proof fn replace_doubles_quotes(name: [u8]) {
-  claim name.replace("'", "''") == with_quotes_doubled(name)
-
-  if name.size > 0 { replace_doubles_quotes(name[1..]) }
 }
 
 spec fn ends_a_clade(rest: [u8]) -> Bool { rest.first() is some(',' | ')' | ';') }
@@ -50,11 +39,4 @@ proof fn bare_reads_back(name: [u8], rest: [u8]) {
   claim read_bare(name + rest) == (name, rest)
 
   if name.size > 0 { bare_reads_back(name[1..], rest) }
-}
-
-proof fn quoted_reads_back(name: [u8], rest: [u8]) {
-  require ends_a_clade(rest)
-  claim read_quoted(with_quotes_doubled(name) + ['\''] + rest) == some((name, rest))
-
-  if name.size > 0 { quoted_reads_back(name[1..], rest) }
 }
