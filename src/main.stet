@@ -14,6 +14,7 @@ import ./access
 import ./accounts
 import ./closing
 import ./disputes
+import ./matrices
 import ./privacy
 import ./results
 import ./revisions
@@ -34,6 +35,7 @@ fn add_routes(edit router: http.Router<Text>) {
   results.add_routes(edit router)
   disputes.add_routes(edit router)
   revisions.add_routes(edit router)
+  matrices.add_routes(edit router)
   router.health("/healthz", () => true)
 }
 

@@ -1,6 +1,7 @@
 // These tests run the real server on a simulated network, disk and clock.
 import json
 import random
+import sim
 import tasks
 import server/access_test { Customer }
 import server/request_search
@@ -1341,6 +1342,148 @@ test "a finished revision goes with its study, and so does one that races with t
     ])
     expect statuses == [202, 204]
     check_deleted(olga, study)
+  })
+}
+
+// README.md's example under its own names, scored and still open.
+data Team { olga: TestClient, ann: TestClient, bo: TestClient, study: Setup }
+
+fn save_scores(researcher: TestClient, study: Setup, specimen: Size, scores: [(Text, Score)]) {
+  body = "\{\"scores\":{json.encode(Map.of_pairs(scores))}}"
+  expect researcher.put(scores_path(study, specimen), body).status() == 204
+}
+
+fn open_example() -> Team {
+  olga = sign_up("olga")
+  specimens = ["Indohyus", "Pakicetus", "Rodhocetus", "Dorudon"]
+  features = readme_features.map(it => json.encode(it))
+  study = setup_of(olga.post("/studies", study_body("Early whales", specimens, features)))
+  (ann, bo) = (recruit(olga, study, "ann"), recruit(olga, study, "bo"))
+  agreed = [("absent", "fused"), ("absent", "loose"), ("present", "fused")]
+  for (researcher, dorudon) in [(ann, ("present", "loose")), (bo, ("absent", "fused"))] {
+    for at, (cusps, fusion) in agreed[..] + [dorudon] {
+      save_scores(researcher, study, at, [("cusps", :state(cusps)), ("fusion", :state(fusion))])
+    }
+  }
+
+  Team { olga, ann, bo, study }
+}
+
+fn finish(organizer: TestClient, study: Setup) {
+  expect close(organizer, study).status() == 202
+  _ = await_result(organizer, study)
+}
+
+fn download(client: TestClient, study: Setup, query: Str = "") -> Reply {
+  client.get("{study.path}/matrix{query}")
+}
+
+fn matrix_of(client: TestClient, study: Setup, query: Str = "") -> Text {
+  reply = download(client, study, query)
+  expect reply.status() == 200 and reply.header("content-type") == "text/plain; charset=utf-8"
+  reply.body
+}
+
+// The example's matrices differ only in Dorudon's scores.
+fn example_matrix(dorudon: Str) -> Text {
+  """
+    #NEXUS
+    BEGIN DATA;
+    DIMENSIONS NTAX=4 NCHAR=2;
+    FORMAT DATATYPE=STANDARD MISSING=? SYMBOLS="01";
+    CHARSTATELABELS
+    1 'cusps' / 'absent' 'present',
+    2 'fusion' / 'fused' 'loose';
+    MATRIX
+    'Indohyus' 00
+    'Pakicetus' 01
+    'Rodhocetus' 10
+    'Dorudon' {dorudon}
+    ;
+    END;
+
+    """
+}
+
+test "the team downloads the merged scores, or a revision's, as NEXUS" with scenarios {
+  with_server(() => {
+    Team { olga, ann, study, .. } = open_example()
+    finish(olga, study)
+    blind = example_matrix(`{01}{01}`)
+    for client in [ann, olga] {
+      expect matrix_of(client, study) == blind and matrix_of(client, study, "?revision=0") == blind
+    }
+
+    _ = revised(olga, study, [agreeing(study, 3, "cusps", :state("present"))])
+    _ = revised(
+      olga,
+      study,
+      [agreeing(study, 3, "fusion", :missing)],
+      [withdrawing(study, 3, "cusps")],
+    )
+    expect matrix_of(ann, study, "?revision=1") == example_matrix(`1{01}`)
+    expect matrix_of(ann, study, "?revision=2") == example_matrix(`{01}?`)
+    expect matrix_of(ann, study) == blind
+    expect download(ann, study, "?revision=3").status() == 404
+  })
+}
+
+fn check_refused_as_the_result(clients: [TestClient], study: Setup) {
+  for client in clients {
+    for number in ["0", "1", "2", "-1", "", "one", "9223372036854775807"] {
+      result = client.get("{study.path}/result?revision={number}")
+      matrix = download(client, study, "?revision={number}")
+      expect matrix.status() == result.status()
+      expect result.status() == 200 or matrix.body == result.body
+    }
+  }
+}
+
+test "the merged matrix is refused just as the result is" with scenarios {
+  sim.set_max_delay(0ms)  // Otherwise one sync can save both the closing and its result.
+  with_server(() => {
+    Team { olga, ann, study, .. } = open_example()
+    clients = [olga, ann, sign_up("eve"), anonymous()]
+    expect is_refusal(download(olga, study), 409, "not_closed")
+    check_refused_as_the_result(clients, study)
+
+    with_result_held_up(() => close(olga, study))
+    expect is_refusal(download(ann, study), 409, "analyzing")
+    check_refused_as_the_result(clients, study)
+    set_disk_fault(:ok)
+    _ = await_result(olga, study)
+
+    with_result_held_up(() => revise(olga, study, [agreeing(study, 3, "cusps", :state("present"))]))
+    expect is_refusal(download(ann, study, "?revision=1"), 409, "analyzing")
+    expect matrix_of(ann, study) == example_matrix(`{01}{01}`)
+    check_refused_as_the_result(clients, study)
+  })
+}
+
+test "a matrix has the names as they were given, and letters for the states after the tenth"
+    with scenarios {
+  with_server(() => {
+    olga = sign_up("olga")
+    states = List.filled_by(16, i => "s{i}")
+    name = "P4: cusps; count"
+    features = [feature(name, "premolar", states.map(state => state[..]))]
+    body = study_body("Whales", ["Owen's whale [juv.]", "Maiacetus_inuus"], features)
+    study = setup_of(olga.post("/studies", body))
+    ann = recruit(olga, study, "ann")
+    save_scores(ann, study, 0, [(name, :state("s12"))])
+    save_scores(ann, study, 1, [(name, :uncertain(["s10", "s9"]))])
+    finish(olga, study)
+    expect matrix_of(ann, study).lines()[2..] == [
+      "DIMENSIONS NTAX=2 NCHAR=1;",
+      `FORMAT DATATYPE=STANDARD MISSING=? SYMBOLS="0123456789ABCDEF";`,
+      "CHARSTATELABELS",
+      "1 'P4: cusps; count' / '{states.join("' '")}';",
+      "MATRIX",
+      "'Owen''s whale [juv.]' C",
+      `'Maiacetus_inuus' {9A}`,
+      ";",
+      "END;",
+    ]
   })
 }
 
