@@ -67,6 +67,12 @@ pub fn Viewer.require_open(self) {
   if @study.is_closed { fail error.conflict("This study is closed.", code: "closed") }
 }
 
+pub fn Viewer.require_closed(self) {
+  if not @study.is_closed {
+    fail error.conflict("This study is still open.", code: "not_closed")
+  }
+}
+
 pub fn Viewer.design(self, state: State) -> Design {
   state.designs.get(@study_id) else panic("a study has a design")
 }
@@ -100,10 +106,7 @@ pub fn Viewer.sheet(self, state: State, researcher_id: Str, code: Str) -> Sheet?
 // Revision 0 is the blind result.
 pub fn Viewer.outcome(self, state: State, revision: Int) -> Outcome {
   if not 0 <= revision <= state.revisions_of(@study_id).size { fail error.not_found() }
-  if not @study.is_closed {
-    fail error.conflict("This study is still open.", code: "not_closed")
-  }
-
+  @require_closed()
   state.outcomes.get((@study_id, revision))
     else fail error.conflict("The analysis hasn't finished.", code: "analyzing")
 }

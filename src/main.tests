@@ -275,7 +275,7 @@ test "until closing, nobody else can tell what Ann scored" with scenarios {
       _ = revise(outsider, study, [agreeing(study, 0, "cusps", :missing)])
     }
 
-    worlds.also_get([scores_path(study, 0)])
+    worlds.also_get([scores_path(study, 0), "{study.path}/matrix?researcher=ann"])
   })
 }
 
@@ -301,6 +301,8 @@ test "until closing, a researcher can't tell which specimen has which code" with
     for outsider in [ann, bo] {
       _ = revise(outsider, study, [agreeing(study, 0, "cusps", :missing)])
     }
+
+    worlds.also_get(["{study.path}/matrix?researcher=ann"])
 
     // She tries each code, and each name in place of a code.
     for guess in study.codes + whales.map(name => Text(name)) {
@@ -1484,6 +1486,86 @@ test "a matrix has the names as they were given, and letters for the states afte
       ";",
       "END;",
     ]
+  })
+}
+
+test "the team downloads each researcher's own scores, which no revision changes" with scenarios {
+  with_server(() => {
+    Team { olga, ann, bo, study } = open_example()
+    eve = sign_up("eve")
+    finish(olga, study)
+    _ = revised(olga, study, [agreeing(study, 3, "cusps", :missing)])
+    both = ["?researcher=ann&revision=1", "?researcher=ann&revision=0"]
+    for client in [ann, bo, olga] {
+      expect matrix_of(client, study, "?researcher=ann") == example_matrix("11")
+      expect matrix_of(client, study, "?researcher=bo") == example_matrix("00")
+      for name in ["olga", "nobody", "eve", ""] {
+        expect is_refusal(download(client, study, "?researcher={name}"), 404, "not_found")
+      }
+
+      for query in both {
+        expect is_refusal(download(client, study, query), 400, "bad_request")
+      }
+    }
+
+    for query in ["", "?researcher=ann", "?researcher=eve"][..] + both {
+      expect is_refusal(download(eve, study, query), 404, "not_found")
+    }
+  })
+}
+
+test "a researcher's matrix waits for closing, and not for a result" with scenarios {
+  sim.set_max_delay(0ms)  // Otherwise one sync can save both the closing and its result.
+  with_server(() => {
+    Team { olga, ann, bo, study } = open_example()
+    for client in [ann, bo, olga] {
+      expect is_refusal(download(client, study, "?researcher=ann"), 409, "not_closed")
+      expect download(client, study, "?researcher=nobody").status() == 404
+    }
+
+    expect download(sign_up("eve"), study, "?researcher=ann").status() == 404
+
+    with_result_held_up(() => close(olga, study))
+    expect is_refusal(download(ann, study), 409, "analyzing")
+    expect matrix_of(ann, study, "?researcher=ann") == example_matrix("11")
+  })
+}
+
+test "a matrix's researcher is named as they are when they're added" with scenarios {
+  typed = each("Éa+Lee", "éA+LEE", "E\u{301}a+Lee", " Éa+Lee ", "Ea+Lee", "Éa Lee")
+  with_server(() => {
+    (olga, joined) = (sign_up("olga"), join_as("Éa+Lee"))
+    (study, other) = (create_study(olga), create_study(olga))
+    expect add_researcher(olga, study, "Éa+Lee").status() == 201
+    _ = score(as_user("ea").with_login(joined), study, 0, "111")
+    finish(olga, study)
+    is_matched = add_researcher(olga, other, typed).status() == 201
+    expect download(olga, study, "?researcher={typed.percent_encode()}").status()
+      == if is_matched { 200 } else { 404 }
+  })
+}
+
+test "what's missing or wasn't scored is ? in a matrix, and never a state" with scenarios {
+  with_server(() => {
+    olga = sign_up("olga")
+    features = [feature("size", "skull", ["small", "medium", "large"]), feature("cusps", "molar")]
+    study = setup_of(olga.post("/studies", study_body("Whales", letters(3), features)))
+    (ann, bo) = (recruit(olga, study, "ann"), recruit(olga, study, "bo"))
+    _ = recruit(olga, study, "cy")
+    save_scores(ann, study, 0, [("size", :uncertain(["large", "small"])), ("cusps", :missing)])
+    save_scores(ann, study, 1, [("size", :state("large"))])
+    save_scores(bo, study, 0, [("size", :state("small")), ("cusps", :state("present"))])
+    finish(olga, study)
+    for (query, a, b) in [
+      ("", "0?", "2?"),
+      ("?researcher=ann", `{02}?`, "2?"),
+      ("?researcher=bo", "01", "??"),
+      ("?researcher=cy", "??", "??"),
+    ] {
+      text = matrix_of(olga, study, query)
+      expect text.contains(`SYMBOLS="012";`)
+      expect text.ends_with("\nMATRIX\n'A' {a}\n'B' {b}\n'C' ??\n;\nEND;\n")
+    }
   })
 }
 
