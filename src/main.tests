@@ -539,6 +539,13 @@ fn check_specimen(
   verdicts
 }
 
+// `columns` has each feature's scores, by specimen name.
+fn check_matrix(text: Str, names: [Text], columns: [Map<Text, Score>]) {
+  (features, rows) = model.parse_nexus(text)
+  expect features == odd_features.map(it => (it.0, it.2))
+  expect rows == names.map(name => (name, columns.map(column => column[name])))
+}
+
 // Returns the result's trees. `earlier` has those of the results before it.
 fn check_result(
   client: TestClient,
@@ -555,6 +562,7 @@ fn check_result(
     (name, agreed.get((name, it.0))?.score else merged)
   }))
 
+  check_matrix(matrix_of(client, study, query), names, columns)
   trees = List.filled_by(result.int_at("trees_found"), number => {
     shown = client.get("{study.path}/result/trees/{number}{query}")
     tree = parse_newick(shown.text_at("newick"))
@@ -651,6 +659,14 @@ test "each count, verdict and bone is true of the scores sent and the trees prin
       (now, was) = (result.text_at("consensus"), blind.text_at("consensus"))
       expect result.json_at("groups_gained") == json.encode(model.groups_only_in(now, was, names))
       expect result.json_at("groups_lost") == json.encode(model.groups_only_in(was, now, names))
+    }
+
+    expect download(olga, study, "?researcher=dee").status() == 404
+    for researcher, notebook in team {
+      columns = odd_features.map(
+        it => Map.of(names, name => (name, notebook.get(name)?.get(it.0) else :missing))
+      )
+      check_matrix(matrix_of(olga, study, "?researcher={researcher}"), names, columns)
     }
   })
 }

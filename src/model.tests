@@ -97,7 +97,7 @@ fn parse_group(text: Str, edit at: Int, edit groups: List<List<Text>>) -> List<T
 
 fn skip(text: Str, edit at: Int, symbol: Str) -> Bool {
   is_next = text[at..].starts_with(symbol)
-  if is_next { at += 1 }
+  if is_next { at += symbol.size }
   is_next
 }
 
@@ -132,5 +132,49 @@ fn Printed.costs(self, scores: Map<Text, Score>, states: [Text]) -> List<Int> {
         i => children.sum(costs => min(costs[i], 1 + (costs.min() else ruled_out))),
       )
     }
+  }
+}
+
+// A feature's name, and its states.
+pub type Labels = (Text, List<Text>)
+
+// Reads a NEXUS matrix as another program would, with nothing but its text to go by. Its rows are
+// in order, and have :missing for each ?.
+pub fn parse_nexus(text: Str) -> (List<Labels>, List<(Text, List<Score>)>) {
+  [_, _, dimensions, format, ..] = text.lines() else panic("it has a heading")
+  symbols = format.split('"').get(1) else panic("it lists its symbols")
+  var at = text.lines()[..4].sum(line => line.size + 1)
+  expect skip(text, edit at, "CHARSTATELABELS\n")
+  var features = List<Labels>(), rows = List<(Text, List<Score>)>()
+  while skip(text, edit at, "{features.size + 1} ") {
+    name = parse_name(text, edit at)
+    expect skip(text, edit at, " /")
+    var states = List<Text>()
+    while skip(text, edit at, " ") { states.push(parse_name(text, edit at)) }
+    features.push((name, states))
+    if not skip(text, edit at, ",\n") { break }
+  }
+
+  expect skip(text, edit at, ";\nMATRIX\n")
+  while text[at..] != ";\nEND;\n" {
+    name = parse_name(text, edit at)
+    expect skip(text, edit at, " ")
+    rows.push((name, features.map(((_, states)) => parse_cell(text, edit at, symbols, states))))
+    expect skip(text, edit at, "\n")
+  }
+
+  expect dimensions == "DIMENSIONS NTAX={rows.size} NCHAR={features.size};"
+  (features, rows)
+}
+
+fn parse_cell(text: Str, edit at: Int, symbols: Str, states: [Text]) -> Score {
+  if skip(text, edit at, "?") { return :missing }
+  is_uncertain = skip(text, edit at, "\{")
+  var named = List<Text>()
+  loop {
+    named.push(states[symbols.find(text[at]) else panic("it's one of the symbols")])
+    at += 1
+    if not is_uncertain { return :state(named[0]) }
+    if skip(text, edit at, "}") { return :uncertain(named) }
   }
 }
