@@ -1,6 +1,6 @@
 // Runs a study through the built server, with the most features, states and researchers, all with
 // the longest names, and a dispute over every feature of every specimen. It's then revised, with
-// the most entries each time.
+// the most entries each time, and its matrices are downloaded.
 import exec
 import json { Json }
 import random
@@ -59,13 +59,16 @@ pub fn run(specimen_count: Size, revision_count: Size, is_all_tied: Bool = false
   // In the key's order, each specimen gets the same scores on every run.
   codes = study.key.map(specimen => specimen.code)
 
+  var first_sheets = List<Scores>()
   for i in 0..12 {
     researcher = sign_up("researcher{i}")
     added = Researcher { name: "researcher{i}" }
     _ = organizer.post_json<Researcher>("/studies/{study.id}/researchers", json.encode(added))
     for code in codes {
       if is_all_tied { rng = random.new(u64(i)) }
-      body = json.encode(random_scores(edit rng, features))
+      sheet = random_scores(edit rng, features)
+      if i == 0 { first_sheets.push(sheet) }
+      body = json.encode(sheet)
       _ = researcher.request("/studies/{study.id}/scores/{code}", web.Request {
         method: "PUT",
         body: :json(body),
@@ -93,6 +96,7 @@ pub fn run(specimen_count: Size, revision_count: Size, is_all_tied: Bool = false
   _ = exec.stop(server, :kill, 0s)
   server = start()
   check_result(organizer, study, new, revision_count, is_all_tied)
+  check_matrices(organizer, study, new, revision_count, first_sheets)
   records = tasks.map_index(4, _ => {
     organizer.request("/studies/{study.id}/revisions", web.Request { max_body: 200 << 20 })
   })
@@ -148,4 +152,51 @@ fn check_result(
 
   if important != outcome.important_disputes { panic("the important disputes don't add up") }
   if to_examine != outcome.disputes_to_examine { panic("the disputes to examine don't add up") }
+}
+
+// The whole team downloads at once: the last revision's scores, or the first researcher's.
+fn check_matrices(
+  organizer: web.Client,
+  study: Study,
+  new: NewStudy,
+  revision: Int,
+  first_sheets: [Scores],
+) {
+  revised: Url = "/studies/{study.id}/matrix?revision={revision}"
+  own: Url = "/studies/{study.id}/matrix?researcher=researcher0"
+  started_at = Clock.monotonic()
+  replies = tasks.map_index(
+    13,
+    i => organizer.request(if i % 2 == 0 { revised } else { own }, web.Request {}),
+  )
+  Console.print("13 matrices took {Clock.monotonic() - started_at}")
+
+  for i, reply in replies {
+    lines = (reply.body.utf8() else panic("a matrix isn't text")).lines()
+    if lines.size != 508 + new.specimens.size { panic("a matrix lacks some lines") }
+    for at, name in new.specimens {
+      row = lines[506 + at].strip_prefix("'{name}' ") else panic("a row has the wrong name")
+      if i % 2 == 1 and row != cells_of(first_sheets[at], new.features) {
+        panic("a researcher's scores are wrong")
+      }
+
+      if i % 2 == 0 and (row == `{0123456789ABCDEF}`.repeat(500)) != (2 <= at < 2 * revision + 2) {
+        panic("the agreed scores are in the wrong rows")
+      }
+    }
+  }
+}
+
+fn cells_of(sheet: Scores, features: [Feature]) -> Text {
+  var cells = ""
+  for feature in features {
+    cells.add("\{")
+    for at, state in feature.states {
+      if sheet.scores[feature.name].uncertain.has(state) { cells.push("0123456789ABCDEF"[at]) }
+    }
+
+    cells.add("}")
+  }
+
+  cells
 }

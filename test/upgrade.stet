@@ -15,6 +15,9 @@ const still_open = "0664972f1d42b0e5532dedba5e83ca73"
 const old_result: [u8] = embed "old/result.json"
 const old_dorudon: [u8] = embed "old/dorudon.json"
 
+// The finished study's merged matrix.
+const old_matrix: [u8] = embed "old/matrix.nex"
+
 // The replies once Dorudon's cusps are agreed to be present.
 const revised_result: [u8] = embed "old/revised_result.json"
 const revised_dorudon: [u8] = embed "old/revised_dorudon.json"
@@ -37,6 +40,16 @@ fn check_finished(olga: web.Client) {
 
   specimen = olga.get_json<json.Tree>("/studies/{finished}/result/specimens/{dorudon}")
   if specimen != json.decode<json.Tree>(old_dorudon) { panic("the old verdicts have changed") }
+
+  check_matrix(olga, "/studies/{finished}/matrix", `{01}{01}`)
+  check_matrix(olga, "/studies/{finished}/matrix?researcher=ann", "11")
+}
+
+// The study's matrices differ only in Dorudon's scores.
+fn check_matrix(olga: web.Client, path: Url, scores: Str) {
+  if olga.request(path, web.Request {}).body != old_matrix.replace(`{01}{01}`, scores) {
+    panic("a matrix is wrong")
+  }
 }
 
 fn check_revised(olga: web.Client) {
@@ -52,6 +65,8 @@ fn check_revised(olga: web.Client) {
   if specimen != json.decode<json.Tree>(revised_dorudon) {
     panic("the revision's verdicts are wrong")
   }
+
+  check_matrix(olga, "/studies/{finished}/matrix?revision=1", `1{01}`)
 }
 
 fn check_still_open(olga: web.Client) {
