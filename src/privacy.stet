@@ -2,12 +2,14 @@
 // refuses. Nothing calls this code. Add a function here for each new route that reads studies.
 import error
 import server/http { SignedIn }
+import server/members { Members }
 import server/private_rows { Private }
 import server/saved_state { Tx }
 import ./closing
 import ./design { CodeKey }
 import ./disputes
 import ./entries { NewRevision }
+import ./matrices { WhichMatrix }
 import ./results
 import ./revisions
 import ./scoring { Scores }
@@ -171,6 +173,19 @@ pub fn showing_the_revisions(
   claim result
 
   reads_alike(state, caller.id, swap, it => revisions.revisions_for(it, caller, id))
+}
+
+pub fn downloading_a_matrix(
+  state: State,
+  members: Members,
+  caller: SignedIn<Text>,
+  swap: Swap,
+  id: Str,
+  which: WhichMatrix,
+) -> ProofOnly<Bool> fails nothing {
+  claim result
+
+  reads_alike(state, caller.id, swap, it => matrices.matrix_for(it, members, caller, id, which))
 }
 
 pub fn saving_scores(
