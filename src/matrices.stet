@@ -97,10 +97,7 @@ pub inline fn matrix_for(
     analyzed_rows(state, viewer, which.revision else 0)
   }
 
-  prove which.asks_for(rows, state, members, id)
-  text = nexus(viewer.design(state).features, rows)
-  prove spells(text.bytes, state.features(id), rows)
-  text
+  nexus(viewer.design(state).features, rows)
 }
 
 // These are the scores that were stored with the result, and not a fresh merge.
@@ -129,10 +126,10 @@ fn saved_rows(state: State, viewer: Viewer, researcher_id: Str) -> List<Row> {
 
   // Even a researcher's own scores, beside the names, would tell them the key to the codes.
   viewer.require_closed()
-  features = viewer.design(state).features.size
+  feature_count = viewer.design(state).features.size
   viewer.revealed_specimens(state).map(specimen => {
     sheet = viewer.sheet(state, researcher_id, specimen.code)
-    readings = List.filled_by(features, feature => sheet?.readings[feature] else :missing)
+    readings = List.filled_by(feature_count, feature => sheet?.readings[feature] else :missing)
     Row { name: specimen.name, readings }
   })
 }

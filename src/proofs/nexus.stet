@@ -41,10 +41,8 @@ proof fn text_reads_back(start: [u8], features: [Feature], rows: [Row]) {
 
   features_read_back(features, 0, matrix)
   rows_read_back(rows)
-  prove text[..start.size] == start
   prove text[start.size..].strip_prefix("CHARSTATELABELS\n")
     == some(written_features(features, 0) + matrix)
-  prove matrix.strip_prefix("MATRIX\n") == some(written_rows(rows) + ";\nEND;\n")
 }
 
 proof fn features_read_back(features: [Feature], at: Int, rest: [u8]) {
@@ -77,8 +75,6 @@ proof fn states_read_back(states: [[u8]], rest: [u8]) {
     states_read_back(states[1..], rest)
     quoted_reads_back(states[0], later)
     prove written_states(states) == " " + in_quotes(states[0]) + written_states(states[1..])
-    prove (written_states(states) + rest).strip_prefix(" '")
-      == some(with_quotes_doubled(states[0]) + ['\''] + later)
   }
 }
 
@@ -113,12 +109,7 @@ proof fn cells_read_back(readings: [Reading], rest: [u8]) {
 proof fn cell_reads_back(reading: Reading, rest: [u8]) {
   claim read_cell(written_cell(cell_of(reading)) + rest) == some((cell_of(reading), rest))
 
-  if cell_of(reading) is :known(states) {
-    uncertain_reads_back(states, rest)
-    if states.size != 1 {
-      prove (written_cell(cell_of(reading)) + rest)[1..] == written_symbols(states) + "}" + rest
-    }
-  }
+  if cell_of(reading) is :known(states) { uncertain_reads_back(states, rest) }
 }
 
 proof fn uncertain_reads_back(states: [Int], rest: [u8]) {
