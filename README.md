@@ -45,7 +45,11 @@ api $ann GET $study/result/specimens/$(code 3)
 
 api $olga POST $study/revisions '{"note": "Examined on 9 January",
   "agree": [{"code": "'$(code 3)'", "feature": "cusps", "score": {"state": "present"}}]}'; sleep 1
-api $ann GET "$study/result?revision=1"
+api $ann GET "$study/result?revision=1"; echo
+
+api $ann GET $study/matrix
+api $ann GET "$study/matrix?revision=1"
+api $ann GET "$study/matrix?researcher=bo"
 ```
 
 ## Routes
@@ -66,6 +70,7 @@ api $ann GET "$study/result?revision=1"
 | `GET /studies/:id/result/trees/:number` | its team | A tree that was found. Tree 0 is the reported one |
 | `POST /studies/:id/revisions` | organizer | Records a `note`, the scores to `agree` and the agreements to `withdraw`, and starts that revision's analysis |
 | `GET /studies/:id/revisions` | its team | The `revisions`, oldest first, each with its number, `status` (analyzing or finished), note and entries |
+| `GET /studies/:id/matrix` | its team | The merged scores as NEXUS, or a revision's, or one researcher's |
 
 A score is `{"state": "present"}`, `{"uncertain": ["small", "large"]}`, or `"missing"` if the feature
 wasn't preserved. A feature that's left out isn't scored.
@@ -129,6 +134,37 @@ that doesn't exist is 404, and an unfinished one is 409 `analyzing`. In a revisi
 Each revision keeps a whole result. For the largest study that's about 50 MB of memory, so with 20
 revisions it takes over 1 GB.
 
+## The matrix
+
+`GET /studies/:id/matrix` gives the merged scores as NEXUS, in UTF-8 plain text. For the example above:
+
+    #NEXUS
+    BEGIN DATA;
+    DIMENSIONS NTAX=4 NCHAR=2;
+    FORMAT DATATYPE=STANDARD MISSING=? SYMBOLS="01";
+    CHARSTATELABELS
+    1 'cusps' / 'absent' 'present',
+    2 'fusion' / 'fused' 'loose';
+    MATRIX
+    'Indohyus' 00
+    'Pakicetus' 01
+    'Rodhocetus' 10
+    'Dorudon' {01}{01}
+    ;
+    END;
+
+Specimens, features and states are in the organizer's order. Names are in single quotes, and a quote
+inside one is doubled. A feature's states are 0 to 9 and then A to F. An uncertain score is in braces, and
+a missing or unscored one is `?`. The largest matrix has about 5 MB.
+
+With `?revision=N`, that revision's agreed scores replace the merged ones. Either way, it's refused just
+as the result is, in JSON.
+
+With `?researcher=NAME`, it has the scores that this researcher saved. That works as soon as the study is
+closed, without waiting for a result. Until then it's 409 `not_closed`, even for your own, since the names
+would tell you which specimen each code stands for. Naming someone who isn't one of the study's
+researchers is 404, and giving both `researcher` and `revision` is 400.
+
 ## What's proved, and what isn't
 
 The proofs trust Stet's libraries, such as the store, sign-in, the job queue and JSON. They begin and
@@ -175,6 +211,14 @@ stores a true result, and the routes show a true result faithfully. What joins t
 study's rows don't change once they're saved, which is proved below, and that the queue saves the report
 that it was given.
 
+**Proved, of a matrix**
+- It has a row for each specimen, in the organizer's order, with just the scores that its result was
+  analyzed on or that its researcher saved, each under its own feature. What's missing or unscored is `?`,
+  and nothing else is.
+- Its labels and rows read back as those scores, and as the names that were given, whatever is in them.
+  The reader is the one in src/nexus.stet.
+- Only the study's team gets one, and only once it's closed.
+
 **Proved, of who can see and change what**
 - Until closing, no reply or refusal depends on which specimen has which code, except the organizer's.
   Nor does any then depend on what's in someone else's sheet, and no write copies either secret to another
@@ -208,13 +252,14 @@ that it was given.
 - `groups_gained` and `groups_lost`.
 - That the search goes on from the earlier results' trees, so that a revision passes the check above.
 - Which error a refused revision gets, and showing the record of revisions.
+- A matrix's first four lines, with its counts and `SYMBOLS`, and which error a refused one gets.
 - The order of bones that have equally many disputes, and which of several equally short trees a
   reading favors.
 - That data from before `rules_out` still opens, with its results as they were, and can be revised
-  (test/upgrade.stet).
+  and downloaded (test/upgrade.stet).
 - Who scored what in a dispute, and showing researchers their own scores.
 - That outsiders see nothing of a study, and that each study gets new random codes.
 - That acknowledged scores and revisions, and each analysis that is due, survive crashes and disk failures.
 
-The tests also run drawn studies and revisions through the server and compare its results with a plain
-model (src/model.tests), and play a study in two worlds that differ only in a secret.
+The tests also run drawn studies and revisions through the server and compare its results and matrices
+with a plain model (src/model.tests), and play a study in two worlds that differ only in a secret.
