@@ -167,10 +167,17 @@ researchers is 404, and giving both `researcher` and `revision` is 400.
 
 ## What's proved, and what isn't
 
-The proofs trust Stet's libraries, such as the store, sign-in, the job queue and JSON. They begin and
-end at the function that each route's handler calls. That the handler passes it the real caller and
-inputs, and sends what it returns, is only tested. They say what's true of a reply or a result if
-there is one. That a valid request is accepted, and that an analysis finishes, are only tested too.
+A sheet is one researcher's scores for one specimen, and a reading is one of those scores. The trees
+found are those that a result keeps. There may be others that are as short, or shorter.
+
+All the proofs have these limits:
+- They trust Stet's libraries, such as the store, sign-in, the job queue and JSON.
+- They cover the function behind each route. That the route gives it the real caller and inputs, and
+  sends back its answer, is only tested. So is storing a new study with the names and features sent.
+- They say that a reply or a result is right if there is one. That a valid request is accepted, and that
+  an analysis finishes, are only tested.
+- They don't cover the work of an older program. A result from before `rules_out` is shown as it was
+  saved, so its `bones` may lack disputes that are worth examining.
 
 **Proved, from a score to the result**
 - A saved sheet has just the scores that were sent: "missing" as missing and nothing else as missing,
@@ -179,21 +186,22 @@ there is one. That a valid request is accepted, and that an analysis finishes, a
 - The analysis is given each saved reading of the study's researchers, and no other.
 - A merged feature is missing exactly when at least half of those who scored it say so, or nobody
   did. Otherwise it has just the states that the most readings allow, so never one that nobody saw.
-- A missing feature may have any state, and marking one missing never adds a change to any tree.
-- A feature's count of changes on a tree is the exact minimum: some choice of states for the specimens
-  and their ancestors has that many, and none has fewer. Each count that's shown, for the merged
-  scores or for an alternative, is the sum of those. The reported tree is as short as any found.
+- A feature that's merged as missing may have any state, so no tree needs more changes than it would
+  with a score there. One researcher's "missing" can still be outvoted, even by "absent".
+- Each count of changes, for the merged scores or for an alternative, is the exact minimum for its tree:
+  some choice of states for the specimens and their ancestors has that many, and none has fewer.
+- The reported tree is as short as any found.
 - A tree's Newick text reads back as the tree that was counted, whatever the specimens are called.
-  The reader is the one in src/newick.stet, which has the format's rules for quotes and underscores.
+  That's by our own reader, in src/newick.stet, which has the format's rules for quotes and underscores.
 - A feature is shown as a dispute exactly when two researchers' readings of it differ, and each
   reading that the merge didn't adopt is tried once.
 - A dispute is shown as important exactly when one of its readings makes a tree that was found
   strictly shorter than the reported one. The tree that it `favors` is as short under it as any found.
 - Each `rules_out` is just the number of tied trees that its reading rules out. A dispute is shown as
   worth examining exactly when one of its readings rules out any, and every important dispute is.
-- The bones hold each of those disputes once, under its own specimen and bone, and no other. Those
-  with the most come first. Given the same trees found, which disputes they hold doesn't depend on which
-  tied tree is reported.
+- The bone list has each dispute that's worth examining once, under its own specimen and bone, and no
+  other. Bones with the most come first. Names that differ only in case, such as M1 and m1, are one bone.
+- Given the same trees found, which disputes are listed doesn't depend on which tied tree is reported.
 - The merged scores, and the numbers of trees, ties and disputes, are shown as they were worked out.
 
 **Proved, of a revision**
@@ -201,52 +209,54 @@ there is one. That a valid request is accepted, and that an analysis finishes, a
   their features' states, and names none twice.
 - The agreements in force are just those that it or an earlier revision made, and that none since has
   replaced or withdrawn. `agreed` and `agreed_disputes` show those.
-- It's analyzed on those agreements, and on the merged scores everywhere else. An agreed score is shown
-  as the merged one, and has no alternatives.
+- It's analyzed on those agreements, and on the merged scores everywhere else. An agreed score takes the
+  merged one's place in `merged`, and has no alternatives.
 - All that's said above of counts, verdicts and bones holds for those scores. `disputes` counts the
   blind scores' disputes, agreed or not.
 
-For any result, that takes three proofs: the job's report is true of the scores that it read, saving a true report
-stores a true result, and the routes show a true result faithfully. What joins them is that a closed
-study's rows don't change once they're saved, which is proved below, and that the queue saves the report
-that it was given.
+Working out a result, saving it and showing it are proved separately. They fit together because a closed
+study's scores never change, which is proved below, and because the job queue is trusted to save the
+result that it was given.
 
 **Proved, of a matrix**
 - It has a row for each specimen, in the organizer's order, with just the scores that its result was
-  analyzed on or that its researcher saved, each under its own feature. What's missing or unscored is `?`,
-  and nothing else is.
-- Its labels and rows read back as those scores, and as the names that were given, whatever is in them.
-  The reader is the one in src/nexus.stet.
+  analyzed on or that its researcher saved, each under its own feature. Those that are missing or unscored
+  are `?`, and no others are.
+- Its labels and rows read back as those scores and the study's names, whatever is in them. That's by our
+  own reader, in src/nexus.stet.
 - Only the study's team gets one, and only once it's closed.
 
 **Proved, of who can see and change what**
-- Until closing, no reply or refusal depends on which specimen has which code, except the organizer's.
-  Nor does any then depend on what's in someone else's sheet, and no write copies either secret to another
-  row of the studies' tables. The team does see how many sheets each researcher has. This covers the
-  routes that src/privacy.stet lists, which are all those under /studies but creating one. It says
-  nothing of timing.
-- A new study's list of codes is sorted. Its order says nothing as long as the codes are dealt at
-  random. That, and storing and showing the list, are only tested.
-- In any code, including routes that are added later, an open study's stored scores can be read only
-  for the researcher who made them, and the key to the codes only for the organizer.
-- No route or job changes someone else's scores, except by removing them from an open study or deleting
-  the study. A closed study never reopens, and its researchers, features, codes, scores, revisions
-  and results don't change until it's deleted. Nobody is a study's researcher twice.
+- An open study has two secrets: which specimen has which code, and what's in each sheet. No reply or
+  refusal depends on the first, except to the organizer, or on the second, except to the sheet's own
+  researcher. No request copies either to another place in the studies' data. This covers every route
+  under /studies but creating a study, as src/privacy.stet lists them.
+- That doesn't cover how long a reply takes, or which specimens someone else has scored. The team does
+  see how many.
+- A new study's list of codes is sorted, so its order says nothing if the codes are random. That they
+  are, and that the list is shown in that order, are only tested.
+- The two functions that open sheets and the key give an open study's sheet only to its researcher, and
+  its key only to the organizer. A route that's added later needs its own proof in src/privacy.stet.
+- Nobody changes someone else's scores. The organizer can only discard them, by removing their researcher
+  from an open study or by deleting the study.
+- A closed study never reopens. Its researchers, features, codes and scores don't change until it's
+  deleted, and nor does a revision or a result once it's saved.
+- Nobody is a study's researcher twice.
 - Only the organizer adds a revision, once the study's last result is saved, and at most 20 times.
 
 **Checked at run time**
-- Each tree from the search has each specimen once, or the analysis stops. It's proved that no tree
-  skips that check.
-- A revision's tree is as short, under its scores, as every tree in the study's earlier results, or the
-  analysis stops. It's proved that the counts are exact, and that no earlier tree skips that check.
+- Each tree found has each specimen once, and a revision's tree is as short, under its scores, as every
+  tree in the study's earlier results. It's proved that no tree skips these two checks. If one failed,
+  there would be no result, and its status would stay `analyzing`.
 - A new study's specimens, its features and each feature's states have different names, so that a name
   in a reply means one thing.
 - A member organizes at most 200 studies.
 
 **Only tested**
-- The search, that it keeps the trees that it finds, and `some_trees_dropped`. It can miss the shortest
-  tree there is, though it matches trying every tree on the small studies in the tests. "Important" and
-  "worth examining" are only ever among the trees found.
+- The search, that it keeps the trees that it finds, and `some_trees_dropped`. It matches trying every
+  tree on the small studies in the tests, but it can miss the shortest tree even with 12 specimens.
+  Listing the specimens in another order can change the trees found, and so the consensus and the bones.
+  REVIEWS.md has examples.
 - The consensus. On drawn studies, it matches building and counting every tree that's one move from a
   tied one (src/reports.tests).
 - `groups_gained` and `groups_lost`.
