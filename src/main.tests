@@ -1585,6 +1585,27 @@ test "what's missing or wasn't scored is ? in a matrix, and never a state" with 
   })
 }
 
+test "a misspelled query is refused, and doesn't get the blind result's answer" with scenarios {
+  with_server(() => {
+    Team { olga, ann, study, .. } = open_example()
+    finish(olga, study)
+    _ = revised(olga, study, [agreeing(study, 3, "cusps", :state("present"))])
+    for client in [ann, sign_up("eve")] {
+      for (route, name) in [
+        ("matrix?revison=1", "revison"),
+        ("matrix?Researcher=ann", "Researcher"),
+        ("result?researcher=ann", "researcher"),
+        ("result/trees/0?revision=1&x=1&y=2", "x"),
+      ] {
+        expect refused_field(client.get("{study.path}/{route}")) == name
+      }
+    }
+
+    expect matrix_of(ann, study, "?revision=1") == example_matrix(`1{01}`)
+    expect matrix_of(ann, study, "?researcher=ann") == example_matrix("11")
+  })
+}
+
 // A customer here is one study's team.
 fn set_up_customer(name: Str) -> Customer {
   organizer = sign_up(name)
