@@ -69,7 +69,8 @@
   of the shortest are among its trees found, if there's room.
 - `groups_gained` and `groups_lost` go by the consensus that the blind result shows, even one that was
   worked out under an older rule.
-- A request for a matrix is refused in this order: 400 for a `revision` that isn't a number, as on the
-  result routes, 404 for an outsider, 400 for both `researcher` and `revision`, 404 for a researcher or
-  revision that the study lacks, and then the 409s.
+- A request for a matrix is refused in this order: 400 for a query name that it doesn't take and then for
+  a `revision` that isn't a number, as on the result routes, 404 for an outsider, 400 for both
+  `researcher` and `revision`, 404 for a researcher or revision that the study lacks, and then the 409s.
+- The routes other than the matrix and the three result routes skip a query name that they don't take.
 - An empty `?researcher=` names nobody, so it's 404 and not the merged matrix.

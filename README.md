@@ -72,6 +72,9 @@ api $ann GET "$study/matrix?researcher=bo"
 | `GET /studies/:id/revisions` | its team | The `revisions`, oldest first, each with its number, `status` (analyzing or finished), note and entries |
 | `GET /studies/:id/matrix` | its team | The merged scores as NEXUS, or a revision's, or one researcher's |
 
+On the matrix route and the three result routes, a query name that the route doesn't take is 400, with
+the first such name in `field`. Case counts, and this comes before any 404 or 409.
+
 A score is `{"state": "present"}`, `{"uncertain": ["small", "large"]}`, or `"missing"` if the feature
 wasn't preserved. A feature that's left out isn't scored.
 
@@ -261,6 +264,7 @@ result that it was given.
   tied one (src/reports.tests).
 - `groups_gained` and `groups_lost`.
 - That the search goes on from the earlier results' trees, so that a revision passes the check above.
+- That a misspelled query is refused.
 - Which error a refused revision gets, and showing the record of revisions.
 - A matrix's first four lines, with its counts and `SYMBOLS`, and which error a refused one gets.
 - The order of bones that have equally many disputes, and which of several equally short trees a

@@ -1,15 +1,16 @@
 // The route that shows one specimen's merged scores, and the verdict on each of its disputes.
 import error
 import json { Json }
-import server/http { Request, SignedIn }
+import server/http { Later, Request, SignedIn }
 import server/verbs { Verbs }
 import ./access { Viewer }
 import ./agreements { Agreement, Agreements, are_in_force, Dispute }
 import ./analysis { could_change_tree, could_rule_out, Trial, verdict_is_true, worth_is_true }
 import ./design { Feature }
+import ./queries
 import ./readings { is_disagreement, merge, Reading }
 import ./reports { are_findings_of, Basis }
-import ./results { WhichResult }
+import ./results { result_query, WhichResult }
 import ./sheets { Score, score_of, Sheet }
 import ./state { database, Findings, State }
 
@@ -22,9 +23,11 @@ fn show(
   request: Request,
   id: Str,
   code: Str,
-  which: WhichResult,
+  which: Later<WhichResult>,
 ) -> SpecimenView {
-  database.read(request, state => specimen_for(state, caller, id, which.revision, code))
+  queries.require_only(request, result_query)
+  revision = which.read().revision
+  database.read(request, state => specimen_for(state, caller, id, revision, code))
 }
 
 // Both counts of changes are under the alternative: the reported tree's, and the favored one's.

@@ -1,10 +1,11 @@
 // The route that downloads a study's scores as a NEXUS matrix.
 import error
-import server/http { Request, Response, SignedIn }
+import server/http { Later, Request, Response, SignedIn }
 import server/members { Members }
 import server/verbs { Verbs }
 import ./access { Viewer }
 import ./nexus { nexus, Row, spells }
+import ./queries
 import ./reports { Basis }
 import ./state { database, State }
 
@@ -17,7 +18,14 @@ pub data WhichMatrix { revision: Int?, researcher: Text? }
 // So an empty `?researcher=` names nobody, and isn't taken to ask for the merged scores.
 pub WhichMatrix is http.Query { null_is_none = false }
 
-fn download(caller: SignedIn<Text>, request: Request, id: Str, which: WhichMatrix) -> Response {
+fn download(
+  caller: SignedIn<Text>,
+  request: Request,
+  id: Str,
+  query: Later<WhichMatrix>,
+) -> Response {
+  queries.require_only(request, ["revision", "researcher"])
+  which = query.read()
   members = database.members()
   http.text(200, database.read(request, state => matrix_for(state, members, caller, id, which)))
 }

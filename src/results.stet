@@ -2,7 +2,7 @@
 // that were saved, given a result that was stored as src/closing.stet proves.
 import error
 import json { Json }
-import server/http { Request, SignedIn }
+import server/http { Later, Request, SignedIn }
 import server/verbs { Verbs }
 import ./access { Viewer }
 import ./agreements { Agreements, are_in_force }
@@ -10,6 +10,7 @@ import ./analysis { Analysis, FoundTree }
 import ./bones { Bone }
 import ./design { Feature, Specimen }
 import ./newick { groups_only_in, newick, spells }
+import ./queries
 import ./readings { is_disagreement }
 import ./reports { Basis }
 import ./state { database, Outcome, State }
@@ -23,18 +24,29 @@ pub fn add_routes(edit router: http.Router<Text>) {
 // Revision 0 is the blind result.
 pub data WhichResult is http.Query { revision: Int = 0 }
 
-fn show(caller: SignedIn<Text>, request: Request, id: Str, which: WhichResult) -> ResultView {
-  database.read(request, state => result_for(state, caller, id, which.revision))
+pub const result_query: [Str] = ["revision"]
+
+fn show(
+  caller: SignedIn<Text>,
+  request: Request,
+  id: Str,
+  which: Later<WhichResult>,
+) -> ResultView {
+  queries.require_only(request, result_query)
+  revision = which.read().revision
+  database.read(request, state => result_for(state, caller, id, revision))
 }
 
 fn show_tree(
   caller: SignedIn<Text>,
   request: Request,
   id: Str,
-  number: Int,
-  which: WhichResult,
+  number: Later<Int>,
+  which: Later<WhichResult>,
 ) -> TreeView {
-  database.read(request, state => tree_for(state, caller, id, which.revision, number))
+  queries.require_only(request, result_query)
+  (position, revision) = (number.read(), which.read().revision)
+  database.read(request, state => tree_for(state, caller, id, revision, position))
 }
 
 // `changes` is for the merged scores, or in a revision the agreed ones where there are any.
