@@ -725,6 +725,7 @@ fn check_readme_example(client: TestClient, study: Setup, important: Str) {
   expect result.int_at("shortest_trees") == 3 and result.int_at("tree.changes") == 2
   expect result.int_at("important_disputes") == 1 and result.int_at("disputes_to_examine") == 2
   expect bones_in(result) == ["Dorudon's molar: cusps", "Dorudon's sacrum: fusion"]
+  expect result.json_at("joint_disputes") == "[]"
 
   dorudon = specimen_result(client, study, 3)
   expect dorudon.json_at("some_trees_dropped") == "false"
@@ -802,6 +803,46 @@ test "the bone that could rule out more trees comes first" with scenarios {
     expect ruled_out_by(f1) == [(:state("0"), 6), (:state("1"), 12)]
     [f2] = disputes_in(specimen_result(olga, study, 5)) else panic("F has a dispute")
     expect ruled_out_by(f2) == [(:state("1"), 16), (:state("0"), 0)]
+  })
+}
+
+// Returns the result's `joint_disputes` for a study whose only feature is f1, on the skull.
+fn joint_in_f1(specimens: Str) -> Text {
+  if specimens.is_empty() { return "[]" }
+  `[{"feature":"f1","bone":"skull","specimens":NAMES}]`.replace(
+    "NAMES",
+    json.encode(specimens.words().list()),
+  )
+}
+
+test "one researcher's readings that only matter together are a joint dispute" with scenarios {
+  (team, specimens) = each(
+    ("0 0 1 1, 0 0 0 0", "C D"),
+    ("0 0 1 1 0, 0 0 0 0 0, 0 1 0 0 1", "B C D E"),
+    ("0 0 1 1, 0 0 0 0, 0 0 0 0", "C D"),
+    ("0 0 1 0, 0 0 0 0, 0 0 0 1", ""),
+  )
+  with_server(() => {
+    olga = sign_up("olga")
+    rows = team.split(',').list()
+    study = close_with_scores(olga, letters(rows[0].words().count()), features_on(["skull"]), rows)
+    result = await_result(olga, study)
+    expect result.int_at("important_disputes") == 0 and result.int_at("disputes_to_examine") == 0
+    expect bones_in(result).is_empty()
+    expect result.json_at("joint_disputes") == joint_in_f1(specimens)
+  })
+}
+
+test "agreeing half of a joint dispute leaves the other half to examine alone" with scenarios {
+  with_server(() => {
+    olga = sign_up("olga")
+    study = close_with_scores(olga, letters(4), features_on(["skull"]), ["0 0 1 1", "0 0 0 0"])
+    expect await_result(olga, study).int_at("disputes") == 2
+
+    agreed = revised(olga, study, [agreeing(study, 2, "f1", :state("1"))])
+    expect bones_in(agreed) == ["D's skull: f1"] and agreed.json_at("joint_disputes") == "[]"
+    withdrawn = revised(olga, study, [], [withdrawing(study, 2, "f1")])
+    expect withdrawn.json_at("joint_disputes") == joint_in_f1("C D")
   })
 }
 
