@@ -539,6 +539,53 @@ fn check_specimen(
   verdicts
 }
 
+data JointEntry is json.Json { feature: Text, bone: Text, specimens: List<Text> }
+
+// Whether a tied tree needs more changes than another tree, once feature `i` has these scores.
+fn rule_out_a_tree(
+  scores: [(Text, Score)],
+  i: Size,
+  trees: [Printed],
+  columns: [Map<Text, Score>],
+) -> Bool {
+  var reread = copy columns
+  for (name, score) in scores { reread[i][name] = score }
+  (counts, fewest) = (trees.map(tree => changes_on(tree, reread)), changes_on(trees[0], columns))
+  tied = trees.filter(tree => changes_on(tree, columns) == fewest)
+  tied.any(tree => changes_on(tree, reread) != counts.min())
+}
+
+fn model_joint_disputes(
+  names: [Text],
+  team: Map<Text, Notebook>,
+  agreed: Agreed,
+  trees: [Printed],
+  columns: [Map<Text, Score>],
+) -> List<JointEntry> {
+  var entries = List<JointEntry>()
+  for i, (feature_name, bone, _) in odd_features {
+    var involved = Set<Text>()
+    for _, notebook in team {
+      differing = names
+        .filter_map(name => (name, try notebook.get(name)?.get(feature_name)))
+        .filter(
+          ((name, score)) => score != columns[i][name] and not agreed.has((name, feature_name))
+        )
+      if rule_out_a_tree(differing, i, trees, columns)
+          and not differing.any(alone => rule_out_a_tree([alone], i, trees, columns)) {
+        involved.extend(differing.map(it => it.0))
+      }
+    }
+
+    specimens = names.filter(name => involved.has(name))
+    if not specimens.is_empty() {
+      entries.push(JointEntry { feature: feature_name, bone, specimens })
+    }
+  }
+
+  entries
+}
+
 // `columns` has each feature's scores, by specimen name.
 fn check_matrix(text: Str, names: [Text], columns: [Map<Text, Score>]) {
   (features, rows) = model.parse_nexus(text)
@@ -595,6 +642,8 @@ fn check_result(
   expect result.int_at("disputes") == verdicts.size
   expect result.int_at("important_disputes") == verdicts.count(it => it.is_important)
   expect result.int_at("disputes_to_examine") == to_examine.size
+  expect result.json_at("joint_disputes")
+    == json.encode(model_joint_disputes(names, team, agreed, trees, columns))
   trees
 }
 
