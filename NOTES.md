@@ -30,6 +30,7 @@
 13. A matrix has just the scores that its result was analyzed on, or that its researcher saved, each
     under its own specimen and feature.
 14. Every name in a matrix reads back as it was given, whatever is in it.
+15. `joint_disputes` has every joint dispute, and nothing else.
 
 ## Other rules
 - At most 500 trees of each length are kept, and readings are tried against those alone.
@@ -40,8 +41,8 @@
 - Anyone who can reach the service may join.
 - Any difference between two researchers' readings is a dispute, including one over whether the
   feature was preserved. Not scoring a feature isn't a reading.
-- Alternatives are tried one at a time, so two that only matter together are neither important nor
-  worth examining.
+- Readings are tried together only if they're one researcher's, of one feature, and then all at once. So
+  a joint dispute names every specimen where that researcher differs, even if fewer would do.
 - Which of the tied trees is reported is arbitrary, but the same study and scores always give the same.
 - A bone is one specimen's.
 - A study can be closed once anyone has scored anything, without waiting for the others.

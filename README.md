@@ -98,8 +98,16 @@ one does. `disputes_to_examine` counts those disputes, and `bones` holds just th
 come first. Next comes the larger sum of each dispute's highest `rules_out`, then the organizer's order
 of specimens, and then that of the first of each bone's `features`.
 
-A study that finished before `rules_out`, `worth_examining` and `disputes_to_examine` were added keeps its
-result as it was, without them. Its `bones` has just the important disputes.
+Some disputes only matter together, as when one researcher sees a feature in two whales and another sees
+it in neither. So each researcher's readings of a feature that differ from the merged scores are also tried
+all at once, leaving out agreed disputes. They're a joint dispute if together they rule out a tied tree, and
+none of them does alone. `joint_disputes` has an entry for each feature with any, such as
+`{"feature": "cusps", "bone": "molar", "specimens": ["Rodhocetus", "Dorudon"]}`. Features and specimens are
+in the organizer's order. A joint dispute doesn't add to `bones` or to the counts.
+
+A finished result never changes. One from before `joint_disputes` was added lacks it. One from before
+`rules_out`, `worth_examining` and `disputes_to_examine` lacks those too, and its `bones` has just the
+important disputes. Any later analysis of its study follows today's rules.
 
 A study has up to 150 specimens, 500 features of 2 to 16 states, and 12 researchers, and its names have
 up to 200 bytes. The request for a study or a sheet has up to 6 MB. The largest studies take about a

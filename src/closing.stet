@@ -9,6 +9,7 @@ import server/saved_state { Tx }
 import server/verbs { Verbs }
 import ./access { Viewer }
 import ./analysis { Votes }
+import ./joint { Notebook }
 import ./readings { Reading }
 import ./reports { Report, report_on }
 import ./state { database, State, Status, Study }
@@ -89,6 +90,13 @@ fn votes_on(state: State, viewer: Viewer, code: Str) -> List<List<Reading>> {
   votes
 }
 
+fn collect_notebooks(state: State, viewer: Viewer) -> List<Notebook> {
+  specimens = viewer.revealed_specimens(state)
+  viewer.study.researchers.map(researcher => {
+    specimens.map(specimen => viewer.sheet(state, researcher.id, specimen.code))
+  })
+}
+
 // Returns the trees that were found in the results before this revision's.
 fn earlier_trees(state: State, id: Str, revision: Size) -> List<Tree> {
   claim every earlier in 0..revision {
@@ -121,12 +129,13 @@ fn analyze_study(job: jobs.Job<Text>) -> Analyzed? {
   state = database.state()
   viewer = try access.viewer_for_analysis(state, job.value)
   votes = collect_votes(state, viewer)
+  team = collect_notebooks(state, viewer)
   revision = state.revisions_of(job.value).size
   agreed = state.agreed_at(job.value, revision)
   earlier = earlier_trees(state, job.value, revision)
   features = viewer.design(state).features
   names = viewer.revealed_specimens(state).map(specimen => Text(specimen.name))
-  report = cores.compute(() => Frozen.of(report_on(votes, agreed, earlier, features, names)))
+  report = cores.compute(() => Frozen.of(report_on(votes, team, agreed, earlier, features, names)))
     else fail error.other("the analysis was stopped")
   Analyzed { revision, report }
 }

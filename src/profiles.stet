@@ -97,9 +97,17 @@ pub fn changes_on(tree: Tree, tips: [Profile], columns: [Column]) -> Int {
   proved require are_profiles_of(tips, columns)
   claim result == length(tree, columns)
 
+  changes_by_feature(tree, tips, columns).sum()
+}
+
+pub fn changes_by_feature(tree: Tree, tips: [Profile], columns: [Column]) -> List<Int> {
+  proved require are_profiles_of(tips, columns)
+  claim result.size == columns.size
+  claim every feature, column in columns { result[feature] == fewest(tree, column) }
+
   var counts = List.filled(columns.size, 0)
   _ = add_changes(tree, tips, proof_only(columns), edit counts)
-  counts.sum()
+  counts
 }
 
 // Adds each feature's changes in this subtree to its count, and returns the subtree's best states.

@@ -7,6 +7,7 @@ import ./analysis {
 import ./bones { are_grouped_and_ranked, is_listed, list_those_worth_examining }
 import ./branches { Branches }
 import ./design { Feature }
+import ./joint { joint_disputes, Notebook }
 import ./newick
 import ./profiles { profiles_of }
 import ./readings { is_disagreement }
@@ -111,9 +112,11 @@ pub spec fn Report.is_of(self, state: State, id: Str, revision: Int) -> Bool {
   @basis.is_of(state, id, revision) and @follows_basis(state.features(id), state.specimens(id).size)
 }
 
-// `earlier` has the trees that the study's earlier results found.
+// `team` has the same scores as `blind`, by researcher. `earlier` has the trees that the study's
+// earlier results found.
 pub fn report_on(
   blind: [Votes],
+  team: [Notebook],
   agreed: Agreements,
   earlier: [Tree],
   features: [Feature],
@@ -134,6 +137,7 @@ pub fn report_on(
     dispute_count: blind.sum(column => column.count(readings => is_disagreement(readings))),
     bones: bones.to_examine(found.trials, features),
     important_count: important_count(found.trials),
+    joint_disputes: joint_disputes(found, team, agreed, names.size),
   }
 
   Report {

@@ -9,6 +9,7 @@ import ./agreements { Agreements, are_in_force }
 import ./analysis { Analysis, FoundTree }
 import ./bones { Bone }
 import ./design { Feature, Specimen }
+import ./joint { JointDispute }
 import ./newick { groups_only_in, newick, spells }
 import ./queries
 import ./readings { is_disagreement }
@@ -110,6 +111,20 @@ fn bone_views(bones: [Bone], specimens: [Specimen], features: [Feature]) -> List
   })
 }
 
+pub data JointView is Json { feature: Text, bone: Text, specimens: List<Text> }
+
+fn joint_views(
+  disputes: [JointDispute],
+  specimens: [Specimen],
+  features: [Feature],
+) -> List<JointView> {
+  disputes.map(dispute => JointView {
+    feature: features[dispute.feature].name,
+    bone: features[dispute.feature].bone,
+    specimens: dispute.specimens.map(specimen => Text(specimens[specimen].name)),
+  })
+}
+
 pub data ResultView is Json {
   tree: TreeView,
   trees_found: Int,
@@ -120,6 +135,7 @@ pub data ResultView is Json {
   important_disputes: Int,
   disputes_to_examine: Int?,  // none in an old result
   bones: List<BoneView>,
+  joint_disputes: List<JointView>?,  // none in an old result
 
   // The blind result has none of these.
   revision: Int? = none,
@@ -222,5 +238,6 @@ fn result_view(
     important_disputes: outcome.important_count else listed,
     disputes_to_examine: if outcome.important_count is none { none } else { listed },
     bones,
+    joint_disputes: outcome.joint_disputes.map(it => joint_views(it, specimens, features)),
   }
 }

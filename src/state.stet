@@ -7,6 +7,7 @@ import ./agreements { Agreements, are_in_force, in_force, Revision }
 import ./analysis { FoundTree, Trial, Votes }
 import ./bones { Bone }
 import ./design { CodeKey, Design, Feature, Name, Specimen }
+import ./joint { JointDispute }
 import ./readings { Reading }
 import ./sheets { Sheet }
 
@@ -55,6 +56,7 @@ pub data Outcome {
   // It's none in an old result, whose trials lack `rules_out`, and whose bones hold just the
   // important disputes.
   important_count: Size?,
+  joint_disputes: List<JointDispute>?,  // none in a result from before these were looked for
 }
 
 // One specimen's merged reading of each feature, and the trials of its disputed readings.

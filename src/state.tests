@@ -92,6 +92,7 @@ fn new_outcome() -> Outcome {
     dispute_count: 0,
     bones: [],
     important_count: 0,
+    joint_disputes: none,
   }
 }
 
