@@ -800,6 +800,25 @@ test "either bone could settle README.md's example, in whichever order its speci
   })
 }
 
+test "M1 and m1 are different bones, but outer spaces don't make one" with scenarios {
+  other: design.Name = each("m1", "M1 ")
+  with_server(() => {
+    olga = sign_up("olga")
+    specimens = ["Indohyus", "Pakicetus", "Rodhocetus", "Dorudon"]
+    features = [
+      Feature { ..readme_features[0], bone: "M1" },
+      Feature { ..readme_features[1], bone: other },
+    ]
+    study = close_with_scores(olga, specimens, features, ["00 01 10 11", "00 01 10 00"])
+    expect bones_in(await_result(olga, study)).join("; ")
+      == if other == "m1" {
+        "Dorudon's M1: cusps; Dorudon's m1: fusion"
+      } else {
+        "Dorudon's M1: cusps, fusion"
+      }
+  })
+}
+
 fn letters(count: Size) -> List<Str> { List.filled_by(count, i => "ABCDEFGHIJKLMNO"[i..i + 1]) }
 
 // Returns a feature on each of these bones. They're named f1, f2 and so on.
