@@ -48,3 +48,33 @@ test "bones are ranked by their disputes, the trees ruled out, their specimen an
   expect ranks.sum(rank => -rank.0)
     == Set.of(tried.filter(it => it.2 > 0).map(it => (it.0, it.1))).size
 }
+
+// Each row has the ways to write one bone's name.
+const spellings: List<List<design.Name>> = [
+  ["M1", "M1 ", " M1", "\u{a0}M1\u{3000}"],
+  ["m1", " m1 "],
+  ["M 1"],
+  ["M¹"],
+  ["M₁"],
+  ["Épine", "E\u{301}pine", "E\u{301}pine "],
+  ["épine", "e\u{301}pine"],
+  ["Epine"],
+  ["Fuß"],
+  ["Fuss"],
+  ["ệ", "e\u{323}\u{302}", "e\u{302}\u{323}"],
+]
+
+test "two features share a bone just if its names differ only in outer spaces or how accents were typed" {
+  names = spellings.flat_map(row => row)
+  (a, b) = (names[each(0..names.size)], names[each(0..names.size)])
+  features = [a, b].map(bone => Feature { name: "shape", bone, states: ["flat", "round"] })
+  listed = to_examine([trial(0, 0, 1), trial(0, 1, 1)], features)
+  if spellings.any(row => row.has(a) and row.has(b)) {
+    expect listed == [Bone { specimen: 0, name: a, features: [0, 1] }]
+  } else {
+    expect listed == [
+      Bone { specimen: 0, name: a, features: [0] },
+      Bone { specimen: 0, name: b, features: [1] },
+    ]
+  }
+}
