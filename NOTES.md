@@ -50,8 +50,8 @@
 - Saving an empty set of scores withdraws a researcher's scores for that specimen.
 - The team sees how many specimens each researcher has scored.
 - A study's specimens and features can't be edited. A researcher is added without being asked.
-- Names of specimens, features, states and bones that differ only in case or outer spaces are the same
-  name. A score has to spell its feature and state as the study does.
+- Names of specimens, features and states that differ only in case, outer spaces or how an accented
+  letter was typed are the same name. A score has to spell its feature and state as the study does.
 - An account can't be deleted or renamed. A new one's name can't be an email address, which is any name
   with an @ after its first character. An older account with such a name can organize, but can't be
   added to a study.

@@ -96,7 +96,8 @@ if, under that reading, some tree found needs strictly fewer changes. An alterna
 how many. A dispute is `worth_examining` if one of its alternatives rules out any, as every important
 one does. `disputes_to_examine` counts those disputes, and `bones` holds just them. Bones with the most
 come first. Next comes the larger sum of each dispute's highest `rules_out`, then the organizer's order
-of specimens, and then that of the first of each bone's `features`.
+of specimens, and then that of the first of each bone's `features`. Case counts in a bone's name, so M1 and
+m1 are two bones. Outer spaces don't, nor does how an accented letter was typed.
 
 Some disputes only matter together, as when one researcher sees a feature in two whales and another sees
 it in neither. So each researcher's readings of a feature that differ from the merged scores are also tried
@@ -105,9 +106,9 @@ none of them does alone. `joint_disputes` has an entry for each feature with any
 `{"feature": "cusps", "bone": "molar", "specimens": ["Rodhocetus", "Dorudon"]}`. Features and specimens are
 in the organizer's order. A joint dispute doesn't add to `bones` or to the counts.
 
-A finished result never changes. One from before `joint_disputes` was added lacks it. One from before
-`rules_out`, `worth_examining` and `disputes_to_examine` lacks those too, and its `bones` has just the
-important disputes. Any later analysis of its study follows today's rules.
+A finished result never changes. One from before `joint_disputes` was added lacks it, and lists M1 and m1
+as one bone. One from before `rules_out`, `worth_examining` and `disputes_to_examine` lacks those too, and
+its `bones` has just the important disputes. Any later analysis of its study follows today's rules.
 
 A study has up to 150 specimens, 500 features of 2 to 16 states, and 12 researchers, and its names have
 up to 200 bytes. The request for a study or a sheet has up to 6 MB. The largest studies take about a
@@ -211,7 +212,7 @@ All the proofs have these limits:
 - Each `rules_out` is just the number of tied trees that its reading rules out. A dispute is shown as
   worth examining exactly when one of its readings rules out any, and every important dispute is.
 - The bone list has each dispute that's worth examining once, under its own specimen and bone, and no
-  other. Bones with the most come first. Names that differ only in case, such as M1 and m1, are one bone.
+  other. Bones with the most come first. Which spellings are one bone is only tested.
 - Given the same trees found, which disputes are listed doesn't depend on which tied tree is reported.
 - The merged scores, and the numbers of trees, ties and disputes, are shown as they were worked out.
 

@@ -6,6 +6,9 @@ import ./design { Feature }
 // One bone of one specimen, and its features whose disputes are worth examining.
 pub data Bone { specimen: Size, name: Text, features: List<Size> }
 
+// Two names with the same key are one bone. Case counts, since M1 is an upper molar and m1 a lower.
+fn bone_key(name: Str) -> Text { unicode.nfc(unicode.trim(name)) }
+
 pub spec fn is_listed(bones: [Bone], specimen: Size, feature: Size) -> Bool {
   any bone in bones { bone.specimen == specimen and bone.features.has(feature) }
 }
@@ -39,7 +42,7 @@ pub spec fn are_grouped_and_ranked(bones: [Bone], features: [Feature]) -> Bool {
   (every bone in bones {
     every j, feature in bone.features {
       feature < features.size
-        and unicode.name_key(features[feature].bone) == unicode.name_key(bone.name)
+        and bone_key(features[feature].bone) == bone_key(bone.name)
         and every i in 0..j { bone.features[i] != feature }
     }
   })
@@ -47,7 +50,7 @@ pub spec fn are_grouped_and_ranked(bones: [Bone], features: [Feature]) -> Bool {
       every i in 0..j {
         bones[i].features.size >= later.features.size
           and (bones[i].specimen != later.specimen
-            or unicode.name_key(bones[i].name) != unicode.name_key(later.name))
+            or bone_key(bones[i].name) != bone_key(later.name))
       }
     }
 }
@@ -58,12 +61,12 @@ pub fn to_examine(trials: [Trial], features: [Feature]) -> List<Bone> {
   claim list_those_worth_examining(result, trials)
   claim are_grouped_and_ranked(result, features)
 
-  bone_keys = features.map(feature => unicode.name_key(feature.bone))
+  bone_keys = features.map(feature => bone_key(feature.bone))
   var tallies = Map<(Size, Text), Tally>()
   for at, trial in trials {
     invariant every key, tally in tallies {
       tally.specimen == key.0
-        and unicode.name_key(tally.name) == key.1
+        and bone_key(tally.name) == key.1
         and tally.ruled_out.size > 0
         and every feature, _ in tally.ruled_out {
           is_worth_examining(trials, key.0, feature)

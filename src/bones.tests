@@ -1,7 +1,7 @@
 import ./analysis { Alternative }
 
 fn ranked(trials: [Trial]) -> List<Bone> {
-  bones: List<design.Name> = ["molar", "Molar", "ear", "ear"]
+  bones: List<design.Name> = ["molar", "molar ", "ear", "ear"]
   to_examine(trials, bones.map(bone => Feature { name: "shape", bone, states: ["flat", "round"] }))
 }
 
@@ -16,7 +16,7 @@ test "only disputes that rule out a tree put a bone on the list" {
     == [Bone { specimen: 0, name: "ear", features: [3] }]
 }
 
-test "a specimen's bone with more disputes to examine comes first, however it's capitalized" {
+test "a specimen's bone with more disputes to examine comes first, whatever spaces are around its name" {
   expect ranked([trial(0, 0, 2), trial(1, 0, 1), trial(1, 1, 1), trial(1, 2, 1)]) == [
     Bone { specimen: 1, name: "molar", features: [0, 1] },
     Bone { specimen: 0, name: "molar", features: [0] },

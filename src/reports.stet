@@ -48,13 +48,14 @@ pub spec fn Basis.gives_outcome(self, outcome: Outcome, features: [Feature]) -> 
     and outcome.is_truncated == @analysis.is_truncated
     and outcome.dispute_count
       == @blind.sum(column => column.count(readings => is_disagreement(readings)))
-    and are_grouped_and_ranked(outcome.bones, features)
-    // An old result is let off this part alone, so that the routes' claims still cover it.
-    and if outcome.important_count is some(count) {
+    // An old result is let off just the rules that came later, so that the routes' claims still
+    // cover it.
+    and (if outcome.important_count is some(count) {
       is_important_count(count, @analysis.trials)
         and count_the_ruled_out(@analysis.trials, @analysis.trees, @analysis.columns)
         and list_those_worth_examining(outcome.bones, @analysis.trials)
-    }
+    })
+    and if outcome.joint_disputes is not none { are_grouped_and_ranked(outcome.bones, features) }
 }
 
 // The bones have every dispute with a reading that would rule out a tied tree, and no other.
@@ -100,6 +101,7 @@ pub data Report {
 pub spec fn Report.follows_basis(self, features: [Feature], specimens: Int) -> Bool {
   @basis.gives_outcome(@outcome, features)
     and @outcome.important_count is not none
+    and @outcome.joint_disputes is not none
     and @trees == @basis.analysis.trees
     and @findings.size == specimens
     and every specimen, findings in @findings {
