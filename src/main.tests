@@ -84,6 +84,18 @@ test "a study that couldn't be scored is refused" with scenarios {
   })
 }
 
+test "a specimen's name can't have a line break, though it can have an accent" with scenarios {
+  with_server(() => {
+    olga = sign_up("olga")
+    for name in ["Indo\u{2028}hyus", "Indo\u{85}hyus", "Indo\u{7f}hyus"] {
+      refused = olga.post("/studies", study_body("Whales", [name, "Dorudon"], whale_features()))
+      expect refused_field(refused) == "specimens[0]"
+    }
+
+    _ = create_study(olga, outgroup: "Indohyus é")
+  })
+}
+
 fn add_researcher(organizer: TestClient, study: Setup, name: Str) -> Reply {
   organizer.post("{study.path}/researchers", json.object().put("name", name).finish())
 }
