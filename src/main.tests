@@ -3,6 +3,7 @@ import json
 import random
 import sim
 import tasks
+import unicode
 import server/access_test { Customer }
 import server/request_search
 import server/scenarios {
@@ -1129,6 +1130,44 @@ test "the team sees each revision in the record, with its note and entries" with
 fn refused_field(reply: Reply) -> Text {
   expect reply.status() == 400
   reply.text_at("field")
+}
+
+// Sends this name as a title, a specimen, a feature, a bone, a state and a note, in that order.
+fn send_in_each_place(organizer: TestClient, finished: Setup, name: Str) -> List<Reply> {
+  bodies = [
+    study_body(name, whales, whale_features()),
+    study_body("Whales", ["Dorudon", name], whale_features()),
+    study_body("Whales", whales, [feature(name, "molar")]),
+    study_body("Whales", whales, [feature("cusps", name)]),
+    study_body("Whales", whales, [feature("cusps", "molar", ["few", name])]),
+  ]
+  bodies.map(body => organizer.post("/studies", body))
+    + [revise(organizer, finished, [agreeing(finished, 3, "cusps", :missing)], note: name)]
+}
+
+test "each control character or line break is refused as a line feed is, in every kind of name"
+    with scenarios {
+  (first, last) = each((0x00, 0x21), (0x7e, 0xa1), (0x2027, 0x202a))
+  with_server(() => {
+    Example { olga, study, .. } = finished_example()
+    refusals = send_in_each_place(olga, study, "a\nb")
+    expect refusals.map(reply => refused_field(reply)) == [
+      "title", "specimens[1]", "features[0].name", "features[0].bone", "features[0].states[1]",
+      "note",
+    ]
+
+    for code in first..=last {
+      symbol = Char.of(u32(code)) else panic("it's a character")
+      name = ["{symbol}ab", "a{symbol}b", "ab{symbol}"][code % 3]
+      replies = send_in_each_place(olga, study, name)
+      if unicode.category(symbol).label is "Cc" | "Zl" | "Zp" {
+        expect replies.map(reply => reply.body) == refusals.map(reply => reply.body)
+      } else {
+        expect replies.map(reply => reply.status()) == [201, 201, 201, 201, 201, 202]
+        await_revisions(olga, study)
+      }
+    }
+  })
 }
 
 test "a revision with a wrong entry is refused, and nothing of it is saved" with scenarios {
