@@ -114,6 +114,9 @@ A study has up to 150 specimens, 500 features of 2 to 16 states, and 12 research
 up to 200 bytes. The request for a study or a sheet has up to 6 MB. The largest studies take about a
 minute to analyze. A member organizes up to 200 studies.
 
+A new title or name is one line. It can't have a control character (up to U+001F, or U+007F to U+009F),
+U+2028 or U+2029. An older study that has one still works in full.
+
 ## Revisions
 
     {"note": "Examined on 9 January",

@@ -3,8 +3,15 @@ import json { Json }
 import unicode
 import ./readings { max_states }
 
+// A name as it's stored. An older program accepted some that a `NewName` refuses.
 pub type Name = Text
   where not it.is_blank() and it.size <= 200 and it.bytes.all(byte => byte >= ' '),
+    "must be one line of 1 to 200 bytes"
+
+// A name, a title or a note in a request. It has no control character, and no line or paragraph
+// separator.
+pub type NewName = Name
+  where it.chars.all(symbol => Int(symbol) is not 0x7f..=0x9f | 0x2028 | 0x2029),
     "must be one line of 1 to 200 bytes"
 
 pub type StateNames = List<Name> where 2 <= it.size <= max_states, "must have 2 to 16 states"

@@ -3,7 +3,7 @@ import error
 import json { Json }
 import server/store
 import ./agreements { Agreements, Dispute, Revision }
-import ./design { Feature, Name, Specimen }
+import ./design { Feature, NewName, Specimen }
 import ./readings { Reading }
 import ./sheets { fits, reading_of, Score }
 import ./state { Findings }
@@ -12,7 +12,7 @@ pub data AgreeEntry is Json { code: Text, feature: Text, score: Score }
 pub data WithdrawEntry is Json { code: Text, feature: Text }
 
 pub data NewRevision is Json {
-  note: Name,
+  note: NewName,
   agree: List<AgreeEntry> = [],
   withdraw: List<WithdrawEntry> = [],
 } where 1 <= agree.size + withdraw.size <= 1000, "must have 1 to 1,000 entries"

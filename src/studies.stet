@@ -6,7 +6,8 @@ import server/private_rows { Private }
 import server/saved_state { Tx }
 import server/verbs { Verbs }
 import ./access { Viewer }
-import ./design { are_distinct, Feature, Name, Specimen }
+import ./design { are_distinct, Feature, Name, NewName, Specimen }
+import ./readings { max_states }
 import ./state { database, max_researchers, Person, State, Status, Study }
 
 pub fn add_routes(edit router: http.Router<Text>) {
@@ -22,16 +23,26 @@ pub fn add_routes(edit router: http.Router<Text>) {
   router.write("DELETE /studies/:id/researchers/:name", remove_researcher)
 }
 
-type SpecimenNames = List<Name>
-  where 2 <= it.size <= 150 and are_distinct(it), "must have 2 to 150 different names"
+type SpecimenNames = List<NewName>
+  where 2 <= it.size <= 150 and are_distinct(stored_names(it)), "must have 2 to 150 different names"
 
-type Features = List<Feature>
+type NewStates = List<NewName> where 2 <= it.size <= max_states, "must have 2 to 16 states"
+
+data NewFeature is Json { name: NewName, bone: NewName, states: NewStates }
+
+fn NewFeature.stored(self) -> Feature {
+  Feature { name: @name, bone: @bone, states: stored_names(@states) }
+}
+
+fn stored_names(names: [NewName]) -> List<Name> { names.map(name => Name(name)) }
+
+type Features = List<NewFeature>
   where 1 <= it.size <= 500
-      and are_distinct(it.map(feature => feature.name))
-      and it.all(feature => are_distinct(feature.states)),
+      and are_distinct(it.map(feature => Name(feature.name)))
+      and it.all(feature => are_distinct(stored_names(feature.states))),
     "must have 1 to 500 features with different names, and none may repeat a state"
 
-data NewStudy is Json { title: Name, specimens: SpecimenNames, features: Features }
+data NewStudy is Json { title: NewName, specimens: SpecimenNames, features: Features }
 
 pub data ResearcherView is Json { name: Text, specimens_scored: Int }
 
@@ -64,7 +75,8 @@ fn view(state: State, viewer: Viewer) -> StudyView {
 }
 
 fn create(caller: SignedIn<Text>, request: Request, new: NewStudy) -> Response {
-  (blinded, code_key) = design.blind(new.specimens, new.features)
+  features = new.features.map(feature => feature.stored())
+  (blinded, code_key) = design.blind(stored_names(new.specimens), features)
   database.write(request, caller, (state, tx) => {
     member = tx.members.get(tx.user_id) else panic("a caller is a member")
     id = tx.new_id()
