@@ -1,0 +1,2 @@
+
+1072546867 14634 33 2 5584
