@@ -15,6 +15,7 @@ import ./disputes { AgreedView, DisputeView }
 import ./entries { AgreeEntry, WithdrawEntry }
 import ./model { Notebook, parse_newick, Printed }
 import ./revisions { RevisionList, RevisionView }
+import ./samples
 import ./sheets { Score }
 
 fn with_server(scenario: fn()) { scenarios.run(main, scenario) }
@@ -832,7 +833,9 @@ test "M1 and m1 are different bones, but outer spaces don't make one" with scena
   })
 }
 
-fn letters(count: Size) -> List<Str> { List.filled_by(count, i => "ABCDEFGHIJKLMNO"[i..i + 1]) }
+fn letters(count: Size) -> List<Str> {
+  List.filled_by(count, i => "ABCDEFGHIJKLMNOPQRST"[i..i + 1])
+}
 
 // Returns a feature on each of these bones. They're named f1, f2 and so on.
 fn features_on(bones: [design.Name]) -> List<Feature> {
@@ -1393,6 +1396,36 @@ test "a revision keeps a tree that the team has seen, though a fresh search woul
 
     // The search alone finds nothing under 161 for these scores, but a blind tree needs just 160.
     expect revised(olga, study, [agreeing(study, 3, "f1", :missing)]).int_at("tree.changes") == 160
+  })
+}
+
+// Closes a study of specimens from A on, whose features are on the skull and have three states.
+fn close_skulls(organizer: TestClient, team: [Str]) -> Setup {
+  rows = team[0].words().list()
+  features = features_on(List.filled(rows[0].size, "skull"))
+    .map(it => Feature { ..it, states: ["0", "1", "2"] })
+  close_with_scores(organizer, letters(rows.size), features, team)
+}
+
+// Returns the consensus's groups as letters, apart from the whole tree and all but A.
+fn groups_shown(result: Reply) -> List<Text> {
+  groups = samples.groups_in(result.text_at("consensus")).keys().sorted_by(group => group.size)
+  groups[..groups.size - 2].map(group => group.utf8_lossy())
+}
+
+test "a revision doesn't gain a group that an equally short blind tree lacks" with scenarios {
+  set_time_limit(2m)
+  with_server(() => {
+    olga = sign_up("olga")
+    scores = """
+      1??2?00?? 2?11?0?10 ?0?0?0?12 0221202?1 1?2?1?201 00?02??0? ?21??0??1 0?0001100
+      ?2?010211 ?0111?2?2 112?02?2? 2??1000?? 102?1?2?? ?0?0?0002 1?2?000?1 1??01??2?
+      """
+    study = close_skulls(olga, [scores, scores, scores.replace("1??2?00??", "1??1?00??")])
+    _ = await_result(olga, study)
+    result = revised(olga, study, [agreeing(study, 0, "f4", :state("1"))])
+    expect result.int_at("tree.changes") == 24 and groups_shown(result).is_empty()
+    expect result.json_at("groups_gained") == "[]"
   })
 }
 
