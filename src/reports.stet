@@ -134,7 +134,7 @@ pub fn report_on(
   found = analyze(votes, names.size, earlier)
   outcome = Outcome {
     shortest_count: found.trees.count(it => it.changes == found.trees[0].changes),
-    consensus: consensus_of(found, names),
+    consensus: consensus_of(found, earlier, names),
     is_truncated: found.is_truncated,
     dispute_count: blind.sum(column => column.count(readings => is_disagreement(readings))),
     bones: bones.to_examine(found.trials, features),
@@ -151,7 +151,7 @@ pub fn report_on(
 }
 
 // The search may have had no room for some equally short trees, so those one move away count too.
-fn consensus_of(found: Analysis, names: [Text]) -> Text {
+fn consensus_of(found: Analysis, _earlier: [Tree], names: [Text]) -> Text {
   tied = found.trees.filter(it => it.changes == found.trees[0].changes).map(it => it.tree)
   tips = profiles_of(found.columns, names.size)
   var weak = Set<Group>()

@@ -31,15 +31,18 @@ fn groups_of(tree: Tree) -> Set<List<u8>> {
   Set.of(groups.map(part => part.specimens().map(i => letters[i][0]).sorted()))
 }
 
-test "a consensus has just the groups shared by the tied trees and their equals one move away" (
+test "a consensus has just the groups shared by the tied trees, their equals one move away, and the earlier trees that tie" (
   seed: u64,
 ) {
   var rng = random.new(seed)
   count = rng.between(2, letters.size)
   columns = random_columns(edit rng, count, rng.between(1, 12))
 
+  // These are for scores that differ in one feature, so some of them tie and some are longer.
+  earlier = search(columns[1..] + random_columns(edit rng, count, 1), count, room: 50).trees
+
   // With little room, many of the equally short trees aren't kept.
-  kept = search(columns, count, room: rng.between(1, 4))
+  kept = search(columns, count, earlier, room: rng.between(1, 4))
   found = kept.trees.map(tree => FoundTree { tree, changes: total_changes(tree, columns) })
   fewest = found[0].changes
 
@@ -50,6 +53,10 @@ test "a consensus has just the groups shared by the tied trees and their equals 
     }
   }
 
+  for tree in earlier {
+    if total_changes(tree, columns) == fewest { shared.retain_all(groups_of(tree)) }
+  }
+
   analysis = Analysis { columns, trees: found, is_truncated: kept.is_truncated, trials: [] }
-  expect groups_in(consensus_of(analysis, letters[..count])) == shared
+  expect groups_in(consensus_of(analysis, earlier, letters[..count])) == shared
 }
