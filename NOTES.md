@@ -31,6 +31,8 @@
     under its own specimen and feature.
 14. Every name in a matrix reads back as it was given, whatever is in it.
 15. `joint_disputes` has every joint dispute, and nothing else.
+16. A revision's consensus never shows a group that an equally short tree from the study's earlier results
+    lacks.
 
 ## Other rules
 - At most 500 trees of each length are kept, and readings are tried against those alone.

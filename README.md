@@ -142,6 +142,8 @@ that doesn't exist is 404, and an unfinished one is 409 `analyzing`. In a revisi
   `score`, and the `revision` that last set it. It has no alternatives, so it's neither important nor
   worth examining.
 - The result has its `revision`, and `agreed_disputes`, which counts the agreements in force.
+- `consensus` also heeds every tree of the study's earlier results that ties under the revision's scores,
+  whether or not it was kept.
 - `groups_gained` and `groups_lost` compare its consensus with the one that the blind result shows. A
   group is a list of names in the organizer's order. Smaller groups come first, and then the one with the
   earlier specimen where they first differ.
@@ -273,7 +275,7 @@ result that it was given.
   Listing the specimens in another order can change the trees found, and so the consensus and the bones.
   REVIEWS.md has examples.
 - The consensus. On drawn studies, it matches building and counting every tree that's one move from a
-  tied one (src/reports.tests).
+  tied one, and every earlier tree (src/reports.tests).
 - `groups_gained` and `groups_lost`.
 - That the search goes on from the earlier results' trees, so that a revision passes the check above.
 - That a misspelled query is refused.

@@ -9,7 +9,7 @@ import ./branches { Branches }
 import ./design { Feature }
 import ./joint { joint_disputes, Notebook }
 import ./newick
-import ./profiles { profiles_of }
+import ./profiles { changes_on, profiles_of }
 import ./readings { is_disagreement }
 import ./state { Findings, Outcome, State }
 import ./trees { Group, Tree }
@@ -150,13 +150,16 @@ pub fn report_on(
   }
 }
 
-// The search may have had no room for some equally short trees, so those one move away count too.
-fn consensus_of(found: Analysis, _earlier: [Tree], names: [Text]) -> Text {
+// The search may have had no room for some equally short trees, so those one move away count too,
+// and so do those in earlier results.
+fn consensus_of(found: Analysis, earlier: [Tree], names: [Text]) -> Text {
   tied = found.trees.filter(it => it.changes == found.trees[0].changes).map(it => it.tree)
   tips = profiles_of(found.columns, names.size)
   var weak = Set<Group>()
   for tree in tied { weak.extend(Branches.of(tree, names.size).weak_groups(tips)) }
-  newick.consensus(tied, weak, names)
+  tied_earlier =
+    earlier.filter(tree => changes_on(tree, tips, found.columns) == found.trees[0].changes)
+  newick.consensus(tied + tied_earlier, weak, names)
 }
 
 fn findings_of(found: Analysis, specimens: Size) -> List<Findings> {
