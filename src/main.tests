@@ -1413,6 +1413,82 @@ fn groups_shown(result: Reply) -> List<Text> {
   groups[..groups.size - 2].map(group => group.utf8_lossy())
 }
 
+// Returns the result for one researcher's scores, with the specimens in order, or else with the
+// first one first and the rest backward.
+fn result_in_either_order(scores: Str) -> Reply {
+  rows = scores.words().list()
+  listed = if each(false, true) { rows[..1] + rows[1..].reversed() } else { copy rows }
+  olga = sign_up("olga")
+  await_result(olga, close_skulls(olga, [listed.join(" ")]))
+}
+
+test "the shortest tree of a fragmentary study is found, in either order" with scenarios {
+  set_time_limit(2m)
+  with_server(() => {
+    scores = "1200 0??? 0202 0010 0200 0??0 ?211 120? 000? 0002 00?0 ?00?"
+    expect result_in_either_order(scores).int_at("tree.changes") == 6
+  })
+}
+
+test "all the tied trees of a fragmentary study are found, in either order" with scenarios {
+  set_time_limit(2m)
+  with_server(() => {
+    result = result_in_either_order("""
+      000021202 ?00?0110? 00?2??0?0 0?0?1??20 0?00?1121 20100?002 ?????1?02 ?000??002 210000012 000000012
+      """)
+    expect shortest_in(result) == (135, 14) and groups_shown(result).is_empty()
+  })
+}
+
+test "a study of 20 specimens gets a tree as short as the best that's known, in either order"
+    with scenarios {
+  set_time_limit(2m)
+  with_server(() => {
+    result = result_in_either_order("""
+      000000?0010100?10??0 2????000?11???12?00? 00020100010000120000 21?02010?01?1010?00?
+      1?0??0001120??001000 00?10010?00?0001?02? 0?1??0?02000???10??1 ??0???0?2??0??0?0200
+      11000000200000000220 ??0?????2??0????0??1 20110010002110100001 21100001202000100100
+      ?1?02???????01?????? ?1?00???????00?????? 00100000201101001211 00020110000000000000
+      ??0???0?2??1??1?0000 20000000100001101121 ?1000?0?0??0010?1101 20112110011111100001
+      """)
+    expect result.int_at("tree.changes") <= 60
+  })
+}
+
+test "tied trees that are far from the first one found are counted, and can bring up a bone"
+    with scenarios {
+  set_time_limit(2m)
+  with_server(() => {
+    olga = sign_up("olga")
+    scores = """
+      110212020020002121021011 002111220201100210000211 102202121212121202100221
+      101211100001102122021011 102111020220011201022021 220101112021100220121020
+      120101110212020011202001 011101220112001100112201 102211110010001000211220
+      110111020021022112220210 011202110220000000020110 110000021012121121201122
+      """
+    doubting = scores.replace("110212020020", "110012020020")
+    result = await_result(olga, close_skulls(olga, [scores, scores, doubting]))
+    expect shortest_in(result) == (11, 105) and groups_shown(result) == ["BCEFGHIKL"]
+    expect bones_in(result) == ["A's skull: f4"]
+  })
+}
+
+test "agreeing the score that was merged gains and loses no group" with scenarios {
+  set_time_limit(2m)
+  with_server(() => {
+    olga = sign_up("olga")
+    scores = """
+      00200000 20202101 02100111 20000022 20100120 02100020 20000002 12220120 01200201 20201101
+      01201220 20201102 00000000 02222211 00002020 21120121 12100101 22201122 01102201 00110221
+      """
+    study = close_skulls(olga, [scores, scores, scores.replace("02100111", "01100111")])
+    blind = await_result(olga, study)
+    expect blind.int_at("tree.changes") == 39 and groups_shown(blind) == ["BJLR"]
+    expect gained_and_lost(revised(olga, study, [agreeing(study, 2, "f2", :state("2"))]))
+      == ("[]", "[]")
+  })
+}
+
 test "a revision doesn't gain a group that an equally short blind tree lacks" with scenarios {
   set_time_limit(2m)
   with_server(() => {
