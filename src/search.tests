@@ -18,6 +18,33 @@ test "it keeps distinct, whole trees within one change of the first, in order" (
   expect found.all(tree => tree.specimens().sorted() == List.filled_by(count, i => i))
 }
 
+fn renumbered(tree: Tree, numbers: [Size]) -> Tree {
+  match tree {
+    :tip(specimen) => :tip(numbers[specimen])
+    :fork(left, right) => :fork(renumbered(left, numbers), renumbered(right, numbers))
+  }
+}
+
+fn shortest_found(columns: [Column], specimens: Size) -> List<Tree> {
+  found = search(columns, specimens).trees
+  fewest = total_changes(found[0], columns)
+  found.filter(tree => total_changes(tree, columns) == fewest)
+}
+
+// These studies are too large to try every tree. But a search that misses one seldom misses the
+// same one in another order.
+test "on noisy studies it finds the same shortest trees, in whichever order the specimens are listed" {
+  set_time_limit(2m)
+  var rng = random.new(u64(each(0..8)))
+  count = rng.between(14, 18)
+  columns = random_columns(edit rng, count, 16)
+  var order = List.filled_by(count, i => Size(i))
+  rng.shuffle(edit order)
+  reordered = shortest_found(columns.map(column => order.map(specimen => column[specimen])), count)
+  expect Set.of(reordered.map(tree => Branches.of(renumbered(tree, order), count).rooted()))
+    == Set.of(shortest_found(columns, count))
+}
+
 // From a single start, the search often meets a shorter tree after it has gathered others.
 test "a tree that was found is left out only if it's too long, or with a warning" {
   var rng = random.new(u64(each(0..300)))
