@@ -2,7 +2,7 @@
 //
 // Where a tree is rooted doesn't affect its changes, so this form has no root. Each branch has two
 // ends. The first ends belong to the specimens, and the rest come in threes, one for each fork.
-import ./profiles { join, Profile }
+import ./profiles { Profile }
 import ./trees { Group, parent_states, Tree }
 
 pub type Branches { specimens: Size, across: List<Size> }
@@ -18,11 +18,14 @@ pub fn Branches.grow(tips: [Profile], order: [Size]) -> Branches {
   // An end that isn't in the tree yet is across from itself.
   var tree = Branches { specimens: tips.size, across: List.filled_by(tips.size, end => end) }
   tree.link(order[0], order[1])
+  var sides = Sides(tips)
   for specimen in order[2..] {
-    sides = tree.sides(tips)
+    sides.forget()
+    for end in 0..tree.across.size { tree.fill_side(end, edit sides) }
     ends = List.filled_by(tree.across.size, end => end).filter(end => end < tree.across[end])
-    target = ends.min_by(end => graft_cost(sides[end], sides[tree.across[end]], tips[specimen]))
-      else panic("a tree has a branch")
+    target = ends.min_by(
+      end => graft_cost(sides.states[end], sides.states[tree.across[end]], tips[specimen])
+    ) else panic("a tree has a branch")
 
     fork = tree.add_fork()
     tree.link(fork, specimen)
@@ -90,43 +93,73 @@ pub fn Branches.apply(edit self, move: Move) {
   @graft(move.cut, move.target)
 }
 
-// Returns for each end the best states of the part of the tree that's on its side of the branch.
-pub fn Branches.sides(self, tips: [Profile]) -> List<Profile> {
-  var sides = copy tips, is_known = List.filled_by(@across.size, end => end < @specimens)
-  sides.grow_to(@across.size, [])
-  for end in 0..@across.size { @fill_side(end, edit sides, edit is_known) }
-  sides
+// For each end of a tree, the best states of the part that's on its side of the branch. The search
+// spends nearly all of its time on these, so each is only worked out when it's needed, and in
+// place.
+pub type Sides {
+  specimens: Size,
+  states: List<Profile>,
+  is_known: List<Bool>,
+  // Room for `moves` to work out the states of what's across from each end, without the cut part.
+  behind: List<Profile>,
 }
 
-fn Branches.fill_side(self, end: Size, edit sides: List<Profile>, edit is_known: List<Bool>) {
-  if is_known[end] { return }
+pub fn Sides.new(tips: [Profile]) -> Sides {
+  require tips.size >= 2
+
+  ends = tips.size + 3 * (tips.size - 2)
+  var states = copy tips
+  states.grow_to(ends, tips[0])
+  Sides {
+    specimens: tips.size,
+    states,
+    is_known: List.filled_by(ends, end => end < tips.size),
+    behind: states,
+  }
+}
+
+// Call this whenever the tree changes.
+pub fn Sides.forget(edit self) { @is_known[@specimens..].fill(false) }
+
+// Works out this end's side, and so every side within it that faces the same way.
+simd fn Branches.fill_side(self, end: Size, edit sides: Sides) {
+  if sides.is_known[end] { return }
   (a, b) = @siblings(end) else panic("a specimen's side is known")
 
   // allow(may-not-terminate): it walks away from `end`, and a tree has no cycles.
-  @fill_side(@across[a], edit sides, edit is_known)
-  @fill_side(@across[b], edit sides, edit is_known)
-  sides[end] = join(sides[@across[a]], sides[@across[b]])
-  is_known[end] = true
+  @fill_side(@across[a], edit sides)
+  @fill_side(@across[b], edit sides)
+  sides.states.edit_three(end, @across[a], @across[b], (side, left, right) => {
+    for i in 0..side.size { side[i] = parent_states(left[i], right[i]) }
+  })
+
+  sides.is_known[end] = true
 }
 
 // Returns every move from this cut that adds at most `max_extra` changes.
-pub fn Branches.moves(self, sides: [Profile], cut: Size, max_extra: Int) -> List<Move> {
+pub simd fn Branches.moves(self, edit sides: Sides, cut: Size, max_extra: Int) -> List<Move> {
   (a, b) = @siblings(cut) else return []
   (left, right) = (@across[a], @across[b])
-  pruned = sides[@across[cut]]
-  current = graft_cost(sides[left], sides[right], pruned)
+  for end in [left, right, @across[cut]] { @fill_side(end, edit sides) }
+  pruned = sides.states[@across[cut]]
+  current = graft_cost(sides.states[left], sides.states[right], pruned)
 
   // This walks outward from the cut. What's ahead is unchanged by the pruning, so only the states
   // of what's behind have to be worked out again.
-  var moves = List<Move>()
-  var to_visit: List<(Size, Profile)> = [(left, sides[right]), (right, sides[left])]
-  while to_visit.pop() is some((entry, behind)) {
+  sides.behind[left].copy_from(sides.states[right])
+  sides.behind[right].copy_from(sides.states[left])
+  var moves = List<Move>(), to_visit: List<Size> = [left, right]
+  while to_visit.pop() is some(entry) {
     (first, second) = @siblings(entry) else continue
     for (target, other) in [(first, second), (second, first)] {
-      near = join(behind, sides[@across[other]])
-      extra = graft_cost(near, sides[@across[target]], pruned) - current
+      ahead = @across[target]
+      cost = sides.behind.edit_two(entry, ahead, (behind, near) => {
+        join_and_graft(edit near, behind, sides.states[@across[other]], sides.states[ahead], pruned)
+      })
+
+      extra = cost - current
       if extra <= max_extra { moves.push(Move { cut, target, extra }) }
-      to_visit.push((@across[target], near))
+      to_visit.push(ahead)
     }
   }
 
@@ -137,12 +170,11 @@ pub fn Branches.moves(self, sides: [Profile], cut: Size, max_extra: Int) -> List
 // the groups of the branches that it carries its part across. So those trees, of which there may be
 // tens of thousands, needn't be built.
 pub fn Branches.weak_groups(self, tips: [Profile]) -> List<Group> {
-  sides = @sides(tips)
-  var is_crossed = List.filled(@across.size, false)
+  var sides = Sides(tips), is_crossed = List.filled(@across.size, false)
   for cut in 0..@across.size {
     (a, b) = @siblings(cut) else continue
     var is_target = List.filled(@across.size, false)
-    for move in @moves(sides, cut, max_extra: 0) { is_target[move.target] = move.extra == 0 }
+    for move in @moves(edit sides, cut, max_extra: 0) { is_target[move.target] = move.extra == 0 }
     for end in [a, b] { _ = @mark_crossed(end, is_target, edit is_crossed) }
   }
 
@@ -196,6 +228,21 @@ fn graft_cost(a: [u16], b: [u16], pruned: [u16]) -> Int {
   var cost: u16 = 0  // As narrow as the states, so that it's counted in the same vector lanes.
   for i in 0..a.size {
     if parent_states(a[i], b[i]) & pruned[i] == 0 { cost += 1 }
+  }
+
+  cost
+}
+
+// Sets `near` to the join of `a` and `b`, and returns the `graft_cost` between that and `far`. One
+// loop is quicker than two.
+inline fn join_and_graft(edit near: [u16], a: [u16], b: [u16], far: [u16], pruned: [u16]) -> Int {
+  require near.size == a.size == b.size == far.size == pruned.size, near.size <= 65_535
+
+  var cost: u16 = 0
+  for i in 0..near.size {
+    joined = parent_states(a[i], b[i])
+    near[i] = joined
+    if parent_states(joined, far[i]) & pruned[i] == 0 { cost += 1 }
   }
 
   cost

@@ -23,9 +23,12 @@ test "each move keeps every specimen, and costs what the exact count says" (seed
   expect Branches.of(tree.rooted(), count).rooted() == tree.rooted()
   before = total_changes(tree.rooted(), columns)
 
-  var neighbors = Set<Tree>()
+  // The sides are first those of another tree, as they are after a move.
+  var sides = Sides(tips), neighbors = Set<Tree>()
+  _ = Branches.grow(tips, in_order(count)).moves(edit sides, count, 0)
+  sides.forget()
   for cut in 0..tree.end_count() {
-    for move in tree.moves(tree.sides(tips), cut, 1000) {
+    for move in tree.moves(edit sides, cut, 1000) {
       var moved = copy tree
       moved.apply(move)
       expect moved.rooted().specimens().sorted() == in_order(count)

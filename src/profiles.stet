@@ -26,7 +26,7 @@ pub fn profiles_of(columns: [Column], specimens: Size) -> List<Profile> {
   List.filled_by(specimens, specimen => columns.map(column => column[specimen].possible_states()))
 }
 
-pub fn join(a: [u16], b: [u16]) -> Profile {
+fn join(a: [u16], b: [u16]) -> Profile {
   require a.size == b.size
   claim result.size == a.size
   claim every i in 0..a.size { result[i] == parent_states(a[i], b[i]) }

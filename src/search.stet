@@ -1,6 +1,6 @@
 // The search for trees that need few changes. It isn't sure to find the shortest one there is.
 import random
-import ./branches { Branches }
+import ./branches { Branches, Sides }
 import ./profiles { changes_on, Profile, profiles_of }
 import ./trees { Column, Tree, total_changes }
 
@@ -86,13 +86,13 @@ fn gather(
 
 // Moves branches until no single move shortens the tree.
 fn climb(take shape: Branches, tips: [Profile], columns: [Column]) -> Counted {
-  var sides = shape.sides(tips), has_moved = true
+  var sides = Sides(tips), has_moved = true
   while has_moved {
     has_moved = false
     for cut in 0..shape.end_count() {
-      moves = shape.moves(sides, cut, max_extra: -1)
+      moves = shape.moves(edit sides, cut, max_extra: -1)
       shape.apply(moves.min_by(move => move.extra) else continue)
-      sides = shape.sides(tips)
+      sides.forget()
       has_moved = true
     }
   }
@@ -126,11 +126,12 @@ fn Pool.offer(edit self, take shape: Branches, extra: Int) {
 fn Pool.explore(edit self, seeds: [Counted], tips: [Profile]) -> Branches? {
   for seed in seeds { @offer(seed.shape, seed.changes - @fewest) }
 
+  var sides = Sides(tips)
   while @unexplored.find_where(queue => not queue.is_empty()) is some(behind) {
     shape = @unexplored[behind].pop_front() else panic("the queue isn't empty")
-    sides = shape.sides(tips)
+    sides.forget()
     for cut in 0..shape.end_count() {
-      for move in shape.moves(sides, cut, max_extra - behind) {
+      for move in shape.moves(edit sides, cut, max_extra - behind) {
         extra = behind + move.extra
         if extra >= 0 and not @wants(extra) { continue }
         var moved = copy shape
