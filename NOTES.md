@@ -69,7 +69,8 @@
   study is empty.
 - The record shows an uncertain score's states once each, in the feature's order.
 - A revision's search also takes up the earlier results' trees, so those that are still within one change
-  of the shortest are among its trees found, if there's room.
+  of the shortest are among its trees found, if there's room. It searches afresh first, so a first revision
+  that changes no score finds just the blind result's trees, unless an older program found those.
 - `groups_gained` and `groups_lost` go by the consensus that the blind result shows, even one that was
   worked out under an older rule.
 - A request for a matrix is refused in this order: 400 for a query name that it doesn't take and then for

@@ -79,8 +79,10 @@ A score is `{"state": "present"}`, `{"uncertain": ["small", "large"]}`, or `"mis
 wasn't preserved. A feature that's left out isn't scored.
 
 In a result, `tree` is in the Newick format, with its number of `changes`. `shortest_trees` is how many
-tie with it, and `trees_found` also counts those that need one more change. At most 500 of each length
-are kept. If `some_trees_dropped` is true there were more, so a dispute that matters may have been missed.
+of the trees found tie with it, and `trees_found` also counts those that need one more change. No search is
+always right: shorter or tied trees may be missed, even when `some_trees_dropped` is false. At most 500 of
+each length are kept. If `some_trees_dropped` is true there were more, so a dispute that matters may have
+been missed.
 
 `consensus` has just the groups shared by all the tied trees, and by every equally short tree that one
 move makes from any of them, whether or not it was kept. A move cuts one branch, and joins either part,
@@ -111,8 +113,9 @@ as one bone. One from before `rules_out`, `worth_examining` and `disputes_to_exa
 its `bones` has just the important disputes. Any later analysis of its study follows today's rules.
 
 A study has up to 150 specimens, 500 features of 2 to 16 states, and 12 researchers, and its names have
-up to 200 bytes. The request for a study or a sheet has up to 6 MB. The largest studies take about a
-minute to analyze. A member organizes up to 200 studies.
+up to 200 bytes. The request for a study or a sheet has up to 6 MB. A study of 60 specimens and 80
+features takes up to 10 seconds to analyze, and the largest take about a minute. A member organizes up to
+200 studies.
 
 A new title or name is one line. It can't have a control character (up to U+001F, or U+007F to U+009F),
 U+2028 or U+2029. An older study that has one still works in full.
@@ -270,10 +273,10 @@ result that it was given.
 - A member organizes at most 200 studies.
 
 **Only tested**
-- The search, that it keeps the trees that it finds, and `some_trees_dropped`. It matches trying every
-  tree on the small studies in the tests, but it can miss the shortest tree even with 12 specimens.
-  Listing the specimens in another order can change the trees found, and so the consensus and the bones.
-  REVIEWS.md has examples.
+- The search, that it keeps the trees that it finds, and `some_trees_dropped`. In the tests it matches
+  trying every tree of 7 specimens, and finds the same shortest trees of 14 to 18 in two orders. On very
+  noisy studies of 60 it can still end a few changes too long. Listing the specimens in another order can
+  change the trees found, and so the consensus and the bones.
 - The consensus. On drawn studies, it matches building and counting every tree that's one move from a
   tied one, and every earlier tree (src/reports.tests).
 - `groups_gained` and `groups_lost`.

@@ -1376,8 +1376,7 @@ test "agreeing an important reading gives the tree that it favored" with scenari
   })
 }
 
-test "a revision keeps a tree that the team has seen, though a fresh search would miss it"
-    with scenarios {
+test "a revision's tree is as short as any that the team has seen" with scenarios {
   set_time_limit(2m)
   with_server(() => {
     olga = sign_up("olga")
@@ -1394,7 +1393,7 @@ test "a revision keeps a tree that the team has seen, though a fresh search woul
     study = close_with_scores(olga, letters(15), features, [scores, scores, doubting])
     expect await_result(olga, study).int_at("tree.changes") == 161
 
-    // The search alone finds nothing under 161 for these scores, but a blind tree needs just 160.
+    // A blind tree needs just 160 under these scores.
     expect revised(olga, study, [agreeing(study, 3, "f1", :missing)]).int_at("tree.changes") == 160
   })
 }
@@ -1437,21 +1436,6 @@ test "all the tied trees of a fragmentary study are found, in either order" with
       000021202 ?00?0110? 00?2??0?0 0?0?1??20 0?00?1121 20100?002 ?????1?02 ?000??002 210000012 000000012
       """)
     expect shortest_in(result) == (135, 14) and groups_shown(result).is_empty()
-  })
-}
-
-test "a study of 20 specimens gets a tree as short as the best that's known, in either order"
-    with scenarios {
-  set_time_limit(2m)
-  with_server(() => {
-    result = result_in_either_order("""
-      000000?0010100?10??0 2????000?11???12?00? 00020100010000120000 21?02010?01?1010?00?
-      1?0??0001120??001000 00?10010?00?0001?02? 0?1??0?02000???10??1 ??0???0?2??0??0?0200
-      11000000200000000220 ??0?????2??0????0??1 20110010002110100001 21100001202000100100
-      ?1?02???????01?????? ?1?00???????00?????? 00100000201101001211 00020110000000000000
-      ??0???0?2??1??1?0000 20000000100001101121 ?1000?0?0??0010?1101 20112110011111100001
-      """)
-    expect result.int_at("tree.changes") <= 60
   })
 }
 

@@ -6,6 +6,11 @@ import ./trees { Column, Tree, total_changes }
 
 const starts = 20
 
+// A step of `wander` takes time in proportion to the square of the number of specimens. With this
+// much work, a study of 60 specimens and 80 features takes about 4 seconds, and the largest
+// about 20.
+const work_limit = 14_000_000
+
 // Another reading of one feature moves a tree's count by at most one, up or down. So a tree can
 // only overtake the shortest if it's at most this far behind.
 const max_extra = 1
@@ -26,6 +31,7 @@ pub fn search(
   specimens: Size,
   known: [Tree] = [],
   room: Size = 500,
+  steps_per_specimen: Size = 100,
 ) -> Candidates {
   require specimens >= 2, room >= 1
 
@@ -36,15 +42,70 @@ pub fn search(
     peaks.push(climb(Branches.grow(tips, order), tips, columns))
   }
 
-  seeds = shortest_among(known, tips, columns)
-  if seeds.min_by(seed => seed.changes) is some(best) {
-    peaks.push(climb(best.shape, tips, columns))
-  }
+  // Where few specimens share any features, the organizer's order can be the best clue.
+  order.sort()
+  peaks.push(climb(Branches.grow(tips, order), tips, columns))
 
-  gather(peaks, seeds, tips, columns, room)
+  steps = min(min(specimens.pow(3), steps_per_specimen * specimens), work_limit / specimens.pow(2))
+  best = peaks.min_by(peak => peak.changes) else panic("there was a start")
+  peaks.append(wander(best, steps, tips, columns, edit rng))
+  gather(peaks, shortest_among(known, tips, columns), tips, columns, room)
 }
 
-// Returns the trees that are within one change of the shortest of them.
+// Returns the peak that each step ends on. A shorter or tied tree is often many moves from any peak
+// that a start leads to, with only longer trees in between. So a step first rearranges the tree to
+// suit scores in which some features stand in for others, and then climbs again. It's Nixon's
+// ratchet (1999).
+fn wander(
+  take start: Counted,
+  steps: Size,
+  tips: [Profile],
+  columns: [Column],
+  edit rng: random.Rng,
+) -> List<Counted> {
+  proved require profiles.are_profiles_of(tips, columns)
+
+  var current = start, peaks = List<Counted>()
+  for _ in 0..steps {
+    percent_replaced = rng.between(5, 40)
+    features = List.filled_by(columns.size, feature => {
+      if rng.below(100) < percent_replaced { rng.below(columns.size) } else { feature }
+    })
+
+    var shape = copy current.shape
+    _ = sweep(edit shape, tips.map(tip => features.map(feature => tip[feature])), edit rng)
+    while sweep(edit shape, tips, edit rng) {}
+    peak = Counted { shape, changes: changes_on(shape.rooted(), tips, columns) }
+    peaks.push(peak)
+
+    // Sometimes going on from a slightly longer tree keeps it from circling one peak.
+    if peak.changes <= current.changes + rng.between(0, 2) { current = peak }
+  }
+
+  peaks
+}
+
+// Cuts each branch in turn, and joins its part wherever it needs the fewest changes. It chooses at
+// random among equally good places, and so drifts across tied trees. Returns whether the tree got
+// shorter.
+fn sweep(edit shape: Branches, tips: [Profile], edit rng: random.Rng) -> Bool {
+  var sides = Sides(tips), is_shorter = false
+  first = rng.below(shape.end_count())
+  for i in 0..shape.end_count() {
+    moves = shape.moves(edit sides, (first + i) % shape.end_count(), max_extra: 0)
+    least = moves.min_by(move => move.extra)?.extra else continue
+    best = moves.filter(move => move.extra == least)
+
+    // If none is shorter, staying where it is counts as one more choice.
+    shape.apply(best.get(rng.below(best.size + Int(least == 0))) else continue)
+    sides.forget()
+    if least < 0 { is_shorter = true }
+  }
+
+  is_shorter
+}
+
+// Returns the trees that are within one change of the shortest of them, shortest first.
 fn shortest_among(trees: [Tree], tips: [Profile], columns: [Column]) -> List<Counted> {
   proved require profiles.are_profiles_of(tips, columns)
 
@@ -56,11 +117,13 @@ fn shortest_among(trees: [Tree], tips: [Profile], columns: [Column]) -> List<Cou
     shortest.push(Counted { shape: Branches.of(trees[at], tips.size), changes })
   }
 
+  shortest.sort_by(seed => seed.changes)
   shortest
 }
 
 // Collects the trees around the peaks and the known trees, and begins a new round whenever it meets
-// a shorter one. No known tree may be shorter than all of the peaks.
+// a shorter one. The known trees come last, so they change nothing if it would have found them
+// anyway.
 fn gather(
   take peaks: List<Counted>,
   known: [Counted],
@@ -74,8 +137,9 @@ fn gather(
     peaks.sort_by(peak => peak.changes)
     var pool = Pool { room, fewest: peaks[0].changes }
 
-    // They go in last, or they could fill the room that the reported tree's neighbors need.
-    shorter = pool.explore(peaks, tips)
+    // The rest wait their turn, or they could fill the room that the tied trees' neighbors need.
+    shorter = pool.explore(peaks.filter(peak => peak.changes == pool.fewest), tips)
+      else pool.explore(peaks, tips)
       else pool.explore(earlier, tips)
       else pool.explore(known, tips)
       else return pool.candidates()
@@ -124,7 +188,10 @@ fn Pool.offer(edit self, take shape: Branches, extra: Int) {
 // Offers these trees, then tries every move on each tree in the pool, shortest first, and adds the
 // trees that it wants. Stops at a tree that's shorter than all of them, and returns it.
 fn Pool.explore(edit self, seeds: [Counted], tips: [Profile]) -> Branches? {
-  for seed in seeds { @offer(seed.shape, seed.changes - @fewest) }
+  for seed in seeds {
+    if seed.changes < @fewest { return seed.shape }
+    @offer(seed.shape, seed.changes - @fewest)
+  }
 
   var sides = Sides(tips)
   while @unexplored.find_where(queue => not queue.is_empty()) is some(behind) {

@@ -18,6 +18,21 @@ test "it keeps distinct, whole trees within one change of the first, in order" (
   expect found.all(tree => tree.specimens().sorted() == List.filled_by(count, i => i))
 }
 
+test "a study of 20 specimens gets a tree as short as the best that's known, in either order" {
+  set_time_limit(2m)
+  rows = """
+    000000?0010100?10??0 2????000?11???12?00? 00020100010000120000 21?02010?01?1010?00?
+    1?0??0001120??001000 00?10010?00?0001?02? 0?1??0?02000???10??1 ??0???0?2??0??0?0200
+    11000000200000000220 ??0?????2??0????0??1 20110010002110100001 21100001202000100100
+    ?1?02???????01?????? ?1?00???????00?????? 00100000201101001211 00020110000000000000
+    ??0???0?2??1??1?0000 20000000100001101121 ?1000?0?0??0010?1101 20112110011111100001
+    """.words()
+    .list()
+  listed = if each(false, true) { rows[..1] + rows[1..].reversed() } else { copy rows }
+  columns = List.filled_by(20, feature => listed.map(row => samples.reading_of(row[feature])))
+  expect total_changes(search(columns, 20).trees[0], columns) <= 60
+}
+
 fn renumbered(tree: Tree, numbers: [Size]) -> Tree {
   match tree {
     :tip(specimen) => :tip(numbers[specimen])
@@ -76,7 +91,16 @@ test "it recovers a large tree whose groups each have a feature of their own" {
     List.filled_by(30, i => samples.reading_of(if group.has(i) { '1' } else { '0' }))
   })
 
-  expect total_changes(search(columns, 30).trees[0], columns) == groups.size
+  expect total_changes(search(columns, 30, steps_per_specimen: 1).trees[0], columns) == groups.size
+}
+
+// Each feature links six neighbors in the list, and is missing from the rest.
+test "it finds the ladder that a chain of fragmentary specimens is listed in" {
+  columns: List<Column> = List.filled_by(37, feature => List.filled_by(40, specimen => {
+    samples.reading_of("000111".get(specimen - feature + 1) else '?')
+  }))
+
+  expect total_changes(search(columns, 40, steps_per_specimen: 0).trees[0], columns) == 37
 }
 
 test "it says when more trees tie than it can keep" {
@@ -104,7 +128,10 @@ test "it keeps the known trees that are short enough, including those that it wo
     var rng = random.new(u64(seed))
     columns = random_columns(edit rng, 18, 60)
     known = trees_from_another_search(columns, 18)
-    (alone, found) = (search(columns, 18), search(columns, 18, known))
+
+    // With all of its steps, it would miss none of them.
+    alone = search(columns, 18, steps_per_specimen: 0)
+    found = search(columns, 18, known, steps_per_specimen: 0)
     fewest = total_changes(found.trees[0], columns)
     expect not found.is_truncated and fewest <= total_changes(alone.trees[0], columns)
     for tree in known {
@@ -121,6 +148,16 @@ test "it keeps the known trees that are short enough, including those that it wo
 
   // Otherwise a search that ignored the known trees would pass.
   expect shorter_count > 0 and missed_count > 0
+}
+
+// Otherwise a team would put the difference down to the bone that they examined.
+test "a revision that changes no score finds just the same trees" {
+  set_time_limit(2m)
+  var rng = random.new(u64(each(0..12)))
+  count = rng.between(9, 12)
+  columns = random_columns(edit rng, count, rng.between(4, 12))
+  blind = search(columns, count, room: 20)
+  expect search(columns, count, blind.trees, room: 20) == blind
 }
 
 test "counting all the features at once agrees with counting each" (seed: u64) {
