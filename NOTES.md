@@ -35,7 +35,8 @@
     lacks.
 
 ## Other rules
-- At most 500 trees of each length are kept, and readings are tried against those alone.
+- At most 500 trees of each length are kept, and readings are tried against those alone. Of the tied trees
+  that the search ends its steps on, those that lack a group which the others share are kept first.
 - A merged feature is missing if at least half of those who scored it say so. Otherwise it has the
   states that the most readings allow, so a tie becomes uncertainty, and "absent" can outvote "missing".
 - A feature's states aren't ordered: any change of state counts as one.

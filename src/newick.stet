@@ -67,8 +67,8 @@ fn branching(tree: Tree, names: [Text]) -> Text {
 pub fn consensus(trees: [Tree], weak: Set<Group>, names: [Text]) -> Text {
   require trees.size > 0
 
-  var shared = Set.of(groups(trees[0])).difference(weak)
-  for tree in trees[1..] { shared = shared.intersection(Set.of(groups(tree))) }
+  var shared = Set.of(trees[0].groups()).difference(weak)
+  for tree in trees[1..] { shared = shared.intersection(Set.of(tree.groups())) }
   "{subtree(trees[0], shared, names)};"
 }
 
@@ -104,12 +104,6 @@ fn read_groups(text: Str, names: [Text]) -> Set<Group> {
   }
 
   found
-}
-
-// Returns the specimens below each fork.
-fn groups(tree: Tree) -> List<Group> {
-  :fork(left, right) = tree else return []
-  [tree.specimens().sorted()] + groups(left) + groups(right)
 }
 
 fn subtree(tree: Tree, shared: Set<Group>, names: [Text]) -> Text {

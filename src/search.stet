@@ -137,8 +137,10 @@ fn gather(
     peaks.sort_by(peak => peak.changes)
     var pool = Pool { room, fewest: peaks[0].changes }
 
+    tied = peaks.filter(peak => peak.changes == pool.fewest)
+
     // The rest wait their turn, or they could fill the room that the tied trees' neighbors need.
-    shorter = pool.explore(peaks.filter(peak => peak.changes == pool.fewest), tips)
+    shorter = pool.explore(most_varied(tied) + tied, tips)
       else pool.explore(peaks, tips)
       else pool.explore(earlier, tips)
       else pool.explore(known, tips)
@@ -146,6 +148,19 @@ fn gather(
     earlier = pool.shortest()
     peaks.push(climb(shorter, tips, columns))
   }
+}
+
+// Returns the first tree, and each that lacks a group which all those before it have. If there's no
+// room for every tied tree, these are the ones that keep a false group out of the consensus.
+fn most_varied(tied: [Counted]) -> List<Counted> {
+  var varied: List<Counted> = [tied[0]], shared = Set.of(tied[0].shape.rooted().groups())
+  for peak in tied[1..] {
+    groups = Set.of(peak.shape.rooted().groups())
+    if not groups.has_all(shared) { varied.push(peak) }
+    shared.retain_all(groups)
+  }
+
+  varied
 }
 
 // Moves branches until no single move shortens the tree.

@@ -79,14 +79,9 @@ test "a tree that was found is left out only if it's too long, or with a warning
   expect found.is_truncated or left_out.all(tree => total_changes(tree, columns) > fewest + 1)
 }
 
-fn groups_of(tree: Tree) -> List<List<Size>> {
-  :fork(left, right) = tree else return []
-  [tree.specimens()] + groups_of(left) + groups_of(right)
-}
-
 test "it recovers a large tree whose groups each have a feature of their own" {
   var rng = random.new(u64(each(0..3)))
-  groups = groups_of(random_tree(edit rng, 30))[1..]
+  groups = random_tree(edit rng, 30).groups()[1..]
   columns: List<Column> = groups.map(group => {
     List.filled_by(30, i => samples.reading_of(if group.has(i) { '1' } else { '0' }))
   })
@@ -109,6 +104,24 @@ test "it says when more trees tie than it can keep" {
   expect Set.of(whole.trees) == Set.of(every_tree(5)) and not whole.is_truncated
   part = search(columns, 5, room: 14)
   expect part.trees.size == 14 and part.is_truncated
+}
+
+fn shared_groups(found: Candidates, columns: [Column]) -> Set<trees.Group> {
+  fewest = total_changes(found.trees[0], columns)
+  var shared = Set.of(found.trees[0].groups())
+  for tree in found.trees {
+    if total_changes(tree, columns) == fewest { shared.retain_all(Set.of(tree.groups())) }
+  }
+
+  shared
+}
+
+test "where it can't keep all the tied trees, it keeps those that lack the others' groups" {
+  set_time_limit(2m)
+  var rng = random.new(u64(each(0..20)))
+  columns = random_columns(edit rng, 10, 5)
+  expect shared_groups(search(columns, 10, room: 8), columns)
+    == shared_groups(search(columns, 10), columns)
 }
 
 // It climbs from other starts than `search` does, and so often ends elsewhere.

@@ -19,6 +19,12 @@ pub fn Tree.specimens(self) -> List<Size> {
   }
 }
 
+// Returns the specimens below each fork.
+pub fn Tree.groups(self) -> List<Group> {
+  :fork(left, right) = self else return []
+  [@specimens().sorted()] + left.groups() + right.groups()
+}
+
 pub spec fn Tree.tips_for(self, specimen: Int) -> Int {
   claim result >= 0
 
