@@ -196,8 +196,8 @@ All the proofs have these limits:
   sends back its answer, is only tested. So is storing a new study with the names and features sent.
 - They say that a reply or a result is right if there is one. That a valid request is accepted, and that
   an analysis finishes, are only tested.
-- They don't cover the work of an older program. A result from before `rules_out` is shown as it was
-  saved, so its `bones` may lack disputes that are worth examining.
+- They don't cover the work of an older program. An old result is shown as it was saved, so one from
+  before `rules_out` may lack bones that are worth examining.
 
 **Proved, from a score to the result**
 - A saved sheet has just the scores that were sent: "missing" as missing and nothing else as missing,
@@ -222,6 +222,8 @@ All the proofs have these limits:
 - The bone list has each dispute that's worth examining once, under its own specimen and bone, and no
   other. Bones with the most come first. Which spellings are one bone is only tested.
 - Given the same trees found, which disputes are listed doesn't depend on which tied tree is reported.
+- `joint_disputes` has every joint dispute and nothing else, by each researcher's saved sheets and with exact
+  counts. Its features and specimens are listed once each, in the organizer's order.
 - The merged scores, and the numbers of trees, ties and disputes, are shown as they were worked out.
 
 **Proved, of a revision**
@@ -231,7 +233,7 @@ All the proofs have these limits:
   replaced or withdrawn. `agreed` and `agreed_disputes` show those.
 - It's analyzed on those agreements, and on the merged scores everywhere else. An agreed score takes the
   merged one's place in `merged`, and has no alternatives.
-- All that's said above of counts, verdicts and bones holds for those scores. `disputes` counts the
+- All that's said above of counts, verdicts, bones and joint disputes holds for those scores. `disputes` counts the
   blind scores' disputes, agreed or not.
 
 Working out a result, saving it and showing it are proved separately. They fit together because a closed

@@ -80,6 +80,10 @@ spec fn Alternative.rules_out(
     and any found in trees { @length(found.tree, columns) < @length(tied.tree, columns) }
 }
 
+pub spec fn Alternative.rules_out_any(self, found: Analysis) -> Bool {
+  any tied in found.trees { @rules_out(tied, found.trees, found.columns) }
+}
+
 // Whether each trial says just how many tied trees its reading rules out.
 pub spec fn count_the_ruled_out(trials: [Trial], trees: [FoundTree], columns: [Column]) -> Bool {
   every trial in trials {

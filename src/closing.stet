@@ -12,7 +12,7 @@ import ./analysis { Votes }
 import ./joint { Notebook }
 import ./readings { Reading }
 import ./reports { Report, report_on }
-import ./state { database, State, Status, Study }
+import ./state { database, notebooks_are_counted, State, Status, Study }
 import ./trees { Tree }
 
 // A job holds a study's id, and is owned by its organizer. A study has at most one at a time, since
@@ -91,6 +91,9 @@ fn votes_on(state: State, viewer: Viewer, code: Str) -> List<List<Reading>> {
 }
 
 fn collect_notebooks(state: State, viewer: Viewer) -> List<Notebook> {
+  proved require viewer.is_of(state, viewer.study_id) and viewer.study.is_closed
+  claim state.has_notebooks(viewer.study_id, result)
+
   specimens = viewer.revealed_specimens(state)
   viewer.study.researchers.map(researcher => {
     specimens.map(specimen => viewer.sheet(state, researcher.id, specimen.code))
@@ -135,6 +138,7 @@ fn analyze_study(job: jobs.Job<Text>) -> Analyzed? {
   earlier = earlier_trees(state, job.value, revision)
   features = viewer.design(state).features
   names = viewer.revealed_specimens(state).map(specimen => Text(specimen.name))
+  proof notebooks_are_counted(state, job.value, team, votes)
   report = cores.compute(() => Frozen.of(report_on(votes, team, agreed, earlier, features, names)))
     else fail error.other("the analysis was stopped")
   Analyzed { revision, report }

@@ -1,11 +1,13 @@
 // Disputes that only matter together: one researcher's readings of a feature that rule out a tied
 // tree, though none of them does alone.
-import ./agreements { Agreements, Dispute }
-import ./analysis { Alternative, Analysis }
+part proofs/joint
+
+import ./agreements { Agreements, are_settled, Dispute }
+import ./analysis { Alternative, Analysis, count_the_ruled_out, Votes }
 import ./profiles { changes_by_feature, profiles_of }
 import ./readings { Reading }
 import ./sheets { Sheet }
-import ./trees { Column }
+import ./trees { Column, length, Tree }
 
 // One researcher's sheet for each specimen, if they scored it.
 pub type Notebook = List<Sheet?>
@@ -13,40 +15,229 @@ pub type Notebook = List<Sheet?>
 // A feature, and the specimens in any of its joint disputes, in the study's order.
 pub data JointDispute { feature: Size, specimens: List<Size> }
 
-// Returns an entry for each feature that has a joint dispute, in the study's order.
+pub spec fn reading_in(notebook: [Sheet?], feature: Int, specimen: Int) -> Reading? {
+  sheet = try try notebook.get(specimen)
+  try sheet.readings.get(feature)
+}
+
+// The feature's merged scores, with this researcher's in their place unless they're agreed.
+spec fn own_column(
+  notebook: [Sheet?],
+  agreed: Agreements,
+  merged: [Reading],
+  feature: Size,
+) -> [Reading] {
+  claim result.size == merged.size
+
+  range_list(0, merged.size).map(specimen => {
+    if Size.of(specimen) is some(at)
+        and reading_in(notebook, feature, specimen) is some(reading)
+        and not agreed.has(Dispute { specimen: at, feature }) {
+      reading
+    } else {
+      merged[specimen]
+    }
+  })
+}
+
+// The tree's minimum if these readings of one feature replace the merged ones.
+spec fn length_with(tree: Tree, columns: [Column], feature: Size, own: [Reading]) -> Int {
+  if feature >= columns.size { return length(tree, columns) }
+  length(tree, columns) - trees.fewest(tree, columns[feature]) + trees.fewest(tree, own)
+}
+
+// Whether under these readings one of the shortest trees found needs more changes than another tree
+// found.
+spec fn rule_out_a_tree(own: [Reading], feature: Size, found: Analysis) -> Bool {
+  any tied in found.trees {
+    (every other in found.trees { tied.changes <= other.changes }) and any other in found.trees {
+      length_with(other.tree, found.columns, feature, own)
+        < length_with(tied.tree, found.columns, feature, own)
+    }
+  }
+}
+
+// Whether this researcher's readings of the feature are a joint dispute, and differ at this
+// specimen.
+spec fn is_in_joint_dispute(
+  notebook: [Sheet?],
+  agreed: Agreements,
+  found: Analysis,
+  feature: Size,
+  specimen: Size,
+) -> Bool {
+  opaque
+
+  claim if result {
+    feature < found.columns.size and specimen < found.columns[feature].size
+  }
+
+  merged = found.columns.get(feature) else return false
+  own = own_column(notebook, agreed, merged, feature)
+  specimen < merged.size
+    and own[specimen] != merged[specimen]
+    and rule_out_a_tree(own, feature, found)
+    and every at, reading in own {
+      reading == merged[at]
+        or not Alternative { feature, specimen: at, reading }.rules_out_any(found)
+    }
+}
+
+// Whether it has every joint dispute and nothing else, with each feature and specimen once, in
+// order.
+pub spec fn are_joint_disputes(
+  listed: [JointDispute],
+  found: Analysis,
+  team: [Notebook],
+  agreed: Agreements,
+) -> Bool {
+  opaque  // so that it doesn't slow down the proofs about storing and showing a result
+
+  are_in_order(listed) and every feature: Size {
+    every specimen: Size {
+      is_listed(listed, feature, specimen) == any notebook in team {
+        is_in_joint_dispute(notebook, agreed, found, feature, specimen)
+      }
+    }
+  }
+}
+
+spec fn is_listed(listed: [JointDispute], feature: Size, specimen: Size) -> Bool {
+  any entry in listed { entry.feature == feature and entry.specimens.has(specimen) }
+}
+
+spec fn are_in_order(listed: [JointDispute]) -> Bool {
+  every j, entry in listed {
+    (every i in 0..j { listed[i].feature < entry.feature })
+      and entry.specimens.size > 0
+      and every later in 0..entry.specimens.size {
+        every i in 0..later { entry.specimens[i] < entry.specimens[later] }
+      }
+  }
+}
+
+// Whether each of the notebook's readings that differs from the merged one was tried alone.
+pub spec fn is_tried(notebook: [Sheet?], agreed: Agreements, found: Analysis) -> Bool {
+  every feature, merged in found.columns {
+    every specimen, reading in own_column(notebook, agreed, merged, feature) {
+      reading == merged[specimen] or any trial in found.trials {
+        trial.alternative == Alternative { feature, specimen, reading }
+      }
+    }
+  }
+}
+
+// Whether each of the notebook's readings is among the votes.
+pub spec fn is_counted(notebook: [Sheet?], blind: [Votes]) -> Bool {
+  opaque
+
+  every feature, column in blind {
+    every specimen, readings in column {
+      if reading_in(notebook, feature, specimen) is some(reading) { readings.has(reading) }
+    }
+  }
+}
+
 pub fn joint_disputes(
   found: Analysis,
   team: [Notebook],
   agreed: Agreements,
   specimens: Size,
 ) -> List<JointDispute> {
-  decisive = Set.of(found.trials.filter(it => it.is_worth_examining()).map(it => it.alternative))
-  var is_involved = List.filled(found.columns.size, List.filled(specimens, false))
-  for notebook in team {
-    own = own_columns(notebook, agreed, found.columns)
-    for feature, rules_out in rule_out_together(own, found, specimens) {
-      differing = positions(specimens).filter(at => own[feature][at] != found.columns[feature][at])
-      is_any_decisive = differing.any(specimen => {
-        decisive.has(Alternative { feature, specimen, reading: own[feature][specimen] })
-      })
+  proved require has_exact_counts(found)
+    and count_the_ruled_out(found.trials, found.trees, found.columns)
+  claim if every notebook in team { is_tried(notebook, agreed, found) } {
+    are_joint_disputes(result, found, team, agreed)
+  }
 
-      if not rules_out or is_any_decisive { continue }
-      for specimen in differing { is_involved[feature][specimen] = true }
+  decisive = Set.of(found.trials.filter(it => it.is_worth_examining()).map(it => it.alternative))
+  prove every trial in found.trials {
+    trial.is_worth_examining() == trial.alternative.rules_out_any(found)
+  }
+
+  var by_researcher = List<List<List<Size>>>()
+  for at, notebook in team {
+    invariant by_researcher.size == at and every done in 0..at {
+      if is_tried(team[done], agreed, found) {
+        are_involved(by_researcher[done], team[done], agreed, found)
+      }
+    }
+
+    by_researcher.push(specimens_in_joint_disputes(notebook, agreed, found, decisive, specimens))
+  }
+
+  gather(by_researcher, found.columns)
+}
+
+// `by_researcher` has each one's specimens, by feature.
+fn gather(by_researcher: [List<List<Size>>], columns: [Column]) -> List<JointDispute> {
+  claim are_in_order(result)
+  claim every feature: Size {
+    every specimen: Size {
+      is_listed(result, feature, specimen)
+        == (feature < columns.size
+          and specimen < columns[feature].size
+          and any own in by_researcher { names(own, feature, specimen) })
     }
   }
 
-  List
-    .filled_by(is_involved.size, feature => JointDispute {
-      feature,
-      specimens: positions(specimens).filter(specimen => is_involved[feature][specimen]),
-    })
-    .filter(it => not it.specimens.is_empty())
+  var listed = List<JointDispute>()
+  for feature, column in columns {
+    invariant are_in_order(listed) and every entry in listed { entry.feature < feature }
+    invariant every done: Size {
+      every specimen: Size {
+        is_listed(listed, done, specimen)
+          == (done < feature
+            and specimen < columns[done].size
+            and any own in by_researcher { names(own, done, specimen) })
+      }
+    }
+
+    specimens = positions(column.size).filter(at => by_researcher.any(own => own[feature].has(at)))
+    if not specimens.is_empty() { listed.push(JointDispute { feature, specimens }) }
+  }
+
+  listed
 }
 
 fn positions(count: Size) -> List<Size> { List.filled_by(count, i => i) }
 
-// Returns the merged scores with this researcher's in their place, apart from the agreed ones.
+// Returns them by feature, for one researcher. `decisive` has the readings that rule out a tree
+// alone.
+fn specimens_in_joint_disputes(
+  notebook: [Sheet?],
+  agreed: Agreements,
+  found: Analysis,
+  decisive: Set<Alternative>,
+  specimens: Size,
+) -> List<List<Size>> {
+  proved require has_exact_counts(found)
+  proved require every trial in found.trials {
+    decisive.has(trial.alternative) == trial.alternative.rules_out_any(found)
+  }
+
+  claim result.size == found.columns.size
+  claim if is_tried(notebook, agreed, found) { are_involved(result, notebook, agreed, found) }
+
+  own = own_columns(notebook, agreed, found.columns)
+  rules_out = rule_out_together(own, found, specimens)
+  List.filled_by(own.size, feature => {
+    differing =
+      positions(own[feature].size).filter(at => own[feature][at] != found.columns[feature][at])
+    is_any_decisive = differing.any(specimen => {
+      decisive.has(Alternative { feature, specimen, reading: own[feature][specimen] })
+    })
+
+    if rules_out[feature] and not is_any_decisive { differing } else { [] }
+  })
+}
+
 fn own_columns(notebook: [Sheet?], agreed: Agreements, merged: [Column]) -> List<Column> {
+  claim result.size == merged.size
+  claim every feature, column in result {
+    column == own_column(notebook, agreed, merged[feature], feature)
+  }
+
   List.filled_by(merged.size, feature => List.filled_by(merged[feature].size, specimen => {
     if notebook[specimen] is some(sheet)
         and sheet.readings[feature] is some(reading)
@@ -61,19 +252,21 @@ fn own_columns(notebook: [Sheet?], agreed: Agreements, merged: [Column]) -> List
 // Returns for each feature whether a tied tree is ruled out if its column alone is taken from
 // `own`.
 fn rule_out_together(own: [Column], found: Analysis, specimens: Size) -> List<Bool> {
+  proved require own.size == found.columns.size and has_exact_counts(found)
+  claim result.size == own.size
+  claim every feature, column in own { result[feature] == rule_out_a_tree(column, feature, found) }
+
   (tips, own_tips) = (profiles_of(found.columns, specimens), profiles_of(own, specimens))
-  var fewest = List.filled(own.size, Int.max_value()), most_if_tied = List.filled(own.size, 0)
-  for it in found.trees {
+  lengths = found.trees.map(it => {
     before = changes_by_feature(it.tree, tips, found.columns)
     after = changes_by_feature(it.tree, own_tips, own)
-    for feature in 0..own.size {
-      changes = it.changes - before[feature] + after[feature]
-      fewest[feature] = min(fewest[feature], changes)
-      if it.changes == found.trees[0].changes {
-        most_if_tied[feature] = max(most_if_tied[feature], changes)
-      }
-    }
-  }
+    List.filled_by(own.size, feature => it.changes - before[feature] + after[feature])
+  })
 
-  List.filled_by(own.size, feature => fewest[feature] < most_if_tied[feature])
+  List.filled_by(own.size, feature => {
+    fewest = lengths.map(it => it[feature]).min() else panic("a tree was found")
+    positions(lengths.size).any(
+      at => found.trees[at].changes == found.trees[0].changes and lengths[at][feature] > fewest
+    )
+  })
 }

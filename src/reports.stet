@@ -7,7 +7,9 @@ import ./analysis {
 import ./bones { are_grouped_and_ranked, is_listed, list_those_worth_examining }
 import ./branches { Branches }
 import ./design { Feature }
-import ./joint { joint_disputes, Notebook }
+import ./joint {
+  are_joint_disputes, counted_is_tried, is_counted, is_tried, joint_disputes, Notebook,
+}
 import ./newick
 import ./profiles { changes_on, profiles_of }
 import ./readings { is_disagreement }
@@ -15,12 +17,19 @@ import ./state { Findings, Outcome, State }
 import ./trees { Group, Tree }
 
 // What a result's rows were worked out from. It isn't stored, and only claims read it.
-pub data Basis { blind: List<Votes>, agreed: Agreements, votes: List<Votes>, analysis: Analysis }
+pub data Basis {
+  blind: List<Votes>,
+  team: List<Notebook>,
+  agreed: Agreements,
+  votes: List<Votes>,
+  analysis: Analysis,
+}
 
 // Whether it has the study's saved scores and the agreements in force at this revision, and a right
 // analysis of them, whose tree is as short as any in an earlier result.
 pub spec fn Basis.is_of(self, state: State, id: Str, revision: Int) -> Bool {
   state.has_votes(id, @blind)
+    and state.has_notebooks(id, @team)
     and are_in_force(@agreed, state.history(id, revision))
     and are_settled(@votes, @blind, @agreed)
     and @analysis.is_of(@votes, state.specimens(id).size)
@@ -55,7 +64,10 @@ pub spec fn Basis.gives_outcome(self, outcome: Outcome, features: [Feature]) -> 
         and count_the_ruled_out(@analysis.trials, @analysis.trees, @analysis.columns)
         and list_those_worth_examining(outcome.bones, @analysis.trials)
     })
-    and if outcome.joint_disputes is not none { are_grouped_and_ranked(outcome.bones, features) }
+    and if outcome.joint_disputes is some(listed) {
+      are_grouped_and_ranked(outcome.bones, features)
+        and are_joint_disputes(listed, @analysis, @team, @agreed)
+    }
 }
 
 // The bones have every dispute with a reading that would rule out a tied tree, and no other.
@@ -124,14 +136,26 @@ pub fn report_on(
   features: [Feature],
   names: [Text],
 ) -> Report {
-  claim result.basis.blind == blind and identical(result.basis.agreed, agreed)
+  claim result.basis.blind == blind
+    and result.basis.team == team
+    and identical(result.basis.agreed, agreed)
   claim are_settled(result.basis.votes, blind, agreed)
   claim result.basis.analysis.is_of(result.basis.votes, names.size)
   claim every tree in earlier { result.basis.analysis.is_as_short_as(tree) }
-  claim result.follows_basis(features, names.size)
+  claim if every notebook in team { is_counted(notebook, blind) } {
+    result.follows_basis(features, names.size)
+  }
 
   votes = settle(blind, agreed)
   found = analyze(votes, names.size, earlier)
+  prove every notebook in team {
+    if is_counted(notebook, blind) { is_tried(notebook, agreed, found) }
+  } by {
+    if is_counted(notebook, blind) {
+      counted_is_tried(notebook, blind, agreed, votes, found, names.size)
+    }
+  }
+
   outcome = Outcome {
     shortest_count: found.trees.count(it => it.changes == found.trees[0].changes),
     consensus: consensus_of(found, earlier, names),
@@ -146,7 +170,7 @@ pub fn report_on(
     outcome,
     trees: found.trees,
     findings: findings_of(found, names.size),
-    basis: proof_only(Basis { blind, agreed, votes, analysis: found }),
+    basis: proof_only(Basis { blind, team, agreed, votes, analysis: found }),
   }
 }
 

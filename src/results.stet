@@ -113,11 +113,43 @@ fn bone_views(bones: [Bone], specimens: [Specimen], features: [Feature]) -> List
 
 pub data JointView is Json { feature: Text, bone: Text, specimens: List<Text> }
 
-fn joint_views(
-  disputes: [JointDispute],
+spec fn JointView.shows(
+  self,
+  dispute: JointDispute,
   specimens: [Specimen],
   features: [Feature],
-) -> List<JointView> {
+) -> Bool {
+  features.get(dispute.feature) is some(feature)
+    and @feature == feature.name
+    and @bone == feature.bone
+    and @specimens.size == dispute.specimens.size
+    and every i, position in dispute.specimens {
+      specimens.get(position) is some(specimen) and @specimens[i] == specimen.name
+    }
+}
+
+spec fn show_all(
+  views: List<JointView>?,
+  stored: List<JointDispute>?,
+  specimens: [Specimen],
+  features: [Feature],
+) -> Bool {
+  opaque  // so that it doesn't slow down the proof in src/privacy.stet
+
+  disputes = stored else return views is none
+  views is some(shown)
+    and shown.size == disputes.size
+    and every i, dispute in disputes { shown[i].shows(dispute, specimens, features) }
+}
+
+fn joint_views(
+  stored: List<JointDispute>?,
+  specimens: [Specimen],
+  features: [Feature],
+) -> List<JointView>? {
+  claim show_all(result, stored, specimens, features)
+
+  disputes = try stored
   disputes.map(dispute => JointView {
     feature: features[dispute.feature].name,
     bone: features[dispute.feature].bone,
@@ -176,6 +208,11 @@ pub inline fn result_for(
       and every i, bone in outcome.bones {
         result.bones[i].shows(bone, state.specimens(id), state.features(id))
       }
+  }
+
+  // So are the joint disputes.
+  claim if succeeds and state.outcomes.row((id, revision)) is some(outcome) {
+    show_all(result.joint_disputes, outcome.joint_disputes, state.specimens(id), state.features(id))
   }
 
   claim if succeeds and state.outcomes.row((id, revision)) is some(outcome) {
@@ -238,6 +275,6 @@ fn result_view(
     important_disputes: outcome.important_count else listed,
     disputes_to_examine: if outcome.important_count is none { none } else { listed },
     bones,
-    joint_disputes: outcome.joint_disputes.map(it => joint_views(it, specimens, features)),
+    joint_disputes: joint_views(outcome.joint_disputes, specimens, features),
   }
 }

@@ -7,7 +7,7 @@ import ./agreements { Agreements, are_in_force, in_force, Revision }
 import ./analysis { FoundTree, Trial, Votes }
 import ./bones { Bone }
 import ./design { CodeKey, Design, Feature, Name, Specimen }
-import ./joint { JointDispute }
+import ./joint { is_counted, JointDispute, Notebook }
 import ./readings { Reading }
 import ./sheets { Sheet }
 
@@ -131,6 +131,43 @@ pub spec fn State.has_votes(self, id: Str, votes: [Votes]) -> Bool {
     column.size == @specimens(id).size and every at, specimen in @specimens(id) {
       column[at] == @readings(id, @researchers(id), specimen.code, feature)
     }
+  }
+}
+
+// Whether these are the study's saved scores too: for each researcher, their sheet for each
+// specimen.
+pub spec fn State.has_notebooks(self, id: Str, team: [Notebook]) -> Bool {
+  team.size == @researchers(id).size and every number, researcher in @researchers(id) {
+    team[number].size == @specimens(id).size and every at, specimen in @specimens(id) {
+      team[number][at] == @sheet(id, researcher.id, specimen.code)
+    }
+  }
+}
+
+proof fn State.readings_has_each(self, id: Str, team: [Person], code: Str, feature: Int) {
+  claim every person in team {
+    if @sheet(id, person.id, code) is some(sheet)
+        and sheet.readings.get(feature) is some(some(reading)) {
+      @readings(id, team, code, feature).has(reading)
+    }
+  }
+
+  if team.size > 0 { @readings_has_each(id, team[..team.size - 1], code, feature) }
+}
+
+// So the two have the same readings.
+pub proof fn notebooks_are_counted(state: State, id: Str, team: [Notebook], votes: [Votes]) {
+  require state.has_notebooks(id, team), state.has_votes(id, votes)
+  claim every notebook in team { is_counted(notebook, votes) }
+
+  prove every feature, column in votes {
+    every at, specimen in state.specimens(id) {
+      every notebook in team {
+        if joint.reading_in(notebook, feature, at) is some(reading) { column[at].has(reading) }
+      }
+    }
+  } by {
+    state.readings_has_each(id, state.researchers(id), specimen.code, feature)
   }
 }
 
