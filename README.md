@@ -224,6 +224,7 @@ All the proofs have these limits:
 - Given the same trees found, which disputes are listed doesn't depend on which tied tree is reported.
 - `joint_disputes` has every joint dispute and nothing else, by each researcher's saved sheets and with exact
   counts. Its features and specimens are listed once each, in the organizer's order.
+- The groups that are chosen for the consensus are in every tied tree.
 - The merged scores, and the numbers of trees, ties and disputes, are shown as they were worked out.
 
 **Proved, of a revision**
@@ -235,6 +236,8 @@ All the proofs have these limits:
   merged one's place in `merged`, and has no alternatives.
 - All that's said above of counts, verdicts, bones and joint disputes holds for those scores. `disputes` counts the
   blind scores' disputes, agreed or not.
+- The groups that are chosen for its consensus are also in every tree of the study's earlier results that
+  ties under those scores.
 
 Working out a result, saving it and showing it are proved separately. They fit together because a closed
 study's scores never change, which is proved below, and because the job queue is trusted to save the
@@ -279,8 +282,9 @@ result that it was given.
   trying every tree of 7 specimens, and finds the same shortest trees of 14 to 18 in two orders. On very
   noisy studies of 60 it can still end a few changes too long. Listing the specimens in another order can
   change the trees found, and so the consensus and the bones.
-- The consensus. On drawn studies, it matches building and counting every tree that's one move from a
-  tied one, and every earlier tree (src/reports.tests).
+- The rest of the consensus: that it heeds the trees one move away, leaves out no other group, and is
+  written with just the groups chosen. On drawn studies, it matches building and counting every tree that's
+  one move from a tied one, and every earlier tree (src/reports.tests).
 - `groups_gained` and `groups_lost`.
 - That the search goes on from the earlier results' trees, so that a revision passes the check above.
 - That a misspelled query is refused.

@@ -62,14 +62,9 @@ fn branching(tree: Tree, names: [Text]) -> Text {
   }
 }
 
-// The strict consensus, which has only the groups that all of the trees have, apart from the `weak`
-// ones. The trees must be rooted beside the same specimen.
-pub fn consensus(trees: [Tree], weak: Set<Group>, names: [Text]) -> Text {
-  require trees.size > 0
-
-  var shared = Set.of(trees[0].groups()).difference(weak)
-  for tree in trees[1..] { shared = shared.intersection(Set.of(tree.groups())) }
-  "{subtree(trees[0], shared, names)};"
+// Writes the tree with just these of its groups.
+pub fn consensus(tree: Tree, groups: Set<Group>, names: [Text]) -> Text {
+  "{subtree(tree, groups, names)};"
 }
 
 // Returns the groups that the consensus `shown` has and `other` lacks. Smaller ones come first, and
@@ -130,5 +125,6 @@ expect newick(:fork(:tip(0), :fork(:tip(2), :tip(1))), ["Dorudon", "O'Leary (a, 
 test "a consensus leaves unresolved what the trees disagree on" {
   first: Tree = :fork(:tip(0), :fork(:tip(1), :fork(:tip(2), :fork(:tip(3), :tip(4)))))
   second: Tree = :fork(:tip(0), :fork(:tip(1), :fork(:fork(:tip(2), :tip(4)), :tip(3))))
-  expect consensus([first, second], Set(), ["A", "B", "C", "D", "E"]) == "(A,(B,(C,D,E)));"
+  expect consensus(first, trees.shared_groups([first, second]), ["A", "B", "C", "D", "E"])
+    == "(A,(B,(C,D,E)));"
 }

@@ -3,13 +3,17 @@ import ./samples { every_tree, groups_in }
 
 const letters: List<Text> = ["A", "B", "C", "D", "E", "F"]
 
+fn consensus_of(all: [Tree], names: [Text]) -> Text {
+  consensus(all[0], trees.shared_groups(all), names)
+}
+
 test "a consensus has just the groups that every tree has" (seed: u64) {
   var rng = random.new(seed)
   trees = rng.sample(every_tree(letters.size), rng.between(1, 4))
   each_one = trees.map(tree => groups_in(newick(tree, letters)))
   shared = each_one[0].filter(group => each_one.all(other => other.has(group)))
-  expect groups_in(consensus(trees, Set(), letters)) == shared
-  expect consensus([trees[0], trees[0]], Set(), letters) == newick(trees[0], letters)
+  expect groups_in(consensus_of(trees, letters)) == shared
+  expect consensus_of([trees[0], trees[0]], letters) == newick(trees[0], letters)
 }
 
 const awkward: List<Text> = ["'", "''", "O'Leary (a, b);", "UM_93", "A", "'A'", "),(", "Ætiocetus"]
@@ -19,10 +23,10 @@ test "two consensuses differ by the same groups, whatever the specimens are call
   names = rng.sample(awkward, letters.size)
   all = every_tree(letters.size)
   (shown, other) = (rng.sample(all, rng.between(1, 2)), rng.sample(all, rng.between(1, 2)))
-  expected = groups_in(consensus(shown, Set(), letters))
-    .difference(groups_in(consensus(other, Set(), letters)))
+  expected = groups_in(consensus_of(shown, letters))
+    .difference(groups_in(consensus_of(other, letters)))
     .map(group => group.map(letter => Size(letter - 'A')))
-  found = groups_only_in(consensus(shown, Set(), names), consensus(other, Set(), names), names)
+  found = groups_only_in(consensus_of(shown, names), consensus_of(other, names), names)
   expect found.sorted() == expected.sorted()
 }
 

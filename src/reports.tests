@@ -58,5 +58,7 @@ test "a consensus has just the groups shared by the tied trees, their equals one
   }
 
   analysis = Analysis { columns, trees: found, is_truncated: kept.is_truncated, trials: [] }
-  expect groups_in(consensus_of(analysis, earlier, letters[..count])) == shared
+  text =
+    newick.consensus(found[0].tree, consensus_groups(analysis, earlier, count), letters[..count])
+  expect groups_in(text) == shared
 }

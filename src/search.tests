@@ -106,22 +106,17 @@ test "it says when more trees tie than it can keep" {
   expect part.trees.size == 14 and part.is_truncated
 }
 
-fn shared_groups(found: Candidates, columns: [Column]) -> Set<trees.Group> {
+fn groups_of_the_tied(found: Candidates, columns: [Column]) -> Set<trees.Group> {
   fewest = total_changes(found.trees[0], columns)
-  var shared = Set.of(found.trees[0].groups())
-  for tree in found.trees {
-    if total_changes(tree, columns) == fewest { shared.retain_all(Set.of(tree.groups())) }
-  }
-
-  shared
+  trees.shared_groups(found.trees.filter(tree => total_changes(tree, columns) == fewest))
 }
 
 test "where it can't keep all the tied trees, it keeps those that lack the others' groups" {
   set_time_limit(2m)
   var rng = random.new(u64(each(0..20)))
   columns = random_columns(edit rng, 10, 5)
-  expect shared_groups(search(columns, 10, room: 8), columns)
-    == shared_groups(search(columns, 10), columns)
+  expect groups_of_the_tied(search(columns, 10, room: 8), columns)
+    == groups_of_the_tied(search(columns, 10), columns)
 }
 
 // It climbs from other starts than `search` does, and so often ends elsewhere.

@@ -21,8 +21,18 @@ pub fn Tree.specimens(self) -> List<Size> {
 
 // Returns the specimens below each fork.
 pub fn Tree.groups(self) -> List<Group> {
+  claim every group in result { @has_group(group) }
+
   :fork(left, right) = self else return []
   [@specimens().sorted()] + left.groups() + right.groups()
+}
+
+// Whether one of its forks has just these specimens below it.
+pub spec fn Tree.has_group(self, group: [Size]) -> Bool {
+  :fork(left, right) = self else return false
+  (every specimen: Size { group.count_of(specimen) == @tips_for(specimen) })
+    or left.has_group(group)
+    or right.has_group(group)
 }
 
 pub spec fn Tree.tips_for(self, specimen: Int) -> Int {
@@ -50,6 +60,18 @@ pub fn Tree.has_each_once(self, specimens: Size) -> Bool {
   }
 
   @specimens().sorted() == everyone
+}
+
+// Returns the groups that all of the trees have. They must be rooted beside the same specimen.
+pub fn shared_groups(trees: [Tree]) -> Set<Group> {
+  require trees.size > 0
+  claim every group in result {
+    every tree in trees { tree.has_group(group) }
+  }
+
+  var shared = Set.of(trees[0].groups())
+  for tree in trees[1..] { shared = shared.intersection(Set.of(tree.groups())) }
+  shared
 }
 
 // One feature's reading for each specimen.
