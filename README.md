@@ -280,7 +280,7 @@ result that it was given.
 **Only tested**
 - The search, that it keeps the trees that it finds, and `some_trees_dropped`. In the tests it matches
   trying every tree of 7 specimens, and finds the same shortest trees of 14 to 18 in two orders. On very
-  noisy studies of 60 it can still end a few changes too long. Listing the specimens in another order can
+  noisy studies of 60 it can still end a few changes too long (slow/noisy.stet). Listing the specimens in another order can
   change the trees found, and so the consensus and the bones.
 - The rest of the consensus: that it heeds the trees one move away, leaves out no other group, and is
   written with just the groups chosen. On drawn studies, it matches building and counting every tree that's

@@ -1,4 +1,4 @@
-// The largest study that the limits allow, with all 20 revisions. It takes about seven minutes, and
+// The largest study that the limits allow, with all 20 revisions. It takes about 13 minutes, and
 // needs an optimized build. Run it in an empty folder, with the server's path in PROGRAM, a free
 // port in PORT, and that port's address in URL.
 import /test/large_study

@@ -17,6 +17,8 @@ data Score is Json { uncertain: List<Text> }
 data Scores is Json { scores: Map<Text, Score> }
 data Tree is Json { newick: Text, changes: Int }
 
+data Joint is Json { specimens: List<Text> }
+
 data Outcome is Json {
   tree: Tree,
   trees_found: Int,
@@ -24,6 +26,7 @@ data Outcome is Json {
   disputes: Int,
   important_disputes: Int,
   disputes_to_examine: Int,
+  joint_disputes: List<Joint>,
   agreed_disputes: Int = 0,
 }
 
@@ -139,6 +142,7 @@ fn check_result(
   }
 
   if is_all_tied and outcome.consensus.count("(") != 2 { panic("the consensus has a false group") }
+  if is_all_tied and not outcome.joint_disputes.is_empty() { panic("a joint dispute is false") }
 
   var important = 0, to_examine = 0
   for coded in study.key {
