@@ -1,11 +1,7 @@
 # Notes
 
 ## Open questions
-- Should a researcher be able to download their own work while a study is open? The ticket says that
-  `?researcher=` doesn't wait for a result, but its rows are named and in the organizer's order. That
-  would tell a researcher which specimen each code stands for, and show anyone else their scores. Rule 4
-  forbids both, so until closing it's 409 `not_closed` for the whole team, whatever has been scored. A
-  researcher's own matrix could keep the rule if its rows had codes for labels, in the codes' order.
+None.
 
 ## Rules that must always hold
 1. A feature that wasn't preserved is never treated as absent.
@@ -46,6 +42,8 @@
   feature was preserved. Not scoring a feature isn't a reading.
 - Readings are tried together only if they're one researcher's, of one feature, and then all at once. So
   a joint dispute names every specimen where that researcher differs, even if fewer would do.
+- Several readings together can favor a tree that's two or more changes behind. Such a tree isn't among
+  those found, so it makes no joint dispute.
 - Which of the tied trees is reported is arbitrary, but the same study and scores always give the same.
 - A bone is one specimen's.
 - A study can be closed once anyone has scored anything, without waiting for the others.
