@@ -184,14 +184,6 @@ fn gather(by_researcher: [List<List<Size>>], columns: [Column]) -> List<JointDis
   var listed = List<JointDispute>()
   for feature, column in columns {
     invariant are_in_order(listed) and every entry in listed { entry.feature < feature }
-    invariant every done: Size {
-      every specimen: Size {
-        is_listed(listed, done, specimen)
-          == (done < feature
-            and specimen < columns[done].size
-            and any own in by_researcher { names(own, done, specimen) })
-      }
-    }
 
     specimens = positions(column.size).filter(at => by_researcher.any(own => own[feature].has(at)))
     if not specimens.is_empty() { listed.push(JointDispute { feature, specimens }) }

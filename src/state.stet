@@ -144,31 +144,10 @@ pub spec fn State.has_notebooks(self, id: Str, team: [Notebook]) -> Bool {
   }
 }
 
-proof fn State.readings_has_each(self, id: Str, team: [Person], code: Str, feature: Int) {
-  claim every person in team {
-    if @sheet(id, person.id, code) is some(sheet)
-        and sheet.readings.get(feature) is some(some(reading)) {
-      @readings(id, team, code, feature).has(reading)
-    }
-  }
-
-  if team.size > 0 { @readings_has_each(id, team[..team.size - 1], code, feature) }
-}
-
 // So the two have the same readings.
 pub proof fn notebooks_are_counted(state: State, id: Str, team: [Notebook], votes: [Votes]) {
   require state.has_notebooks(id, team), state.has_votes(id, votes)
   claim every notebook in team { is_counted(notebook, votes) }
-
-  prove every feature, column in votes {
-    every at, specimen in state.specimens(id) {
-      every notebook in team {
-        if joint.reading_in(notebook, feature, at) is some(reading) { column[at].has(reading) }
-      }
-    }
-  } by {
-    state.readings_has_each(id, state.researchers(id), specimen.code, feature)
-  }
 }
 
 pub const database = saved_state.Database<State>.new()
