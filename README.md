@@ -234,8 +234,8 @@ All the proofs have these limits:
   replaced or withdrawn. `agreed` and `agreed_disputes` show those.
 - It's analyzed on those agreements, and on the merged scores everywhere else. An agreed score takes the
   merged one's place in `merged`, and has no alternatives.
-- All that's said above of counts, verdicts, bones and joint disputes holds for those scores. `disputes` counts the
-  blind scores' disputes, agreed or not.
+- All that's said above of counts, verdicts, bones and joint disputes holds for those scores. `disputes`
+  counts the blind scores' disputes, agreed or not.
 - The groups that are chosen for its consensus are also in every tree of the study's earlier results that
   ties under those scores.
 
@@ -275,13 +275,14 @@ result that it was given.
   there would be no result, and its status would stay `analyzing`.
 - A new study's specimens, its features and each feature's states have different names, so that a name
   in a reply means one thing.
+- A new title, note or name is one line.
 - A member organizes at most 200 studies.
 
 **Only tested**
 - The search, that it keeps the trees that it finds, and `some_trees_dropped`. In the tests it matches
   trying every tree of 7 specimens, and finds the same shortest trees of 14 to 18 in two orders. On very
-  noisy studies of 60 it can still end a few changes too long (slow/noisy.stet). Listing the specimens in another order can
-  change the trees found, and so the consensus and the bones.
+  noisy studies of 60 it can still end a few changes too long (slow/noisy.stet). Listing the specimens in
+  another order can change the trees found, and so the consensus and the bones.
 - The rest of the consensus: that it heeds the trees one move away, leaves out no other group, and is
   written with just the groups chosen. On drawn studies, it matches building and counting every tree that's
   one move from a tied one, and every earlier tree (src/reports.tests).

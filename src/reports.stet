@@ -147,6 +147,7 @@ pub fn report_on(
       and result.outcome.consensus == newick.consensus(result.trees[0].tree, groups, names)
   }
 
+  // src/closing.stet proves this condition of the scores that it passes.
   claim if every notebook in team { is_counted(notebook, blind) } {
     result.follows_basis(features, names.size)
   }

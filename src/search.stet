@@ -136,7 +136,6 @@ fn gather(
   loop {
     peaks.sort_by(peak => peak.changes)
     var pool = Pool { room, fewest: peaks[0].changes }
-
     tied = peaks.filter(peak => peak.changes == pool.fewest)
 
     // The rest wait their turn, or they could fill the room that the tied trees' neighbors need.
