@@ -10,12 +10,11 @@ import server/scenarios {
   Reply, TestClient, anonymous, as_user, becomes_true, kill, set_disk_fault, start, wait,
 }
 import server/two_worlds
-import ./design { Feature }
 import ./disputes { AgreedView, DisputeView }
 import ./entries { AgreeEntry, WithdrawEntry }
 import ./model { Notebook, parse_newick, Printed }
 import ./revisions { RevisionList, RevisionView }
-import ./samples
+import ./samples { Feature }
 import ./sheets { Score }
 
 fn with_server(scenario: fn()) { scenarios.run(main, scenario) }
@@ -26,25 +25,22 @@ fn sign_up(name: Str) -> TestClient {
 
 const whales = ["Indohyus", "Pakicetus", "Dorudon", "Basilosaurus", "Rodhocetus"]
 
-fn feature(name: Str, bone: Str, states: [Str] = ["absent", "present"]) -> Text {
-  json.object().put("name", name).put("bone", bone).put("states", states).finish()
+fn study_body(title: Str, specimens: [Str], features: [Feature]) -> Text {
+  json.object().put("title", title).put("specimens", specimens).put("features", features).finish()
 }
 
-fn study_body(title: Str, specimens: [Str], features: [Text]) -> Text {
-  names = specimens.map(name => json.quote(name)).join(",")
-  "\{\"title\":{json.quote(title)},\"specimens\":[{names}],\"features\":[{features.join(",")}]}"
-}
-
-fn whale_features() -> List<Text> {
-  [feature("cusps", "molar"), feature("fusion", "sacrum"), feature("involucrum", "ear")]
-}
+const whale_features: List<Feature> = [
+  Feature { name: "cusps", bone: "molar" },
+  Feature { name: "fusion", bone: "sacrum" },
+  Feature { name: "involucrum", bone: "ear" },
+]
 
 // The codes are in the order of `whales`.
 data Setup { path: Text, codes: List<Text> }
 
 fn create_study(organizer: TestClient, title: Str = "Whales", outgroup: Str = whales[0]) -> Setup {
   specimens = List.filled_by(whales.size, i => if i == 0 { outgroup } else { whales[i] })
-  setup_of(organizer.post("/studies", study_body(title, specimens, whale_features())))
+  setup_of(organizer.post("/studies", study_body(title, specimens, whale_features)))
 }
 
 fn setup_of(reply: Reply) -> Setup {
@@ -72,14 +68,19 @@ test "a study that couldn't be scored is refused" with scenarios {
   with_server(() => {
     olga = sign_up("olga")
     for body in [
-      study_body(" ", whales, whale_features()),
-      study_body("Whales", ["Dorudon"], whale_features()),
-      study_body("Whales", ["Dorudon", "dorudon "], whale_features()),
-      study_body("Whales", ["Dorudon", "Paki\ncetus"], whale_features()),
+      study_body(" ", whales, whale_features),
+      study_body("Whales", ["Dorudon"], whale_features),
+      study_body("Whales", ["Dorudon", "dorudon "], whale_features),
+      study_body("Whales", ["Dorudon", "Paki\ncetus"], whale_features),
       study_body("Whales", whales, []),
-      study_body("Whales", whales, [feature("cusps", "molar"), feature("Cusps", "premolar")]),
-      study_body("Whales", whales, [feature("cusps", "molar", ["few"])]),
-      study_body("Whales", whales, [feature("cusps", "molar", ["few", "few"])]),
+      study_body("Whales", whales, [
+        Feature { name: "cusps", bone: "molar" },
+        Feature { name: "Cusps", bone: "premolar" },
+      ]),
+      study_body("Whales", whales, [Feature { name: "cusps", bone: "molar", states: ["few"] }]),
+      study_body("Whales", whales, [
+        Feature { name: "cusps", bone: "molar", states: ["few", "few"] },
+      ]),
     ] {
       expect olga.post("/studies", body).status() == 400
     }
@@ -90,7 +91,7 @@ test "a specimen's name can't have a line break, though it can have an accent" w
   with_server(() => {
     olga = sign_up("olga")
     for name in ["Indo\u{2028}hyus", "Indo\u{85}hyus", "Indo\u{7f}hyus"] {
-      refused = olga.post("/studies", study_body("Whales", [name, "Dorudon"], whale_features()))
+      refused = olga.post("/studies", study_body("Whales", [name, "Dorudon"], whale_features))
       expect refused_field(refused) == "specimens[0]"
     }
 
@@ -244,11 +245,10 @@ test "the largest study and sheet fit in a request, from a client that escapes i
   set_time_limit(2m)
   (letter, escaped) = each(("/", `\/`), ("Ж", `\u0416`), ("鯨", `\u9be8`), ("🐋", `\ud83d\udc0b`))
   names = longest_names(500, letter)
-  states = names[..16].map(name => name[..])
   body = study_body(
     names[0],
     names[..150].map(name => name[..]),
-    names.map(name => feature(name, name, states)),
+    names.map(name => Feature { name, bone: name, states: names[..16] }),
   )
   scores = json.encode(Map.of(names, name => (name, Score.uncertain(names[..16]))))
   with_server(() => {
@@ -304,8 +304,8 @@ test "until closing, a researcher can't tell which specimen has which code" with
     created = worlds.secretly_either(
       owner: olga,
       outsiders: [ann, bo, anonymous()],
-      () => olga.post("/studies", study_body("Whales", whales, whale_features())),
-      () => olga.post("/studies", study_body("Whales", others, whale_features())),
+      () => olga.post("/studies", study_body("Whales", whales, whale_features)),
+      () => olga.post("/studies", study_body("Whales", others, whale_features)),
     )
 
     study = setup_of(created)
@@ -443,12 +443,12 @@ test "what's missing, uncertain or not scored doesn't count as absent" with scen
 const odd_names: List<Text> = ["Dorudon", "UM_93", "O'Leary (a, b);", "''", "Ætiocetus [cf.]"]
 const team_names: List<Text> = ["ann", "bo", "cy"]
 
-// Each has its name, its bone and its states. "Absent" isn't always the first.
-const odd_features: List<(Text, Text, List<Text>)> = [
-  ("cusps", "molar", ["absent", "present"]),
-  ("fusion", "sacrum", ["present", "absent"]),
-  ("roots", "molar", ["one", "missing", "three"]),
-  ("involucrum", "ear", ["thin", "absent", "thick"]),
+// "Absent" isn't always the first state.
+const odd_features: List<Feature> = [
+  Feature { name: "cusps", bone: "molar", states: ["absent", "present"] },
+  Feature { name: "fusion", bone: "sacrum", states: ["present", "absent"] },
+  Feature { name: "roots", bone: "molar", states: ["one", "missing", "three"] },
+  Feature { name: "involucrum", bone: "ear", states: ["thin", "absent", "thick"] },
 ]
 
 // Leaves some features and specimens out, and scores some specimens twice.
@@ -462,9 +462,9 @@ fn score_at_random(
   for at, name in names {
     for _ in 0..(if at == 0 { 1 } else { rng.between(0, 3) }) {
       var scores = Map<Text, Score>()
-      for (feature_name, _, states) in odd_features {
+      for feature in odd_features {
         if scores.is_empty() or rng.below(6) != 0 {
-          scores[feature_name] = model.random_score(edit rng, states)
+          scores[feature.name] = model.random_score(edit rng, feature.states)
         }
       }
 
@@ -487,7 +487,7 @@ fn scores_for(team: Map<Text, Notebook>, specimen: Str, feature_name: Str) -> Ma
 
 // `columns` has each feature's scores, by specimen name.
 fn changes_on(tree: Printed, columns: [Map<Text, Score>]) -> Int {
-  List.filled_by(columns.size, i => tree.changes(columns[i], odd_features[i].2)).sum()
+  List.filled_by(columns.size, i => tree.changes(columns[i], odd_features[i].states)).sum()
 }
 
 data Verdict { feature: Text, bone: Text, is_important: Bool = false, rules_out: Int = 0 }
@@ -507,12 +507,12 @@ fn check_specimen(
   expect shown.text_at("name") == name
   tied = trees.filter(tree => changes_on(tree, columns) == changes_on(trees[0], columns))
   var verdicts = List<Verdict>()
-  for i, (feature_name, bone, _) in odd_features {
-    expect shown.json_at("merged.{feature_name}") == json.encode(columns[i][name])
-    scores = scores_for(team, name, feature_name)
+  for i, feature in odd_features {
+    expect shown.json_at("merged.{feature.name}") == json.encode(columns[i][name])
+    scores = scores_for(team, name, feature.name)
     var alternatives = List<Score>(), trials = List<Text>()
-    var verdict = Verdict { feature: feature_name, bone }
-    agreement = agreed.get((name, feature_name))
+    var verdict = Verdict { feature: feature.name, bone: feature.bone }
+    agreement = agreed.get((name, feature.name))
     for _, score in scores {
       if agreement is none and score != columns[i][name] { alternatives.push_unique(score) }
     }
@@ -539,8 +539,8 @@ fn check_specimen(
 
     if Set.of(scores.values().map(score => json.encode(score))).size < 2 { continue }
     dispute = "disputes.{verdicts.size}"
-    expect shown.text_at("{dispute}.feature") == feature_name
-      and shown.text_at("{dispute}.bone") == bone
+    expect shown.text_at("{dispute}.feature") == feature.name
+      and shown.text_at("{dispute}.bone") == feature.bone
     expect shown.json_at("{dispute}.scores") == json.encode(scores)
     expect shown.json_at("{dispute}.alternatives") == "[{trials.join(",")}]"
     expect shown.json_at("{dispute}.important") == "{verdict.is_important}"
@@ -577,13 +577,13 @@ fn model_joint_disputes(
   columns: [Map<Text, Score>],
 ) -> List<JointEntry> {
   var entries = List<JointEntry>()
-  for i, (feature_name, bone, _) in odd_features {
+  for i, feature in odd_features {
     var involved = Set<Text>()
     for _, notebook in team {
       differing = names
-        .filter_map(name => (name, try notebook.get(name)?.get(feature_name)))
+        .filter_map(name => (name, try notebook.get(name)?.get(feature.name)))
         .filter(
-          ((name, score)) => score != columns[i][name] and not agreed.has((name, feature_name))
+          ((name, score)) => score != columns[i][name] and not agreed.has((name, feature.name))
         )
       if rule_out_a_tree(differing, i, trees, columns)
           and not differing.any(alone => rule_out_a_tree([alone], i, trees, columns)) {
@@ -593,7 +593,7 @@ fn model_joint_disputes(
 
     specimens = names.filter(name => involved.has(name))
     if not specimens.is_empty() {
-      entries.push(JointEntry { feature: feature_name, bone, specimens })
+      entries.push(JointEntry { feature: feature.name, bone: feature.bone, specimens })
     }
   }
 
@@ -603,7 +603,7 @@ fn model_joint_disputes(
 // `columns` has each feature's scores, by specimen name.
 fn check_matrix(text: Str, names: [Text], columns: [Map<Text, Score>]) {
   (features, rows) = model.parse_nexus(text)
-  expect features == odd_features.map(it => (it.0, it.2))
+  expect features == odd_features.map(it => (it.name, it.states))
   expect rows == names.map(name => (name, columns.map(column => column[name])))
 }
 
@@ -619,8 +619,8 @@ fn check_result(
 ) -> List<Printed> {
   result = client.get("{study.path}/result{query}")
   columns = odd_features.map(it => Map.of(names, name => {
-    merged = model.merged(scores_for(team, name, it.0).values(), it.2)
-    (name, agreed.get((name, it.0))?.score else merged)
+    merged = model.merged(scores_for(team, name, it.name).values(), it.states)
+    (name, agreed.get((name, it.name))?.score else merged)
   }))
 
   check_matrix(matrix_of(client, study, query), names, columns)
@@ -672,15 +672,15 @@ fn draw_entries(
 ) -> (List<AgreeEntry>, List<WithdrawEntry>) {
   var agree = List<AgreeEntry>(), withdraw = List<WithdrawEntry>()
   for at, name in names {
-    for (feature_name, _, states) in odd_features {
-      scores = scores_for(team, name, feature_name).values()
+    for feature in odd_features {
+      scores = scores_for(team, name, feature.name).values()
       if scores.all(score => score == scores[0]) { continue }
       if rng.below(3) == 0 {
-        score = model.random_score(edit rng, states)
-        agree.push(agreeing(study, at, feature_name, score))
-        agreed[(name, feature_name)] = AgreedView { score, revision }
-      } else if rng.below(2) == 0 and agreed.swap_remove((name, feature_name)) is not none {
-        withdraw.push(withdrawing(study, at, feature_name))
+        score = model.random_score(edit rng, feature.states)
+        agree.push(agreeing(study, at, feature.name, score))
+        agreed[(name, feature.name)] = AgreedView { score, revision }
+      } else if rng.below(2) == 0 and agreed.swap_remove((name, feature.name)) is not none {
+        withdraw.push(withdrawing(study, at, feature.name))
       }
     }
   }
@@ -695,9 +695,9 @@ test "each count, verdict and bone is true of the scores sent and the trees prin
     var rng = random.new(seed), team = Map<Text, Notebook>()
     names = rng.sample(odd_names, rng.between(4, 5))
     olga = sign_up("olga")
-    features = odd_features.map(it => feature(it.0, it.1, it.2.map(state => state[..])))
-    study =
-      setup_of(olga.post("/studies", study_body("Whales", names.map(name => name[..]), features)))
+    study = setup_of(
+      olga.post("/studies", study_body("Whales", names.map(name => name[..]), odd_features))
+    )
 
     // Dee's scores don't count, since she's removed.
     _ = score_at_random(edit rng, recruit(olga, study, "dee"), study, names)
@@ -727,7 +727,7 @@ test "each count, verdict and bone is true of the scores sent and the trees prin
     expect download(olga, study, "?researcher=dee").status() == 404
     for researcher, notebook in team {
       columns = odd_features.map(
-        it => Map.of(names, name => (name, notebook.get(name)?.get(it.0) else :missing))
+        it => Map.of(names, name => (name, notebook.get(name)?.get(it.name) else :missing))
       )
       check_matrix(matrix_of(olga, study, "?researcher={researcher}"), names, columns)
     }
@@ -742,7 +742,7 @@ fn close_with_scores(
   features: [Feature],
   team: [Str],
 ) -> Setup {
-  body = study_body("Whales", specimens, features.map(it => json.encode(it)))
+  body = study_body("Whales", specimens, features)
   study = setup_of(organizer.post("/studies", body))
   for number, rows in team {
     researcher = recruit(organizer, study, "researcher{number}")
@@ -815,7 +815,7 @@ test "either bone could settle README.md's example, in whichever order its speci
 }
 
 test "M1 and m1 are different bones, but outer spaces don't make one" with scenarios {
-  other: design.Name = each("m1", "M1 ")
+  other = each("m1", "M1 ")
   with_server(() => {
     olga = sign_up("olga")
     specimens = ["Indohyus", "Pakicetus", "Rodhocetus", "Dorudon"]
@@ -837,9 +837,14 @@ fn letters(count: Size) -> List<Str> {
   List.filled_by(count, i => "ABCDEFGHIJKLMNOPQRST"[i..i + 1])
 }
 
-// Returns a feature on each of these bones. They're named f1, f2 and so on.
-fn features_on(bones: [design.Name]) -> List<Feature> {
-  List.filled_by(bones.size, i => Feature { name: "f{i + 1}", bone: bones[i], states: ["0", "1"] })
+// Returns a feature on each of these bones. They're named f1, f2 and so on, and their states are
+// "0", "1" and so on.
+fn features_on(bones: [Str], states: Size = 2) -> List<Feature> {
+  List.filled_by(bones.size, i => Feature {
+    name: "f{i + 1}",
+    bone: bones[i],
+    states: List.filled_by(states, state => "{state}"),
+  })
 }
 
 test "readings that only bring other trees level rule out none" with scenarios {
@@ -1138,11 +1143,11 @@ fn refused_field(reply: Reply) -> Text {
 // Sends this name as a title, a specimen, a feature, a bone, a state and a note, in that order.
 fn send_in_each_place(organizer: TestClient, finished: Setup, name: Str) -> List<Reply> {
   bodies = [
-    study_body(name, whales, whale_features()),
-    study_body("Whales", ["Dorudon", name], whale_features()),
-    study_body("Whales", whales, [feature(name, "molar")]),
-    study_body("Whales", whales, [feature("cusps", name)]),
-    study_body("Whales", whales, [feature("cusps", "molar", ["few", name])]),
+    study_body(name, whales, whale_features),
+    study_body("Whales", ["Dorudon", name], whale_features),
+    study_body("Whales", whales, [Feature { name, bone: "molar" }]),
+    study_body("Whales", whales, [Feature { name: "cusps", bone: name }]),
+    study_body("Whales", whales, [Feature { name: "cusps", bone: "molar", states: ["few", name] }]),
   ]
   bodies.map(body => organizer.post("/studies", body))
     + [revise(organizer, finished, [agreeing(finished, 3, "cusps", :missing)], note: name)]
@@ -1387,8 +1392,7 @@ test "a revision's tree is as short as any that the team has seen" with scenario
       000210032213203131021133 123213102230113310010233 022111231211132333002101
       030120210001203131030211 120020332222102032331013 310033301302110011132212
       """
-    features = features_on(List.filled(24, "skull"))
-      .map(it => Feature { ..it, states: ["0", "1", "2", "3"] })
+    features = features_on(List.filled(24, "skull"), states: 4)
     doubting = scores.replace("222103310200", "?22103310200")
     study = close_with_scores(olga, letters(15), features, [scores, scores, doubting])
     expect await_result(olga, study).int_at("tree.changes") == 161
@@ -1401,8 +1405,7 @@ test "a revision's tree is as short as any that the team has seen" with scenario
 // Closes a study of specimens from A on, whose features are on the skull and have three states.
 fn close_skulls(organizer: TestClient, team: [Str]) -> Setup {
   rows = team[0].words().list()
-  features = features_on(List.filled(rows[0].size, "skull"))
-    .map(it => Feature { ..it, states: ["0", "1", "2"] })
+  features = features_on(List.filled(rows[0].size, "skull"), states: 3)
   close_with_scores(organizer, letters(rows.size), features, team)
 }
 
@@ -1627,8 +1630,7 @@ fn save_scores(researcher: TestClient, study: Setup, specimen: Size, scores: [(T
 fn open_example() -> Team {
   olga = sign_up("olga")
   specimens = ["Indohyus", "Pakicetus", "Rodhocetus", "Dorudon"]
-  features = readme_features.map(it => json.encode(it))
-  study = setup_of(olga.post("/studies", study_body("Early whales", specimens, features)))
+  study = setup_of(olga.post("/studies", study_body("Early whales", specimens, readme_features)))
   (ann, bo) = (recruit(olga, study, "ann"), recruit(olga, study, "bo"))
   agreed = [("absent", "fused"), ("absent", "loose"), ("present", "fused")]
   for (researcher, dorudon) in [(ann, ("present", "loose")), (bo, ("absent", "fused"))] {
@@ -1737,7 +1739,7 @@ test "a matrix has the names as they were given, and letters for the states afte
     olga = sign_up("olga")
     states = List.filled_by(16, i => "s{i}")
     name = "P4: cusps; count"
-    features = [feature(name, "premolar", states.map(state => state[..]))]
+    features = [Feature { name, bone: "premolar", states }]
     body = study_body("Whales", ["Owen's whale [juv.]", "Maiacetus_inuus"], features)
     study = setup_of(olga.post("/studies", body))
     ann = recruit(olga, study, "ann")
@@ -1817,7 +1819,10 @@ test "a matrix's researcher is named as they are when they're added" with scenar
 test "what's missing or wasn't scored is ? in a matrix, and never a state" with scenarios {
   with_server(() => {
     olga = sign_up("olga")
-    features = [feature("size", "skull", ["small", "medium", "large"]), feature("cusps", "molar")]
+    features = [
+      Feature { name: "size", bone: "skull", states: ["small", "medium", "large"] },
+      Feature { name: "cusps", bone: "molar" },
+    ]
     study = setup_of(olga.post("/studies", study_body("Whales", letters(3), features)))
     (ann, bo) = (recruit(olga, study, "ann"), recruit(olga, study, "bo"))
     _ = recruit(olga, study, "cy")

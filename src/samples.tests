@@ -1,7 +1,11 @@
-// Trees and scores for the other tests.
+// Features, scores and trees for the other tests.
+import json { Json }
 import random
 import ./readings { Reading, States }
 import ./trees { Column, Tree }
+
+// A feature as a client sends it. Unlike the server's own type, it can be one that's refused.
+pub data Feature is Json { name: Text, bone: Text, states: List<Text> = ["absent", "present"] }
 
 // Each text is one feature, with a character for each specimen: its state, or ? if it's missing.
 pub fn columns_of(features: [Str]) -> List<Column> {
