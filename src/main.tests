@@ -35,30 +35,34 @@ const whale_features: List<Feature> = [
   Feature { name: "involucrum", bone: "ear" },
 ]
 
-// The codes are in the order of `whales`.
-data Setup { path: Text, codes: List<Text> }
+// The codes are in the order that the specimens were sent.
+data Setup { path: Text, codes: List<Text>, features: List<Feature> }
 
-fn create_study(organizer: TestClient, title: Str = "Whales", outgroup: Str = whales[0]) -> Setup {
-  specimens = List.filled_by(whales.size, i => if i == 0 { outgroup } else { whales[i] })
-  setup_of(organizer.post("/studies", study_body(title, specimens, whale_features)))
+fn create_study(organizer: TestClient, specimens: [Str], features: [Feature]) -> Setup {
+  setup_of(organizer.post("/studies", study_body("Whales", specimens, features)), features)
 }
 
-fn setup_of(reply: Reply) -> Setup {
+fn create_whales(organizer: TestClient, title: Str = "Whales", outgroup: Str = whales[0]) -> Setup {
+  specimens = List.filled_by(whales.size, i => if i == 0 { outgroup } else { whales[i] })
+  setup_of(organizer.post("/studies", study_body(title, specimens, whale_features)), whale_features)
+}
+
+fn setup_of(reply: Reply, features: [Feature]) -> Setup {
   expect reply.status() == 201
   codes = List.filled_by(reply.int_at("key.size"), i => reply.text_at("key.{i}.code"))
-  Setup { path: "/studies/{reply.text_at("id")}", codes }
+  Setup { path: "/studies/{reply.text_at("id")}", codes, features }
 }
 
 test "the organizer gets the key to the codes, which are listed in an order of their own"
     with scenarios {
   with_server(() => {
     olga = sign_up("olga")
-    study = create_study(olga)
+    study = create_whales(olga)
     shown = olga.get(study.path)
     expect shown.text_at("key.1.name") == "Pakicetus" and shown.text_at("features.2.bone") == "ear"
     expect Set.of(study.codes).size == 5
     expect shown.json_at("codes") == json.encode(study.codes.sorted())
-    expect create_study(olga).codes != study.codes
+    expect create_whales(olga).codes != study.codes
     expect sign_up("eve").get(study.path).status() == 404
     expect anonymous().get(study.path).status() == 401
   })
@@ -95,7 +99,7 @@ test "a specimen's name can't have a line break, though it can have an accent" w
       expect refused_field(refused) == "specimens[0]"
     }
 
-    _ = create_study(olga, outgroup: "Indohyus é")
+    _ = create_whales(olga, outgroup: "Indohyus é")
   })
 }
 
@@ -113,7 +117,7 @@ fn recruit(organizer: TestClient, study: Setup, name: Str) -> TestClient {
 test "a researcher sees the study's codes and no names, until they're removed" with scenarios {
   with_server(() => {
     olga = sign_up("olga")
-    study = create_study(olga)
+    study = create_whales(olga)
     ann = recruit(olga, study, "ann")
     shown = ann.get(study.path)
     expect shown.int_at("codes.size") == 5 and not whales.any(name => shown.contains(name))
@@ -130,7 +134,7 @@ test "a researcher sees the study's codes and no names, until they're removed" w
 test "only the organizer adds researchers: other members, once each, up to 12" with scenarios {
   with_server(() => {
     olga = sign_up("olga")
-    study = create_study(olga)
+    study = create_whales(olga)
     ann = recruit(olga, study, "ann")
     _ = sign_up("bo")
     expect add_researcher(ann, study, "bo").status() == 403
@@ -171,7 +175,7 @@ test "whoever can join can be added to a study, and removed, by the name that th
     }
 
     olga = sign_up("olga")
-    study = create_study(olga)
+    study = create_whales(olga)
     expect add_researcher(olga, study, name).status() == 201
     expect score(as_user("ann").with_login(joined), study, 0, "111").status() == 204
     expect olga.delete("{study.path}/researchers/{name.percent_encode()}").status() == 204
@@ -181,7 +185,7 @@ test "whoever can join can be added to a study, and removed, by the name that th
 test "a member's studies are listed in pages" with scenarios {
   with_server(() => {
     olga = sign_up("olga")
-    for title in ["One", "Two", "Three"] { _ = create_study(olga, title) }
+    for title in ["One", "Two", "Three"] { _ = create_whales(olga, title) }
     first = olga.get("/studies?limit=2")
     expect first.int_at("studies.size") == 2
     rest = olga.get("/studies?from={first.text_at("next")}")
@@ -189,47 +193,59 @@ test "a member's studies are listed in pages" with scenarios {
   })
 }
 
-// The row has a character for each feature: 0 if it's absent, 1 if it's present, ? if it's
-// missing, ~ if it's uncertain and a space if it isn't scored.
-fn scores_body(row: Str) -> Text {
+// The row has a character for each feature: the position of its state, ? if it's missing, ~ if it's
+// uncertain between all of its states, and a space if it isn't scored.
+fn scores_in(row: Str, features: [Feature]) -> Map<Text, Score> {
   var scores = Map<Text, Score>()
-  for i, name in ["cusps", "fusion", "involucrum"] {
-    scores[name] = match row[i] {
-      '0' => :state("absent")
-      '1' => :state("present")
+  for i, feature in features {
+    scores[feature.name] = match row[i] {
+      ' ' => continue
       '?' => :missing
-      '~' => :uncertain(["absent", "present"])
-      else => continue
+      '~' => :uncertain(feature.states)
+      else => :state(feature.states[row[i] - '0'])
     }
   }
 
-  "\{\"scores\":{json.encode(scores)}}"
+  scores
 }
+
+fn scores_body(scores: Map<Text, Score>) -> Text { json.object().put("scores", scores).finish() }
 
 fn scores_path(study: Setup, specimen: Size) -> Text {
   "{study.path}/scores/{study.codes[specimen]}"
 }
 
+fn put_scores(
+  researcher: TestClient,
+  study: Setup,
+  specimen: Size,
+  scores: Map<Text, Score>,
+) -> Reply {
+  researcher.put(scores_path(study, specimen), scores_body(scores))
+}
+
 fn score(researcher: TestClient, study: Setup, specimen: Size, row: Str) -> Reply {
-  researcher.put(scores_path(study, specimen), scores_body(row))
+  put_scores(researcher, study, specimen, scores_in(row, study.features))
 }
 
 test "a researcher saves, replaces and withdraws their own scores" with scenarios {
   with_server(() => {
     olga = sign_up("olga")
-    study = create_study(olga)
+    study = create_whales(olga)
     (ann, bo) = (recruit(olga, study, "ann"), recruit(olga, study, "bo"))
     for row in ["1?~", " 0 ", "   "] {
       expect score(ann, study, 0, row).status() == 204
-      expect ann.get(scores_path(study, 0)).body == scores_body(row)
-      expect bo.get(scores_path(study, 0)).body == scores_body("   ")
+      expect ann.get(scores_path(study, 0)).body == scores_body(scores_in(row, study.features))
+      expect bo.get(scores_path(study, 0)).body == scores_body(scores_in("   ", study.features))
       progress = olga.get(study.path).int_at("researchers.0.specimens_scored")
       expect progress == if row.is_blank() { 0 } else { 1 }
     }
 
     expect score(olga, study, 0, "111").status() == 403
     expect olga.get(scores_path(study, 0)).status() == 403
-    expect ann.put("{study.path}/scores/Dorudon", scores_body("111")).status() == 404
+    expect ann.put("{study.path}/scores/Dorudon", scores_body(scores_in("111", study.features)))
+        .status()
+      == 404
     refused = ann.put(scores_path(study, 0), `{"scores":{"cusps":{"state":"huge"}}}`)
     expect refused.status() == 400 and refused.contains("scores.cusps")
   })
@@ -245,16 +261,12 @@ test "the largest study and sheet fit in a request, from a client that escapes i
   set_time_limit(2m)
   (letter, escaped) = each(("/", `\/`), ("Ж", `\u0416`), ("鯨", `\u9be8`), ("🐋", `\ud83d\udc0b`))
   names = longest_names(500, letter)
-  body = study_body(
-    names[0],
-    names[..150].map(name => name[..]),
-    names.map(name => Feature { name, bone: name, states: names[..16] }),
-  )
-  scores = json.encode(Map.of(names, name => (name, Score.uncertain(names[..16]))))
+  features = names.map(name => Feature { name, bone: name, states: names[..16] })
+  body = study_body(names[0], names[..150].map(name => name[..]), features)
+  sheet = scores_body(scores_in("~".repeat(500), features)).replace(letter, escaped)
   with_server(() => {
     olga = sign_up("olga")
-    study = setup_of(olga.post("/studies", body.replace(letter, escaped)))
-    sheet = "\{\"scores\":{scores.replace(letter, escaped)}}"
+    study = setup_of(olga.post("/studies", body.replace(letter, escaped)), features)
     expect recruit(olga, study, "ann").put(scores_path(study, 0), sheet).status() == 204
   })
 }
@@ -262,7 +274,7 @@ test "the largest study and sheet fit in a request, from a client that escapes i
 test "a removed researcher's scores go with them" with scenarios {
   with_server(() => {
     olga = sign_up("olga")
-    study = create_study(olga)
+    study = create_whales(olga)
     for name in ["ann", "bo"] { _ = score(recruit(olga, study, name), study, 0, "111") }
     _ = olga.delete("{study.path}/researchers/ann")
     _ = add_researcher(olga, study, "ann")
@@ -276,7 +288,7 @@ test "until closing, nobody else can tell what Ann scored" with scenarios {
   set_time_limit(5m)
   two_worlds.run(with_server, except: ["POST /studies/:id/close"], worlds => {
     olga = sign_up("olga")
-    study = create_study(olga)
+    study = create_whales(olga)
     (ann, bo) = (recruit(olga, study, "ann"), recruit(olga, study, "bo"))
     _ = score(bo, study, 0, "100")
     _ = worlds.secretly_either(
@@ -308,7 +320,7 @@ test "until closing, a researcher can't tell which specimen has which code" with
       () => olga.post("/studies", study_body("Whales", others, whale_features)),
     )
 
-    study = setup_of(created)
+    study = setup_of(created, whale_features)
     expect add_researcher(olga, study, "ann").status() == 201
     expect score(ann, study, 0, "1?~").status() == 204
 
@@ -320,7 +332,7 @@ test "until closing, a researcher can't tell which specimen has which code" with
 
     // She tries each code, and each name in place of a code.
     for guess in study.codes + whales.map(name => Text(name)) {
-      _ = ann.put("{study.path}/scores/{guess}", scores_body("000"))
+      _ = ann.put("{study.path}/scores/{guess}", scores_body(scores_in("000", study.features)))
       worlds.also_get(["{study.path}/scores/{guess}", "{study.path}/result/specimens/{guess}"])
     }
   })
@@ -329,14 +341,15 @@ test "until closing, a researcher can't tell which specimen has which code" with
 test "whatever fails, scores that were acknowledged are kept" with scenarios {
   with_server(() => {
     olga = sign_up("olga")
-    study = create_study(olga)
+    study = create_whales(olga)
     team = [recruit(olga, study, "ann"), recruit(olga, study, "bo")]
     rows = ["1?0", "0~1"]
     replies = simulate(() => tasks.map_index(2, i => score(team[i], study, 0, rows[i])))
     for i, reply in replies {
       saved = team[i].get(scores_path(study, 0)).body
-      expect saved == scores_body(rows[i])
-        or (reply.end is not :status(204) and saved == scores_body("   "))
+      expect saved == scores_body(scores_in(rows[i], study.features))
+        or (reply.end is not :status(204)
+          and saved == scores_body(scores_in("   ", study.features)))
     }
   })
 }
@@ -359,7 +372,7 @@ fn await_result(client: TestClient, study: Setup) -> Reply {
 test "closing ends the scoring, reveals the names and gives a tree" with scenarios {
   with_server(() => {
     olga = sign_up("olga")
-    study = create_study(olga)
+    study = create_whales(olga)
     ann = recruit(olga, study, "ann")
     expect close(olga, study).contains("no_scores")
     score_all(ann, study, usual_rows)
@@ -388,7 +401,7 @@ test "the result says which dispute would change the tree, and which bone to exa
     with scenarios {
   with_server(() => {
     olga = sign_up("olga")
-    study = create_study(olga)
+    study = create_whales(olga)
     for name in ["ann", "bo"] { score_all(recruit(olga, study, name), study, usual_rows) }
 
     // Cy sees cusps on Rodhocetus, and can't find its ear.
@@ -433,7 +446,7 @@ test "what's missing, uncertain or not scored doesn't count as absent" with scen
   row = each("???", "~~~", "   ", "000")
   with_server(() => {
     olga = sign_up("olga")
-    study = create_study(olga)
+    study = create_whales(olga)
     score_all(recruit(olga, study, "ann"), study, ["111", "111", row, "111", "111"])
     _ = close(olga, study)
     expect await_result(olga, study).int_at("tree.changes") == if row == "000" { 3 } else { 0 }
@@ -468,8 +481,7 @@ fn score_at_random(
         }
       }
 
-      expect researcher.put(scores_path(study, at), "\{\"scores\":{json.encode(scores)}}").status()
-        == 204
+      expect put_scores(researcher, study, at, scores).status() == 204
       notebook[name] = scores
     }
   }
@@ -695,9 +707,7 @@ test "each count, verdict and bone is true of the scores sent and the trees prin
     var rng = random.new(seed), team = Map<Text, Notebook>()
     names = rng.sample(odd_names, rng.between(4, 5))
     olga = sign_up("olga")
-    study = setup_of(
-      olga.post("/studies", study_body("Whales", names.map(name => name[..]), odd_features))
-    )
+    study = create_study(olga, names.map(name => name[..]), odd_features)
 
     // Dee's scores don't count, since she's removed.
     _ = score_at_random(edit rng, recruit(olga, study, "dee"), study, names)
@@ -734,27 +744,16 @@ test "each count, verdict and bone is true of the scores sent and the trees prin
   })
 }
 
-// Each of `team` is one researcher's scores: a word for each specimen, which has a digit for each
-// feature's state, or ? if it's missing.
+// Each of `team` is one researcher's scores, with a row for each specimen and spaces between.
 fn close_with_scores(
   organizer: TestClient,
   specimens: [Str],
   features: [Feature],
   team: [Str],
 ) -> Setup {
-  body = study_body("Whales", specimens, features)
-  study = setup_of(organizer.post("/studies", body))
+  study = create_study(organizer, specimens, features)
   for number, rows in team {
-    researcher = recruit(organizer, study, "researcher{number}")
-    for at, row in rows.words().list() {
-      var scores = Map<Text, Score>()
-      for i, it in features {
-        scores[it.name] = if row[i] == '?' { :missing } else { :state(it.states[row[i] - '0']) }
-      }
-
-      expect researcher.put(scores_path(study, at), "\{\"scores\":{json.encode(scores)}}").status()
-        == 204
-    }
+    score_all(recruit(organizer, study, "researcher{number}"), study, rows.words().list())
   }
 
   expect close(organizer, study).status() == 202
@@ -938,7 +937,7 @@ test "agreeing half of a joint dispute leaves the other half to examine alone" w
 test "the consensus doesn't pick between trees that tie" with scenarios {
   with_server(() => {
     olga = sign_up("olga")
-    study = create_study(olga)
+    study = create_whales(olga)
     score_all(recruit(olga, study, "ann"), study, ["0  ", "0  ", "1  ", "1  ", "1  "])
     _ = close(olga, study)
     result = await_result(olga, study)
@@ -969,7 +968,7 @@ test "the consensus lacks a group that an equally short tree lacks, though there
 test "a score that races with closing is either counted or refused" with scenarios {
   with_server(() => {
     olga = sign_up("olga")
-    study = create_study(olga)
+    study = create_whales(olga)
     ann = recruit(olga, study, "ann")
     _ = score(ann, study, 0, "000")
     statuses = simulate(only: [], () => tasks.map_index(3, i => {
@@ -985,7 +984,7 @@ test "a score that races with closing is either counted or refused" with scenari
 test "whatever fails, a closed study gets its result" with scenarios {
   with_server(() => {
     olga = sign_up("olga")
-    study = create_study(olga)
+    study = create_whales(olga)
     score_all(recruit(olga, study, "ann"), study, usual_rows)
     reply = simulate(() => {
       sent = close(olga, study)
@@ -1005,7 +1004,7 @@ test "whatever fails, a closed study gets its result" with scenarios {
 test "a closed study gets its result after the disk has been full for days" with scenarios {
   with_server(() => {
     olga = sign_up("olga")
-    study = create_study(olga)
+    study = create_whales(olga)
     score_all(recruit(olga, study, "ann"), study, usual_rows)
 
     // The closing is saved, and the result can't be.
@@ -1023,7 +1022,7 @@ test "a closed study gets its result after the disk has been full for days" with
 test "only its organizer deletes a study, even while it's being analyzed" with scenarios {
   with_server(() => {
     olga = sign_up("olga")
-    (study, other) = (create_study(olga), create_study(olga))
+    (study, other) = (create_whales(olga), create_whales(olga))
     ann = recruit(olga, study, "ann")
     _ = add_researcher(olga, other, "ann")
     for scored in [study, other] { score_all(ann, scored, usual_rows) }
@@ -1229,7 +1228,7 @@ test "only the organizer revises a study, once it's closed, and up to 20 times" 
     expect is_refusal(revise(ann, study, [cusps]), 403, "not_organizer")
     expect revise(sign_up("eve"), study, [cusps]).status() == 404
 
-    open = create_study(olga)
+    open = create_whales(olga)
     expect is_refusal(revise(olga, open, [agreeing(open, 3, "cusps", :missing)]), 409, "not_closed")
     expect record_of(olga, open).is_empty() and statuses_of(olga, open, 1) == [404, 404, 404]
 
@@ -1504,7 +1503,7 @@ fn with_result_held_up(request: fn() -> Reply) {
 test "a study that's still being analyzed can't be revised" with scenarios {
   with_server(() => {
     olga = sign_up("olga")
-    study = create_study(olga)
+    study = create_whales(olga)
     for (name, row) in [("ann", "000"), ("bo", "100")] {
       _ = score(recruit(olga, study, name), study, 0, row)
     }
@@ -1622,23 +1621,12 @@ test "a finished revision goes with its study, and so does one that races with t
 // README.md's example under its own names, scored and still open.
 data Team { olga: TestClient, ann: TestClient, bo: TestClient, study: Setup }
 
-fn save_scores(researcher: TestClient, study: Setup, specimen: Size, scores: [(Text, Score)]) {
-  body = "\{\"scores\":{json.encode(Map.of_pairs(scores))}}"
-  expect researcher.put(scores_path(study, specimen), body).status() == 204
-}
-
 fn open_example() -> Team {
   olga = sign_up("olga")
-  specimens = ["Indohyus", "Pakicetus", "Rodhocetus", "Dorudon"]
-  study = setup_of(olga.post("/studies", study_body("Early whales", specimens, readme_features)))
+  study = create_study(olga, ["Indohyus", "Pakicetus", "Rodhocetus", "Dorudon"], readme_features)
   (ann, bo) = (recruit(olga, study, "ann"), recruit(olga, study, "bo"))
-  agreed = [("absent", "fused"), ("absent", "loose"), ("present", "fused")]
-  for (researcher, dorudon) in [(ann, ("present", "loose")), (bo, ("absent", "fused"))] {
-    for at, (cusps, fusion) in agreed[..] + [dorudon] {
-      save_scores(researcher, study, at, [("cusps", :state(cusps)), ("fusion", :state(fusion))])
-    }
-  }
-
+  score_all(ann, study, ["00", "01", "10", "11"])
+  score_all(bo, study, ["00", "01", "10", "00"])
   Team { olga, ann, bo, study }
 }
 
@@ -1740,11 +1728,12 @@ test "a matrix has the names as they were given, and letters for the states afte
     states = List.filled_by(16, i => "s{i}")
     name = "P4: cusps; count"
     features = [Feature { name, bone: "premolar", states }]
-    body = study_body("Whales", ["Owen's whale [juv.]", "Maiacetus_inuus"], features)
-    study = setup_of(olga.post("/studies", body))
+    study = create_study(olga, ["Owen's whale [juv.]", "Maiacetus_inuus"], features)
     ann = recruit(olga, study, "ann")
-    save_scores(ann, study, 0, [(name, :state("s12"))])
-    save_scores(ann, study, 1, [(name, :uncertain(["s10", "s9"]))])
+    for at, given in [Score.state("s12"), :uncertain(["s10", "s9"])] {
+      expect put_scores(ann, study, at, Map.of_pairs([(name, given)])).status() == 204
+    }
+
     finish(olga, study)
     expect matrix_of(ann, study).lines()[2..] == [
       "DIMENSIONS NTAX=2 NCHAR=1;",
@@ -1806,7 +1795,7 @@ test "a matrix's researcher is named as they are when they're added" with scenar
   typed = each("Éa+Lee", "éA+LEE", "E\u{301}a+Lee", " Éa+Lee ", "Ea+Lee", "Éa Lee")
   with_server(() => {
     (olga, joined) = (sign_up("olga"), join_as("Éa+Lee"))
-    (study, other) = (create_study(olga), create_study(olga))
+    (study, other) = (create_whales(olga), create_whales(olga))
     expect add_researcher(olga, study, "Éa+Lee").status() == 201
     _ = score(as_user("ea").with_login(joined), study, 0, "111")
     finish(olga, study)
@@ -1823,12 +1812,14 @@ test "what's missing or wasn't scored is ? in a matrix, and never a state" with 
       Feature { name: "size", bone: "skull", states: ["small", "medium", "large"] },
       Feature { name: "cusps", bone: "molar" },
     ]
-    study = setup_of(olga.post("/studies", study_body("Whales", letters(3), features)))
+    study = create_study(olga, letters(3), features)
     (ann, bo) = (recruit(olga, study, "ann"), recruit(olga, study, "bo"))
     _ = recruit(olga, study, "cy")
-    save_scores(ann, study, 0, [("size", :uncertain(["large", "small"])), ("cusps", :missing)])
-    save_scores(ann, study, 1, [("size", :state("large"))])
-    save_scores(bo, study, 0, [("size", :state("small")), ("cusps", :state("present"))])
+    unsure: Map<Text, Score> =
+      Map.of_pairs([("size", :uncertain(["large", "small"])), ("cusps", :missing)])
+    expect put_scores(ann, study, 0, unsure).status() == 204
+    expect score(ann, study, 1, "2 ").status() == 204
+    expect score(bo, study, 0, "01").status() == 204
     finish(olga, study)
     for (query, a, b) in [
       ("", "0?", "2?"),
@@ -1906,13 +1897,13 @@ test "a result or a matrix is refused first for the first query name that it doe
 // A customer here is one study's team.
 fn set_up_customer(name: Str) -> Customer {
   organizer = sign_up(name)
-  study = create_study(organizer, "{name}'s whales", outgroup: "{name}'s find")
+  study = create_whales(organizer, "{name}'s whales", outgroup: "{name}'s find")
   researcher = recruit(organizer, study, "{name}_researcher")
   spare = recruit(organizer, study, "{name}_spare")
   _ = score(researcher, study, 0, "1?~")
   _ = score(spare, study, 0, "000")
 
-  finished = create_study(organizer, "{name}'s finished whales", outgroup: "{name}'s old find")
+  finished = create_whales(organizer, "{name}'s finished whales", outgroup: "{name}'s old find")
   _ = add_researcher(organizer, finished, "{name}_researcher")
   _ = score(researcher, finished, 0, "1?~")
   _ = close(organizer, finished)
@@ -1938,7 +1929,7 @@ test "each route keeps teams apart" with scenarios {
 
 fn set_up_revising_customer(name: Str) -> Customer {
   organizer = sign_up(name)
-  study = create_study(organizer, "{name}'s whales", outgroup: "{name}'s find")
+  study = create_whales(organizer, "{name}'s whales", outgroup: "{name}'s find")
   (ann, bo) = (recruit(organizer, study, "{name}_ann"), recruit(organizer, study, "{name}_bo"))
   _ = score(ann, study, 0, "1?~")
   _ = score(bo, study, 0, "000")
