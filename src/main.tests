@@ -454,7 +454,6 @@ test "what's missing, uncertain or not scored doesn't count as absent" with scen
 }
 
 const odd_names: List<Text> = ["Dorudon", "UM_93", "O'Leary (a, b);", "''", "Ætiocetus [cf.]"]
-const team_names: List<Text> = ["ann", "bo", "cy"]
 
 // "Absent" isn't always the first state.
 const odd_features: List<Feature> = [
@@ -744,6 +743,8 @@ test "each count, verdict and bone is true of the scores sent and the trees prin
   })
 }
 
+const team_names: List<Text> = ["ann", "bo", "cy", "dee"]
+
 // Each of `team` is one researcher's scores, with a row for each specimen and spaces between.
 fn close_with_scores(
   organizer: TestClient,
@@ -753,7 +754,7 @@ fn close_with_scores(
 ) -> Setup {
   study = create_study(organizer, specimens, features)
   for number, rows in team {
-    score_all(recruit(organizer, study, "researcher{number}"), study, rows.words().list())
+    score_all(recruit(organizer, study, team_names[number]), study, rows.words().list())
   }
 
   expect close(organizer, study).status() == 202
@@ -816,13 +817,12 @@ test "either bone could settle README.md's example, in whichever order its speci
 test "M1 and m1 are different bones, but outer spaces don't make one" with scenarios {
   other = each("m1", "M1 ")
   with_server(() => {
-    olga = sign_up("olga")
-    specimens = ["Indohyus", "Pakicetus", "Rodhocetus", "Dorudon"]
-    features = [
+    Example { olga, study, .. } = open_example([
       Feature { ..readme_features[0], bone: "M1" },
       Feature { ..readme_features[1], bone: other },
-    ]
-    study = close_with_scores(olga, specimens, features, ["00 01 10 11", "00 01 10 00"])
+    ])
+
+    expect close(olga, study).status() == 202
     expect bones_in(await_result(olga, study)).join("; ")
       == if other == "m1" {
         "Dorudon's M1: cusps; Dorudon's m1: fusion"
@@ -1040,16 +1040,28 @@ test "only its organizer deletes a study, even while it's being analyzed" with s
   })
 }
 
-// README.md's example, once it's finished. `ann` is the first of its two researchers.
-data Example { olga: TestClient, ann: TestClient, study: Setup }
+fn finish(organizer: TestClient, study: Setup) {
+  expect close(organizer, study).status() == 202
+  _ = await_result(organizer, study)
+}
+
+// The example in README.md, where ann and bo differ over both of Dorudon's features.
+data Example { olga: TestClient, ann: TestClient, bo: TestClient, study: Setup }
+
+// Returns it scored, and not yet closed.
+fn open_example(features: List<Feature> = readme_features) -> Example {
+  olga = sign_up("olga")
+  study = create_study(olga, ["Indohyus", "Pakicetus", "Rodhocetus", "Dorudon"], features)
+  (ann, bo) = (recruit(olga, study, "ann"), recruit(olga, study, "bo"))
+  score_all(ann, study, ["00", "01", "10", "11"])
+  score_all(bo, study, ["00", "01", "10", "00"])
+  Example { olga, ann, bo, study }
+}
 
 fn finished_example() -> Example {
-  olga = sign_up("olga")
-  specimens = ["Indohyus", "Pakicetus", "Rodhocetus", "Dorudon"]
-  study = close_with_scores(olga, specimens, readme_features, ["00 01 10 11", "00 01 10 00"])
-  _ = await_result(olga, study)
-  login = anonymous().post("/login", "name=researcher0&password=researcher0+password", :form)
-  Example { olga, ann: as_user("researcher0").with_login(login), study }
+  example = open_example()
+  finish(example.olga, example.study)
+  example
 }
 
 fn agreeing(study: Setup, specimen: Size, feature_name: Str, take score: Score) -> AgreeEntry {
@@ -1095,7 +1107,7 @@ fn is_refusal(reply: Reply, status: Int, code: Str) -> Bool {
 
 test "the team sees each revision in the record, with its note and entries" with scenarios {
   with_server(() => {
-    Example { olga, ann, study } = finished_example()
+    Example { olga, ann, study, .. } = finished_example()
     cusps = agreeing(study, 3, "cusps", :state("present"))
     started = revise(olga, study, [cusps], note: "Examined on 9 January")
     expect started.status() == 202 and started.body == `{"revision":1,"status":"analyzing"}`
@@ -1223,7 +1235,7 @@ test "a revision with a wrong entry is refused, and nothing of it is saved" with
 
 test "only the organizer revises a study, once it's closed, and up to 20 times" with scenarios {
   with_server(() => {
-    Example { olga, ann, study } = finished_example()
+    Example { olga, ann, study, .. } = finished_example()
     cusps = agreeing(study, 3, "cusps", :state("present"))
     expect is_refusal(revise(ann, study, [cusps]), 403, "not_organizer")
     expect revise(sign_up("eve"), study, [cusps]).status() == 404
@@ -1279,7 +1291,7 @@ fn gained_and_lost(result: Reply) -> (Text, Text) {
 test "each revision of README.md's example has its own result, and changes no earlier one"
     with scenarios {
   with_server(() => {
-    Example { olga, ann, study } = finished_example()
+    Example { olga, ann, study, .. } = finished_example()
     blind = whole_result(ann, study, "")
     expect not blind.any(body => ["revision", "agreed", "groups"].any(word => body.contains(word)))
 
@@ -1292,7 +1304,7 @@ test "each revision of README.md's example has its own result, and changes no ea
     dorudon = specimen_result(ann, study, 3, "?revision=1")
     expect dorudon.json_at("merged.cusps") == `{"state":"present"}`
     expect dorudon.json_at("disputes.0.scores")
-      == `{"researcher0":{"state":"present"},"researcher1":{"state":"absent"}}`
+      == `{"ann":{"state":"present"},"bo":{"state":"absent"}}`
     expect dorudon.json_at("disputes.0.agreed") == `{"score":{"state":"present"},"revision":1}`
     [cusps, fusion] = disputes_in(dorudon) else panic("both features are disputed")
     expect cusps.alternatives.is_empty() and not cusps.important and cusps.worth_examining == false
@@ -1522,7 +1534,7 @@ test "a study that's still being analyzed can't be revised" with scenarios {
 test "an unfinished revision holds up only itself and the next, and outlasts a kill"
     with scenarios {
   with_server(() => {
-    Example { olga, ann, study } = finished_example()
+    Example { olga, ann, study, .. } = finished_example()
     blind = whole_result(ann, study, "")
     cusps = agreeing(study, 3, "cusps", :state("present"))
     with_result_held_up(() => revise(olga, study, [cusps]))
@@ -1618,23 +1630,6 @@ test "a finished revision goes with its study, and so does one that races with t
   })
 }
 
-// README.md's example under its own names, scored and still open.
-data Team { olga: TestClient, ann: TestClient, bo: TestClient, study: Setup }
-
-fn open_example() -> Team {
-  olga = sign_up("olga")
-  study = create_study(olga, ["Indohyus", "Pakicetus", "Rodhocetus", "Dorudon"], readme_features)
-  (ann, bo) = (recruit(olga, study, "ann"), recruit(olga, study, "bo"))
-  score_all(ann, study, ["00", "01", "10", "11"])
-  score_all(bo, study, ["00", "01", "10", "00"])
-  Team { olga, ann, bo, study }
-}
-
-fn finish(organizer: TestClient, study: Setup) {
-  expect close(organizer, study).status() == 202
-  _ = await_result(organizer, study)
-}
-
 fn download(client: TestClient, study: Setup, query: Str = "") -> Reply {
   client.get("{study.path}/matrix{query}")
 }
@@ -1668,8 +1663,7 @@ fn example_matrix(dorudon: Str) -> Text {
 
 test "the team downloads the merged scores, or a revision's, as NEXUS" with scenarios {
   with_server(() => {
-    Team { olga, ann, study, .. } = open_example()
-    finish(olga, study)
+    Example { olga, ann, study, .. } = finished_example()
     blind = example_matrix(`{01}{01}`)
     for client in [ann, olga] {
       expect matrix_of(client, study) == blind and matrix_of(client, study, "?revision=0") == blind
@@ -1703,7 +1697,7 @@ fn check_refused_as_the_result(clients: [TestClient], study: Setup) {
 test "the merged matrix is refused just as the result is" with scenarios {
   sim.set_max_delay(0ms)  // Otherwise one sync can save both the closing and its result.
   with_server(() => {
-    Team { olga, ann, study, .. } = open_example()
+    Example { olga, ann, study, .. } = open_example()
     clients = [olga, ann, sign_up("eve"), anonymous()]
     expect is_refusal(download(olga, study), 409, "not_closed")
     check_refused_as_the_result(clients, study)
@@ -1751,9 +1745,8 @@ test "a matrix has the names as they were given, and letters for the states afte
 
 test "the team downloads each researcher's own scores, which no revision changes" with scenarios {
   with_server(() => {
-    Team { olga, ann, bo, study } = open_example()
+    Example { olga, ann, bo, study } = finished_example()
     eve = sign_up("eve")
-    finish(olga, study)
     _ = revised(olga, study, [agreeing(study, 3, "cusps", :missing)])
     both = ["?researcher=ann&revision=1", "?researcher=ann&revision=0"]
     for client in [ann, bo, olga] {
@@ -1777,7 +1770,7 @@ test "the team downloads each researcher's own scores, which no revision changes
 test "a researcher's matrix waits for closing, and not for a result" with scenarios {
   sim.set_max_delay(0ms)  // Otherwise one sync can save both the closing and its result.
   with_server(() => {
-    Team { olga, ann, bo, study } = open_example()
+    Example { olga, ann, bo, study } = open_example()
     for client in [ann, bo, olga] {
       expect is_refusal(download(client, study, "?researcher=ann"), 409, "not_closed")
       expect download(client, study, "?researcher=nobody").status() == 404
@@ -1836,8 +1829,7 @@ test "what's missing or wasn't scored is ? in a matrix, and never a state" with 
 
 test "a misspelled query is refused, and doesn't get the blind result's answer" with scenarios {
   with_server(() => {
-    Team { olga, ann, study, .. } = open_example()
-    finish(olga, study)
+    Example { olga, ann, study, .. } = finished_example()
     _ = revised(olga, study, [agreeing(study, 3, "cusps", :state("present"))])
     for client in [ann, sign_up("eve")] {
       for (route, name) in [
@@ -1875,7 +1867,7 @@ test "a result or a matrix is refused first for the first query name that it doe
 ) with scenarios {
   with_server(() => {
     var rng = random.new(seed)
-    Team { olga, ann, study, .. } = open_example()
+    Example { olga, ann, study, .. } = open_example()
     if rng.below(2) == 0 { finish(olga, study) }
     clients = [olga, ann, sign_up("eve")]
     specimen = "result/specimens/{study.codes[0]}"
