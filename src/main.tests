@@ -10,9 +10,9 @@ import server/scenarios {
   Reply, TestClient, anonymous, as_user, becomes_true, kill, set_disk_fault, start, wait,
 }
 import server/two_worlds
-import ./disputes { AgreedView, DisputeView }
+import ./disputes { DisputeView }
 import ./entries { AgreeEntry, WithdrawEntry }
-import ./model { Notebook, parse_newick, Printed }
+import ./model { Agreement, Columns, Notebook, parse_newick, Printed }
 import ./revisions { RevisionList, RevisionView }
 import ./samples { Feature }
 import ./sheets { Score }
@@ -488,131 +488,7 @@ fn score_at_random(
   notebook
 }
 
-// Returns each researcher's score, if they gave one.
-fn scores_for(team: Map<Text, Notebook>, specimen: Str, feature_name: Str) -> Map<Text, Score> {
-  Map.of_pairs(
-    team.entry_list()
-      .filter_map(entry => (entry.key, try entry.value.get(specimen)?.get(feature_name)))
-  )
-}
-
-// `columns` has each feature's scores, by specimen name.
-fn changes_on(tree: Printed, columns: [Map<Text, Score>]) -> Int {
-  List.filled_by(columns.size, i => tree.changes(columns[i], odd_features[i].states)).sum()
-}
-
-data Verdict { feature: Text, bone: Text, is_important: Bool = false, rules_out: Int = 0 }
-
-// The agreements in force, by specimen name and feature name.
-type Agreed = Map<(Text, Text), AgreedView>
-
-// Returns the model's verdict on each of the specimen's disputes.
-fn check_specimen(
-  shown: Reply,
-  name: Str,
-  team: Map<Text, Notebook>,
-  agreed: Agreed,
-  trees: [Printed],
-  columns: [Map<Text, Score>],
-) -> List<Verdict> {
-  expect shown.text_at("name") == name
-  tied = trees.filter(tree => changes_on(tree, columns) == changes_on(trees[0], columns))
-  var verdicts = List<Verdict>()
-  for i, feature in odd_features {
-    expect shown.json_at("merged.{feature.name}") == json.encode(columns[i][name])
-    scores = scores_for(team, name, feature.name)
-    var alternatives = List<Score>(), trials = List<Text>()
-    var verdict = Verdict { feature: feature.name, bone: feature.bone }
-    agreement = agreed.get((name, feature.name))
-    for _, score in scores {
-      if agreement is none and score != columns[i][name] { alternatives.push_unique(score) }
-    }
-
-    for alternative in alternatives {
-      var reread = copy columns
-      reread[i][name] = alternative
-      counts = trees.map(tree => changes_on(tree, reread))
-      best = counts.find_min_by(count => count) else panic("a tree was found")
-      rules_out = tied.count(tree => changes_on(tree, reread) > counts[best])
-      favors = if best == 0 {
-        ""
-      } else {
-        ",\"favors\":\{\"tree\":{best},\"changes\":{counts[best]}}"
-      }
-
-      reading = json.encode(alternative)
-      trials.push(
-        "\{\"reading\":{reading},\"changes\":{counts[0]}{favors},\"rules_out\":{rules_out}}"
-      )
-      if best != 0 { verdict.is_important = true }
-      verdict.rules_out = max(verdict.rules_out, rules_out)
-    }
-
-    if Set.of(scores.values().map(score => json.encode(score))).size < 2 { continue }
-    dispute = "disputes.{verdicts.size}"
-    expect shown.text_at("{dispute}.feature") == feature.name
-      and shown.text_at("{dispute}.bone") == feature.bone
-    expect shown.json_at("{dispute}.scores") == json.encode(scores)
-    expect shown.json_at("{dispute}.alternatives") == "[{trials.join(",")}]"
-    expect shown.json_at("{dispute}.important") == "{verdict.is_important}"
-    expect shown.json_at("{dispute}.worth_examining") == "{verdict.rules_out > 0}"
-    expect disputes_in(shown)[verdicts.size].agreed == agreement
-    verdicts.push(verdict)
-  }
-
-  expect shown.int_at("disputes.size") == verdicts.size
-  verdicts
-}
-
-data JointEntry is json.Json { feature: Text, bone: Text, specimens: List<Text> }
-
-// Whether a tied tree needs more changes than another tree, once feature `i` has these scores.
-fn rule_out_a_tree(
-  scores: [(Text, Score)],
-  i: Size,
-  trees: [Printed],
-  columns: [Map<Text, Score>],
-) -> Bool {
-  var reread = copy columns
-  for (name, score) in scores { reread[i][name] = score }
-  (counts, fewest) = (trees.map(tree => changes_on(tree, reread)), changes_on(trees[0], columns))
-  tied = trees.filter(tree => changes_on(tree, columns) == fewest)
-  tied.any(tree => changes_on(tree, reread) != counts.min())
-}
-
-fn model_joint_disputes(
-  names: [Text],
-  team: Map<Text, Notebook>,
-  agreed: Agreed,
-  trees: [Printed],
-  columns: [Map<Text, Score>],
-) -> List<JointEntry> {
-  var entries = List<JointEntry>()
-  for i, feature in odd_features {
-    var involved = Set<Text>()
-    for _, notebook in team {
-      differing = names
-        .filter_map(name => (name, try notebook.get(name)?.get(feature.name)))
-        .filter(
-          ((name, score)) => score != columns[i][name] and not agreed.has((name, feature.name))
-        )
-      if rule_out_a_tree(differing, i, trees, columns)
-          and not differing.any(alone => rule_out_a_tree([alone], i, trees, columns)) {
-        involved.extend(differing.map(it => it.0))
-      }
-    }
-
-    specimens = names.filter(name => involved.has(name))
-    if not specimens.is_empty() {
-      entries.push(JointEntry { feature: feature.name, bone: feature.bone, specimens })
-    }
-  }
-
-  entries
-}
-
-// `columns` has each feature's scores, by specimen name.
-fn check_matrix(text: Str, names: [Text], columns: [Map<Text, Score>]) {
+fn check_matrix(text: Str, names: [Text], columns: Columns) {
   (features, rows) = model.parse_nexus(text)
   expect features == odd_features.map(it => (it.name, it.states))
   expect rows == names.map(name => (name, columns.map(column => column[name])))
@@ -623,74 +499,70 @@ fn check_result(
   client: TestClient,
   study: Setup,
   query: Str,
-  names: [Text],
-  team: Map<Text, Notebook>,
-  agreed: Agreed,
+  sent: model.Study,
   earlier: [Printed],
 ) -> List<Printed> {
   result = client.get("{study.path}/result{query}")
-  columns = odd_features.map(it => Map.of(names, name => {
-    merged = model.merged(scores_for(team, name, it.name).values(), it.states)
-    (name, agreed.get((name, it.name))?.score else merged)
-  }))
-
-  check_matrix(matrix_of(client, study, query), names, columns)
+  columns = sent.columns()
+  check_matrix(matrix_of(client, study, query), sent.names, columns)
   trees = List.filled_by(result.int_at("trees_found"), number => {
     shown = client.get("{study.path}/result/trees/{number}{query}")
     tree = parse_newick(shown.text_at("newick"))
-    expect tree.names().sorted() == names.sorted()
-    expect shown.int_at("changes") == changes_on(tree, columns)
+    expect tree.names().sorted() == sent.names.sorted()
+    expect shown.int_at("changes") == sent.changes_on(tree, columns)
     tree
   })
 
-  counts = trees.map(tree => changes_on(tree, columns))
+  counts = trees.map(tree => sent.changes_on(tree, columns))
   expect parse_newick(result.text_at("tree.newick")) == trees[0]
   expect result.int_at("tree.changes") == counts[0] and counts.is_sorted()
   expect result.int_at("shortest_trees") == counts.count(count => count == counts[0])
-  expect earlier.all(tree => counts[0] <= changes_on(tree, columns))
+  expect earlier.all(tree => counts[0] <= sent.changes_on(tree, columns))
 
-  var verdicts = List<Verdict>(), to_examine = List<(Text, Text, Text, Text)>()
-  for at, name in names {
-    shown = client.get("{study.path}/result/specimens/{study.codes[at]}{query}")
-    for verdict in check_specimen(shown, name, team, agreed, trees, columns) {
-      if verdict.rules_out > 0 {
-        to_examine.push((name, study.codes[at], verdict.bone, verdict.feature))
-      }
-
-      verdicts.push(verdict)
+  var disputes = List<model.Dispute>(), to_examine = List<(Text, Text, Text, Text)>()
+  for at, name in sent.names {
+    shown = specimen_result(client, study, at, query)
+    expect shown.text_at("name") == name
+    for i, feature in sent.features {
+      expect shown.json_at("merged.{feature.name}") == json.encode(columns[i][name])
     }
+
+    own = sent.disputes(name, trees)
+    expect shown.json_at("disputes") == json.encode(own)
+    for dispute in own.filter(it => it.worth_examining) {
+      to_examine.push((name, study.codes[at], dispute.bone, dispute.feature))
+    }
+
+    disputes.append(own)
   }
 
   bones = json.decode<List<results.BoneView>>(result.json_at("bones"))
   listed = bones.flat_map(it => it.features.map(name => (it.specimen, it.code, it.bone, name)))
   expect listed.sorted() == to_examine.sorted()
-  expect result.int_at("disputes") == verdicts.size
-  expect result.int_at("important_disputes") == verdicts.count(it => it.is_important)
+  expect result.int_at("disputes") == disputes.size
+  expect result.int_at("important_disputes") == disputes.count(it => it.important)
   expect result.int_at("disputes_to_examine") == to_examine.size
-  expect result.json_at("joint_disputes")
-    == json.encode(model_joint_disputes(names, team, agreed, trees, columns))
+  expect result.json_at("joint_disputes") == json.encode(sent.joint_disputes(trees))
   trees
 }
 
-// Agrees some of the disputes and withdraws some of the agreements, and notes that in `agreed`.
+// Agrees some of the disputes and withdraws some of the agreements, and notes that in `sent`.
 fn draw_entries(
   edit rng: random.Rng,
   study: Setup,
-  names: [Text],
-  team: Map<Text, Notebook>,
-  edit agreed: Agreed,
+  edit sent: model.Study,
   revision: Int,
 ) -> (List<AgreeEntry>, List<WithdrawEntry>) {
   var agree = List<AgreeEntry>(), withdraw = List<WithdrawEntry>()
-  for at, name in names {
-    for feature in odd_features {
-      scores = scores_for(team, name, feature.name).values()
+  for at, name in sent.names {
+    for feature in sent.features {
+      scores = sent.scores_for(name, feature.name).values()
       if scores.all(score => score == scores[0]) { continue }
       if rng.below(3) == 0 {
         score = model.random_score(edit rng, feature.states)
         agree.push(agreeing(study, at, feature.name, score))
-        agreed[(name, feature.name)] = AgreedView { score, revision }
-      } else if rng.below(2) == 0 and agreed.swap_remove((name, feature.name)) is not none {
+        sent.agreed[(name, feature.name)] = Agreement { score, revision }
+      } else if rng.below(2) == 0 and sent.agreed.swap_remove((name, feature.name)) is not none {
         withdraw.push(withdrawing(study, at, feature.name))
       }
     }
@@ -703,42 +575,39 @@ test "each count, verdict and bone is true of the scores sent and the trees prin
     with scenarios {
   set_time_limit(5m)
   with_server(() => {
-    var rng = random.new(seed), team = Map<Text, Notebook>()
+    var rng = random.new(seed)
     names = rng.sample(odd_names, rng.between(4, 5))
+    var sent = model.Study { names, features: odd_features }
     olga = sign_up("olga")
     study = create_study(olga, names.map(name => name[..]), odd_features)
 
     // Dee's scores don't count, since she's removed.
     _ = score_at_random(edit rng, recruit(olga, study, "dee"), study, names)
     for name in team_names[..rng.between(2, 3)] {
-      team[name] = score_at_random(edit rng, recruit(olga, study, name), study, names)
+      sent.team[name] = score_at_random(edit rng, recruit(olga, study, name), study, names)
     }
 
     expect olga.delete("{study.path}/researchers/dee").status() == 204
     expect close(olga, study).status() == 202
     blind = await_result(olga, study)
-    var agreed = Agreed(), earlier = check_result(olga, study, "", names, team, Agreed(), [])
+    var earlier = check_result(olga, study, "", sent, [])
 
     for revision in 1..=rng.between(0, 3) {
-      (agree, withdraw) = draw_entries(edit rng, study, names, team, edit agreed, revision)
+      (agree, withdraw) = draw_entries(edit rng, study, edit sent, revision)
       if agree.is_empty() and withdraw.is_empty() { break }
 
       result = revised(olga, study, agree, withdraw)
-      earlier.append(
-        check_result(olga, study, "?revision={revision}", names, team, agreed, earlier)
-      )
-      expect result.int_at("agreed_disputes") == agreed.size
+      earlier.append(check_result(olga, study, "?revision={revision}", sent, earlier))
+      expect result.int_at("agreed_disputes") == sent.agreed.size
       (now, was) = (result.text_at("consensus"), blind.text_at("consensus"))
       expect result.json_at("groups_gained") == json.encode(model.groups_only_in(now, was, names))
       expect result.json_at("groups_lost") == json.encode(model.groups_only_in(was, now, names))
     }
 
     expect download(olga, study, "?researcher=dee").status() == 404
-    for researcher, notebook in team {
-      columns = odd_features.map(
-        it => Map.of(names, name => (name, notebook.get(name)?.get(it.name) else :missing))
-      )
-      check_matrix(matrix_of(olga, study, "?researcher={researcher}"), names, columns)
+    for researcher, _ in sent.team {
+      matrix = matrix_of(olga, study, "?researcher={researcher}")
+      check_matrix(matrix, names, sent.columns_of(researcher))
     }
   })
 }
