@@ -6,52 +6,30 @@ import tasks
 import unicode
 import server/access_test { Customer }
 import server/request_search
-import server/scenarios {
-  Reply, TestClient, anonymous, as_user, becomes_true, kill, set_disk_fault, start, wait,
-}
+import server/scenarios { Reply, TestClient, anonymous, as_user, kill, set_disk_fault, start, wait }
 import server/two_worlds
-import ./disputes { DisputeView }
 import ./entries { AgreeEntry, WithdrawEntry }
 import ./model { Agreement, Columns, Notebook, parse_newick, Printed }
-import ./revisions { RevisionList, RevisionView }
+import ./revisions { RevisionView }
 import ./samples { Feature }
+import ./scenes/examples {
+  close_skulls, close_with_scores, create_whales, Example, example_matrix, features_on,
+  finished_example, letters, open_example, readme_features, team_names, usual_rows, usual_tree,
+  whale_features, whales,
+}
+import ./scenes/replies {
+  bones_in, disputes_in, gained_and_lost, groups_shown, is_refusal, refused_field, ruled_out_by,
+  shortest_in,
+}
+import ./scenes/steps {
+  add_researcher, agreeing, await_result, await_revisions, close, create_study, download, finish,
+  join_as, matrix_of, put_scores, record_of, recruit, revise, revised, score, score_all,
+  scores_body, scores_in, scores_path, Setup, setup_of, sign_up, specimen_result, statuses_of,
+  study_body, whole_result, with_result_held_up, withdrawing,
+}
 import ./sheets { Score }
 
 fn with_server(scenario: fn()) { scenarios.run(main, scenario) }
-
-fn sign_up(name: Str) -> TestClient {
-  as_user(name).with_login(anonymous().post("/join", "name={name}&password={name}+password", :form))
-}
-
-const whales = ["Indohyus", "Pakicetus", "Dorudon", "Basilosaurus", "Rodhocetus"]
-
-fn study_body(title: Str, specimens: [Str], features: [Feature]) -> Text {
-  json.object().put("title", title).put("specimens", specimens).put("features", features).finish()
-}
-
-const whale_features: List<Feature> = [
-  Feature { name: "cusps", bone: "molar" },
-  Feature { name: "fusion", bone: "sacrum" },
-  Feature { name: "involucrum", bone: "ear" },
-]
-
-// The codes are in the order that the specimens were sent.
-data Setup { path: Text, codes: List<Text>, features: List<Feature> }
-
-fn create_study(organizer: TestClient, specimens: [Str], features: [Feature]) -> Setup {
-  setup_of(organizer.post("/studies", study_body("Whales", specimens, features)), features)
-}
-
-fn create_whales(organizer: TestClient, title: Str = "Whales", outgroup: Str = whales[0]) -> Setup {
-  specimens = List.filled_by(whales.size, i => if i == 0 { outgroup } else { whales[i] })
-  setup_of(organizer.post("/studies", study_body(title, specimens, whale_features)), whale_features)
-}
-
-fn setup_of(reply: Reply, features: [Feature]) -> Setup {
-  expect reply.status() == 201
-  codes = List.filled_by(reply.int_at("key.size"), i => reply.text_at("key.{i}.code"))
-  Setup { path: "/studies/{reply.text_at("id")}", codes, features }
-}
 
 test "the organizer gets the key to the codes, which are listed in an order of their own"
     with scenarios {
@@ -103,17 +81,6 @@ test "a specimen's name can't have a line break, though it can have an accent" w
   })
 }
 
-fn add_researcher(organizer: TestClient, study: Setup, name: Str) -> Reply {
-  organizer.post("{study.path}/researchers", json.object().put("name", name).finish())
-}
-
-// Signs up a new member, and adds them to the study.
-fn recruit(organizer: TestClient, study: Setup, name: Str) -> TestClient {
-  researcher = sign_up(name)
-  expect add_researcher(organizer, study, name).status() == 201
-  researcher
-}
-
 test "a researcher sees the study's codes and no names, until they're removed" with scenarios {
   with_server(() => {
     olga = sign_up("olga")
@@ -145,11 +112,6 @@ test "only the organizer adds researchers: other members, once each, up to 12" w
 
     expect add_researcher(olga, study, "bo").contains("too_many_researchers")
   })
-}
-
-fn join_as(name: Str) -> Reply {
-  anonymous()
-    .post("/join", json.object().put("name", name).put("password", "a long password").finish())
 }
 
 test "nobody joins under an email address, which the server couldn't confirm" with scenarios {
@@ -191,41 +153,6 @@ test "a member's studies are listed in pages" with scenarios {
     rest = olga.get("/studies?from={first.text_at("next")}")
     expect rest.text_at("studies.0.title") == "Three" and rest.json_at("next") == "null"
   })
-}
-
-// The row has a character for each feature: the position of its state, ? if it's missing, ~ if it's
-// uncertain between all of its states, and a space if it isn't scored.
-fn scores_in(row: Str, features: [Feature]) -> Map<Text, Score> {
-  var scores = Map<Text, Score>()
-  for i, feature in features {
-    scores[feature.name] = match row[i] {
-      ' ' => continue
-      '?' => :missing
-      '~' => :uncertain(feature.states)
-      else => :state(feature.states[row[i] - '0'])
-    }
-  }
-
-  scores
-}
-
-fn scores_body(scores: Map<Text, Score>) -> Text { json.object().put("scores", scores).finish() }
-
-fn scores_path(study: Setup, specimen: Size) -> Text {
-  "{study.path}/scores/{study.codes[specimen]}"
-}
-
-fn put_scores(
-  researcher: TestClient,
-  study: Setup,
-  specimen: Size,
-  scores: Map<Text, Score>,
-) -> Reply {
-  researcher.put(scores_path(study, specimen), scores_body(scores))
-}
-
-fn score(researcher: TestClient, study: Setup, specimen: Size, row: Str) -> Reply {
-  put_scores(researcher, study, specimen, scores_in(row, study.features))
 }
 
 test "a researcher saves, replaces and withdraws their own scores" with scenarios {
@@ -352,21 +279,6 @@ test "whatever fails, scores that were acknowledged are kept" with scenarios {
           and saved == scores_body(scores_in("   ", study.features)))
     }
   })
-}
-
-// A row for each of `whales`. The shortest tree for these needs 4 changes.
-const usual_rows = ["000", "001", "101", "111", "010"]
-const usual_tree = "(Indohyus,((Pakicetus,(Dorudon,Basilosaurus)),Rodhocetus));"
-
-fn score_all(researcher: TestClient, study: Setup, rows: [Str]) {
-  for i, row in rows { expect score(researcher, study, i, row).status() == 204 }
-}
-
-fn close(organizer: TestClient, study: Setup) -> Reply { organizer.post("{study.path}/close", "") }
-
-fn await_result(client: TestClient, study: Setup) -> Reply {
-  expect becomes_true(15m, () => client.get(study.path).text_at("status") == "finished")
-  client.get("{study.path}/result")
 }
 
 test "closing ends the scoring, reveals the names and gives a tree" with scenarios {
@@ -612,46 +524,6 @@ test "each count, verdict and bone is true of the scores sent and the trees prin
   })
 }
 
-const team_names: List<Text> = ["ann", "bo", "cy", "dee"]
-
-// Each of `team` is one researcher's scores, with a row for each specimen and spaces between.
-fn close_with_scores(
-  organizer: TestClient,
-  specimens: [Str],
-  features: [Feature],
-  team: [Str],
-) -> Setup {
-  study = create_study(organizer, specimens, features)
-  for number, rows in team {
-    score_all(recruit(organizer, study, team_names[number]), study, rows.words().list())
-  }
-
-  expect close(organizer, study).status() == 202
-  study
-}
-
-fn bones_in(result: Reply) -> List<Text> {
-  json.decode<List<results.BoneView>>(result.json_at("bones"))
-    .map(it => "{it.specimen}'s {it.bone}: {it.features.join(", ")}")
-}
-
-fn specimen_result(client: TestClient, study: Setup, specimen: Size, query: Str = "") -> Reply {
-  client.get("{study.path}/result/specimens/{study.codes[specimen]}{query}")
-}
-
-fn disputes_in(specimen: Reply) -> List<DisputeView> {
-  json.decode<List<DisputeView>>(specimen.json_at("disputes"))
-}
-
-fn ruled_out_by(dispute: DisputeView) -> List<(Score, Size?)> {
-  dispute.alternatives.map(it => (it.reading, it.rules_out))
-}
-
-const readme_features: List<Feature> = [
-  Feature { name: "cusps", bone: "molar", states: ["absent", "present"] },
-  Feature { name: "fusion", bone: "sacrum", states: ["fused", "loose"] },
-]
-
 fn check_readme_example(client: TestClient, study: Setup, important: Str) {
   result = await_result(client, study)
   expect result.int_at("shortest_trees") == 3 and result.int_at("tree.changes") == 2
@@ -698,20 +570,6 @@ test "M1 and m1 are different bones, but outer spaces don't make one" with scena
       } else {
         "Dorudon's M1: cusps, fusion"
       }
-  })
-}
-
-fn letters(count: Size) -> List<Str> {
-  List.filled_by(count, i => "ABCDEFGHIJKLMNOPQRST"[i..i + 1])
-}
-
-// Returns a feature on each of these bones. They're named f1, f2 and so on, and their states are
-// "0", "1" and so on.
-fn features_on(bones: [Str], states: Size = 2) -> List<Feature> {
-  List.filled_by(bones.size, i => Feature {
-    name: "f{i + 1}",
-    bone: bones[i],
-    states: List.filled_by(states, state => "{state}"),
   })
 }
 
@@ -909,71 +767,6 @@ test "only its organizer deletes a study, even while it's being analyzed" with s
   })
 }
 
-fn finish(organizer: TestClient, study: Setup) {
-  expect close(organizer, study).status() == 202
-  _ = await_result(organizer, study)
-}
-
-// The example in README.md, where ann and bo differ over both of Dorudon's features.
-data Example { olga: TestClient, ann: TestClient, bo: TestClient, study: Setup }
-
-// Returns it scored, and not yet closed.
-fn open_example(features: List<Feature> = readme_features) -> Example {
-  olga = sign_up("olga")
-  study = create_study(olga, ["Indohyus", "Pakicetus", "Rodhocetus", "Dorudon"], features)
-  (ann, bo) = (recruit(olga, study, "ann"), recruit(olga, study, "bo"))
-  score_all(ann, study, ["00", "01", "10", "11"])
-  score_all(bo, study, ["00", "01", "10", "00"])
-  Example { olga, ann, bo, study }
-}
-
-fn finished_example() -> Example {
-  example = open_example()
-  finish(example.olga, example.study)
-  example
-}
-
-fn agreeing(study: Setup, specimen: Size, feature_name: Str, take score: Score) -> AgreeEntry {
-  AgreeEntry { code: study.codes[specimen], feature: feature_name, score }
-}
-
-fn withdrawing(study: Setup, specimen: Size, feature_name: Str) -> WithdrawEntry {
-  WithdrawEntry { code: study.codes[specimen], feature: feature_name }
-}
-
-// A list that's empty is left out.
-fn revise(
-  client: TestClient,
-  study: Setup,
-  agree: [AgreeEntry],
-  withdraw: [WithdrawEntry] = [],
-  note: Str = "Examined",
-) -> Reply {
-  var body = json.object().put("note", note)
-  if not agree.is_empty() { body = body.put("agree", agree) }
-  if not withdraw.is_empty() { body = body.put("withdraw", withdraw) }
-  client.post("{study.path}/revisions", body.finish())
-}
-
-fn record_of(client: TestClient, study: Setup) -> List<RevisionView> {
-  json.decode<RevisionList>(client.get("{study.path}/revisions").body).revisions
-}
-
-fn await_revisions(client: TestClient, study: Setup) {
-  expect becomes_true(15m, () => record_of(client, study).all(it => it.status is :finished))
-}
-
-// Asks each of the three result routes for this revision.
-fn statuses_of(client: TestClient, study: Setup, revision: Int) -> List<Int> {
-  ["", "/trees/0", "/specimens/{study.codes[0]}"].map(
-    route => client.get("{study.path}/result{route}?revision={revision}").status()
-  )
-}
-
-fn is_refusal(reply: Reply, status: Int, code: Str) -> Bool {
-  reply.status() == status and reply.text_at("error") == code
-}
-
 test "the team sees each revision in the record, with its note and entries" with scenarios {
   with_server(() => {
     Example { olga, ann, study, .. } = finished_example()
@@ -1013,11 +806,6 @@ test "the team sees each revision in the record, with its note and entries" with
 
     expect sign_up("eve").get("{study.path}/revisions").status() == 404
   })
-}
-
-fn refused_field(reply: Reply) -> Text {
-  expect reply.status() == 400
-  reply.text_at("field")
 }
 
 // Sends this name as a title, a specimen, a feature, a bone, a state and a note, in that order.
@@ -1121,40 +909,6 @@ test "only the organizer revises a study, once it's closed, and up to 20 times" 
     expect is_refusal(revise(olga, study, [cusps]), 409, "too_many_revisions")
     expect record_of(ann, study).size == 20
   })
-}
-
-// Makes a revision, and returns its result.
-fn revised(
-  organizer: TestClient,
-  study: Setup,
-  agree: [AgreeEntry],
-  withdraw: [WithdrawEntry] = [],
-) -> Reply {
-  number = revise(organizer, study, agree, withdraw).int_at("revision")
-  await_revisions(organizer, study)
-  result = organizer.get("{study.path}/result?revision={number}")
-  expect result.int_at("revision") == number
-  result
-}
-
-// Returns the body of every reply that the three result routes have.
-fn whole_result(client: TestClient, study: Setup, query: Str) -> List<Text> {
-  result = client.get("{study.path}/result{query}")
-  [copy result.body]
-    + List.filled_by(
-      result.int_at("trees_found"),
-      i => client.get("{study.path}/result/trees/{i}{query}").body,
-    )
-    + List.filled_by(study.codes.size, i => specimen_result(client, study, i, query).body)
-}
-
-// Returns how many trees tie, and their changes.
-fn shortest_in(result: Reply) -> (Int, Int) {
-  (result.int_at("shortest_trees"), result.int_at("tree.changes"))
-}
-
-fn gained_and_lost(result: Reply) -> (Text, Text) {
-  (result.json_at("groups_gained"), result.json_at("groups_lost"))
 }
 
 test "each revision of README.md's example has its own result, and changes no earlier one"
@@ -1282,19 +1036,6 @@ test "a revision's tree is as short as any that the team has seen" with scenario
   })
 }
 
-// Closes a study of specimens from A on, whose features are on the skull and have three states.
-fn close_skulls(organizer: TestClient, team: [Str]) -> Setup {
-  rows = team[0].words().list()
-  features = features_on(List.filled(rows[0].size, "skull"), states: 3)
-  close_with_scores(organizer, letters(rows.size), features, team)
-}
-
-// Returns the consensus's groups as letters, apart from the whole tree and all but A.
-fn groups_shown(result: Reply) -> List<Text> {
-  groups = samples.groups_in(result.text_at("consensus")).keys().sorted_by(group => group.size)
-  groups[..groups.size - 2].map(group => group.utf8_lossy())
-}
-
 // Returns the result for one researcher's scores, with the specimens in order, or else with the
 // first one first and the rest backward.
 fn result_in_either_order(scores: Str) -> Reply {
@@ -1370,15 +1111,6 @@ test "a revision doesn't gain a group that an equally short blind tree lacks" wi
     expect result.int_at("tree.changes") == 24 and groups_shown(result).is_empty()
     expect result.json_at("groups_gained") == "[]"
   })
-}
-
-// The request is saved, and then the disk is too full for its result. Don't use it in a test that
-// calls `simulate`, which may order the tasks so that one sync saves both.
-fn with_result_held_up(request: fn() -> Reply) {
-  set_disk_fault(:error_after(1))
-  expect request().status() == 202
-  set_disk_fault(:full)
-  wait(1m)
 }
 
 test "a study that's still being analyzed can't be revised" with scenarios {
@@ -1497,37 +1229,6 @@ test "a finished revision goes with its study, and so does one that races with t
     expect statuses == [202, 204]
     check_deleted(olga, study)
   })
-}
-
-fn download(client: TestClient, study: Setup, query: Str = "") -> Reply {
-  client.get("{study.path}/matrix{query}")
-}
-
-fn matrix_of(client: TestClient, study: Setup, query: Str = "") -> Text {
-  reply = download(client, study, query)
-  expect reply.status() == 200 and reply.header("content-type") == "text/plain; charset=utf-8"
-  reply.body
-}
-
-// The example's matrices differ only in Dorudon's scores.
-fn example_matrix(dorudon: Str) -> Text {
-  """
-    #NEXUS
-    BEGIN DATA;
-    DIMENSIONS NTAX=4 NCHAR=2;
-    FORMAT DATATYPE=STANDARD MISSING=? SYMBOLS="01";
-    CHARSTATELABELS
-    1 'cusps' / 'absent' 'present',
-    2 'fusion' / 'fused' 'loose';
-    MATRIX
-    'Indohyus' 00
-    'Pakicetus' 01
-    'Rodhocetus' 10
-    'Dorudon' {dorudon}
-    ;
-    END;
-
-    """
 }
 
 test "the team downloads the merged scores, or a revision's, as NEXUS" with scenarios {
