@@ -3,7 +3,6 @@ import json
 import random
 import sim
 import tasks
-import unicode
 import server/access_test { Customer }
 import server/request_search
 import server/scenarios { Reply, TestClient, anonymous, as_user, kill, set_disk_fault, start, wait }
@@ -29,187 +28,7 @@ import ./scenes/steps {
 }
 import ./sheets { Score }
 
-fn with_server(scenario: fn()) { scenarios.run(main, scenario) }
-
-test "the organizer gets the key to the codes, which are listed in an order of their own"
-    with scenarios {
-  with_server(() => {
-    olga = sign_up("olga")
-    study = create_whales(olga)
-    shown = olga.get(study.path)
-    expect shown.text_at("key.1.name") == "Pakicetus" and shown.text_at("features.2.bone") == "ear"
-    expect Set.of(study.codes).size == 5
-    expect shown.json_at("codes") == json.encode(study.codes.sorted())
-    expect create_whales(olga).codes != study.codes
-    expect sign_up("eve").get(study.path).status() == 404
-    expect anonymous().get(study.path).status() == 401
-  })
-}
-
-test "a study that couldn't be scored is refused" with scenarios {
-  with_server(() => {
-    olga = sign_up("olga")
-    for body in [
-      study_body(" ", whales, whale_features),
-      study_body("Whales", ["Dorudon"], whale_features),
-      study_body("Whales", ["Dorudon", "dorudon "], whale_features),
-      study_body("Whales", ["Dorudon", "Paki\ncetus"], whale_features),
-      study_body("Whales", whales, []),
-      study_body("Whales", whales, [
-        Feature { name: "cusps", bone: "molar" },
-        Feature { name: "Cusps", bone: "premolar" },
-      ]),
-      study_body("Whales", whales, [Feature { name: "cusps", bone: "molar", states: ["few"] }]),
-      study_body("Whales", whales, [
-        Feature { name: "cusps", bone: "molar", states: ["few", "few"] },
-      ]),
-    ] {
-      expect olga.post("/studies", body).status() == 400
-    }
-  })
-}
-
-test "a specimen's name can't have a line break, though it can have an accent" with scenarios {
-  with_server(() => {
-    olga = sign_up("olga")
-    for name in ["Indo\u{2028}hyus", "Indo\u{85}hyus", "Indo\u{7f}hyus"] {
-      refused = olga.post("/studies", study_body("Whales", [name, "Dorudon"], whale_features))
-      expect refused_field(refused) == "specimens[0]"
-    }
-
-    _ = create_whales(olga, outgroup: "Indohyus é")
-  })
-}
-
-test "a researcher sees the study's codes and no names, until they're removed" with scenarios {
-  with_server(() => {
-    olga = sign_up("olga")
-    study = create_whales(olga)
-    ann = recruit(olga, study, "ann")
-    shown = ann.get(study.path)
-    expect shown.int_at("codes.size") == 5 and not whales.any(name => shown.contains(name))
-    expect ann.get("/studies").text_at("studies.0.title") == "Whales"
-
-    removal = "{study.path}/researchers/ann"
-    expect ann.delete(removal).status() == 403
-    expect olga.delete(removal).status() == 204
-    expect olga.delete(removal).status() == 404
-    expect ann.get(study.path).status() == 404 and ann.get("/studies").int_at("studies.size") == 0
-  })
-}
-
-test "only the organizer adds researchers: other members, once each, up to 12" with scenarios {
-  with_server(() => {
-    olga = sign_up("olga")
-    study = create_whales(olga)
-    ann = recruit(olga, study, "ann")
-    _ = sign_up("bo")
-    expect add_researcher(ann, study, "bo").status() == 403
-    expect add_researcher(olga, study, "nobody").status() == 400
-    expect add_researcher(olga, study, "olga").contains("not_blind")
-    expect add_researcher(olga, study, "ann").contains("already_added")
-    for i in 2..=12 { _ = recruit(olga, study, "researcher{i}") }
-
-    expect add_researcher(olga, study, "bo").contains("too_many_researchers")
-  })
-}
-
-test "nobody joins under an email address, which the server couldn't confirm" with scenarios {
-  with_server(() => {
-    refused = join_as("ann@museum.org")
-    expect refused.status() == 400 and refused.contains("bad_name")
-    expect anonymous()
-        .post("/login", `{"name":"ann@museum.org","password":"a long password"}`)
-        .status()
-      == 401
-  })
-}
-
-test "whoever can join can be added to a study, and removed, by the name that they typed"
-    with scenarios {
-  middle = each("", " ", ".", "@", "/", "%2F", "?", "#", "+", "'", "É", "E\u{301}", "ß", "İ", "鯨")
-  name = each("{middle}Ann", "Ann{middle}Lee", "Ann{middle}")
-  with_server(() => {
-    joined = join_as(name)
-    if joined.status() == 400 {
-      expect name.has('/') or name.has('@') or name != name.trim()
-      return
-    }
-
-    olga = sign_up("olga")
-    study = create_whales(olga)
-    expect add_researcher(olga, study, name).status() == 201
-    expect score(as_user("ann").with_login(joined), study, 0, "111").status() == 204
-    expect olga.delete("{study.path}/researchers/{name.percent_encode()}").status() == 204
-  })
-}
-
-test "a member's studies are listed in pages" with scenarios {
-  with_server(() => {
-    olga = sign_up("olga")
-    for title in ["One", "Two", "Three"] { _ = create_whales(olga, title) }
-    first = olga.get("/studies?limit=2")
-    expect first.int_at("studies.size") == 2
-    rest = olga.get("/studies?from={first.text_at("next")}")
-    expect rest.text_at("studies.0.title") == "Three" and rest.json_at("next") == "null"
-  })
-}
-
-test "a researcher saves, replaces and withdraws their own scores" with scenarios {
-  with_server(() => {
-    olga = sign_up("olga")
-    study = create_whales(olga)
-    (ann, bo) = (recruit(olga, study, "ann"), recruit(olga, study, "bo"))
-    for row in ["1?~", " 0 ", "   "] {
-      expect score(ann, study, 0, row).status() == 204
-      expect ann.get(scores_path(study, 0)).body == scores_body(scores_in(row, study.features))
-      expect bo.get(scores_path(study, 0)).body == scores_body(scores_in("   ", study.features))
-      progress = olga.get(study.path).int_at("researchers.0.specimens_scored")
-      expect progress == if row.is_blank() { 0 } else { 1 }
-    }
-
-    expect score(olga, study, 0, "111").status() == 403
-    expect olga.get(scores_path(study, 0)).status() == 403
-    expect ann.put("{study.path}/scores/Dorudon", scores_body(scores_in("111", study.features)))
-        .status()
-      == 404
-    refused = ann.put(scores_path(study, 0), `{"scores":{"cusps":{"state":"huge"}}}`)
-    expect refused.status() == 400 and refused.contains("scores.cusps")
-  })
-}
-
-// Each has as many of these letters as fit in 200 bytes.
-fn longest_names(count: Size, letter: Str) -> List<Text> {
-  List.filled_by(count, i => i.zero_pad(4) + letter.repeat(196 / letter.size))
-}
-
-test "the largest study and sheet fit in a request, from a client that escapes its letters"
-    with scenarios {
-  set_time_limit(2m)
-  (letter, escaped) = each(("/", `\/`), ("Ж", `\u0416`), ("鯨", `\u9be8`), ("🐋", `\ud83d\udc0b`))
-  names = longest_names(500, letter)
-  features = names.map(name => Feature { name, bone: name, states: names[..16] })
-  body = study_body(names[0], names[..150].map(name => name[..]), features)
-  sheet = scores_body(scores_in("~".repeat(500), features)).replace(letter, escaped)
-  with_server(() => {
-    olga = sign_up("olga")
-    study = setup_of(olga.post("/studies", body.replace(letter, escaped)), features)
-    expect recruit(olga, study, "ann").put(scores_path(study, 0), sheet).status() == 204
-  })
-}
-
-test "a removed researcher's scores go with them" with scenarios {
-  with_server(() => {
-    olga = sign_up("olga")
-    study = create_whales(olga)
-    for name in ["ann", "bo"] { _ = score(recruit(olga, study, name), study, 0, "111") }
-    _ = olga.delete("{study.path}/researchers/ann")
-    _ = add_researcher(olga, study, "ann")
-    shown = olga.get(study.path)
-    expect shown.json_at("researchers")
-      == `[{"name":"bo","specimens_scored":1},{"name":"ann","specimens_scored":0}]`
-  })
-}
+pub fn with_server(scenario: fn()) { scenarios.run(main, scenario) }
 
 test "until closing, nobody else can tell what Ann scored" with scenarios {
   set_time_limit(5m)
@@ -262,50 +81,6 @@ test "until closing, a researcher can't tell which specimen has which code" with
       _ = ann.put("{study.path}/scores/{guess}", scores_body(scores_in("000", study.features)))
       worlds.also_get(["{study.path}/scores/{guess}", "{study.path}/result/specimens/{guess}"])
     }
-  })
-}
-
-test "whatever fails, scores that were acknowledged are kept" with scenarios {
-  with_server(() => {
-    olga = sign_up("olga")
-    study = create_whales(olga)
-    team = [recruit(olga, study, "ann"), recruit(olga, study, "bo")]
-    rows = ["1?0", "0~1"]
-    replies = simulate(() => tasks.map_index(2, i => score(team[i], study, 0, rows[i])))
-    for i, reply in replies {
-      saved = team[i].get(scores_path(study, 0)).body
-      expect saved == scores_body(scores_in(rows[i], study.features))
-        or (reply.end is not :status(204)
-          and saved == scores_body(scores_in("   ", study.features)))
-    }
-  })
-}
-
-test "closing ends the scoring, reveals the names and gives a tree" with scenarios {
-  with_server(() => {
-    olga = sign_up("olga")
-    study = create_whales(olga)
-    ann = recruit(olga, study, "ann")
-    expect close(olga, study).contains("no_scores")
-    score_all(ann, study, usual_rows)
-    expect close(ann, study).status() == 403
-    expect olga.get("{study.path}/result").contains("not_closed")
-    expect close(olga, study).status() == 202
-
-    result = await_result(ann, study)
-    expect result.text_at("tree.newick") == usual_tree and result.int_at("tree.changes") == 4
-    expect result.int_at("shortest_trees") == 1 and result.json_at("some_trees_dropped") == "false"
-    expect result.text_at("consensus") == usual_tree
-    last = result.int_at("trees_found") - 1
-    expect ann.get("{study.path}/result/trees/{last}").int_at("changes") == 5
-    expect ann.get("{study.path}/result/trees/{last + 1}").status() == 404
-    expect ann.get(study.path).text_at("key.0.name") == "Indohyus"
-
-    _ = sign_up("bo")
-    expect score(ann, study, 0, "111").status() == 409
-    expect add_researcher(olga, study, "bo").status() == 409
-    expect olga.delete("{study.path}/researchers/ann").status() == 409
-    expect close(olga, study).status() == 409
   })
 }
 
@@ -692,81 +467,6 @@ test "the consensus lacks a group that an equally short tree lacks, though there
   })
 }
 
-test "a score that races with closing is either counted or refused" with scenarios {
-  with_server(() => {
-    olga = sign_up("olga")
-    study = create_whales(olga)
-    ann = recruit(olga, study, "ann")
-    _ = score(ann, study, 0, "000")
-    statuses = simulate(only: [], () => tasks.map_index(3, i => {
-      if i == 0 { score(ann, study, 1, "111").status() } else { close(olga, study).status() }
-    }))
-
-    expect statuses[1..].sorted() == [202, 409]
-    changes = await_result(olga, study).int_at("tree.changes")
-    expect (statuses[0] == 204 and changes == 3) or (statuses[0] == 409 and changes == 0)
-  })
-}
-
-test "whatever fails, a closed study gets its result" with scenarios {
-  with_server(() => {
-    olga = sign_up("olga")
-    study = create_whales(olga)
-    score_all(recruit(olga, study, "ann"), study, usual_rows)
-    reply = simulate(() => {
-      sent = close(olga, study)
-      wait(5s)
-      sent
-    })
-
-    if olga.get(study.path).text_at("status") == "open" {
-      expect reply.end is not :status(202)
-      expect close(olga, study).status() == 202
-    }
-
-    expect await_result(olga, study).text_at("tree.newick") == usual_tree
-  })
-}
-
-test "a closed study gets its result after the disk has been full for days" with scenarios {
-  with_server(() => {
-    olga = sign_up("olga")
-    study = create_whales(olga)
-    score_all(recruit(olga, study, "ann"), study, usual_rows)
-
-    // The closing is saved, and the result can't be.
-    set_disk_fault(:error_after(1))
-    expect close(olga, study).status() == 202
-    set_disk_fault(:full)
-    wait(120h)
-    expect olga.get(study.path).text_at("status") == "analyzing"
-
-    set_disk_fault(:ok)
-    expect await_result(olga, study).text_at("tree.newick") == usual_tree
-  })
-}
-
-test "only its organizer deletes a study, even while it's being analyzed" with scenarios {
-  with_server(() => {
-    olga = sign_up("olga")
-    (study, other) = (create_whales(olga), create_whales(olga))
-    ann = recruit(olga, study, "ann")
-    _ = add_researcher(olga, other, "ann")
-    for scored in [study, other] { score_all(ann, scored, usual_rows) }
-    expect ann.delete(study.path).status() == 403
-
-    statuses =
-      simulate(only: [], () => [close(olga, study).status(), olga.delete(study.path).status()])
-    expect statuses == [202, 204]
-    expect ann.get(study.path).status() == 404 and ann.get("{study.path}/result").status() == 404
-
-    _ = close(olga, other)
-    expect await_result(ann, other).text_at("tree.newick") == usual_tree
-    expect olga.delete(other.path).status() == 204
-    expect olga.get("/studies").int_at("studies.size") == 0
-  })
-}
-
 test "the team sees each revision in the record, with its note and entries" with scenarios {
   with_server(() => {
     Example { olga, ann, study, .. } = finished_example()
@@ -805,44 +505,6 @@ test "the team sees each revision in the record, with its note and entries" with
     ]
 
     expect sign_up("eve").get("{study.path}/revisions").status() == 404
-  })
-}
-
-// Sends this name as a title, a specimen, a feature, a bone, a state and a note, in that order.
-fn send_in_each_place(organizer: TestClient, finished: Setup, name: Str) -> List<Reply> {
-  bodies = [
-    study_body(name, whales, whale_features),
-    study_body("Whales", ["Dorudon", name], whale_features),
-    study_body("Whales", whales, [Feature { name, bone: "molar" }]),
-    study_body("Whales", whales, [Feature { name: "cusps", bone: name }]),
-    study_body("Whales", whales, [Feature { name: "cusps", bone: "molar", states: ["few", name] }]),
-  ]
-  bodies.map(body => organizer.post("/studies", body))
-    + [revise(organizer, finished, [agreeing(finished, 3, "cusps", :missing)], note: name)]
-}
-
-test "each control character or line break is refused as a line feed is, in every kind of name"
-    with scenarios {
-  (first, last) = each((0x00, 0x21), (0x7e, 0xa1), (0x2027, 0x202a))
-  with_server(() => {
-    Example { olga, study, .. } = finished_example()
-    refusals = send_in_each_place(olga, study, "a\nb")
-    expect refusals.map(reply => refused_field(reply)) == [
-      "title", "specimens[1]", "features[0].name", "features[0].bone", "features[0].states[1]",
-      "note",
-    ]
-
-    for code in first..=last {
-      symbol = Char.of(u32(code)) else panic("it's a character")
-      name = ["{symbol}ab", "a{symbol}b", "ab{symbol}"][code % 3]
-      replies = send_in_each_place(olga, study, name)
-      if unicode.category(symbol).label is "Cc" | "Zl" | "Zp" {
-        expect replies.map(reply => reply.body) == refusals.map(reply => reply.body)
-      } else {
-        expect replies.map(reply => reply.status()) == [201, 201, 201, 201, 201, 202]
-        await_revisions(olga, study)
-      }
-    }
   })
 }
 
