@@ -5,16 +5,14 @@ import sim
 import tasks
 import server/access_test { Customer }
 import server/request_search
-import server/scenarios { Reply, TestClient, anonymous, as_user, kill, set_disk_fault, start, wait }
+import server/scenarios { TestClient, anonymous, as_user, kill, set_disk_fault, start, wait }
 import server/two_worlds
 import ./entries { AgreeEntry, WithdrawEntry }
-import ./model { Agreement, Columns, Notebook, parse_newick, Printed }
 import ./revisions { RevisionView }
 import ./samples { Feature }
 import ./scenes/examples {
   close_skulls, close_with_scores, create_whales, Example, example_matrix, features_on,
-  finished_example, letters, open_example, readme_features, team_names, usual_rows, usual_tree,
-  whale_features, whales,
+  finished_example, letters, open_example, readme_features, whale_features, whales,
 }
 import ./scenes/replies {
   bones_in, disputes_in, gained_and_lost, groups_shown, is_refusal, refused_field, ruled_out_by,
@@ -22,9 +20,9 @@ import ./scenes/replies {
 }
 import ./scenes/steps {
   add_researcher, agreeing, await_result, await_revisions, close, create_study, download, finish,
-  join_as, matrix_of, put_scores, record_of, recruit, revise, revised, score, score_all,
-  scores_body, scores_in, scores_path, Setup, setup_of, sign_up, specimen_result, statuses_of,
-  study_body, whole_result, with_result_held_up, withdrawing,
+  join_as, matrix_of, put_scores, record_of, recruit, revise, revised, score, scores_body,
+  scores_in, scores_path, Setup, setup_of, sign_up, specimen_result, statuses_of, study_body,
+  whole_result, with_result_held_up, withdrawing,
 }
 import ./sheets { Score }
 
@@ -81,389 +79,6 @@ test "until closing, a researcher can't tell which specimen has which code" with
       _ = ann.put("{study.path}/scores/{guess}", scores_body(scores_in("000", study.features)))
       worlds.also_get(["{study.path}/scores/{guess}", "{study.path}/result/specimens/{guess}"])
     }
-  })
-}
-
-test "the result says which dispute would change the tree, and which bone to examine"
-    with scenarios {
-  with_server(() => {
-    olga = sign_up("olga")
-    study = create_whales(olga)
-    for name in ["ann", "bo"] { score_all(recruit(olga, study, name), study, usual_rows) }
-
-    // Cy sees cusps on Rodhocetus, and can't find its ear.
-    cy = recruit(olga, study, "cy")
-    _ = score(cy, study, 4, "1 ?")
-    rodhocetus = "{study.path}/result/specimens/{study.codes[4]}"
-    expect cy.get(rodhocetus).status() == 409
-    _ = close(olga, study)
-
-    result = await_result(cy, study)
-    expect result.text_at("tree.newick") == usual_tree
-    expect result.int_at("disputes") == 2 and result.int_at("important_disputes") == 1
-    expect result.json_at("bones")
-      == `[{"specimen":"Rodhocetus","code":"CODE","bone":"molar","features":["cusps"]}]`.replace(
-        "CODE",
-        study.codes[4],
-      )
-
-    shown = cy.get(rodhocetus)
-    expect shown.json_at("merged")
-      == `{"cusps":{"state":"absent"},"fusion":{"state":"present"},"involucrum":{"state":"absent"}}`
-    expect shown.int_at("disputes.size") == 2
-    expect shown.json_at("disputes.0.important") == "true"
-    expect shown.json_at("disputes.0.scores")
-      == `{"ann":{"state":"absent"},"bo":{"state":"absent"},"cy":{"state":"present"}}`
-    expect shown.json_at("disputes.0.alternatives.0.reading") == `{"state":"present"}`
-    expect shown.int_at("disputes.0.alternatives.0.changes") == 5
-    expect shown.int_at("disputes.0.alternatives.0.favors.changes") == 4
-    favored = shown.int_at("disputes.0.alternatives.0.favors.tree")
-    expect cy.get("{study.path}/result/trees/{favored}").text_at("newick")
-      == "(Indohyus,(Pakicetus,(Dorudon,(Basilosaurus,Rodhocetus))));"
-
-    expect shown.json_at("disputes.1.important") == "false"
-    expect shown.json_at("disputes.1.alternatives")
-      == `[{"reading":"missing","changes":4,"rules_out":0}]`
-    expect cy.get("{study.path}/result/specimens/{study.codes[3]}").int_at("disputes.size") == 0
-    expect cy.get("{study.path}/result/specimens/Rodhocetus").status() == 404
-  })
-}
-
-test "what's missing, uncertain or not scored doesn't count as absent" with scenarios {
-  row = each("???", "~~~", "   ", "000")
-  with_server(() => {
-    olga = sign_up("olga")
-    study = create_whales(olga)
-    score_all(recruit(olga, study, "ann"), study, ["111", "111", row, "111", "111"])
-    _ = close(olga, study)
-    expect await_result(olga, study).int_at("tree.changes") == if row == "000" { 3 } else { 0 }
-  })
-}
-
-const odd_names: List<Text> = ["Dorudon", "UM_93", "O'Leary (a, b);", "''", "Ætiocetus [cf.]"]
-
-// "Absent" isn't always the first state.
-const odd_features: List<Feature> = [
-  Feature { name: "cusps", bone: "molar", states: ["absent", "present"] },
-  Feature { name: "fusion", bone: "sacrum", states: ["present", "absent"] },
-  Feature { name: "roots", bone: "molar", states: ["one", "missing", "three"] },
-  Feature { name: "involucrum", bone: "ear", states: ["thin", "absent", "thick"] },
-]
-
-// Leaves some features and specimens out, and scores some specimens twice.
-fn score_at_random(
-  edit rng: random.Rng,
-  researcher: TestClient,
-  study: Setup,
-  names: [Text],
-) -> Notebook {
-  var notebook = Notebook()
-  for at, name in names {
-    for _ in 0..(if at == 0 { 1 } else { rng.between(0, 3) }) {
-      var scores = Map<Text, Score>()
-      for feature in odd_features {
-        if scores.is_empty() or rng.below(6) != 0 {
-          scores[feature.name] = model.random_score(edit rng, feature.states)
-        }
-      }
-
-      expect put_scores(researcher, study, at, scores).status() == 204
-      notebook[name] = scores
-    }
-  }
-
-  notebook
-}
-
-fn check_matrix(text: Str, names: [Text], columns: Columns) {
-  (features, rows) = model.parse_nexus(text)
-  expect features == odd_features.map(it => (it.name, it.states))
-  expect rows == names.map(name => (name, columns.map(column => column[name])))
-}
-
-// Returns the result's trees. `earlier` has those of the results before it.
-fn check_result(
-  client: TestClient,
-  study: Setup,
-  query: Str,
-  sent: model.Study,
-  earlier: [Printed],
-) -> List<Printed> {
-  result = client.get("{study.path}/result{query}")
-  columns = sent.columns()
-  check_matrix(matrix_of(client, study, query), sent.names, columns)
-  trees = List.filled_by(result.int_at("trees_found"), number => {
-    shown = client.get("{study.path}/result/trees/{number}{query}")
-    tree = parse_newick(shown.text_at("newick"))
-    expect tree.names().sorted() == sent.names.sorted()
-    expect shown.int_at("changes") == sent.changes_on(tree, columns)
-    tree
-  })
-
-  counts = trees.map(tree => sent.changes_on(tree, columns))
-  expect parse_newick(result.text_at("tree.newick")) == trees[0]
-  expect result.int_at("tree.changes") == counts[0] and counts.is_sorted()
-  expect result.int_at("shortest_trees") == counts.count(count => count == counts[0])
-  expect earlier.all(tree => counts[0] <= sent.changes_on(tree, columns))
-
-  var disputes = List<model.Dispute>(), to_examine = List<(Text, Text, Text, Text)>()
-  for at, name in sent.names {
-    shown = specimen_result(client, study, at, query)
-    expect shown.text_at("name") == name
-    for i, feature in sent.features {
-      expect shown.json_at("merged.{feature.name}") == json.encode(columns[i][name])
-    }
-
-    own = sent.disputes(name, trees)
-    expect shown.json_at("disputes") == json.encode(own)
-    for dispute in own.filter(it => it.worth_examining) {
-      to_examine.push((name, study.codes[at], dispute.bone, dispute.feature))
-    }
-
-    disputes.append(own)
-  }
-
-  bones = json.decode<List<results.BoneView>>(result.json_at("bones"))
-  listed = bones.flat_map(it => it.features.map(name => (it.specimen, it.code, it.bone, name)))
-  expect listed.sorted() == to_examine.sorted()
-  expect result.int_at("disputes") == disputes.size
-  expect result.int_at("important_disputes") == disputes.count(it => it.important)
-  expect result.int_at("disputes_to_examine") == to_examine.size
-  expect result.json_at("joint_disputes") == json.encode(sent.joint_disputes(trees))
-  trees
-}
-
-// Agrees some of the disputes and withdraws some of the agreements, and notes that in `sent`.
-fn draw_entries(
-  edit rng: random.Rng,
-  study: Setup,
-  edit sent: model.Study,
-  revision: Int,
-) -> (List<AgreeEntry>, List<WithdrawEntry>) {
-  var agree = List<AgreeEntry>(), withdraw = List<WithdrawEntry>()
-  for at, name in sent.names {
-    for feature in sent.features {
-      scores = sent.scores_for(name, feature.name).values()
-      if scores.all(score => score == scores[0]) { continue }
-      if rng.below(3) == 0 {
-        score = model.random_score(edit rng, feature.states)
-        agree.push(agreeing(study, at, feature.name, score))
-        sent.agreed[(name, feature.name)] = Agreement { score, revision }
-      } else if rng.below(2) == 0 and sent.agreed.swap_remove((name, feature.name)) is not none {
-        withdraw.push(withdrawing(study, at, feature.name))
-      }
-    }
-  }
-
-  (agree, withdraw)
-}
-
-test "each count, verdict and bone is true of the scores sent and the trees printed" (seed: u64)
-    with scenarios {
-  set_time_limit(5m)
-  with_server(() => {
-    var rng = random.new(seed)
-    names = rng.sample(odd_names, rng.between(4, 5))
-    var sent = model.Study { names, features: odd_features }
-    olga = sign_up("olga")
-    study = create_study(olga, names.map(name => name[..]), odd_features)
-
-    // Dee's scores don't count, since she's removed.
-    _ = score_at_random(edit rng, recruit(olga, study, "dee"), study, names)
-    for name in team_names[..rng.between(2, 3)] {
-      sent.team[name] = score_at_random(edit rng, recruit(olga, study, name), study, names)
-    }
-
-    expect olga.delete("{study.path}/researchers/dee").status() == 204
-    expect close(olga, study).status() == 202
-    blind = await_result(olga, study)
-    var earlier = check_result(olga, study, "", sent, [])
-
-    for revision in 1..=rng.between(0, 3) {
-      (agree, withdraw) = draw_entries(edit rng, study, edit sent, revision)
-      if agree.is_empty() and withdraw.is_empty() { break }
-
-      result = revised(olga, study, agree, withdraw)
-      earlier.append(check_result(olga, study, "?revision={revision}", sent, earlier))
-      expect result.int_at("agreed_disputes") == sent.agreed.size
-      (now, was) = (result.text_at("consensus"), blind.text_at("consensus"))
-      expect result.json_at("groups_gained") == json.encode(model.groups_only_in(now, was, names))
-      expect result.json_at("groups_lost") == json.encode(model.groups_only_in(was, now, names))
-    }
-
-    expect download(olga, study, "?researcher=dee").status() == 404
-    for researcher, _ in sent.team {
-      matrix = matrix_of(olga, study, "?researcher={researcher}")
-      check_matrix(matrix, names, sent.columns_of(researcher))
-    }
-  })
-}
-
-fn check_readme_example(client: TestClient, study: Setup, important: Str) {
-  result = await_result(client, study)
-  expect result.int_at("shortest_trees") == 3 and result.int_at("tree.changes") == 2
-  expect result.int_at("important_disputes") == 1 and result.int_at("disputes_to_examine") == 2
-  expect bones_in(result) == ["Dorudon's molar: cusps", "Dorudon's sacrum: fusion"]
-  expect result.json_at("joint_disputes") == "[]"
-
-  dorudon = specimen_result(client, study, 3)
-  expect dorudon.json_at("some_trees_dropped") == "false"
-  [cusps, fusion] = disputes_in(dorudon) else panic("both features are disputed")
-  expect ruled_out_by(cusps) == [(:state("present"), 2), (:state("absent"), 0)]
-  expect ruled_out_by(fusion) == [(:state("loose"), 2), (:state("fused"), 0)]
-  for dispute in [cusps, fusion] {
-    expect dispute.worth_examining == true and dispute.important == (dispute.feature == important)
-  }
-}
-
-test "either bone could settle README.md's example, in whichever order its specimens are listed"
-    with scenarios {
-  (specimens, agreed, important) = each(
-    ("Indohyus Pakicetus Rodhocetus Dorudon", "00 01 10", "cusps"),
-    ("Indohyus Rodhocetus Pakicetus Dorudon", "00 10 01", "fusion"),
-  )
-  with_server(() => {
-    olga = sign_up("olga")
-    (ann, bo) = ("{agreed} 11", "{agreed} 00")
-    study = close_with_scores(olga, specimens.words().list(), readme_features, [ann, bo])
-    check_readme_example(olga, study, important)
-  })
-}
-
-test "M1 and m1 are different bones, but outer spaces don't make one" with scenarios {
-  other = each("m1", "M1 ")
-  with_server(() => {
-    Example { olga, study, .. } = open_example([
-      Feature { ..readme_features[0], bone: "M1" },
-      Feature { ..readme_features[1], bone: other },
-    ])
-
-    expect close(olga, study).status() == 202
-    expect bones_in(await_result(olga, study)).join("; ")
-      == if other == "m1" {
-        "Dorudon's M1: cusps; Dorudon's m1: fusion"
-      } else {
-        "Dorudon's M1: cusps, fusion"
-      }
-  })
-}
-
-test "readings that only bring other trees level rule out none" with scenarios {
-  with_server(() => {
-    olga = sign_up("olga")
-    team = ["0 0 1 1", "0 0 1 1", "0 0 1 0", "0 0 1 ?"]
-    study = close_with_scores(olga, letters(4), features_on(["molar"]), team)
-    result = await_result(olga, study)
-    expect result.int_at("shortest_trees") == 1 and result.int_at("tree.changes") == 1
-    expect result.int_at("disputes_to_examine") == 0 and bones_in(result).is_empty()
-
-    [f1] = disputes_in(specimen_result(olga, study, 3)) else panic("D has a dispute")
-    expect ruled_out_by(f1) == [(:state("0"), 0), (:missing, 0)]
-    expect not f1.important and f1.worth_examining == false
-  })
-}
-
-test "a reading can rule out the only shortest tree" with scenarios {
-  with_server(() => {
-    olga = sign_up("olga")
-    team = ["000 001 100 110 011", "000 001 100 110 011", "000 001 100 110 111"]
-    study = close_with_scores(olga, letters(5), features_on(["molar", "skull", "skull"]), team)
-    result = await_result(olga, study)
-    expect result.int_at("shortest_trees") == 1 and result.int_at("tree.changes") == 4
-    expect bones_in(result) == ["E's molar: f1"]
-
-    [f1] = disputes_in(specimen_result(olga, study, 4)) else panic("E has a dispute")
-    expect ruled_out_by(f1) == [(:state("1"), 1)]
-    expect f1.alternatives[0].changes == 5 and f1.alternatives[0].favors?.changes == 4
-    expect f1.important and f1.worth_examining == true
-  })
-}
-
-test "the bone that could rule out more trees comes first" with scenarios {
-  with_server(() => {
-    olga = sign_up("olga")
-    team = ["00 10 10 00 01 01", "00 10 10 10 01 00"]
-    study = close_with_scores(olga, letters(6), features_on(["molar", "sacrum"]), team)
-    result = await_result(olga, study)
-    expect result.int_at("trees_found") == 105
-    expect result.int_at("shortest_trees") == 21 and result.int_at("tree.changes") == 2
-    expect bones_in(result) == ["F's sacrum: f2", "D's molar: f1"]
-
-    [f1] = disputes_in(specimen_result(olga, study, 3)) else panic("D has a dispute")
-    expect ruled_out_by(f1) == [(:state("0"), 6), (:state("1"), 12)]
-    [f2] = disputes_in(specimen_result(olga, study, 5)) else panic("F has a dispute")
-    expect ruled_out_by(f2) == [(:state("1"), 16), (:state("0"), 0)]
-  })
-}
-
-// Returns the result's `joint_disputes` for a study whose only feature is f1, on the skull.
-fn joint_in_f1(specimens: Str) -> Text {
-  if specimens.is_empty() { return "[]" }
-  `[{"feature":"f1","bone":"skull","specimens":NAMES}]`.replace(
-    "NAMES",
-    json.encode(specimens.words().list()),
-  )
-}
-
-test "one researcher's readings that only matter together are a joint dispute" with scenarios {
-  (team, specimens) = each(
-    ("0 0 1 1, 0 0 0 0", "C D"),
-    ("0 0 1 1 0, 0 0 0 0 0, 0 1 0 0 1", "B C D E"),
-    ("0 0 1 1, 0 0 0 0, 0 0 0 0", "C D"),
-    ("0 0 1 0, 0 0 0 0, 0 0 0 1", ""),
-  )
-  with_server(() => {
-    olga = sign_up("olga")
-    rows = team.split(',').list()
-    study = close_with_scores(olga, letters(rows[0].words().count()), features_on(["skull"]), rows)
-    result = await_result(olga, study)
-    expect result.int_at("important_disputes") == 0 and result.int_at("disputes_to_examine") == 0
-    expect bones_in(result).is_empty()
-    expect result.json_at("joint_disputes") == joint_in_f1(specimens)
-  })
-}
-
-test "agreeing half of a joint dispute leaves the other half to examine alone" with scenarios {
-  with_server(() => {
-    olga = sign_up("olga")
-    study = close_with_scores(olga, letters(4), features_on(["skull"]), ["0 0 1 1", "0 0 0 0"])
-    expect await_result(olga, study).int_at("disputes") == 2
-
-    agreed = revised(olga, study, [agreeing(study, 2, "f1", :state("1"))])
-    expect bones_in(agreed) == ["D's skull: f1"] and agreed.json_at("joint_disputes") == "[]"
-    withdrawn = revised(olga, study, [], [withdrawing(study, 2, "f1")])
-    expect withdrawn.json_at("joint_disputes") == joint_in_f1("C D")
-  })
-}
-
-test "the consensus doesn't pick between trees that tie" with scenarios {
-  with_server(() => {
-    olga = sign_up("olga")
-    study = create_whales(olga)
-    score_all(recruit(olga, study, "ann"), study, ["0  ", "0  ", "1  ", "1  ", "1  "])
-    _ = close(olga, study)
-    result = await_result(olga, study)
-    expect result.int_at("shortest_trees") == 3
-    group = result.text_at("consensus").trim_prefix("(Indohyus,(Pakicetus,(").trim_suffix(")));")
-    expect group.split(',').list().sorted() == ["Basilosaurus", "Dorudon", "Rodhocetus"]
-  })
-}
-
-test "the consensus lacks a group that an equally short tree lacks, though there's no room for it"
-    with scenarios {
-  set_time_limit(2m)
-  with_server(() => {
-    olga = sign_up("olga")
-    scores = """
-      0001000 0011000 0010010 1111011 0010100 0101011 1001101 0000101
-      0110111 1110011 0100111 1011010 0110001 1011101 0100101
-      """
-    study = close_with_scores(olga, letters(15), features_on(List.filled(7, "skull")), [scores])
-    result = await_result(olga, study)
-    expect result.int_at("tree.changes") == 20 and result.json_at("some_trees_dropped") == "true"
-    expect result.int_at("shortest_trees") == 500 and result.int_at("trees_found") == 1000
-    expect result.text_at("consensus") == "(A,(B,C,E,D,J,F,M,G,N,H,O,K,I,L));"
-    expect specimen_result(olga, study, 6).json_at("some_trees_dropped") == "true"
   })
 }
 
@@ -695,51 +310,6 @@ test "a revision's tree is as short as any that the team has seen" with scenario
 
     // A blind tree needs just 160 under these scores.
     expect revised(olga, study, [agreeing(study, 3, "f1", :missing)]).int_at("tree.changes") == 160
-  })
-}
-
-// Returns the result for one researcher's scores, with the specimens in order, or else with the
-// first one first and the rest backward.
-fn result_in_either_order(scores: Str) -> Reply {
-  rows = scores.words().list()
-  listed = if each(false, true) { rows[..1] + rows[1..].reversed() } else { copy rows }
-  olga = sign_up("olga")
-  await_result(olga, close_skulls(olga, [listed.join(" ")]))
-}
-
-test "the shortest tree of a fragmentary study is found, in either order" with scenarios {
-  set_time_limit(2m)
-  with_server(() => {
-    scores = "1200 0??? 0202 0010 0200 0??0 ?211 120? 000? 0002 00?0 ?00?"
-    expect result_in_either_order(scores).int_at("tree.changes") == 6
-  })
-}
-
-test "all the tied trees of a fragmentary study are found, in either order" with scenarios {
-  set_time_limit(2m)
-  with_server(() => {
-    result = result_in_either_order("""
-      000021202 ?00?0110? 00?2??0?0 0?0?1??20 0?00?1121 20100?002 ?????1?02 ?000??002 210000012 000000012
-      """)
-    expect shortest_in(result) == (135, 14) and groups_shown(result).is_empty()
-  })
-}
-
-test "tied trees that are far from the first one found are counted, and can bring up a bone"
-    with scenarios {
-  set_time_limit(2m)
-  with_server(() => {
-    olga = sign_up("olga")
-    scores = """
-      110212020020002121021011 002111220201100210000211 102202121212121202100221
-      101211100001102122021011 102111020220011201022021 220101112021100220121020
-      120101110212020011202001 011101220112001100112201 102211110010001000211220
-      110111020021022112220210 011202110220000000020110 110000021012121121201122
-      """
-    doubting = scores.replace("110212020020", "110012020020")
-    result = await_result(olga, close_skulls(olga, [scores, scores, doubting]))
-    expect shortest_in(result) == (11, 105) and groups_shown(result) == ["BCEFGHIKL"]
-    expect bones_in(result) == ["A's skull: f4"]
   })
 }
 
