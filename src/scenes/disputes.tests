@@ -4,8 +4,8 @@ import server/scenarios { TestClient }
 import /src/main { with_server }
 import /src/samples { Feature }
 import ./examples {
-  close_with_scores, create_whales, Example, features_on, letters, open_example, readme_features,
-  usual_rows, usual_tree,
+  close_skulls, close_with_scores, create_whales, Example, features_on, letters, open_example,
+  readme_features, usual_rows, usual_tree,
 }
 import ./replies { bones_in, disputes_in, ruled_out_by }
 import ./steps {
@@ -192,5 +192,39 @@ test "agreeing half of a joint dispute leaves the other half to examine alone" w
     expect bones_in(agreed) == ["D's skull: f1"] and agreed.json_at("joint_disputes") == "[]"
     withdrawn = revised(olga, study, [], [withdrawing(study, 2, "f1")])
     expect withdrawn.json_at("joint_disputes") == joint_in_f1("C D")
+  })
+}
+
+test "each feature has its own joint dispute, and agreeing one leaves the other" with scenarios {
+  with_server(() => {
+    olga = sign_up("olga")
+    features = features_on(["molar", "ear", "sacrum"], states: 3)
+    study = close_with_scores(olga, letters(4), features, ["000 001 100 101", "000 000 000 000"])
+    f1 = `{"feature":"f1","bone":"molar","specimens":["C","D"]}`
+    f3 = `{"feature":"f3","bone":"sacrum","specimens":["B","D"]}`
+    blind = await_result(olga, study)
+    expect blind.int_at("disputes") == 4 and bones_in(blind).is_empty()
+    expect blind.json_at("joint_disputes") == "[{f1},{f3}]"
+
+    agreed = revised(olga, study, [agreeing(study, 2, "f1", :state("0"))])
+    expect bones_in(agreed).is_empty() and agreed.json_at("joint_disputes") == "[{f3}]"
+  })
+}
+
+test "readings that are merged as missing can be a joint dispute" with scenarios {
+  with_server(() => {
+    olga = sign_up("olga")
+    result = await_result(olga, close_skulls(olga, ["0 0 1 1", "0 0 ? ?"]))
+    expect result.int_at("tree.changes") == 0
+    expect result.json_at("joint_disputes") == joint_in_f1("C D")
+  })
+}
+
+test "two researchers' readings aren't tried together" with scenarios {
+  with_server(() => {
+    olga = sign_up("olga")
+    result = await_result(olga, close_skulls(olga, ["? ? 1 1", "0 0 ? ?"]))
+    expect result.int_at("disputes") == 4 and bones_in(result).is_empty()
+    expect result.json_at("joint_disputes") == "[]"
   })
 }

@@ -2,7 +2,8 @@
 import server/scenarios { TestClient }
 import /src/samples { Feature }
 import ./steps {
-  close, create_study, finish, recruit, score_all, Setup, setup_of, sign_up, study_body,
+  await_result, close, create_study, finish, recruit, score_all, Setup, setup_of, sign_up,
+  study_body,
 }
 
 pub const whales = ["Indohyus", "Pakicetus", "Dorudon", "Basilosaurus", "Rodhocetus"]
@@ -109,4 +110,11 @@ pub fn close_skulls(organizer: TestClient, team: [Str]) -> Setup {
   rows = team[0].words().list()
   features = features_on(List.filled(rows[0].size, "skull"), states: 3)
   close_with_scores(organizer, letters(rows.size), features, team)
+}
+
+// Returns a finished study of such skulls, with the scores of the example in README.md.
+pub fn finished_skulls(organizer: TestClient) -> Setup {
+  study = close_skulls(organizer, ["00 01 10 11", "00 01 10 00"])
+  _ = await_result(organizer, study)
+  study
 }

@@ -1,10 +1,10 @@
-// Query names that a route doesn't take.
+// Queries that are misspelled or repeat a name.
 import random
 import server/scenarios
 import /src/main { with_server }
-import ./examples { Example, example_matrix, finished_example, open_example }
+import ./examples { Example, example_matrix, finished_example, finished_skulls, open_example }
 import ./replies { refused_field }
-import ./steps { agreeing, finish, matrix_of, revised, sign_up }
+import ./steps { agreeing, download, finish, matrix_of, revised, sign_up }
 
 test "a misspelled query is refused, and doesn't get the blind result's answer" with scenarios {
   with_server(() => {
@@ -61,6 +61,28 @@ test "a result or a matrix is refused first for the first query name that it doe
           expect refused_field(reply) == name
         }
       }
+    }
+  })
+}
+
+test "a query name that's given twice is refused" with scenarios {
+  with_server(() => {
+    olga = sign_up("olga")
+    study = finished_skulls(olga)
+    _ = revised(olga, study, [agreeing(study, 3, "f1", :state("0"))])
+    expect refused_field(olga.get("{study.path}/result?revision=1&revision=0")) == "revision"
+    expect refused_field(download(olga, study, "?researcher=ann&researcher=bo")) == "researcher"
+  })
+}
+
+test "a study and its record of revisions are shown whatever the query is" with scenarios {
+  with_server(() => {
+    olga = sign_up("olga")
+    study = finished_skulls(olga)
+    _ = revised(olga, study, [agreeing(study, 3, "f1", :state("0"))])
+    for route in ["", "/revisions"] {
+      reply = olga.get("{study.path}{route}?x=1")
+      expect reply.status() == 200 and reply.body == olga.get("{study.path}{route}").body
     }
   })
 }

@@ -6,11 +6,11 @@ import /src/entries { AgreeEntry, WithdrawEntry }
 import /src/main { with_server }
 import /src/revisions { RevisionView }
 import /src/sheets { Score }
-import ./examples { create_whales, Example, finished_example }
+import ./examples { create_whales, Example, finished_example, finished_skulls }
 import ./replies { is_refusal, refused_field, shortest_in }
 import ./steps {
-  agreeing, await_revisions, close, record_of, recruit, revise, revised, score, Setup, sign_up,
-  specimen_result, statuses_of, whole_result, with_result_held_up, withdrawing,
+  agreeing, await_revisions, close, log_in, matrix_of, record_of, recruit, revise, revised, score,
+  Setup, sign_up, specimen_result, statuses_of, whole_result, with_result_held_up, withdrawing,
 }
 
 test "the team sees each revision in the record, with its note and entries" with scenarios {
@@ -51,6 +51,16 @@ test "the team sees each revision in the record, with its note and entries" with
     ]
 
     expect sign_up("eve").get("{study.path}/revisions").status() == 404
+  })
+}
+
+test "an uncertain score is recorded with each state once, in the feature's order" with scenarios {
+  with_server(() => {
+    olga = sign_up("olga")
+    study = finished_skulls(olga)
+    _ = revised(olga, study, [agreeing(study, 3, "f1", :uncertain(["2", "0", "2"]))])
+    expect record_of(olga, study)[0].agree == [agreeing(study, 3, "f1", :uncertain(["0", "2"]))]
+    expect matrix_of(olga, study, "?revision=1").lines().has(`'D' {02}{01}`)
   })
 }
 
@@ -95,6 +105,20 @@ test "a revision with a wrong entry is refused, and nothing of it is saved" with
     expect revise(olga, study, [], [withdrawn]).int_at("revision") == 2
     await_revisions(olga, study)
     expect refused_field(revise(olga, study, [], [withdrawn])) == "withdraw[0]"
+  })
+}
+
+test "a revision's form is checked before who sent it, and its entries after" with scenarios {
+  with_server(() => {
+    olga = sign_up("olga")
+    study = finished_skulls(olga)
+    (ann, eve) = (log_in("ann"), sign_up("eve"))
+    for client in [olga, ann, eve] { expect revise(client, study, []).status() == 400 }
+
+    unknown = [AgreeEntry { code: "NOSUCH", feature: "f1", score: :state("0") }]
+    expect refused_field(revise(olga, study, unknown)) == "agree[0]"
+    expect is_refusal(revise(ann, study, unknown), 403, "not_organizer")
+    expect revise(eve, study, unknown).status() == 404
   })
 }
 

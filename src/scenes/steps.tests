@@ -12,6 +12,12 @@ pub fn sign_up(name: Str) -> TestClient {
   as_user(name).with_login(anonymous().post("/join", "name={name}&password={name}+password", :form))
 }
 
+// Returns a client with a new token.
+pub fn log_in(name: Str) -> TestClient {
+  as_user(name)
+    .with_login(anonymous().post("/login", "name={name}&password={name}+password", :form))
+}
+
 pub fn join_as(name: Str) -> Reply {
   anonymous()
     .post("/join", json.object().put("name", name).put("password", "a long password").finish())

@@ -145,6 +145,20 @@ test "a member's studies are listed in pages" with scenarios {
   })
 }
 
+test "a member organizes up to 200 studies, and deleting one makes room" with scenarios {
+  with_server(() => {
+    olga = sign_up("olga")
+    created = List.filled_by(200, _ => create_whales(olga))
+    body = study_body("Whales", whales, whale_features)
+    refused = olga.post("/studies", body)
+    expect refused.status() == 409
+      and refused.text_at("message") == "You organize too many studies."
+
+    expect olga.delete(created[0].path).status() == 204
+    expect olga.post("/studies", body).status() == 201
+  })
+}
+
 test "only its organizer deletes a study, even while it's being analyzed" with scenarios {
   with_server(() => {
     olga = sign_up("olga")

@@ -2,8 +2,26 @@
 import server/scenarios { Reply }
 import /src/main { with_server }
 import ./examples { close_skulls, close_with_scores, create_whales, features_on, letters }
-import ./replies { bones_in, groups_shown, shortest_in }
+import ./replies { bones_in, disputes_in, groups_shown, ruled_out_by, shortest_in }
 import ./steps { await_result, close, recruit, score_all, sign_up, specimen_result }
+
+test "two specimens have just one tree, which no reading rules out" with scenarios {
+  with_server(() => {
+    olga = sign_up("olga")
+    study = close_skulls(olga, ["0 1", "0 0"])
+    result = await_result(olga, study)
+    expect result.text_at("tree.newick") == "(A,B);" and result.text_at("consensus") == "(A,B);"
+    expect result.int_at("tree.changes") == 0 and result.int_at("trees_found") == 1
+    expect result.int_at("disputes") == 1 and bones_in(result).is_empty()
+
+    [f1] = disputes_in(specimen_result(olga, study, 1)) else panic("B has a dispute")
+    expect ruled_out_by(f1) == [(:state("1"), 0), (:state("0"), 0)]
+    expect f1.alternatives.map(it => it.changes) == [1, 0]
+    for number in ["1", "-1", "one"] {
+      expect olga.get("{study.path}/result/trees/{number}").status() == 404
+    }
+  })
+}
 
 test "what's missing, uncertain or not scored doesn't count as absent" with scenarios {
   row = each("???", "~~~", "   ", "000")
