@@ -1,8 +1,8 @@
-// Writes trees in the Newick format, which tree viewers read, and compares their consensuses.
+// Writes trees in the Newick format, which tree viewers read.
 part proofs/newick
 
 import ./quotes { in_quotes, quoted, quoted_reads_back, read_quoted, with_quotes_doubled }
-import ./trees { Group, Tree }
+import ./trees { Tree }
 
 // A tree as a viewer reads it, with a name at each tip.
 pub spec data Clade = named([u8]) | pair(Clade, Clade)
@@ -62,57 +62,8 @@ fn branching(tree: Tree, names: [Text]) -> Text {
   }
 }
 
-// Writes the tree with just these of its groups.
-pub fn consensus(tree: Tree, groups: Set<Group>, names: [Text]) -> Text {
-  "{subtree(tree, groups, names)};"
-}
-
-// Returns the groups that the consensus `shown` has and `other` lacks. Smaller ones come first, and
-// then the one with the earlier specimen where they first differ.
-pub fn groups_only_in(shown: Str, other: Str, names: [Text]) -> List<Group> {
-  read_groups(shown, names)
-    .difference(read_groups(other, names))
-    .keys()
-    .sorted_by(group => (group.size, group))
-}
-
-// Reads the text that `consensus` wrote. An old result's groups can't be worked out again from its
-// trees, since the rule for them has changed.
-fn read_groups(text: Str, names: [Text]) -> Set<Group> {
-  labels = names.map(name => label(name))
-  var found = Set<Group>(), tips = List<Size>(), opened = List<Size>()
-  var start = 0, is_quoted = false
-  for at, byte in text.bytes {
-    // A quote inside a name is doubled, so it closes and opens again.
-    if byte == '\'' { is_quoted = not is_quoted }
-    if is_quoted or byte is not '(' | ',' | ')' { continue }
-    if start < at {
-      tips.push(labels.find_where(it => it == text[start..at]) else panic("a tip is a specimen"))
-    }
-
-    start = at + 1
-    if byte == '(' { opened.push(tips.size) }
-    if byte == ')' {
-      first = opened.pop() else panic("the parentheses match")
-      found.add(tips[first..].sorted())
-    }
-  }
-
-  found
-}
-
-fn subtree(tree: Tree, shared: Set<Group>, names: [Text]) -> Text {
-  match tree {
-    :tip(specimen) => label(names[specimen])
-    :fork(left, right) => {
-      members = "{subtree(left, shared, names)},{subtree(right, shared, names)}"
-      if shared.has(tree.specimens().sorted()) { "({members})" } else { members }
-    }
-  }
-}
-
 // Even an underscore needs quotes, since without them it stands for a space.
-fn label(name: Str) -> Text {
+pub fn label(name: Str) -> Text {
   claim result.bytes == written(:named(name.bytes))
 
   if name.bytes.all(byte => byte.is_letter() or byte.is_digit()) { return name }
@@ -121,10 +72,3 @@ fn label(name: Str) -> Text {
 
 expect newick(:fork(:tip(0), :fork(:tip(2), :tip(1))), ["Dorudon", "O'Leary (a, b)", "UM_93"])
   == "(Dorudon,('UM_93','O''Leary (a, b)'));"
-
-test "a consensus leaves unresolved what the trees disagree on" {
-  first: Tree = :fork(:tip(0), :fork(:tip(1), :fork(:tip(2), :fork(:tip(3), :tip(4)))))
-  second: Tree = :fork(:tip(0), :fork(:tip(1), :fork(:fork(:tip(2), :tip(4)), :tip(3))))
-  expect consensus(first, trees.shared_groups([first, second]), ["A", "B", "C", "D", "E"])
-    == "(A,(B,(C,D,E)));"
-}

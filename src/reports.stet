@@ -5,16 +5,14 @@ import ./analysis {
   is_important_count, Votes, worth_is_true,
 }
 import ./bones { are_grouped_and_ranked, is_listed, list_those_worth_examining }
-import ./branches { Branches }
+import ./consensus { are_shared }
 import ./design { Feature }
 import ./joint {
   are_joint_disputes, counted_is_tried, is_counted, is_tried, joint_disputes, Notebook,
 }
-import ./newick
-import ./profiles { changes_on, profiles_of }
 import ./readings { is_disagreement }
 import ./state { Findings, Outcome, State }
-import ./trees { Group, length, shared_groups, Tree }
+import ./trees { Group, Tree }
 
 // What a result's rows were worked out from. It isn't stored, and only claims read it.
 pub data Basis {
@@ -144,7 +142,7 @@ pub fn report_on(
   claim every tree in earlier { result.basis.analysis.is_as_short_as(tree) }
   claim any groups: Set<Group> {
     are_shared(groups, result.basis.analysis, earlier)
-      and result.outcome.consensus == newick.consensus(result.trees[0].tree, groups, names)
+      and result.outcome.consensus == consensus.written(result.trees[0].tree, groups, names)
   }
 
   // src/closing.stet proves this condition of the scores that it passes.
@@ -162,10 +160,10 @@ pub fn report_on(
     }
   }
 
-  groups = consensus_groups(found, earlier, names.size)
+  groups = consensus.groups_to_show(found, earlier, names.size)
   outcome = Outcome {
     shortest_count: found.trees.count(it => it.changes == found.trees[0].changes),
-    consensus: newick.consensus(found.trees[0].tree, groups, names),
+    consensus: consensus.written(found.trees[0].tree, groups, names),
     is_truncated: found.is_truncated,
     dispute_count: blind.sum(column => column.count(readings => is_disagreement(readings))),
     bones: bones.to_examine(found.trials, features),
@@ -179,41 +177,6 @@ pub fn report_on(
     findings: findings_of(found, names.size),
     basis: proof_only(Basis { blind, team, agreed, votes, analysis: found }),
   }
-}
-
-// Whether the tied trees all have these groups, and so does each earlier tree that ties with them.
-spec fn are_shared(groups: Set<Group>, found: Analysis, earlier: [Tree]) -> Bool {
-  found.trees.size > 0 and every group in groups {
-    (every it in found.trees {
-      it.changes != found.trees[0].changes or it.tree.has_group(group)
-    })
-      and every tree in earlier {
-        length(tree, found.columns) != found.trees[0].changes or tree.has_group(group)
-      }
-  }
-}
-
-// The search may have had no room for some equally short trees, so those one move away count too,
-// and so do those in earlier results.
-fn consensus_groups(found: Analysis, earlier: [Tree], specimens: Size) -> Set<Group> {
-  claim are_shared(result, found, earlier)
-
-  fewest = found.trees[0].changes
-  tied = found.trees.filter(it => it.changes == fewest).map(it => it.tree)
-  tips = profiles_of(found.columns, specimens)
-  var weak = Set<Group>()
-  for tree in tied { weak.extend(Branches.of(tree, specimens).weak_groups(tips)) }
-
-  var tied_earlier = List<Tree>()
-  for at, tree in earlier {
-    invariant every done in earlier[..at] {
-      length(done, found.columns) != fewest or tied_earlier.has(done)
-    }
-
-    if changes_on(tree, tips, found.columns) == fewest { tied_earlier.push(tree) }
-  }
-
-  shared_groups(tied + tied_earlier).difference(weak)
 }
 
 fn findings_of(found: Analysis, specimens: Size) -> List<Findings> {

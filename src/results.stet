@@ -8,9 +8,10 @@ import ./access { Viewer }
 import ./agreements { Agreements, are_in_force }
 import ./analysis { Analysis, FoundTree }
 import ./bones { Bone }
+import ./consensus { groups_only_in }
 import ./design { Feature, Specimen }
 import ./joint { JointDispute }
-import ./newick { groups_only_in, newick, spells }
+import ./newick { newick, spells }
 import ./queries
 import ./readings { is_disagreement }
 import ./reports { Basis }

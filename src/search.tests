@@ -1,3 +1,4 @@
+import ./consensus
 import ./samples { columns_of, every_tree, random_columns, random_tree }
 
 test "on small studies it finds a tree that's as short as any" {
@@ -108,7 +109,7 @@ test "it says when more trees tie than it can keep" {
 
 fn groups_of_the_tied(found: Candidates, columns: [Column]) -> Set<trees.Group> {
   fewest = total_changes(found.trees[0], columns)
-  trees.shared_groups(found.trees.filter(tree => total_changes(tree, columns) == fewest))
+  consensus.shared_groups(found.trees.filter(tree => total_changes(tree, columns) == fewest))
 }
 
 test "where it can't keep all the tied trees, it keeps those that lack the others' groups" {

@@ -62,18 +62,6 @@ pub fn Tree.has_each_once(self, specimens: Size) -> Bool {
   @specimens().sorted() == everyone
 }
 
-// Returns the groups that all of the trees have. They must be rooted beside the same specimen.
-pub fn shared_groups(trees: [Tree]) -> Set<Group> {
-  require trees.size > 0
-  claim every group in result {
-    every tree in trees { tree.has_group(group) }
-  }
-
-  var shared = Set.of(trees[0].groups())
-  for tree in trees[1..] { shared = shared.intersection(Set.of(tree.groups())) }
-  shared
-}
-
 // One feature's reading for each specimen.
 pub type Column = List<Reading>
 
