@@ -95,14 +95,14 @@ pub spec fn are_joint_disputes(
 
   are_in_order(listed) and every feature: Size {
     every specimen: Size {
-      is_listed(listed, feature, specimen) == any notebook in team {
+      has_entry_for(listed, feature, specimen) == any notebook in team {
         is_in_joint_dispute(notebook, agreed, found, feature, specimen)
       }
     }
   }
 }
 
-spec fn is_listed(listed: [JointDispute], feature: Size, specimen: Size) -> Bool {
+spec fn has_entry_for(listed: [JointDispute], feature: Size, specimen: Size) -> Bool {
   any entry in listed { entry.feature == feature and entry.specimens.has(specimen) }
 }
 
@@ -174,10 +174,10 @@ fn gather(by_researcher: [List<List<Size>>], columns: [Column]) -> List<JointDis
   claim are_in_order(result)
   claim every feature: Size {
     every specimen: Size {
-      is_listed(result, feature, specimen)
+      has_entry_for(result, feature, specimen)
         == (feature < columns.size
           and specimen < columns[feature].size
-          and any own in by_researcher { names(own, feature, specimen) })
+          and any own in by_researcher { has_specimen(own, feature, specimen) })
     }
   }
 

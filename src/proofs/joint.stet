@@ -28,7 +28,7 @@ spec fn has_exact_counts(found: Analysis) -> Bool {
   }
 }
 
-spec fn names(by_feature: [List<Size>], feature: Size, specimen: Size) -> Bool {
+spec fn has_specimen(by_feature: [List<Size>], feature: Size, specimen: Size) -> Bool {
   feature < by_feature.size and by_feature[feature].has(specimen)
 }
 
@@ -41,7 +41,7 @@ spec fn are_involved(
 ) -> Bool {
   every feature: Size {
     every specimen: Size {
-      names(by_feature, feature, specimen)
+      has_specimen(by_feature, feature, specimen)
         == is_in_joint_dispute(notebook, agreed, found, feature, specimen)
     }
   }
