@@ -8,11 +8,9 @@ import server/jobs
 import server/saved_state { Tx }
 import server/verbs { Verbs }
 import ./access { Viewer }
-import ./analysis { Votes }
-import ./joint { Notebook }
-import ./readings { Reading }
+import ./notebooks { Notebook }
 import ./reports { Report, report_on }
-import ./state { database, notebooks_are_counted, State, Status, Study }
+import ./state { database, State, Status, Study }
 import ./trees { Tree }
 
 // A job holds a study's id, and is owned by its organizer. A study has at most one at a time, since
@@ -61,35 +59,6 @@ pub fn close_study(edit state: State, tx: Tx, id: Str) -> Response {
 }
 
 // Specimens are in the order of the key.
-fn collect_votes(state: State, viewer: Viewer) -> List<Votes> {
-  proved require viewer.is_of(state, viewer.study_id) and viewer.study.is_closed
-  claim state.has_votes(viewer.study_id, result)
-
-  by_specimen =
-    viewer.revealed_specimens(state).map(specimen => votes_on(state, viewer, specimen.code))
-  List.filled_by(
-    viewer.design(state).features.size,
-    feature => by_specimen.map(votes => votes[feature]),
-  )
-}
-
-// Returns everyone's readings of one specimen, by feature.
-fn votes_on(state: State, viewer: Viewer, code: Str) -> List<List<Reading>> {
-  proved require viewer.is_of(state, viewer.study_id) and viewer.study.is_closed
-  claim result.size == state.features(viewer.study_id).size
-  claim every feature, readings in result {
-    readings == state.readings(viewer.study_id, viewer.study.researchers, code, feature)
-  }
-
-  var votes = List.filled(viewer.design(state).features.size, List<Reading>())
-  for researcher in viewer.study.researchers {
-    sheet = viewer.sheet(state, researcher.id, code) else continue
-    for feature, reading in sheet.readings { votes[feature].push(reading else continue) }
-  }
-
-  votes
-}
-
 fn collect_notebooks(state: State, viewer: Viewer) -> List<Notebook> {
   proved require viewer.is_of(state, viewer.study_id) and viewer.study.is_closed
   claim state.has_notebooks(viewer.study_id, result)
@@ -131,16 +100,24 @@ fn analyze_study(job: jobs.Job<Text>) -> Analyzed? {
 
   state = database.state()
   viewer = try access.viewer_for_analysis(state, job.value)
-  votes = collect_votes(state, viewer)
   team = collect_notebooks(state, viewer)
   revision = state.revisions_of(job.value).size
   agreed = state.agreed_at(job.value, revision)
   earlier = earlier_trees(state, job.value, revision)
   features = viewer.design(state).features
   names = viewer.revealed_specimens(state).map(specimen => Text(specimen.name))
-  proof notebooks_are_counted(state, job.value, team, votes)
-  report = cores.compute(() => Frozen.of(report_on(votes, team, agreed, earlier, features, names)))
+  prove features == state.features(job.value) and names.size == state.specimens(job.value).size
+  report = cores.compute(() => Frozen.of(report_on(team, agreed, earlier, features, names)))
     else fail error.other("the analysis was stopped")
+  prove state.has_notebooks(job.value, report.basis.team)
+  prove notebooks.are_votes_of(
+    report.basis.blind,
+    report.basis.team,
+    state.features(job.value).size,
+    state.specimens(job.value).size,
+  )
+  prove report.basis.is_of(state, job.value, revision)
+  prove report.follows_basis(state.features(job.value), state.specimens(job.value).size)
   Analyzed { revision, report }
 }
 

@@ -4,21 +4,14 @@ part proofs/joint
 
 import ./agreements { Agreements, are_settled, Dispute }
 import ./analysis { Alternative, Analysis, count_the_ruled_out, Votes }
+import ./notebooks { are_votes_of, Notebook, reading_in }
 import ./profiles { changes_by_feature, profiles_of }
 import ./readings { Reading }
 import ./sheets { Sheet }
 import ./trees { Column, length, Tree }
 
-// One researcher's sheet for each specimen, if they scored it.
-pub type Notebook = List<Sheet?>
-
 // A feature, and the specimens in any of its joint disputes, in the study's order.
 pub data JointDispute { feature: Size, specimens: List<Size> }
-
-pub spec fn reading_in(notebook: [Sheet?], feature: Int, specimen: Int) -> Reading? {
-  sheet = try try notebook.get(specimen)
-  try sheet.readings.get(feature)
-}
 
 // The feature's merged scores, with this researcher's in their place unless they're agreed.
 spec fn own_column(
@@ -116,39 +109,14 @@ spec fn are_in_order(listed: [JointDispute]) -> Bool {
   }
 }
 
-// Whether each of the notebook's readings that differs from the merged one was tried alone.
-pub spec fn is_tried(notebook: [Sheet?], agreed: Agreements, found: Analysis) -> Bool {
-  every feature, merged in found.columns {
-    every specimen, reading in own_column(notebook, agreed, merged, feature) {
-      reading == merged[specimen] or any trial in found.trials {
-        trial.alternative == Alternative { feature, specimen, reading }
-      }
-    }
-  }
-}
-
-// Whether each of the notebook's readings is among the votes.
-pub spec fn is_counted(notebook: [Sheet?], blind: [Votes]) -> Bool {
-  opaque
-
-  every feature, column in blind {
-    every specimen, readings in column {
-      if reading_in(notebook, feature, specimen) is some(reading) { readings.has(reading) }
-    }
-  }
-}
-
 pub fn joint_disputes(
   found: Analysis,
   team: [Notebook],
   agreed: Agreements,
   specimens: Size,
 ) -> List<JointDispute> {
-  proved require has_exact_counts(found)
-    and count_the_ruled_out(found.trials, found.trees, found.columns)
-  claim if every notebook in team { is_tried(notebook, agreed, found) } {
-    are_joint_disputes(result, found, team, agreed)
-  }
+  proved require is_analysis_of(found, team, agreed, specimens)
+  claim are_joint_disputes(result, found, team, agreed)
 
   decisive = Set.of(found.trials.filter(it => it.is_worth_examining()).map(it => it.alternative))
   prove every trial in found.trials {
@@ -157,12 +125,10 @@ pub fn joint_disputes(
 
   var by_researcher = List<List<List<Size>>>()
   for at, notebook in team {
-    invariant by_researcher.size == at and every done in 0..at {
-      if is_tried(team[done], agreed, found) {
-        are_involved(by_researcher[done], team[done], agreed, found)
-      }
-    }
+    invariant by_researcher.size == at
+      and every done in 0..at { are_involved(by_researcher[done], team[done], agreed, found) }
 
+    proof each_reading_has_a_trial(team, at, agreed, found, specimens)
     by_researcher.push(specimens_in_joint_disputes(notebook, agreed, found, decisive, specimens))
   }
 
@@ -204,12 +170,16 @@ fn specimens_in_joint_disputes(
   specimens: Size,
 ) -> List<List<Size>> {
   proved require has_exact_counts(found)
-  proved require every trial in found.trials {
-    decisive.has(trial.alternative) == trial.alternative.rules_out_any(found)
+  proved require every feature, merged in found.columns {
+    every specimen, reading in own_column(notebook, agreed, merged, feature) {
+      reading == merged[specimen]
+        or decisive.has(Alternative { feature, specimen, reading })
+          == Alternative { feature, specimen, reading }.rules_out_any(found)
+    }
   }
 
   claim result.size == found.columns.size
-  claim if is_tried(notebook, agreed, found) { are_involved(result, notebook, agreed, found) }
+  claim are_involved(result, notebook, agreed, found)
 
   own = own_columns(notebook, agreed, found.columns)
   rules_out = rule_out_together(own, found, specimens)

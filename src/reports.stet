@@ -9,9 +9,8 @@ import ./analysis {
 import ./bones { are_grouped_and_ranked, is_listed, list_those_worth_examining }
 import ./consensus { are_shared }
 import ./design { Feature }
-import ./joint {
-  are_joint_disputes, counted_is_tried, is_counted, is_tried, joint_disputes, Notebook,
-}
+import ./joint { are_joint_disputes, joint_disputes }
+import ./notebooks { are_votes_of, Notebook, votes_of }
 import ./readings { is_disagreement }
 import ./state { Findings, Outcome, State }
 import ./trees { Group, Tree }
@@ -23,20 +22,18 @@ pub data Report {
   basis: ProofOnly<Basis>,
 }
 
-// `team` has the same scores as `blind`, by researcher. `earlier` has the trees that the study's
-// earlier results found.
+// `earlier` has the trees that the study's earlier results found.
 pub fn report_on(
-  blind: [Votes],
   team: [Notebook],
   agreed: Agreements,
   earlier: [Tree],
   features: [Feature],
   names: [Text],
 ) -> Report {
-  claim result.basis.blind == blind
-    and result.basis.team == team
-    and identical(result.basis.agreed, agreed)
-  claim are_settled(result.basis.votes, blind, agreed)
+  claim result.follows_basis(features, names.size)
+  claim result.basis.team == team and identical(result.basis.agreed, agreed)
+  claim are_votes_of(result.basis.blind, team, features.size, names.size)
+  claim are_settled(result.basis.votes, result.basis.blind, agreed)
   claim result.basis.analysis.is_of(result.basis.votes, names.size)
   claim every tree in earlier { result.basis.analysis.is_as_short_as(tree) }
   claim any groups: Set<Group> {
@@ -44,21 +41,9 @@ pub fn report_on(
       and result.outcome.consensus == consensus.written(result.trees[0].tree, groups, names)
   }
 
-  // src/closing.stet proves this condition of the scores that it passes.
-  claim if every notebook in team { is_counted(notebook, blind) } {
-    result.follows_basis(features, names.size)
-  }
-
+  blind = votes_of(team, features.size, names.size)
   votes = settle(blind, agreed)
   found = analyze(votes, names.size, earlier)
-  prove every notebook in team {
-    if is_counted(notebook, blind) { is_tried(notebook, agreed, found) }
-  } by {
-    if is_counted(notebook, blind) {
-      counted_is_tried(notebook, blind, agreed, votes, found, names.size)
-    }
-  }
-
   groups = consensus.groups_to_show(found, earlier, names.size)
   outcome = Outcome {
     shortest_count: found.trees.count(it => it.changes == found.trees[0].changes),
@@ -74,7 +59,7 @@ pub fn report_on(
     outcome,
     trees: found.trees,
     findings: findings_of(found, names.size),
-    basis: proof_only(Basis { blind, team, agreed, votes, analysis: found }),
+    basis: proof_only(Basis { team, blind, agreed, votes, analysis: found }),
   }
 }
 

@@ -4,10 +4,11 @@ import server/private_rows { Private }
 import server/saved_state { Tx }
 import server/store
 import ./agreements { Agreements, are_in_force, in_force, Revision }
-import ./analysis { FoundTree, Trial, Votes }
+import ./analysis { FoundTree, Trial }
 import ./bones { Bone }
 import ./design { CodeKey, Design, Feature, Name, Specimen }
-import ./joint { is_counted, JointDispute, Notebook }
+import ./joint { JointDispute }
+import ./notebooks { Notebook }
 import ./readings { Reading }
 import ./sheets { Sheet }
 
@@ -112,29 +113,7 @@ pub spec fn State.history(self, id: Str, revision: Int) -> [Revision] {
   if 0 <= revision <= all.size { all[..revision] } else { all }
 }
 
-// Returns the reading of each of these researchers who scored this feature of this specimen.
-pub spec fn State.readings(self, id: Str, team: [Person], code: Str, feature: Int) -> [Reading] {
-  last = team.last() else return []
-  earlier = @readings(id, team[..team.size - 1], code, feature)
-  if @sheet(id, last.id, code) is some(sheet)
-      and sheet.readings.get(feature) is some(some(reading)) {
-    earlier + [reading]
-  } else {
-    earlier
-  }
-}
-
-// Whether these are the study's saved scores: for each feature and each specimen in the key, the
-// reading of each researcher who gave one.
-pub spec fn State.has_votes(self, id: Str, votes: [Votes]) -> Bool {
-  votes.size == @features(id).size and every feature, column in votes {
-    column.size == @specimens(id).size and every at, specimen in @specimens(id) {
-      column[at] == @readings(id, @researchers(id), specimen.code, feature)
-    }
-  }
-}
-
-// Whether these are the study's saved scores too: for each researcher, their sheet for each
+// Whether these are the study's saved scores: for each researcher, their sheet for each
 // specimen.
 pub spec fn State.has_notebooks(self, id: Str, team: [Notebook]) -> Bool {
   team.size == @researchers(id).size and every number, researcher in @researchers(id) {
@@ -142,12 +121,6 @@ pub spec fn State.has_notebooks(self, id: Str, team: [Notebook]) -> Bool {
       team[number][at] == @sheet(id, researcher.id, specimen.code)
     }
   }
-}
-
-// So the two have the same readings.
-pub proof fn notebooks_are_counted(state: State, id: Str, team: [Notebook], votes: [Votes]) {
-  require state.has_notebooks(id, team), state.has_votes(id, votes)
-  claim every notebook in team { is_counted(notebook, votes) }
 }
 
 pub const database = saved_state.Database<State>.new()

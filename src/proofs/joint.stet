@@ -1,23 +1,49 @@
 // What the proof of the joint disputes says along the way.
 part of joint
 
-// So every reading that was saved is tried alone, unless it's merged or agreed.
-pub proof fn counted_is_tried(
-  notebook: [Sheet?],
-  blind: [Votes],
+// Whether it's a right analysis of the team's scores, with the agreed ones in their place.
+pub spec fn is_analysis_of(
+  found: Analysis,
+  team: [Notebook],
   agreed: Agreements,
-  votes: [Votes],
+  specimens: Int,
+) -> Bool {
+  count_the_ruled_out(found.trials, found.trees, found.columns) and any blind: List<Votes> {
+    are_votes_of(blind, team, found.columns.size, specimens) and any votes: List<Votes> {
+      are_settled(votes, blind, agreed) and found.is_of(votes, specimens)
+    }
+  }
+}
+
+// Every reading that a researcher saved was tried alone, unless it's merged or agreed.
+proof fn each_reading_has_a_trial(
+  team: [Notebook],
+  researcher: Size,
+  agreed: Agreements,
   found: Analysis,
   specimens: Int,
 ) {
-  require is_counted(notebook, blind),
-    are_settled(votes, blind, agreed),
-    found.is_of(votes, specimens)
-  claim is_tried(notebook, agreed, found)
+  require is_analysis_of(found, team, agreed, specimens), researcher < team.size
+  claim every feature, merged in found.columns {
+    every specimen, reading in own_column(team[researcher], agreed, merged, feature) {
+      reading == merged[specimen] or any trial in found.trials {
+        trial.alternative == Alternative { feature, specimen, reading }
+      }
+    }
+  }
 
-  prove every feature, merged in found.columns {
-    every specimen, reading in own_column(notebook, agreed, merged, feature) {
-      reading == merged[specimen] or Alternative { feature, specimen, reading }.is_disputed(votes)
+  prove every blind: List<Votes> {
+    every votes: List<Votes> {
+      if are_votes_of(blind, team, found.columns.size, specimens)
+          and are_settled(votes, blind, agreed)
+          and found.is_of(votes, specimens) {
+        every feature, merged in found.columns {
+          every specimen, reading in own_column(team[researcher], agreed, merged, feature) {
+            reading == merged[specimen]
+              or Alternative { feature, specimen, reading }.is_disputed(votes)
+          }
+        }
+      }
     }
   }
 }

@@ -3,10 +3,10 @@ part of reports
 
 // What a result's rows were worked out from. It isn't stored, and only claims read it.
 pub data Basis {
-  blind: List<Votes>,
   team: List<Notebook>,
+  blind: List<Votes>,  // the team's readings
   agreed: Agreements,
-  votes: List<Votes>,
+  votes: List<Votes>,  // the same, with the agreed ones in their place
   analysis: Analysis,
 }
 
@@ -45,8 +45,8 @@ pub spec fn Basis.is_stored(self, state: State, id: Str, revision: Int) -> Bool 
 // Whether it has the study's saved scores and the agreements in force at this revision, and a right
 // analysis of them, whose tree is as short as any in an earlier result.
 pub spec fn Basis.is_of(self, state: State, id: Str, revision: Int) -> Bool {
-  state.has_votes(id, @blind)
-    and state.has_notebooks(id, @team)
+  state.has_notebooks(id, @team)
+    and are_votes_of(@blind, @team, state.features(id).size, state.specimens(id).size)
     and are_in_force(@agreed, state.history(id, revision))
     and are_settled(@votes, @blind, @agreed)
     and @analysis.is_of(@votes, state.specimens(id).size)
