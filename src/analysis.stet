@@ -19,8 +19,7 @@ pub data Alternative { feature: Size, specimen: Size, reading: Reading }
 pub data Rival { position: Size, changes: Int }
 
 // `changes` is what the reported tree needs under the alternative. `rules_out` is how many of the
-// tied trees then need more than some tree found. It's none in a result from before that was
-// counted.
+// tied trees then need more than some tree found. It's none if the result's edition lacks it.
 pub data Trial { alternative: Alternative, changes: Int, rival: Rival?, rules_out: Size? }
 
 pub fn Trial.is_important(self) -> Bool { @rival is not none }

@@ -7,6 +7,7 @@ import ./access { Viewer }
 import ./agreements { Agreement, Agreements, are_in_force, Dispute }
 import ./analysis { could_change_tree, could_rule_out, Trial, verdict_is_true, worth_is_true }
 import ./design { Feature }
+import ./editions { Edition, edition_of }
 import ./queries
 import ./readings { is_disagreement, merge, Reading }
 import ./reports { are_findings_of, Basis }
@@ -56,8 +57,8 @@ fn trial_view(trial: Trial, feature: Feature) -> TrialView {
 // `revision` is the one that last set it.
 pub data AgreedView is Json { score: Score, revision: Int }
 
-// `scores` is by researcher, and always blind. An old result has no `worth_examining`, since its
-// trials lack `rules_out`.
+// `scores` is by researcher, and always blind. `worth_examining` is none if the result's edition
+// lacks `rules_out`.
 pub data DisputeView is Json {
   feature: Text,
   bone: Text,
@@ -70,11 +71,17 @@ pub data DisputeView is Json {
 
 // Whether it shows one feature's agreement and each of its trials, and is important or worth
 // examining if one of them is.
-spec fn DisputeView.shows(self, trials: [Trial], agreement: Agreement?, feature: Feature) -> Bool {
+spec fn DisputeView.shows(
+  self,
+  trials: [Trial],
+  agreement: Agreement?,
+  feature: Feature,
+  edition: Edition,
+) -> Bool {
   @feature == feature.name
     and @bone == feature.bone
     and @important == (any trial in trials { trial.rival is not none })
-    and (@worth_examining is none) == (any trial in trials { trial.rules_out is none })
+    and (@worth_examining is not none) == edition.has_rules_out
     and (if @worth_examining is some(is_worth) {
       is_worth == any trial in trials { trial.is_worth_examining() }
     })
@@ -101,7 +108,10 @@ spec fn SpecimenView.shows(
   agreed: Agreements,
   specimen: Size,
   features: [Feature],
+  edition: Edition,
 ) -> Bool {
+  opaque  // so that it doesn't slow down the proof in src/privacy.stet
+
   (every feature in features { @merged.has(feature.name) })
     and (every name, score in @merged {
       any position, feature in features {
@@ -116,6 +126,7 @@ spec fn SpecimenView.shows(
         trials_of(findings.trials, position),
         agreement_on(agreed, specimen, position),
         features[position],
+        edition,
       )
     }
 }
@@ -148,10 +159,11 @@ pub fn specimen_for(
     any at, specimen in state.specimens(id) {
       specimen.code == code
         and result.name == specimen.name
+        and state.outcomes.row((id, revision)) is some(outcome)
         and state.findings.row((id, revision, at)) is some(findings)
         and any agreed: Agreements {
           are_in_force(agreed, state.history(id, revision))
-            and result.shows(findings, agreed, at, state.features(id))
+            and result.shows(findings, agreed, at, state.features(id), edition_of(outcome))
         }
     }
   }
@@ -177,6 +189,7 @@ pub fn specimen_for(
     viewer.design(state).features,
     team_sheets,
     outcome.is_truncated,
+    edition_of(outcome),
   )
 }
 
@@ -188,8 +201,9 @@ fn specimen_view(
   features: [Feature],
   team_sheets: [(Text, Sheet?)],
   some_trees_dropped: Bool,
+  edition: Edition,
 ) -> SpecimenView {
-  claim result.name == name and result.shows(findings, agreed, specimen, features)
+  claim result.name == name and result.shows(findings, agreed, specimen, features, edition)
   claim result.some_trees_dropped == some_trees_dropped
 
   var merged = Map<Text, Score>(), disputes = List<DisputeView>()
@@ -209,6 +223,7 @@ fn specimen_view(
         trials_of(findings.trials, at),
         agreement_on(agreed, specimen, at),
         features[at],
+        edition,
       )
     }
 
@@ -216,7 +231,7 @@ fn specimen_view(
     trials = findings.trials.filter(trial => trial.alternative.feature == position)
     agreement = agreed.get(Dispute { specimen, feature: position })
     if not trials.is_empty() or agreement is not none {
-      disputes.push(dispute_view(trials, agreement, feature, position, team_sheets))
+      disputes.push(dispute_view(trials, agreement, feature, position, team_sheets, edition))
     }
   }
 
@@ -229,20 +244,20 @@ fn dispute_view(
   feature: Feature,
   position: Size,
   team_sheets: [(Text, Sheet?)],
+  edition: Edition,
 ) -> DisputeView {
-  claim result.shows(trials, agreement, feature)
+  claim result.shows(trials, agreement, feature, edition)
 
   var scores = Map<Text, Score>()
   for (name, sheet) in team_sheets {
     scores[name] = score_of((sheet else continue).readings[position] else continue, feature)
   }
 
-  is_old = trials.any(trial => trial.rules_out is none)
   DisputeView {
     feature: feature.name,
     bone: feature.bone,
     important: trials.any(trial => trial.is_important()),
-    worth_examining: if is_old { none } else { trials.any(trial => trial.is_worth_examining()) },
+    worth_examining: edition.is_worth_examining(trials),
     scores,
     alternatives: trials.map(trial => trial_view(trial, feature)),
     agreed: agreement.map(it => AgreedView {
@@ -298,7 +313,7 @@ pub proof fn shown_worth_is_true(
   feature: Size,
 ) {
   require basis.is_stored(state, id, revision),
-    state.outcomes.row((id, revision))?.important_count is not none,
+    state.outcomes.row((id, revision)) is some(outcome) and edition_of(outcome).has_rules_out,
     specimen < state.specimens(id).size
 
   spec trials = trials_of(state.findings.row((id, revision, specimen))?.trials else [], feature)

@@ -9,6 +9,7 @@ import ./analysis {
 import ./bones { are_grouped_and_ranked, is_listed, list_those_worth_examining }
 import ./consensus { are_shared }
 import ./design { Feature }
+import ./editions { edition_of }
 import ./joint { are_joint_disputes, joint_disputes }
 import ./notebooks { are_votes_of, Notebook, votes_of }
 import ./readings { is_disagreement }

@@ -10,6 +10,7 @@ import ./analysis { Analysis, FoundTree }
 import ./bones { Bone }
 import ./consensus { groups_only_in }
 import ./design { Feature, Specimen }
+import ./editions { dispute_counts, edition_of }
 import ./joint { JointDispute }
 import ./newick { newick, spells }
 import ./queries
@@ -166,9 +167,9 @@ pub data ResultView is Json {
   some_trees_dropped: Bool,
   disputes: Int,
   important_disputes: Int,
-  disputes_to_examine: Int?,  // none in an old result
+  disputes_to_examine: Int?,  // none if the result's edition lacks `rules_out`
   bones: List<BoneView>,
-  joint_disputes: List<JointView>?,  // none in an old result
+  joint_disputes: List<JointView>?,  // none if its edition lacks them
 
   // The blind result has none of these.
   revision: Int? = none,
@@ -218,8 +219,9 @@ pub inline fn result_for(
 
   claim if succeeds and state.outcomes.row((id, revision)) is some(outcome) {
     listed = result.bones.sum(bone => bone.features.size)
-    if outcome.important_count is some(count) {
-      result.important_disputes == count
+    if edition_of(outcome).has_rules_out {
+      outcome.important_count is some(count)
+        and result.important_disputes == count
         and result.disputes_to_examine is some(shown)
         and shown == listed
     } else {
@@ -231,6 +233,14 @@ pub inline fn result_for(
   outcome = viewer.outcome(state, revision)
   reported = error.found(state.trees.get((id, revision, 0)))
   specimens = viewer.revealed_specimens(state)
+  prove every basis: Basis {
+    if basis.is_stored(state, id, revision) {
+      basis.analysis.trees.get(0) == some(reported)
+        and reported.tree.is_whole(state.names(id).size)
+        and reported.changes == length(reported.tree, basis.analysis.columns)
+    }
+  }
+
   view = result_view(
     outcome,
     reported,
@@ -264,8 +274,7 @@ fn result_view(
   specimens: [Specimen],
   features: [Feature],
 ) -> ResultView {
-  bones = bone_views(outcome.bones, specimens, features)
-  listed = bones.sum(bone => bone.features.size)
+  (important_disputes, disputes_to_examine) = dispute_counts(outcome)
   ResultView {
     tree: tree_view(reported, specimens),
     trees_found,
@@ -273,9 +282,9 @@ fn result_view(
     consensus: outcome.consensus,
     some_trees_dropped: outcome.is_truncated,
     disputes: outcome.dispute_count,
-    important_disputes: outcome.important_count else listed,
-    disputes_to_examine: if outcome.important_count is none { none } else { listed },
-    bones,
+    important_disputes,
+    disputes_to_examine,
+    bones: bone_views(outcome.bones, specimens, features),
     joint_disputes: joint_views(outcome.joint_disputes, specimens, features),
   }
 }

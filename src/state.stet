@@ -54,10 +54,9 @@ pub data Outcome {
   is_truncated: Bool,
   dispute_count: Size,
   bones: List<Bone>,
-  // It's none in an old result, whose trials lack `rules_out`, and whose bones hold just the
-  // important disputes.
+  // An older program saved a result without these, as src/editions.stet says.
   important_count: Size?,
-  joint_disputes: List<JointDispute>?,  // none in a result from before these were looked for
+  joint_disputes: List<JointDispute>?,
 }
 
 // One specimen's merged reading of each feature, and the trials of its disputed readings.

@@ -18,8 +18,7 @@ pub spec fn Report.is_of(self, state: State, id: Str, revision: Int) -> Bool {
 // Whether its rows are those of its basis, for a study with these features and this many specimens.
 pub spec fn Report.follows_basis(self, features: [Feature], specimens: Int) -> Bool {
   @basis.gives_outcome(@outcome, features)
-    and @outcome.important_count is not none
-    and @outcome.joint_disputes is not none
+    and edition_of(@outcome) is :current
     and @trees == @basis.analysis.trees
     and @findings.size == specimens
     and every specimen, findings in @findings {
@@ -60,6 +59,7 @@ pub spec fn Basis.is_of(self, state: State, id: Str, revision: Int) -> Bool {
 }
 
 pub spec fn Basis.gives_outcome(self, outcome: Outcome, features: [Feature]) -> Bool {
+  edition = edition_of(outcome)
   @analysis.trees.size > 0
     and outcome.shortest_count
       == @analysis.trees.count(found => found.changes == @analysis.trees[0].changes)
@@ -68,13 +68,15 @@ pub spec fn Basis.gives_outcome(self, outcome: Outcome, features: [Feature]) -> 
       == @blind.sum(column => column.count(readings => is_disagreement(readings)))
     // An old result is let off just the rules that came later, so that the routes' claims still
     // cover it.
-    and (if outcome.important_count is some(count) {
-      is_important_count(count, @analysis.trials)
+    and (if edition.has_rules_out {
+      outcome.important_count is some(count)
+        and is_important_count(count, @analysis.trials)
         and count_the_ruled_out(@analysis.trials, @analysis.trees, @analysis.columns)
         and list_those_worth_examining(outcome.bones, @analysis.trials)
     })
-    and if outcome.joint_disputes is some(listed) {
-      are_grouped_and_ranked(outcome.bones, features)
+    and (if edition.counts_case { are_grouped_and_ranked(outcome.bones, features) })
+    and if edition.has_joint_disputes {
+      outcome.joint_disputes is some(listed)
         and are_joint_disputes(listed, @analysis, @team, @agreed)
     }
 }
@@ -97,7 +99,7 @@ pub proof fn bones_could_rule_out(
   feature: Size,
 ) {
   require basis.analysis.is_of(basis.votes, specimens), basis.gives_outcome(outcome, features)
-  require outcome.important_count is not none
+  require edition_of(outcome).has_rules_out
   claim is_listed(outcome.bones, specimen, feature)
     == could_rule_out(basis.analysis, basis.votes, specimen, feature)
 
