@@ -1,4 +1,11 @@
 // The search for trees that need few changes. It isn't sure to find the shortest one there is.
+//
+// It has three stages. It builds several starting trees, and `climb` takes each to a peak, which is
+// a tree that no single move shortens. From the best of those, `wander` looks for other peaks. Then
+// `gather` collects the trees around them.
+//
+// The same scores have to give the same trees, so the random numbers have a fixed seed. Drawing
+// them in another order, or changing a constant here, changes which trees a new result has.
 import random
 import ./branches { Branches, Sides }
 import ./profiles { changes_on, Profile, profiles_of }
@@ -6,10 +13,12 @@ import ./trees { Column, Tree, total_changes }
 
 const starts = 20
 
-// A step of `wander` takes time in proportion to the square of the number of specimens. With this
-// much work, a study of 60 specimens and 80 features takes about 4 seconds, and the largest
-// about 20.
-const work_limit = 14_000_000
+// Each step of `wander` replaces a share of the features, which is drawn from this range. The range
+// is a matter of tuning. On noisy studies of 60 specimens, staying at 5 percent or less left trees
+// about 3 to 6 changes longer. Going above 40 took half as long again, and found none shorter
+// overall.
+const min_percent_replaced = 5
+const max_percent_replaced = 40
 
 // Another reading of one feature moves a tree's count by at most one, up or down. So a tree can
 // only overtake the shortest if it's at most this far behind.
@@ -24,12 +33,15 @@ pub data Candidates {
 
 data Counted { shape: Branches, changes: Int }
 
-// Keeps up to `room` trees of each length. It also goes on from the `known` trees, so its first is
-// as short as any of those. The same scores and known trees always give the same trees.
+// Keeps up to `room` trees of each length. `earlier` has the trees of the study's earlier results.
+// It goes on from those too, so its first tree is as short as any of them.
+//
+// Only tests pass `room` or `steps_per_specimen`. With less room a small study overflows, and with
+// fewer steps a test runs quickly, or has a search that still misses some trees.
 pub fn search(
   columns: [Column],
   specimens: Size,
-  known: [Tree] = [],
+  earlier: [Tree] = [],
   room: Size = 500,
   steps_per_specimen: Size = 100,
 ) -> Candidates {
@@ -46,10 +58,43 @@ pub fn search(
   order.sort()
   peaks.push(climb(Branches.grow(tips, order), tips, columns))
 
-  steps = min(min(specimens.pow(3), steps_per_specimen * specimens), work_limit / specimens.pow(2))
+  steps = step_count(specimens, steps_per_specimen)
   best = peaks.min_by(peak => peak.changes) else panic("there was a start")
   peaks.append(wander(best, steps, tips, columns, edit rng))
-  gather(peaks, shortest_among(known, tips, columns), tips, columns, room)
+  gather(peaks, shortest_among(earlier, tips, columns), tips, columns, room)
+}
+
+// Moves branches until no single move shortens the tree. Unlike `sweep`, it makes only moves that
+// shorten it. So it needs no random numbers, and has tried every move on the tree that it returns.
+fn climb(take shape: Branches, tips: [Profile], columns: [Column]) -> Counted {
+  var sides = Sides(tips), has_moved = true
+  while has_moved {
+    has_moved = false
+    for cut in 0..shape.end_count() {
+      moves = shape.moves(edit sides, cut, max_extra: -1)
+      shape.apply(moves.min_by(move => move.extra) else continue)
+      sides.forget()
+      has_moved = true
+    }
+  }
+
+  changes = total_changes(shape.rooted(), columns)
+  Counted { shape, changes }
+}
+
+// Returns how many steps `wander` takes, which is the least of three numbers.
+fn step_count(specimens: Size, steps_per_specimen: Size) -> Size {
+  // More specimens have more peaks to visit. This is the one that applies from 10 to 51 of them.
+  usual = steps_per_specimen * specimens
+
+  // A smaller study has so few trees that more steps would only meet the same ones again.
+  enough = specimens.pow(3)
+
+  // A step takes time in proportion to the square of the number of specimens. With this much work,
+  // a study of 60 specimens and 80 features takes about 4 seconds, and the largest about 20.
+  affordable = 14_000_000 / specimens.pow(2)
+
+  min(usual, min(enough, affordable))
 }
 
 // Returns the peak that each step ends on. A shorter or tied tree is often many moves from any peak
@@ -67,7 +112,7 @@ fn wander(
 
   var current = start, peaks = List<Counted>()
   for _ in 0..steps {
-    percent_replaced = rng.between(5, 40)
+    percent_replaced = rng.between(min_percent_replaced, max_percent_replaced)
     features = List.filled_by(columns.size, feature => {
       if rng.below(100) < percent_replaced { rng.below(columns.size) } else { feature }
     })
@@ -86,8 +131,9 @@ fn wander(
 }
 
 // Cuts each branch in turn, and joins its part wherever it needs the fewest changes. It chooses at
-// random among equally good places, and so drifts across tied trees. Returns whether the tree got
-// shorter.
+// random among equally good places, and so drifts across tied trees, where `climb` would stop at
+// the first. That's how `wander` reaches a shorter tree that lies beyond them. Returns whether the
+// tree got shorter.
 fn sweep(edit shape: Branches, tips: [Profile], edit rng: random.Rng) -> Bool {
   var sides = Sides(tips), is_shorter = false
   first = rng.below(shape.end_count())
@@ -121,18 +167,19 @@ fn shortest_among(trees: [Tree], tips: [Profile], columns: [Column]) -> List<Cou
   shortest
 }
 
-// Collects the trees around the peaks and the known trees, and begins a new round whenever it meets
-// a shorter one. The known trees come last, so they change nothing if it would have found them
-// anyway.
+// Collects the trees around the peaks and the earlier results' trees, and begins a new round
+// whenever it meets a shorter one. The earlier trees come last, so they change nothing if it would
+// have found them anyway.
 fn gather(
   take peaks: List<Counted>,
-  known: [Counted],
+  earlier: [Counted],
   tips: [Profile],
   columns: [Column],
   room: Size,
 ) -> Candidates {
-  // Of all the earlier trees, only the last round's shortest can still be within one change.
-  var earlier = List<Counted>()
+  // Of all the trees gathered before, only the last round's shortest can still be within one
+  // change.
+  var last_round = List<Counted>()
   loop {
     peaks.sort_by(peak => peak.changes)
     var pool = Pool { room, fewest: peaks[0].changes }
@@ -141,10 +188,10 @@ fn gather(
     // The rest wait their turn, or they could fill the room that the tied trees' neighbors need.
     shorter = pool.explore(most_varied(tied) + tied, tips)
       else pool.explore(peaks, tips)
+      else pool.explore(last_round, tips)
       else pool.explore(earlier, tips)
-      else pool.explore(known, tips)
       else return pool.candidates()
-    earlier = pool.shortest()
+    last_round = pool.shortest()
     peaks.push(climb(shorter, tips, columns))
   }
 }
@@ -160,23 +207,6 @@ fn most_varied(tied: [Counted]) -> List<Counted> {
   }
 
   varied
-}
-
-// Moves branches until no single move shortens the tree.
-fn climb(take shape: Branches, tips: [Profile], columns: [Column]) -> Counted {
-  var sides = Sides(tips), has_moved = true
-  while has_moved {
-    has_moved = false
-    for cut in 0..shape.end_count() {
-      moves = shape.moves(edit sides, cut, max_extra: -1)
-      shape.apply(moves.min_by(move => move.extra) else continue)
-      sides.forget()
-      has_moved = true
-    }
-  }
-
-  changes = total_changes(shape.rooted(), columns)
-  Counted { shape, changes }
 }
 
 // Each list here is indexed by how many more changes its trees need than `fewest`. Where there

@@ -130,32 +130,32 @@ fn trees_from_another_search(columns: [Column], specimens: Size) -> List<Tree> {
   })
 }
 
-test "it keeps the known trees that are short enough, including those that it would have missed" {
+test "it keeps the earlier trees that are short enough, including those that it would have missed" {
   set_time_limit(2m)
   var shorter_count = 0, missed_count = 0
   for seed in 0..8 {
     var rng = random.new(u64(seed))
     columns = random_columns(edit rng, 18, 60)
-    known = trees_from_another_search(columns, 18)
+    earlier = trees_from_another_search(columns, 18)
 
     // With all of its steps, it would miss none of them.
     alone = search(columns, 18, steps_per_specimen: 0)
-    found = search(columns, 18, known, steps_per_specimen: 0)
+    found = search(columns, 18, earlier, steps_per_specimen: 0)
     fewest = total_changes(found.trees[0], columns)
     expect not found.is_truncated and fewest <= total_changes(alone.trees[0], columns)
-    for tree in known {
+    for tree in earlier {
       expect fewest <= total_changes(tree, columns)
       expect found.trees.has(tree) == (total_changes(tree, columns) <= fewest + 1)
     }
 
     if fewest < total_changes(alone.trees[0], columns) {
       shorter_count += 1
-    } else if known.any(tree => found.trees.has(tree) and not alone.trees.has(tree)) {
+    } else if earlier.any(tree => found.trees.has(tree) and not alone.trees.has(tree)) {
       missed_count += 1
     }
   }
 
-  // Otherwise a search that ignored the known trees would pass.
+  // Otherwise a search that ignored the earlier trees would pass.
   expect shorter_count > 0 and missed_count > 0
 }
 
