@@ -1,22 +1,16 @@
 // Runs a study through the built server, with the most features, states and researchers, all with
 // the longest names, and a dispute over every feature of every specimen. It's then revised, with
 // the most entries each time, and its matrices are downloaded.
-import exec
 import json { Json }
 import random
 import tasks
 import web
-import ./running { await_result, await_revision, sign_up, start }
+import ./running {
+  add_researcher, await_result, close, create_study, Feature, NewStudy, restart, revise,
+  save_scores, Score, Scores, sign_up, start, stop, Study,
+}
 
-data Feature is Json { name: Text, bone: Text, states: List<Text> }
-data NewStudy is Json { title: Text, specimens: List<Text>, features: List<Feature> }
-data Coded is Json { code: Text }
-data Study is Json { id: Text, key: List<Coded> }
-data Researcher is Json { name: Text }
-data Score is Json { uncertain: List<Text> }
-data Scores is Json { scores: Map<Text, Score> }
 data Tree is Json { newick: Text, changes: Int }
-
 data Joint is Json { specimens: List<Text> }
 
 data Outcome is Json {
@@ -34,7 +28,6 @@ data Dispute is Json { important: Bool, worth_examining: Bool }
 data Specimen is Json { disputes: List<Dispute> }
 data Entry is Json { code: Text, feature: Text, score: Score }
 data Revision is Json { note: Text, agree: List<Entry> }
-data Started is Json { revision: Int }
 data Record is Json { revisions: List<Revision> }
 
 fn long_names(kind: Str, count: Size) -> List<Text> {
@@ -42,12 +35,12 @@ fn long_names(kind: Str, count: Size) -> List<Text> {
 }
 
 fn random_scores(edit rng: random.Rng, features: [Feature]) -> Scores {
-  var scores = Map<Text, Score>()
+  var scores = Scores()
   for feature in features {
-    scores[feature.name] = Score { uncertain: rng.sample(feature.states, 2) }
+    scores[feature.name] = :uncertain(rng.sample(feature.states, 2))
   }
 
-  Scores { scores }
+  scores
 }
 
 // If `is_all_tied`, each researcher gives every specimen the same scores, so that all trees tie.
@@ -57,7 +50,7 @@ pub fn run(specimen_count: Size, revision_count: Size, is_all_tied: Bool = false
   states = long_names("state", 16)
   features = long_names("feature", 500).map(name => Feature { name, bone: name, states })
   new = NewStudy { title: "Whales", specimens: long_names("whale", specimen_count), features }
-  study = organizer.post_json<Study>("/studies", json.encode(new))
+  study = create_study(organizer, new)
 
   // In the key's order, each specimen gets the same scores on every run.
   codes = study.key.map(specimen => specimen.code)
@@ -65,24 +58,18 @@ pub fn run(specimen_count: Size, revision_count: Size, is_all_tied: Bool = false
   var first_sheets = List<Scores>()
   for i in 0..12 {
     researcher = sign_up("researcher{i}")
-    added = Researcher { name: "researcher{i}" }
-    _ = organizer.post_json<Researcher>("/studies/{study.id}/researchers", json.encode(added))
+    add_researcher(organizer, study.id, "researcher{i}")
     for code in codes {
       if is_all_tied { rng = random.new(u64(i)) }
       sheet = random_scores(edit rng, features)
       if i == 0 { first_sheets.push(sheet) }
-      body = json.encode(sheet)
-      _ = researcher.request("/studies/{study.id}/scores/{code}", web.Request {
-        method: "PUT",
-        body: :json(body),
-      })
+      save_scores(researcher, study.id, code, sheet)
     }
   }
 
   // The scores and the waiting analysis are really on the disk.
-  _ = organizer.request("/studies/{study.id}/close", web.Request { method: "POST" })
-  _ = exec.stop(server, :kill, 0s)
-  server = start()
+  close(organizer, study.id)
+  server = restart(server)
 
   await_result(organizer, study.id)
   check_result(organizer, study, new, 0, is_all_tied)
@@ -91,13 +78,11 @@ pub fn run(specimen_count: Size, revision_count: Size, is_all_tied: Bool = false
   for number in 1..=revision_count {
     sent.push(largest_revision(number, codes, features))
     started_at = Clock.monotonic()
-    _ = organizer.post_json<Started>("/studies/{study.id}/revisions", json.encode(sent[number - 1]))
-    await_revision(organizer, study.id, number)
+    revise(organizer, study.id, number, json.encode(sent[number - 1]))
     Console.print("revision {number} took {Clock.monotonic() - started_at}")
   }
 
-  _ = exec.stop(server, :kill, 0s)
-  server = start()
+  server = restart(server)
   check_result(organizer, study, new, revision_count, is_all_tied)
   check_matrices(organizer, study, new, revision_count, first_sheets)
   records = tasks.map_index(4, _ => {
@@ -109,7 +94,7 @@ pub fn run(specimen_count: Size, revision_count: Size, is_all_tied: Bool = false
   }
 
   _ = organizer.request("/studies/{study.id}", web.Request { method: "DELETE" })
-  if exec.stop(server, :term, 10s) is not :exited(0) { panic("the server didn't stop cleanly") }
+  stop(server)
 }
 
 // Agrees every feature of the next two specimens, as uncertain between all of its states.
@@ -117,7 +102,7 @@ fn largest_revision(number: Int, codes: [Text], features: [Feature]) -> Revision
   agree = [2 * number, 2 * number + 1].flat_map(at => features.map(feature => Entry {
     code: codes[at % codes.size],
     feature: feature.name,
-    score: Score { uncertain: feature.states },
+    score: :uncertain(feature.states),
   }))
 
   Revision { note: "Revision {number} ".pad_end(200, 'x'), agree }
@@ -194,9 +179,10 @@ fn check_matrices(
 fn cells_of(sheet: Scores, features: [Feature]) -> Text {
   var cells = ""
   for feature in features {
+    :uncertain(named) = sheet[feature.name] else panic("every score is uncertain")
     cells.add("\{")
     for at, state in feature.states {
-      if sheet.scores[feature.name].uncertain.has(state) { cells.push("0123456789ABCDEF"[at]) }
+      if named.has(state) { cells.push("0123456789ABCDEF"[at]) }
     }
 
     cells.add("}")

@@ -1,10 +1,9 @@
 // Starts the built server on data that the program saved before it counted `rules_out`. There, Olga
 // has README.md's example twice: one study is finished, and the other is scored but still open.
-import exec
 import io
 import json
 import web
-import ./running { await_result, await_revision, log_in, start }
+import ./running { await_result, close, log_in, revise, start, stop }
 
 const old_data = embed "old/data/"
 const finished = "0664972efe6c28a29d3c6ad58b94a9de"
@@ -31,7 +30,7 @@ fn main() {
   check_revised(olga)
   check_finished(olga)
   check_still_open(olga)
-  if exec.stop(server, :term, 10s) is not :exited(0) { panic("the server didn't stop cleanly") }
+  stop(server)
 }
 
 fn check_finished(olga: web.Client) {
@@ -55,8 +54,7 @@ fn check_matrix(olga: web.Client, path: Url, scores: Str) {
 fn check_revised(olga: web.Client) {
   body =
     `{"note":"Examined","agree":[{"code":"CODE","feature":"cusps","score":{"state":"present"}}]}`
-  _ = olga.post_json<json.Tree>("/studies/{finished}/revisions", body.replace("CODE", dorudon))
-  await_revision(olga, finished, 1)
+  revise(olga, finished, 1, body.replace("CODE", dorudon))
 
   result = olga.get_json<json.Tree>("/studies/{finished}/result?revision=1")
   if result != json.decode<json.Tree>(revised_result) { panic("the revision's result is wrong") }
@@ -70,7 +68,7 @@ fn check_revised(olga: web.Client) {
 }
 
 fn check_still_open(olga: web.Client) {
-  _ = olga.request("/studies/{still_open}/close", web.Request { method: "POST" })
+  close(olga, still_open)
   await_result(olga, still_open)
 
   result = olga.get_json<json.Tree>("/studies/{still_open}/result")

@@ -2,11 +2,10 @@
 // and M1 and m1 were one bone. There, Olga has README.md's example twice, with such a character in
 // every kind of name. One study is finished and has a revision. In the other, Bo has yet to score
 // Dorudon.
-import exec
 import io
 import json
 import web
-import ./running { await_result, await_revision, log_in, start }
+import ./running { await_result, close, log_in, revise, save_scores, Scores, start, stop }
 
 const old_data = embed "old_names/data/"
 const finished = "06649cecf17d881591ee4f0dae6f6d80"
@@ -29,7 +28,7 @@ fn main() {
   check_revised(olga)
   check_finished(olga)
   check_still_open(olga)
-  if exec.stop(server, :term, 10s) is not :exited(0) { panic("the server didn't stop cleanly") }
+  stop(server)
 }
 
 fn check_finished(olga: web.Client) {
@@ -46,11 +45,7 @@ fn check_finished(olga: web.Client) {
 
 fn check_revised(olga: web.Client) {
   body = `{"note":"Examined","withdraw":[{"code":"CODE","feature":"cusps"}]}`
-  _ = olga.post_json<json.Tree>(
-    "/studies/{finished}/revisions",
-    body.replace("CODE", finished_dorudon),
-  )
-  await_revision(olga, finished, 2)
+  revise(olga, finished, 2, body.replace("CODE", finished_dorudon))
   check_new_result(olga, "/studies/{finished}/result?revision=2", both_bones)
 }
 
@@ -64,22 +59,14 @@ fn check_new_result(olga: web.Client, path: Url, bones: [Text]) {
 }
 
 fn check_still_open(olga: web.Client) {
-  scores = `{"scores":{"cusps":{"state":"absent"},"fu\u0085sion":{"state":"fused"}}}`
-  _ = log_in("bo").request("/studies/{still_open}/scores/{open_dorudon}", web.Request {
-    method: "PUT",
-    body: :json(scores),
-  })
-
-  _ = olga.request("/studies/{still_open}/close", web.Request { method: "POST" })
+  scores: Scores = Map.of_pairs([("cusps", :state("absent")), ("fu\u{85}sion", :state("fused"))])
+  save_scores(log_in("bo"), still_open, open_dorudon, scores)
+  close(olga, still_open)
   await_result(olga, still_open)
   check_new_result(olga, "/studies/{still_open}/result", both_bones)
 
   body = `{"note":"Seen","agree":[{"code":"CODE","feature":"fu\u0085sion","score":{"state":"loo\u007fse"}}]}`
-  _ = olga.post_json<json.Tree>(
-    "/studies/{still_open}/revisions",
-    body.replace("CODE", open_dorudon),
-  )
-  await_revision(olga, still_open, 1)
+  revise(olga, still_open, 1, body.replace("CODE", open_dorudon))
   check_new_result(olga, "/studies/{still_open}/result?revision=1", [])
 
   matrix = olga.request("/studies/{still_open}/matrix?revision=1", web.Request {}).body
