@@ -294,8 +294,8 @@ result that it was given.
 - The order of bones that have equally many disputes, and which of several equally short trees a
   reading favors.
 - That data from before `rules_out` still opens, with its results as they were, and can be revised
-  and downloaded (test/upgrade.stet). So can data from before `joint_disputes`, with line breaks in its
-  names (test/upgrade_names.stet).
+  and downloaded (test/before_rules_out.stet). So can data from before `joint_disputes`, with line breaks in its
+  names (test/before_joint_disputes.stet).
 - Who scored what in a dispute, and showing researchers their own scores.
 - That outsiders see nothing of a study, and that each study gets new random codes.
 - That acknowledged scores and revisions, and each analysis that is due, survive crashes and disk failures.

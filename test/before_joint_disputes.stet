@@ -2,33 +2,25 @@
 // and M1 and m1 were one bone. There, Olga has README.md's example twice, with such a character in
 // every kind of name. One study is finished and has a revision. In the other, Bo has yet to score
 // Dorudon.
-import io
 import json
 import web
-import ./running { await_result, close, log_in, revise, save_scores, Scores, start, stop }
+import ./running { await_result, close, log_in, revise, save_scores, Scores }
+import ./upgrading
 
-const old_data = embed "old_names/data/"
+const old_data = embed "before_joint_disputes/data/"
 const finished = "06649cecf17d881591ee4f0dae6f6d80"
 const finished_dorudon = "MLJKXL"
 const still_open = "06649cecf23cf054511d0c1496d5c556"
 const open_dorudon = "PFFTMR"
 
 // The old program's replies for the finished study.
-const old_result: [u8] = embed "old_names/result.json"
-const old_revised_result: [u8] = embed "old_names/revised_result.json"
+const old_result: [u8] = embed "before_joint_disputes/result.json"
+const old_revised_result: [u8] = embed "before_joint_disputes/revised_result.json"
 
 const both_bones: List<Text> = ["M1\u{9f}", "m1\u{9f}"]
 
 fn main() {
-  io.make_folders("data")
-  for (name, bytes) in old_data { io.save("data/{name}", bytes) }
-  server = start()
-  olga = log_in("olga")
-  check_finished(olga)
-  check_revised(olga)
-  check_finished(olga)
-  check_still_open(olga)
-  stop(server)
+  upgrading.run(old_data, check_finished, check_revised, check_still_open)
 }
 
 fn check_finished(olga: web.Client) {

@@ -1,36 +1,28 @@
 // Starts the built server on data that the program saved before it counted `rules_out`. There, Olga
 // has README.md's example twice: one study is finished, and the other is scored but still open.
-import io
 import json
 import web
-import ./running { await_result, close, log_in, revise, start, stop }
+import ./running { await_result, close, revise }
+import ./upgrading
 
-const old_data = embed "old/data/"
+const old_data = embed "before_rules_out/data/"
 const finished = "0664972efe6c28a29d3c6ad58b94a9de"
 const dorudon = "LFLV7D"
 const still_open = "0664972f1d42b0e5532dedba5e83ca73"
 
 // The old program's replies for the finished study, with `some_trees_dropped` added to Dorudon's.
-const old_result: [u8] = embed "old/result.json"
-const old_dorudon: [u8] = embed "old/dorudon.json"
+const old_result: [u8] = embed "before_rules_out/result.json"
+const old_dorudon: [u8] = embed "before_rules_out/dorudon.json"
 
 // The finished study's merged matrix.
-const old_matrix: [u8] = embed "old/matrix.nex"
+const old_matrix: [u8] = embed "before_rules_out/matrix.nex"
 
 // The replies once Dorudon's cusps are agreed to be present.
-const revised_result: [u8] = embed "old/revised_result.json"
-const revised_dorudon: [u8] = embed "old/revised_dorudon.json"
+const revised_result: [u8] = embed "before_rules_out/revised_result.json"
+const revised_dorudon: [u8] = embed "before_rules_out/revised_dorudon.json"
 
 fn main() {
-  io.make_folders("data")
-  for (name, bytes) in old_data { io.save("data/{name}", bytes) }
-  server = start()
-  olga = log_in("olga")
-  check_finished(olga)
-  check_revised(olga)
-  check_finished(olga)
-  check_still_open(olga)
-  stop(server)
+  upgrading.run(old_data, check_finished, check_revised, check_still_open)
 }
 
 fn check_finished(olga: web.Client) {
