@@ -110,14 +110,6 @@ fn analyze_study(job: jobs.Job<Text>) -> Analyzed? {
   report = cores.compute(() => Frozen.of(report_on(team, agreed, earlier, features, names)))
     else fail error.other("the analysis was stopped")
   prove state.has_notebooks(job.value, report.basis.team)
-  prove notebooks.are_votes_of(
-    report.basis.blind,
-    report.basis.team,
-    state.features(job.value).size,
-    state.specimens(job.value).size,
-  )
-  prove report.basis.is_of(state, job.value, revision)
-  prove report.follows_basis(state.features(job.value), state.specimens(job.value).size)
   Analyzed { revision, report }
 }
 

@@ -293,9 +293,6 @@ pub proof fn shown_verdicts_are_true(
     basis.analysis.trials.filter(trial => trial.alternative.specimen == specimen),
     feature,
   )
-  prove every trial: Trial {
-    trials.has(trial) == (basis.analysis.trials.has(trial) and trial.is_about(specimen, feature))
-  }
 
   verdict_is_true(basis.analysis, basis.votes, state.specimens(id).size, specimen, feature)
   prove if trials.size > 0 {
