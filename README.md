@@ -174,7 +174,7 @@ END;
 | `PUT`, `GET /studies/:id/scores/:code` | researcher | Replaces or shows their own `scores` for a specimen, by feature name |
 | `POST /studies/:id/close` | organizer | Ends the scoring for good, and starts the analysis |
 | `GET /studies/:id/result` | its team | Shows the tree, and the bones to examine. It's 409 until the study is finished |
-| `GET /studies/:id/result/specimens/:code` | its team | Shows the specimen's merged scores, and who scored what in each dispute, with its alternatives |
+| `GET /studies/:id/result/specimens/:code` | its team | Shows the specimen's merged scores, who scored what in each dispute and its alternatives, and the result's `some_trees_dropped` |
 | `GET /studies/:id/result/trees/:number` | its team | Shows a tree that was found. Tree 0 is the reported one |
 | `POST /studies/:id/revisions` | organizer | Records a revision, and starts its analysis |
 | `GET /studies/:id/revisions` | its team | Lists the revisions, oldest first, each with its number, `status` (analyzing or finished), note and entries |
